@@ -47,4 +47,9 @@ pub fn Node.remove(edit self, path: [Text]) -> Frozen<Node>? {
   child.edit_value(node => node.remove(path[1..]))
 }
 
+// The root counts as its own parent.
+pub fn parent(path: [Text]) -> [Text] {
+  if path.is_empty() { path } else { path[..path.size - 1] }
+}
+
 pub fn path_text(path: [Text]) -> Text { "/{path.join("/")}" }

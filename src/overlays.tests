@@ -1,0 +1,80 @@
+const bus: NodePath = ["bus"]
+const chip: NodePath = ["bus", "chip"]
+
+// A board with /bus, whose clock is "slow", and /bus/chip.
+fn board() -> Tree {
+  var root = Node.empty()
+  root.put(bus, Frozen.of(Map.of_pairs([("clock", Setting { value: "slow" })])))
+  root.put(chip, Frozen.of(Map.of_pairs([("address", Setting { value: "7" })])))
+  Tree { root }
+}
+
+fn clock(value: Str) -> List<Property> { [Property { name: "clock", value }] }
+
+// Applies each change as an overlay of its own. They're named o0, o1 and so on.
+fn applying(changes: [Change]) -> Tree {
+  var current = board()
+  for index, change in changes {
+    match current.with_overlay(Overlay { name: "o{index}", changes: [change] }) {
+      :applied(next) => current = next.value
+      :conflict(conflict) => fail conflict
+    }
+  }
+
+  current
+}
+
+fn Tree.clock_at(self, path: [Text]) -> Setting? {
+  properties = try @root.properties_at(path)
+  properties.get("clock")
+}
+
+test "an overlay may replace the board's value, and another may agree with it" {
+  expect applying([:patch(bus, clock("fast")), :add(bus, clock("fast"))]).clock_at(bus)
+    == Setting { value: "fast", set_by: ["o0", "o1"] }
+}
+
+test "a different value conflicts with every overlay that set the first, even to the board's" {
+  first = each("fast", "slow")
+  expect applying([
+    :patch(bus, clock(first)),
+    :patch(bus, clock(first)),
+    :patch(bus, clock("off")),
+  ]) fails Conflict {
+    overlay: "o2",
+    path: ["bus"],
+    property: some("clock"),
+    cause: :already_set(Setting { set_by: ["o0", "o1"], .. }, "off"),
+  }
+}
+
+test "a deleted node comes back empty, without the board's properties or an overlay's" {
+  result = applying([:patch(bus, clock("fast")), :delete(bus), :add(bus, [])])
+  expect result.root.properties_at(bus) is some(properties) and properties.is_empty()
+  expect not result.root.has(chip)
+}
+
+test "deleting a missing node is no conflict" {
+  expect applying([:delete(bus), :delete(bus), :delete(chip)]) succeeds
+}
+
+test "a missing node is blamed on the overlay that last removed it" {
+  expect applying([
+    :delete(bus),
+    :add(bus, []),
+    :delete(bus),
+    :patch(chip, clock("fast")),
+  ]) fails Conflict { property: some("clock"), cause: :missing_node(_, some("o0")), .. }
+  expect applying([:delete(bus), :add(bus, []), :delete(bus), :add(chip, [])]) fails Conflict {
+    property: none,
+    cause: :missing_node(["bus"], some("o2")),
+    ..,
+  }
+}
+
+test "a node that was never there is blamed on no overlay" {
+  expect applying([:delete(bus), :patch(["bus", "other"], [])]) fails Conflict {
+    cause: :missing_node(["bus", "other"], none),
+    ..,
+  }
+}
