@@ -1,0 +1,110 @@
+// Reads one line of a description. README.md describes the format.
+import ./overlays { PathBelowRoot, Property }
+import ./tree { NodePath }
+
+pub type Statement =
+  | board(name: Text)
+  | allow(overlays: List<Text>)
+  | max_overlays(Size)
+  | node(NodePath)
+  | overlay(name: Text)
+  | needs(overlays: List<Text>)
+  | excludes(overlays: List<Text>)
+  | add(NodePath)
+  | patch(NodePath)
+  | delete(PathBelowRoot)
+  | property(Property)
+
+pub data BadLine { message: Text }
+
+const name_punctuation = ascii_set("_-.,+@#?")
+
+// Returns none for a line that's blank, or only a comment.
+pub fn parse(line: [u8]) -> Statement? {
+  whole = line.utf8() else fail BadLine { message: "the line isn't UTF-8" }
+  text = without_comment(whole).trim()
+  if text.cut('=') is (name, some(value)) { return :property(property(name.trim(), value.trim())) }
+
+  words = text.words().list()
+  keyword = try words.first()
+  operands = words[1..]
+  match keyword {
+    "board" => :board(checked_name(only(operands, keyword)))
+    "allow" => :allow(names(operands, keyword))
+    "max-overlays" => :max_overlays(count(only(operands, keyword)))
+    "node" => :node(path(only(operands, keyword)))
+    "overlay" => :overlay(checked_name(only(operands, keyword)))
+    "needs" => :needs(names(operands, keyword))
+    "excludes" => :excludes(names(operands, keyword))
+    "add" => :add(path(only(operands, keyword)))
+    "patch" => :patch(path(only(operands, keyword)))
+    "delete" => :delete(path_below_root(only(operands, keyword)))
+    else => fail BadLine { message: "`{keyword}` isn't a keyword, and the line has no `=`" }
+  }
+}
+
+// A comment begins with `//` at the start of a word, outside double quotes.
+fn without_comment(line: Str) -> Str {
+  var is_quoted = false, is_escaped = false
+  for at, byte in line.bytes {
+    if is_escaped {
+      is_escaped = false
+    } else if byte == '"' {
+      is_quoted = not is_quoted
+    } else if is_quoted {
+      is_escaped = byte == '\\'
+    } else if line.bytes[at..].starts_with("//") and (at == 0 or line[at - 1].is_space()) {
+      return line[..at]
+    }
+  }
+
+  if is_quoted { fail BadLine { message: "a quote isn't closed" } }
+  line
+}
+
+fn property(name: Str, value: Str) -> Property {
+  if value.is_empty() { fail BadLine { message: "expected a value after `=`" } }
+
+  // Verdicts quote values, and mustn't be able to drive a terminal or forge a line.
+  if value.chars.any(char => char != '\t' and char.is_unsafe_to_print()) {
+    fail BadLine { message: "the value has a control character" }
+  }
+
+  Property { name: checked_name(name), value }
+}
+
+fn only(operands: [Str], keyword: Str) -> Text {
+  [operand] = operands else fail BadLine { message: "expected one word after `{keyword}`" }
+  operand
+}
+
+fn names(operands: [Str], keyword: Str) -> List<Text> {
+  if operands.is_empty() {
+    fail BadLine { message: "expected a name after `{keyword}`" }
+  }
+
+  operands.map(checked_name)
+}
+
+fn checked_name(word: Str) -> Text {
+  if word.is_empty() { fail BadLine { message: "a name is missing" } }
+  if not word.bytes.all(byte => byte.is_letter() or byte.is_digit() or name_punctuation.has(byte)) {
+    fail BadLine { message: "`{word}` isn't a name: use ASCII letters, digits and _-.,+@#?" }
+  }
+
+  word
+}
+
+fn count(word: Str) -> Size {
+  if word.parse_digits(10) is some(number) and Size.of(number) is some(size) { return size }
+  fail BadLine { message: "`{word}` isn't a number of overlays" }
+}
+
+fn path(word: Str) -> NodePath {
+  below_root = word.strip_prefix("/") else fail BadLine { message: "a path has to begin with `/`" }
+  if below_root.is_empty() { [] } else { below_root.split('/').map(checked_name) }
+}
+
+fn path_below_root(word: Str) -> PathBelowRoot {
+  PathBelowRoot.of(path(word)) else fail BadLine { message: "the root can't be deleted" }
+}

@@ -1,0 +1,42 @@
+test parse {
+  ""                           => none
+  "  // a = \"comment"         => none
+  "board sparrow-2 // the new" => :board("sparrow-2")
+  "\tallow  sensor display"    => :allow(["sensor", "display"])
+  "max-overlays 0"             => :max_overlays(0)
+  "node /"                     => :node([])
+  "overlay sensor"             => :overlay("sensor")
+  "needs header"               => :needs(["header"])
+  "excludes radio modem"       => :excludes(["radio", "modem"])
+  "add /soc/i2c@7e80"          => :add(["soc", "i2c@7e80"])
+  "patch /soc"                 => :patch(["soc"])
+  "delete /soc"                => :delete(["soc"])
+  "#size-cells=<0>"            => :property(Property { name: "#size-cells", value: "<0>" })
+  "board = a=b  c // why"      => :property(Property { name: "board", value: "a=b  c" })
+  "url = tftp://boot"          => :property(Property { name: "url", value: "tftp://boot" })
+  `label = "é \" // b" // c`   => :property(Property { name: "label", value: `"é \" // b"` })
+}
+
+fn refusal(line: [u8]) -> Text? {
+  _ = parse(line) catch BadLine(bad) { return bad.message }
+  none
+}
+
+test refusal {
+  [0xff]                              => "the line isn't UTF-8"
+  "status"                            => "`status` isn't a keyword, and the line has no `=`"
+  "board"                             => "expected one word after `board`"
+  "patch /a /b"                       => "expected one word after `patch`"
+  "allow"                             => "expected a name after `allow`"
+  "overlay a:b"                       => "`a:b` isn't a name: use ASCII letters, digits and _-.,+@#?"
+  "max-overlays -1"                   => "`-1` isn't a number of overlays"
+  "max-overlays 99999999999999999999" => "`99999999999999999999` isn't a number of overlays"
+  "node soc"                          => "a path has to begin with `/`"
+  "node /soc/"                        => "a name is missing"
+  "node /soc//i2c"                    => "a name is missing"
+  "delete /"                          => "the root can't be deleted"
+  "= 1"                               => "a name is missing"
+  "status = // none"                  => "expected a value after `=`"
+  "label = \"open"                    => "a quote isn't closed"
+  "label = a\rb"                      => "the value has a control character"
+}
