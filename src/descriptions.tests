@@ -1,0 +1,61 @@
+fn at(name: Str, line: Int) -> Mention { Mention { name, at: Location { file: "in", line } } }
+
+test "statements go to the board or overlay above them" {
+  text = """
+    board sparrow
+      allow sensor
+      allow radio
+      max-overlays 1
+      node /soc
+        status = off
+
+    overlay sensor
+      needs radio
+      excludes modem
+      patch /soc
+        // Comments don't end a block.
+        status = on
+      add /soc/sensor
+        status = on
+      delete /leds
+    """
+  on: List<Property> = [Property { name: "status", value: "on" }]
+  [:board(board), :overlay(overlay)] = read("in", text) else panic("expected one of each")
+  expect board == BoardDescription {
+    title: at("sparrow", 1),
+    allowed: [at("sensor", 2), at("radio", 3)],
+    max_overlays: 1,
+    nodes: Map.of_pairs([(["soc"], [Property { name: "status", value: "off" }])]),
+  }
+
+  expect overlay == OverlayDescription {
+    title: at("sensor", 8),
+    needs: [at("radio", 9)],
+    excludes: [at("modem", 10)],
+    changes: [:patch(["soc"], on), :add(["soc", "sensor"], on), :delete(["leds"])],
+  }
+}
+
+test "a file saved on Windows reads the same" {
+  expect read("in", "\u{feff}board a\r\nnode /\r\nx = 1\r\n")
+    == read("in", "board a\nnode /\nx = 1")
+}
+
+fn mistake(text: Str) -> Text? {
+  _ = read("in", text) catch Mistake(found) { return "{found.at.line}: {found.message}" }
+  none
+}
+
+test mistake {
+  "\n\nboard"                               => "3: expected one word after `board`"
+  "node /a"                                 => "1: expected `board` or `overlay` first"
+  "board a\nx = 1"                          => "2: a property has to follow `node`, `add` or `patch`"
+  "board a\nnode /a\nboard b\nx = 1"        => "4: a property has to follow `node`, `add` or `patch`"
+  "overlay a\nadd /a\ndelete /b\nx = 1"     => "4: a property has to follow `node`, `add` or `patch`"
+  "overlay a\nadd /a\nx = 1\nx = 1"         => "4: `x` is set twice"
+  "board a\nnode /a\nnode /a"               => "3: /a is declared twice"
+  "board a\nnode /a/b"                      => "2: /a has to be declared first"
+  "board a\nmax-overlays 1\nmax-overlays 2" => "3: `max-overlays` is given twice"
+  "board a\npatch /a"                       => "2: a board takes `allow`, `max-overlays` and `node`"
+  "overlay a\nnode /a"                      => "2: an overlay takes `needs`, `excludes`, `add`, `patch` and `delete`"
+}
