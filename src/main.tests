@@ -1,5 +1,6 @@
 // These tests run the real main on a simulated machine.
 import server/scenarios { CommandResult, run_command, start_command, write_file }
+import ./model { World }
 
 const example_boards: [u8] = embed "../example/boards.txt"
 const example_overlays: [u8] = embed "../example/overlays.txt"
@@ -75,5 +76,14 @@ test "lost output isn't taken for a verdict" with scenarios {
     process = start_command("boards overlays")
     process.close_output()
     expect process.wait_for_exit(1m) == 3
+  })
+}
+
+test "the verdicts are the plain model's" (world: World) with scenarios {
+  expected = world.report()
+  with_tool(() => {
+    result = run_on(world.description())
+    expect result.stdout == expected
+    expect result.exit_code == if expected.contains("conflict") { 1 } else { 0 }
   })
 }
