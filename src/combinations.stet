@@ -10,6 +10,10 @@ pub data Choice { overlay: Frozen<Overlay>, needs: List<Size> = [], excludes: Li
 // A position in the list of boards, and rising positions in that board's choices.
 pub data Combination { board: Size, picks: List<Size> }
 
+pub fn Combination.prefix(self, size: Size) -> Combination {
+  Combination { board: @board, picks: @picks[..size] }
+}
+
 // Combinations come board by board, and then in the dictionary order of their picks. So each one is
 // followed at once by all that begin with it.
 pub fn first(boards: [Board]) -> Combination? {

@@ -1,0 +1,32 @@
+// The partly applied trees that the workers share.
+import ./combinations { Combination }
+import ./overlays { Tree }
+
+pub locked port Prefixes = PrefixTable { get, publish }
+
+// Each key is a combination that applied cleanly, and its value is the tree that it gave.
+pub type PrefixTable { trees: Map<Combination, Frozen<Tree>> = Map() }
+
+pub fn PrefixTable.new() -> PrefixTable { PrefixTable {} }
+
+fn PrefixTable.get(self, prefix: Combination) -> Frozen<Tree>? { @trees.get(prefix) }
+
+// Two workers may finish the same prefix, and then the first one's tree stays.
+fn PrefixTable.publish(edit self, take prefix: Combination, take tree: Frozen<Tree>) {
+  if not @trees.has(prefix) { @trees[prefix] = tree }
+}
+
+// A board's tree after the first `applied` overlays of some combination.
+pub data Start { applied: Size, tree: Frozen<Tree> }
+
+// Returns the longest prefix of `combination` that's in the table. It holds the table throughout,
+// or it could pass over a long prefix and then find a shorter one that was published later.
+pub fn longest(combination: Combination) -> Start? {
+  atomic Prefixes {
+    for applied in reverse 1..combination.picks.size + 1 {
+      if Prefixes.get(combination.prefix(applied)) is some(tree) { return Start { applied, tree } }
+    }
+  }
+
+  none
+}
