@@ -14,6 +14,36 @@ pub fn Combination.prefix(self, size: Size) -> Combination {
   Combination { board: @board, picks: @picks[..size] }
 }
 
+// Returns whether no combination from `next` on can begin with this one.
+pub fn Combination.is_passed_at(self, next: Combination) -> Bool {
+  if @board != next.board { return @board < next.board }
+  @picks[..] < next.picks.first_items(@picks.size)
+}
+
+// Returns whether a longer combination might begin with these picks.
+pub fn Board.has_room_after(self, picks: [Size]) -> Bool {
+  picks.size < @max_overlays and next_position(picks) < @choices.size
+}
+
+// Hands out each permitted combination once, in order.
+pub type Cursor { upcoming: Combination? }
+
+pub fn Cursor.new(boards: [Board]) -> Cursor { Cursor { upcoming: first(boards) } }
+
+// Returns the next `limit` combinations, or as many as are left, or none if that's none.
+pub fn Cursor.next_batch(edit self, boards: [Board], limit: Size) -> List<Combination>? {
+  require limit > 0
+
+  var batch = List<Combination>()
+  while batch.size < limit {
+    current = @upcoming.take() else break
+    @upcoming = after(boards, current)
+    batch.push(current)
+  }
+
+  if batch.is_empty() { none } else { batch }
+}
+
 // Combinations come board by board, and then in the dictionary order of their picks. So each one is
 // followed at once by all that begin with it.
 pub fn first(boards: [Board]) -> Combination? {

@@ -1,8 +1,9 @@
-// overlay-check FILE...
+// overlay-check [--jobs N] FILE...
 //
 // Exits with 0 if every combination is clean, 1 if any conflicts, 2 for a wrong command line or
 // input, and 3 if output was lost.
 import cli
+import cores
 import io
 import system
 import ./catalog
@@ -13,11 +14,13 @@ import ./descriptions { Description, Mistake }
 // Checks every permitted combination of a board and its overlays, and prints a verdict for each.
 data Options {
   files: Files,  // descriptions of boards and overlays
+  jobs: Jobs?,   // use at most N workers, and not one for each core
 }
 
+type Jobs = Int where it >= 1
 type Files = List<cli.File> where not it.is_empty()
 
-Options is cli.Cli { files as "FILE" }
+Options is cli.Cli { files as "FILE", jobs as "-j --jobs N" }
 
 fn load(files: [cli.File]) -> List<Board> {
   var all = List<Description>()
@@ -35,6 +38,7 @@ fn report(exit_code: u8, message: Str) -> u8 {
 
 fn main() -> u8 {
   options = cli.read<Options>("overlay-check") catch e { return cli.report(e) }
+  if options.jobs is some(jobs) { cores.at_most(jobs) }
   boards = load(options.files) catch e {
     return match e {
       Mistake(mistake) => report(2, "{mistake.at.file}:{mistake.at.line}: {mistake.message}")

@@ -36,11 +36,12 @@ test "the example has each kind of verdict, whichever file comes first" with sce
 
     """
   with_tool(() => {
-    expect run_command(each("boards overlays", "overlays boards")) == CommandResult {
-      exit_code: 1,
-      stdout,
-      stderr: "overlay-check: 9 combinations, 3 conflicts\n",
-    }
+    expect run_command(each("boards overlays", "overlays boards", "--jobs 1 boards overlays"))
+      == CommandResult {
+        exit_code: 1,
+        stdout,
+        stderr: "overlay-check: 9 combinations, 3 conflicts\n",
+      }
   })
 }
 
@@ -59,6 +60,7 @@ test "wrong input gets no verdicts" with scenarios {
     expect run_command("boards") == refused("boards:2: `sensor` isn't an overlay in these files")
     expect run_command("overlays") == refused("these files describe no board")
     expect run_on("board a\nnode a") == refused("in:2: a path has to begin with `/`")
+    expect run_command("--jobs 0 boards overlays").exit_code == 2
     expect run_command("").exit_code == 2
     expect run_command("--help").stdout.contains("usage")
   })

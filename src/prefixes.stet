@@ -2,7 +2,7 @@
 import ./combinations { Combination }
 import ./overlays { Tree }
 
-pub locked port Prefixes = PrefixTable { get, publish }
+pub locked port Prefixes = PrefixTable { get, publish, forget_passed }
 
 // Each key is a combination that applied cleanly, and its value is the tree that it gave.
 pub type PrefixTable { trees: Map<Combination, Frozen<Tree>> = Map() }
@@ -14,6 +14,11 @@ fn PrefixTable.get(self, prefix: Combination) -> Frozen<Tree>? { @trees.get(pref
 // Two workers may finish the same prefix, and then the first one's tree stays.
 fn PrefixTable.publish(edit self, take prefix: Combination, take tree: Frozen<Tree>) {
   if not @trees.has(prefix) { @trees[prefix] = tree }
+}
+
+// Drops the trees that are no use from `next` on, so that the table doesn't grow with the run.
+fn PrefixTable.forget_passed(edit self, next: Combination) {
+  @trees.retain((prefix, _) => not prefix.is_passed_at(next))
 }
 
 // A board's tree after the first `applied` overlays of some combination.

@@ -32,6 +32,16 @@ test "the longest prefix is found, across a gap, and only on its own board" {
   }
 }
 
+test "a tree is forgotten only once no later combination can begin with it" {
+  var table = PrefixTable.new()
+  for chain in Chain.all { table.publish(chain.combination(), marked(0)) }
+  table.forget_passed(Combination { board: 0, picks: [0, 2, 3] })
+  expect Chain.all.filter(chain => table.get(chain.combination()) is not none)
+    == [:short, :fork, :elsewhere]
+  table.forget_passed(Combination { board: 1, picks: [] })
+  expect table.trees.keys() == [Chain.elsewhere.combination()]
+}
+
 type Request = find(Chain) | publish(Chain, mark: u8)
 type Requests = List<Request> where it.size <= 4
 type Answer = found(Start?) | done
