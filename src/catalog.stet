@@ -1,8 +1,8 @@
 // Joins the descriptions from all the files into boards that are ready to check.
 import ./combinations { Board, Choice }
 import ./descriptions { BoardDescription, Description, Mention, Mistake, OverlayDescription }
-import ./overlays { Overlay, Tree }
-import ./tree { Node, Setting }
+import ./overlays { Overlay }
+import ./tree { Setting, Tree }
 
 data Entry { overlay: Frozen<Overlay>, needs: List<Mention>, excludes: List<Mention> }
 
@@ -77,13 +77,13 @@ fn link_board(board: BoardDescription, entries: Map<Text, Entry>) -> Board {
 }
 
 fn bare_tree(board: BoardDescription) -> Tree {
-  var root = Node.empty()
+  var bare = Tree.new(board.title.name)
   for path, properties in board.nodes {
     settings = Map.of(properties, property => (property.name, Setting { value: property.value }))
-    root.put(path, Frozen.of(settings))
+    bare.put(path, settings)
   }
 
-  Tree { root }
+  bare
 }
 
 fn mistake(subject: Mention, complaint: Str) -> Mistake {

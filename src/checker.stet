@@ -54,7 +54,7 @@ fn check(boards: [Board], combination: Combination) -> Verdict {
   start = prefixes.longest(combination) else Start { applied: 0, tree: board.bare }
   var tree = start.tree
   for applied in start.applied..combination.picks.size {
-    match tree.with_overlay(board.choices[combination.picks[applied]].overlay.value) {
+    match board.choices[combination.picks[applied]].overlay.applied_to(tree) {
       :applied(next) => tree = next
       :conflict(conflict) => return Verdict { combination, conflict }
     }

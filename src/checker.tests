@@ -31,7 +31,7 @@ test "a prefix that conflicts isn't stored, in whole or in part" {
     expect check(boards, picking([0, 2, 3])).conflict is not none
     expect prefixes.longest(picking([0, 2, 3])) is some(start)
       and start.applied == 1
-      and not start.tree.root.has(["half"])
+      and start.tree.find(["half"]) is :absent
   }
 }
 

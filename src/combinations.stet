@@ -1,5 +1,6 @@
 // The sets of overlays that each board permits, and the order in which they're listed.
-import ./overlays { Overlay, Tree }
+import ./overlays { Overlay }
+import ./tree { Tree }
 
 pub data Board { name: Text, bare: Frozen<Tree>, choices: List<Choice>, max_overlays: Size }
 

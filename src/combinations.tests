@@ -1,11 +1,9 @@
-import ./tree { Node }
-
 fn choice(needs: List<Size> = [], excludes: List<Size> = []) -> Choice {
   Choice { overlay: Frozen.of(Overlay { name: "any", changes: [] }), needs, excludes }
 }
 
 fn board(take choices: List<Choice>, max_overlays: Size = 9) -> Board {
-  Board { name: "any", bare: Frozen.of(Tree { root: Node.empty() }), choices, max_overlays }
+  Board { name: "any", bare: Frozen.of(Tree.new("any")), choices, max_overlays }
 }
 
 // Writes each combination as its board, a colon and its picks.

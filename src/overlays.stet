@@ -1,5 +1,5 @@
 // What an overlay does to a tree, and when it conflicts with the ones before it.
-import ./tree { Node, NodePath, Properties, Setting }
+import ./tree { NodePath, Properties, Setting, Tree }
 
 pub data Overlay { name: Text, changes: List<Change> }
 
@@ -19,66 +19,43 @@ pub type Cause =
   | already_set(earlier: Setting, wanted: Text)
   | missing_node(needed: NodePath, deleted_by: Text?)
 
-// A board, with some overlays applied. The deletions are kept, oldest first, to say whose fault a
-// missing node is.
-pub data Tree { root: Node, deletions: List<Frozen<Deletion>> = [] }
-
-pub data Deletion { overlay: Text, path: NodePath, removed: Frozen<Node> }
-
 pub type Outcome = applied(Frozen<Tree>) | conflict(Conflict)
 
-// Returns the tree with the whole overlay applied, or else the overlay's first conflict.
-pub fn Tree.with_overlay(self, overlay: Overlay) -> Outcome {
-  var next = copy self
-  for change in overlay.changes {
-    next.apply(change, overlay.name) catch conflict { return :conflict(conflict) }
+// Returns `below` with the whole overlay applied, or else the overlay's first conflict.
+pub fn Overlay.applied_to(self, below: Frozen<Tree>) -> Outcome {
+  var next = Tree.above(below, @name)
+  for change in @changes {
+    apply(edit next, change) catch conflict { return :conflict(conflict) }
   }
 
   :applied(Frozen.of(next))
 }
 
-fn Tree.apply(edit self, change: Change, overlay: Str) {
+fn apply(edit next: Tree, change: Change) {
   match change {
-    :add(path, properties) => {
-      @expect_node(tree.parent(path), path, properties, overlay)
-      @set_all(path, properties, overlay)
-    }
-    :patch(path, properties) => {
-      @expect_node(path, path, properties, overlay)
-      @set_all(path, properties, overlay)
-    }
-    :delete(path) => if @root.remove(path) is some(removed) {
-      @deletions.push(Frozen.of(Deletion { overlay, path, removed }))
-    }
+    :add(path, properties) => write(edit next, path, properties, needed: tree.parent(path))
+    :patch(path, properties) => write(edit next, path, properties, needed: path)
+    :delete(path) => next.remove(path)
   }
 }
 
-// Fails unless there's a node at `needed`, which `overlay` needs to set `properties` at `path`.
-fn Tree.expect_node(self, needed: [Text], path: [Text], properties: [Property], overlay: Str) {
-  if @root.has(needed) { return }
-  deletion = @deletions.last_where(deletion => deletion.took(needed))
-  fail Conflict {
-    overlay,
-    path,
-    property: properties.first()?.name,
-    cause: :missing_node(needed, deletion?.overlay),
+// Sets the properties of the node at `path`, as long as there's a node at `needed`.
+fn write(edit next: Tree, path: [Text], properties: [Property], needed: [Text]) {
+  found = next.find(needed)
+  if found is not :present(_) {
+    cause = Cause.missing_node(needed, if found is :deleted(by) { by } else { none })
+    fail Conflict { overlay: next.author, path, property: properties.first()?.name, cause }
   }
-}
 
-fn Deletion.took(self, path: [Text]) -> Bool {
-  path.size >= @path.size and path[..@path.size] == @path and @removed.has(path[@path.size..])
-}
-
-fn Tree.set_all(edit self, path: [Text], properties: [Property], overlay: Str) {
-  var settings = if @root.properties_at(path) is some(had) { had.into_owned() } else { Map() }
+  var settings: Properties = if next.properties_at(path) is some(had) { had } else { Map() }
   for property in properties {
-    if set(edit settings, property, overlay) is some(earlier) {
+    if set(edit settings, property, next.author) is some(earlier) {
       cause = Cause.already_set(earlier, property.value)
-      fail Conflict { overlay, path, property: property.name, cause }
+      fail Conflict { overlay: next.author, path, property: property.name, cause }
     }
   }
 
-  @root.put(path, Frozen.of(settings))
+  next.put(path, settings)
 }
 
 // Sets a property, unless an overlay has given it another value, and then returns that setting.

@@ -3,10 +3,10 @@ const chip: NodePath = ["bus", "chip"]
 
 // A board with /bus, whose clock is "slow", and /bus/chip.
 fn board() -> Tree {
-  var root = Node.empty()
-  root.put(bus, Frozen.of(Map.of_pairs([("clock", Setting { value: "slow" })])))
-  root.put(chip, Frozen.of(Map.of_pairs([("address", Setting { value: "7" })])))
-  Tree { root }
+  var tree = Tree.new("board")
+  tree.put(bus, Map.of_pairs([("clock", Setting { value: "slow" })]))
+  tree.put(chip, Map.of_pairs([("address", Setting { value: "7" })]))
+  tree
 }
 
 fn clock(value: Str) -> List<Property> { [Property { name: "clock", value }] }
@@ -15,7 +15,8 @@ fn clock(value: Str) -> List<Property> { [Property { name: "clock", value }] }
 fn applying(changes: [Change]) -> Tree {
   var current = board()
   for index, change in changes {
-    match current.with_overlay(Overlay { name: "o{index}", changes: [change] }) {
+    overlay = Overlay { name: "o{index}", changes: [change] }
+    match overlay.applied_to(Frozen.of(current)) {
       :applied(next) => current = next.value
       :conflict(conflict) => fail conflict
     }
@@ -25,7 +26,7 @@ fn applying(changes: [Change]) -> Tree {
 }
 
 fn Tree.clock_at(self, path: [Text]) -> Setting? {
-  properties = try @root.properties_at(path)
+  properties = try @properties_at(path)
   properties.get("clock")
 }
 
@@ -50,8 +51,8 @@ test "a different value conflicts with every overlay that set the first, even to
 
 test "a deleted node comes back empty, without the board's properties or an overlay's" {
   result = applying([:patch(bus, clock("fast")), :delete(bus), :add(bus, [])])
-  expect result.root.properties_at(bus) is some(properties) and properties.is_empty()
-  expect not result.root.has(chip)
+  expect result.properties_at(bus) is some(properties) and properties.is_empty()
+  expect result.properties_at(chip) is none
 }
 
 test "deleting a missing node is no conflict" {

@@ -1,6 +1,6 @@
 // The partly applied trees that the workers share.
 import ./combinations { Combination }
-import ./overlays { Tree }
+import ./tree { Tree }
 
 pub locked port Prefixes = PrefixTable { get, publish, forget_passed }
 

@@ -1,6 +1,5 @@
 import concurrency_check { Call, Timing }
 import cores
-import ./tree { Node }
 
 // These overlap, so that one is often a prefix of another.
 table Chain | board: Size | picks: [Size] {
@@ -14,11 +13,7 @@ table Chain | board: Size | picks: [Size] {
 fn Chain.combination(self) -> Combination { Combination { board: @board, picks: @picks } }
 
 // A tree that can be told from others by its mark.
-fn marked(mark: Int) -> Frozen<Tree> {
-  var root = Node.empty()
-  root.put(["{mark}"], Frozen.of(Map()))
-  Frozen.of(Tree { root })
-}
+fn marked(mark: Int) -> Frozen<Tree> { Frozen.of(Tree.new("{mark}")) }
 
 test "the longest prefix is found, across a gap, and only on its own board" {
   with Prefixes = PrefixTable.new() {

@@ -1,7 +1,7 @@
-// A hardware description: a tree of named nodes, each with properties.
+// A hardware description: nodes, named by their paths, each with properties.
 //
-// Copies of a tree share their nodes, and an edit copies only the nodes on the path that it
-// changes. So it's cheap to start many combinations from one tree, and none can affect another.
+// A tree is a stack of layers, with the board at the bottom and a layer for each overlay. Only the
+// top one can be edited, so starting from a stored tree copies nothing, and can't change it.
 
 // The names on the way from the root to a node. The root's path is empty.
 pub type NodePath = List<Text>
@@ -11,41 +11,59 @@ pub data Setting { value: Text, set_by: List<Text> = [] }
 
 pub type Properties = Map<Text, Setting>
 
-pub type Node {
-  properties: Frozen<Properties> = Frozen.of(Map()),
-  children: Map<Text, Frozen<Node>> = Map(),
+// `nodes` has each node that this layer wrote, or none if it then deleted that node. `deleted` has
+// the paths at and beneath which the lower layers no longer show.
+pub type Tree {
+  pub readonly author: Text,
+  below: Frozen<Tree>?,
+  nodes: Map<NodePath, Properties?> = Map(),
+  deleted: List<NodePath> = [],
 }
 
-pub fn Node.empty() -> Node { Node {} }
+// A node that's `absent` has never been there.
+pub type Lookup = present(read Properties) | deleted(by: Str) | absent
 
-// Returns the properties of the node at `path`, or none if there's no such node.
-pub fn Node.properties_at(self, path: [Text]) -> Frozen<Properties>? {
-  if path.is_empty() { return @properties }
-  child = try @children.get(path[0])
-  child.properties_at(path[1..])
+// Returns a tree that has only a root.
+pub fn Tree.new(author: Str) -> Tree {
+  var tree = Tree { author, below: none }
+  tree.put([], Map())
+  tree
 }
 
-pub fn Node.has(self, path: [Text]) -> Bool { @properties_at(path) is not none }
+// Returns a tree with the same contents as `below`, for `author` to change.
+pub fn Tree.above(take below: Frozen<Tree>, author: Str) -> Tree { Tree { author, below } }
 
-// Gives the node at `path` these properties in place of its own, and creates it if it's missing.
-pub fn Node.put(edit self, path: [Text], take properties: Frozen<Properties>) {
-  if path.is_empty() {
-    @properties = properties
-    return
+pub fn Tree.find(self, path: [Text]) -> Lookup {
+  if @nodes.get(path) is some(written) {
+    return if written is some(properties) { :present(properties) } else { :deleted(@author) }
   }
 
-  edit child = @children.get_or_insert_by(path[0], () => Frozen.of(Node {}))
-  child.edit_value(node => node.put(path[1..], properties))
+  below = @below else return :absent
+  found = below.find(path)
+  if found is :present(_) and @deleted.any(top => is_within(path, top)) { return :deleted(@author) }
+  found
 }
 
-// Removes the node at `path` with all that's beneath it, and returns it if it was there.
-pub fn Node.remove(edit self, path: [Text]) -> Frozen<Node>? {
-  require not path.is_empty()
-
-  if path.size == 1 { return @children.swap_remove(path[0]) }
-  edit child = try @children.get(path[0])
-  child.edit_value(node => node.remove(path[1..]))
+// Returns the properties of the node at `path`, or none if there's no such node.
+pub fn Tree.properties_at(self, path: [Text]) -> read Properties? {
+  if @find(path) is :present(properties) { properties } else { none }
 }
+
+// Gives the node at `path` these properties in place of its own, and creates it if it's missing.
+pub fn Tree.put(edit self, path: [Text], take properties: Properties) {
+  @nodes[path] = some(properties)
+}
+
+// Removes the node at `top`, with all that's beneath it.
+pub fn Tree.remove(edit self, top: [Text]) {
+  for path, edit written in @nodes {
+    if is_within(path, top) { written = none }
+  }
+
+  @deleted.push(top)
+}
+
+fn is_within(path: [Text], top: [Text]) -> Bool { path.first_items(top.size) == top }
 
 // The root counts as its own parent.
 pub fn parent(path: [Text]) -> [Text] {

@@ -1,45 +1,50 @@
-fn status(value: Str) -> Frozen<Properties> {
-  Frozen.of(Map.of_pairs([("status", Setting { value })]))
+fn status(value: Str) -> Properties { Map.of_pairs([("status", Setting { value })]) }
+
+fn board() -> Tree {
+  var tree = Tree.new("board")
+  tree.put(["soc"], status("soc"))
+  tree.put(["soc", "i2c"], status("i2c"))
+  tree.put(["soc", "i2c", "sensor"], status("sensor"))
+  tree.put(["soc", "i2c1"], status("i2c1"))
+  tree
 }
 
-fn sample() -> Node {
-  var root = Node.empty()
-  root.put(["soc"], status("soc"))
-  root.put(["soc", "i2c"], status("i2c"))
-  root.put(["soc", "i2c", "sensor"], status("sensor"))
-  root.put(["soc", "i2c1"], status("i2c1"))
-  root
+// The same nodes, either in the top layer or below it.
+fn sample() -> Tree {
+  if each(true, false) { board() } else { Tree.above(Frozen.of(board()), "overlay") }
 }
+
+fn Tree.status_at(self, path: [Text]) -> Text? { (try @properties_at(path))["status"].value }
 
 test "new properties leave a node's children in place" {
-  var root = sample()
-  root.put(["soc", "i2c"], status("off"))
-  expect root.properties_at(["soc", "i2c"]) == status("off")
-  expect root.properties_at(["soc", "i2c", "sensor"]) == status("sensor")
+  var tree = sample()
+  tree.put(["soc", "i2c"], status("off"))
+  expect tree.status_at(["soc", "i2c"]) == "off"
+  expect tree.status_at(["soc", "i2c", "sensor"]) == "sensor"
 }
 
 test "removing a node takes what's beneath it, but not a sibling whose name starts the same" {
-  var root = sample()
-  removed = root.remove(["soc", "i2c"])
-  expect removed is some(node) and node.properties_at(["sensor"]) == status("sensor")
-  expect not root.has(["soc", "i2c"]) and not root.has(["soc", "i2c", "sensor"])
-  expect root.properties_at(["soc"]) == status("soc")
-  expect root.properties_at(["soc", "i2c1"]) == status("i2c1")
+  var tree = sample()
+  tree.remove(["soc", "i2c"])
+  expect tree.find(["soc", "i2c"]) == :deleted(tree.author)
+  expect tree.find(["soc", "i2c", "sensor"]) == :deleted(tree.author)
+  expect tree.status_at(["soc"]) == "soc" and tree.status_at(["soc", "i2c1"]) == "i2c1"
 }
 
 test "removing a missing node changes nothing" {
-  var root = sample()
-  expect root.remove(["soc", "spi"]) is none
-  expect root.remove(["leds", "red"]) is none
-  expect root == sample()
+  var tree = sample()
+  tree.remove(["soc", "spi"])
+  tree.remove(["leds", "red"])
+  expect tree.find(["soc", "spi"]) == :absent and tree.find(["leds"]) == :absent
+  expect board().nodes.keys().all(path => tree.find(path) == board().find(path))
 }
 
-test "editing a copy leaves the original alone" {
-  original = sample()
-  var edited = copy original
+test "editing a layer leaves the tree below it alone" {
+  original = Frozen.of(board())
+  var edited = Tree.above(original, "overlay")
   edited.put(["soc", "i2c", "sensor"], status("off"))
-  _ = edited.remove(["soc", "i2c1"])
-  expect edited != original and original == sample()
+  edited.remove(["soc", "i2c1"])
+  expect edited.status_at(["soc", "i2c", "sensor"]) == "off" and original.value == board()
 }
 
 expect path_text([]) == "/"
