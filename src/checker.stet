@@ -2,8 +2,8 @@
 import cores
 import io
 import ./combinations { Board, Combination, Cursor }
-import ./prefixes { PrefixTable, Prefixes, Start }
-import ./verdicts { Verdict }
+import ./prefixes { PrefixTable, Prefixes }
+import ./worker { Worker }
 
 // Neighbors have the most in common, so a worker takes a run of them.
 const usual_batch_size = 128
@@ -36,33 +36,14 @@ pub fn check_all(boards: [Board], batch_size: Size = usual_batch_size) -> Totals
 }
 
 fn check_batch(boards: [Board], batch: [Combination]) -> BatchReport {
-  var report = BatchReport { last: batch[batch.size - 1] }
+  last = batch[batch.size - 1]
+  var worker = Worker.new(last), report = BatchReport { last }
   for combination in batch {
-    verdict = check(boards, combination)
+    verdict = worker.check(boards, combination)
     report.lines.add(verdict.line(boards))
     report.totals.combinations += 1
     if verdict.conflict is not none { report.totals.conflicts += 1 }
   }
 
   report
-}
-
-// Starts from the longest prefix that any worker has finished, and publishes each longer one that
-// another combination could start from.
-fn check(boards: [Board], combination: Combination) -> Verdict {
-  board = boards[combination.board]
-  start = prefixes.longest(combination) else Start { applied: 0, tree: board.bare }
-  var tree = start.tree
-  for applied in start.applied..combination.picks.size {
-    match board.choices[combination.picks[applied]].overlay.applied_to(tree) {
-      :applied(next) => tree = next
-      :conflict(conflict) => return Verdict { combination, conflict }
-    }
-
-    if board.has_room_after(combination.picks[..applied + 1]) {
-      Prefixes.publish(combination.prefix(applied + 1), tree)
-    }
-  }
-
-  Verdict { combination, conflict: none }
 }

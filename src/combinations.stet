@@ -15,15 +15,14 @@ pub fn Combination.prefix(self, size: Size) -> Combination {
   Combination { board: @board, picks: @picks[..size] }
 }
 
+pub fn Combination.begins_with(self, prefix: Combination) -> Bool {
+  @board == prefix.board and @picks.first_items(prefix.picks.size) == prefix.picks
+}
+
 // Returns whether no combination from `next` on can begin with this one.
 pub fn Combination.is_passed_at(self, next: Combination) -> Bool {
   if @board != next.board { return @board < next.board }
   @picks[..] < next.picks.first_items(@picks.size)
-}
-
-// Returns whether a longer combination might begin with these picks.
-pub fn Board.has_room_after(self, picks: [Size]) -> Bool {
-  picks.size < @max_overlays and next_position(picks) < @choices.size
 }
 
 // Hands out each permitted combination once, in order.

@@ -21,15 +21,16 @@ fn PrefixTable.forget_passed(edit self, next: Combination) {
   @trees.retain((prefix, _) => not prefix.is_passed_at(next))
 }
 
-// A board's tree after the first `applied` overlays of some combination.
-pub data Start { applied: Size, tree: Frozen<Tree> }
+// A prefix that applied cleanly, and the tree that it gave.
+pub data Stage { prefix: Combination, tree: Frozen<Tree> }
 
 // Returns the longest prefix of `combination` that's in the table. It holds the table throughout,
 // or it could pass over a long prefix and then find a shorter one that was published later.
-pub fn longest(combination: Combination) -> Start? {
+pub fn longest(combination: Combination) -> Stage? {
   atomic Prefixes {
-    for applied in reverse 1..combination.picks.size + 1 {
-      if Prefixes.get(combination.prefix(applied)) is some(tree) { return Start { applied, tree } }
+    for size in reverse 1..combination.picks.size + 1 {
+      prefix = combination.prefix(size)
+      if Prefixes.get(prefix) is some(tree) { return Stage { prefix, tree } }
     }
   }
 

@@ -21,8 +21,9 @@ test "the longest prefix is found, across a gap, and only on its own board" {
     Prefixes.publish(Chain.short.combination(), marked(1))
     Prefixes.publish(Chain.long.combination(), marked(3))
     expect longest(Combination { board: 0, picks: [0, 1, 2, 3] })
-      == Start { applied: 3, tree: marked(3) }
-    expect longest(Chain.middle.combination()) == Start { applied: 1, tree: marked(1) }
+      == Stage { prefix: Chain.long.combination(), tree: marked(3) }
+    expect longest(Chain.middle.combination())
+      == Stage { prefix: Chain.short.combination(), tree: marked(1) }
     expect longest(Chain.elsewhere.combination()) is none
   }
 }
@@ -39,7 +40,7 @@ test "a tree is forgotten only once no later combination can begin with it" {
 
 type Request = find(Chain) | publish(Chain, mark: u8)
 type Requests = List<Request> where it.size <= 4
-type Answer = found(Start?) | done
+type Answer = found(Stage?) | done
 
 fn answer(request: Request) -> Answer {
   match request {
@@ -59,8 +60,8 @@ fn fits(edit published: List<(Chain, u8)>, call: Call<Request, Answer>) -> Bool 
           and other.picks == chain.picks.first_items(other.picks.size)
       )
       best = usable.max_by(((other, _)) => other.picks.size)
-      call.result == :found(best.map(((other, mark)) => Start {
-        applied: other.picks.size,
+      call.result == :found(best.map(((other, mark)) => Stage {
+        prefix: other.combination(),
         tree: marked(mark),
       }))
     }

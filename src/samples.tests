@@ -1,0 +1,23 @@
+// Boards for the tests of several modules.
+import ./catalog
+import ./combinations { Board }
+import ./descriptions
+
+pub fn linked(text: Str) -> List<Board> { catalog.link(descriptions.read("in", text)) }
+
+// Overlay b changes something before it conflicts with a. With c between them, it doesn't conflict.
+pub const rivals = """
+  board x
+    allow a c b d
+  overlay a
+    add /bus
+      clock = 1
+  overlay b
+    add /half
+    add /bus
+      clock = 2
+  overlay c
+    delete /bus
+  overlay d
+    patch /half
+  """

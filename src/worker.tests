@@ -1,0 +1,68 @@
+import cores
+import ./model { World }
+import ./prefixes { PrefixTable }
+import ./samples { linked, rivals }
+
+fn picking(take picks: List<Size>) -> Combination { Combination { board: 0, picks } }
+
+// Checks a batch of one, which has only the table to start from.
+fn check_alone(boards: [Board], combination: Combination) -> Verdict {
+  var worker = Worker.new(combination)
+  worker.check(boards, combination)
+}
+
+test "a prefix that conflicts isn't stored, in whole or in part" {
+  boards = linked(rivals)
+  with Prefixes = PrefixTable.new() {
+    expect check_alone(boards, picking([0, 2, 3])).conflict is not none
+    expect prefixes.longest(picking([0, 2, 3])) is some(start)
+      and start.prefix == picking([0])
+      and start.tree.find(["half"]) is :absent
+  }
+}
+
+test "a stored prefix is used, and isn't applied again" {
+  boards = linked(rivals)
+  with Prefixes = PrefixTable.new() {
+    // This isn't the tree that a gives, so the verdict shows where the check began.
+    Prefixes.publish(picking([0]), boards[0].bare)
+    expect check_alone(boards, picking([0, 2])).conflict is none
+  }
+}
+
+type Turns = List<u8> where it.size <= 6
+
+test "workers that check combinations in any order get the model's verdicts" (
+  world: World,
+  a: Turns,
+  b: Turns,
+  c: Turns,
+) {
+  boards = linked(world.description())
+  var all = List<Combination>(), next = combinations.first(boards)
+  while next is some(combination) {
+    all.push(combination)
+    next = combinations.after(boards, combination)
+  }
+
+  with Prefixes = PrefixTable.new() {
+    results =
+      cores.map([a, b, c], turns => turns.map(turn => check_alone(boards, all[turn % all.size])))
+    for verdict in results.flatten() {
+      picks = verdict.combination.picks.map(pick => Int(pick))
+      expect verdict.line(boards) == world.line(verdict.combination.board, picks)
+    }
+  }
+}
+
+test "a batch leaves the next one the prefixes of its last combination, and no others" {
+  boards = linked(rivals)
+  with Prefixes = PrefixTable.new() {
+    var worker = Worker.new(picking([0, 2]))
+    for picks in [picking([0]), picking([0, 1]), picking([0, 1, 2]), picking([0, 2])] {
+      _ = worker.check(boards, picks)
+    }
+
+    expect prefixes.longest(picking([0, 1, 2]))?.prefix == picking([0])
+  }
+}
