@@ -21,8 +21,35 @@ pub type Cause =
 
 pub type Outcome = applied(Frozen<Tree>) | conflict(Conflict)
 
+spec fn setting_at(within: Tree, path: [Text], name: Str) -> Setting? {
+  if within.node(path) is some(properties) { properties.get(name) } else { none }
+}
+
+// If an overlay had set this property in `before`, it has the same value in `after`.
+spec fn is_respected(before: Tree, after: Tree, path: [Text], name: Str) -> Bool {
+  if setting_at(before, path, name) is some(was) and not was.set_by.is_empty() {
+    setting_at(after, path, name) is some(now)
+      and now.value == was.value
+      and not now.set_by.is_empty()
+  } else {
+    true
+  }
+}
+
+spec fn Change.deletes(self, path: [Text]) -> Bool {
+  self is :delete(top) and top.is_prefix_of(path)
+}
+
 // Returns `below` with the whole overlay applied, or else the overlay's first conflict.
 pub fn Overlay.applied_to(self, below: Frozen<Tree>) -> Outcome {
+  // An overlay that applies cleanly overwrites no earlier overlay's value, short of deleting it.
+  claim if result is :applied(after) {
+    every path: NodePath, name: Text {
+      @changes.any(change => change.deletes(path))
+        or is_respected(below.value, after.value, path, name)
+    }
+  }
+
   var next = Tree.above(below, @name)
   for change in @changes {
     apply(edit next, change) catch conflict { return :conflict(conflict) }
@@ -32,6 +59,21 @@ pub fn Overlay.applied_to(self, below: Frozen<Tree>) -> Outcome {
 }
 
 fn apply(edit next: Tree, change: Change) {
+  // A deletion always applies. It removes every property beneath the node, and no other.
+  claim if change is :delete(_) {
+    succeeds and every path: NodePath {
+      if change.deletes(path) {
+        next.node(path) is none
+      } else {
+        identical(next.node(path), (old next).node(path))
+      }
+    }
+  }
+
+  claim every path: NodePath, name: Text {
+    change.deletes(path) or is_respected(old next, next, path, name)
+  }
+
   match change {
     :add(path, properties) => write(edit next, path, properties, needed: tree.parent(path))
     :patch(path, properties) => write(edit next, path, properties, needed: path)
@@ -41,6 +83,15 @@ fn apply(edit next: Tree, change: Change) {
 
 // Sets the properties of the node at `path`, as long as there's a node at `needed`.
 fn write(edit next: Tree, path: [Text], properties: [Property], needed: [Text]) {
+  claim every other: NodePath, name: Text { is_respected(old next, next, other, name) }
+  claim if succeeds {
+    every property in properties {
+      setting_at(next, path, property.name) is some(now)
+        and now.value == property.value
+        and now.set_by.has(next.author)
+    }
+  }
+
   found = next.find(needed)
   if found is not :present(_) {
     cause = Cause.missing_node(needed, if found is :deleted(by) { by } else { none })
@@ -48,7 +99,21 @@ fn write(edit next: Tree, path: [Text], properties: [Property], needed: [Text]) 
   }
 
   var settings: Properties = if next.properties_at(path) is some(had) { had } else { Map() }
-  for property in properties {
+  spec before = settings
+  for done, property in properties {
+    invariant every name, was in before {
+      was.set_by.is_empty()
+        or (settings.get(name) is some(now)
+          and now.value == was.value
+          and not now.set_by.is_empty())
+    }
+
+    invariant every earlier in properties[..done] {
+      settings.get(earlier.name) is some(now)
+        and now.value == earlier.value
+        and now.set_by.has(next.author)
+    }
+
     if set(edit settings, property, next.author) is some(earlier) {
       cause = Cause.already_set(earlier, property.value)
       fail Conflict { overlay: next.author, path, property: property.name, cause }
@@ -60,6 +125,12 @@ fn write(edit next: Tree, path: [Text], properties: [Property], needed: [Text]) 
 
 // Sets a property, unless an overlay has given it another value, and then returns that setting.
 fn set(edit settings: Properties, property: Property, overlay: Str) -> Setting? {
+  // Only a real disagreement is refused.
+  claim (result is not none)
+    == ((old settings).get(property.name) is some(was)
+      and not was.set_by.is_empty()
+      and was.value != property.value)
+
   edit setting = settings.get_or_insert_by(property.name, () => Setting { value: "" })
   if setting.set_by.is_empty() {
     setting.value = property.value

@@ -23,6 +23,13 @@ pub type Tree {
 // A node that's `absent` has never been there.
 pub type Lookup = present(read Properties) | deleted(by: Str) | absent
 
+// What the layers add up to: the properties of the node at `path`, if there's one.
+pub spec fn Tree.node(self, path: [Text]) -> Properties? {
+  if @nodes.get(path) is some(written) { return written }
+  if @deleted.any(top => top.is_prefix_of(path)) { return none }
+  if @below is some(below) { below.node(path) } else { none }
+}
+
 // Returns a tree that has only a root.
 pub fn Tree.new(author: Str) -> Tree {
   var tree = Tree { author, below: none }
@@ -31,9 +38,16 @@ pub fn Tree.new(author: Str) -> Tree {
 }
 
 // Returns a tree with the same contents as `below`, for `author` to change.
-pub fn Tree.above(take below: Frozen<Tree>, author: Str) -> Tree { Tree { author, below } }
+pub fn Tree.above(take below: Frozen<Tree>, author: Str) -> Tree {
+  claim every path: NodePath { identical(result.node(path), (old below).node(path)) }
+
+  Tree { author, below }
+}
 
 pub fn Tree.find(self, path: [Text]) -> Lookup {
+  claim (result is :present(_)) == (@node(path) is not none)
+  claim if result is :present(properties) { identical(@node(path), some(properties)) }
+
   if @nodes.get(path) is some(written) {
     return if written is some(properties) { :present(properties) } else { :deleted(@author) }
   }
@@ -51,11 +65,24 @@ pub fn Tree.properties_at(self, path: [Text]) -> read Properties? {
 
 // Gives the node at `path` these properties in place of its own, and creates it if it's missing.
 pub fn Tree.put(edit self, path: [Text], take properties: Properties) {
+  claim identical(@node(path), some(old properties))
+  claim every other: NodePath {
+    other == path or identical(@node(other), (old self).node(other))
+  }
+
   @nodes[path] = some(properties)
 }
 
 // Removes the node at `top`, with all that's beneath it.
 pub fn Tree.remove(edit self, top: [Text]) {
+  claim every path: NodePath {
+    if top.is_prefix_of(path) {
+      @node(path) is none
+    } else {
+      identical(@node(path), (old self).node(path))
+    }
+  }
+
   for path, edit written in @nodes {
     if is_within(path, top) { written = none }
   }
@@ -63,7 +90,11 @@ pub fn Tree.remove(edit self, top: [Text]) {
   @deleted.push(top)
 }
 
-fn is_within(path: [Text], top: [Text]) -> Bool { path.first_items(top.size) == top }
+fn is_within(path: [Text], top: [Text]) -> Bool {
+  claim result == top.is_prefix_of(path)
+
+  path.first_items(top.size) == top
+}
 
 // The root counts as its own parent.
 pub fn parent(path: [Text]) -> [Text] {
