@@ -34,8 +34,24 @@ pub fn Cursor.new(boards: [Board]) -> Cursor { Cursor { upcoming: first(boards) 
 pub fn Cursor.next_batch(edit self, boards: [Board], limit: Size) -> List<Combination>? {
   require limit > 0
 
+  // A batch starts where the previous one stopped, and has no gaps.
+  claim (result is none) == (old @upcoming is none)
+  claim if result is some(batch) {
+    batch.first() == old @upcoming
+      and (every at in 1..batch.size { batch[at] == after(boards, batch[at - 1]) })
+      and @upcoming == after(boards, batch[batch.size - 1])
+  }
+
   var batch = List<Combination>()
   while batch.size < limit {
+    invariant if batch.last() is some(last) {
+      batch.first() == old @upcoming and @upcoming == after(boards, last)
+    } else {
+      @upcoming == old @upcoming
+    }
+
+    invariant every at in 1..batch.size { batch[at] == after(boards, batch[at - 1]) }
+
     current = @upcoming.take() else break
     @upcoming = after(boards, current)
     batch.push(current)
@@ -44,13 +60,58 @@ pub fn Cursor.next_batch(edit self, boards: [Board], limit: Size) -> List<Combin
   if batch.is_empty() { none } else { batch }
 }
 
+// The rules for a set of overlays.
+spec fn Board.permits(self, picks: [Size]) -> Bool {
+  picks.size <= @max_overlays and every at, pick in picks {
+    pick < @choices.size
+      and (at == 0 or picks[at - 1] < pick)
+      and (every needed in @choices[pick].needs { picks[..at].has(needed) })
+      and (every excluded in @choices[pick].excludes { not picks[..at].has(excluded) })
+  }
+}
+
+spec fn is_permitted(boards: [Board], combination: Combination) -> Bool {
+  combination.board < boards.size and boards[combination.board].permits(combination.picks)
+}
+
+// `a` and `b` agree before `at`, and there `a` ends or has the lower pick.
+spec fn branches_at(a: [Size], b: [Size], at: Int) -> Bool {
+  0 <= at <= a.size and at < b.size and a[..at] == b[..at] and (at == a.size or a[at] < b[at])
+}
+
+spec fn sorts_before(a: [Size], b: [Size]) -> Bool {
+  any at in 0..a.size + 1 { branches_at(a, b, at) }
+}
+
+spec fn Combination.precedes(self, other: Combination) -> Bool {
+  @board < other.board or (@board == other.board and sorts_before(@picks, other.picks))
+}
+
 // Combinations come board by board, and then in the dictionary order of their picks. So each one is
 // followed at once by all that begin with it.
 pub fn first(boards: [Board]) -> Combination? {
+  claim if result is some(start) { is_permitted(boards, start) }
+  claim every other: Combination {
+    if is_permitted(boards, other) {
+      result is some(start) and (start == other or start.precedes(other))
+    }
+  }
+
   if boards.is_empty() { none } else { Combination { board: 0, picks: [] } }
 }
 
 pub fn after(boards: [Board], current: Combination) -> Combination? {
+  // It gives only permitted combinations, never goes back, and skips none.
+  claim if is_permitted(boards, current) and result is some(next) {
+    is_permitted(boards, next) and current.precedes(next)
+  }
+
+  claim every other: Combination {
+    if is_permitted(boards, current) and is_permitted(boards, other) and current.precedes(other) {
+      result is some(next) and (next == other or next.precedes(other))
+    }
+  }
+
   if boards[current.board].picks_after(current.picks) is some(picks) {
     return Combination { board: current.board, picks }
   }
@@ -61,7 +122,18 @@ pub fn after(boards: [Board], current: Combination) -> Combination? {
 
 // Adds a pick if it can, and otherwise moves on the last pick that can move, dropping the rest.
 fn Board.picks_after(self, picks: [Size]) -> List<Size>? {
+  claim if @permits(picks) and result is some(next) { @permits(next) and sorts_before(picks, next) }
+  claim every other: List<Size> {
+    if @permits(picks) and @permits(other) and sorts_before(picks, other) {
+      result is some(next) and (next == other or sorts_before(next, other))
+    }
+  }
+
   for kept in reverse 0..picks.size + 1 {
+    invariant every other: List<Size> {
+      every at in kept..picks.size + 1 { not (@permits(other) and branches_at(picks, other, at)) }
+    }
+
     from = if kept < picks.size { picks[kept] + 1 } else { next_position(picks) }
     if @first_addition(picks[..kept], from) is some(pick) { return picks[..kept] + [pick] }
   }
@@ -75,6 +147,16 @@ fn next_position(picks: [Size]) -> Int {
 
 // Returns the first choice at `from` or later that may follow `picks`.
 fn Board.first_addition(self, picks: [Size], from: Size) -> Size? {
+  claim if result is some(pick) {
+    from <= pick < @choices.size and picks.size < @max_overlays and @choices[pick].may_follow(picks)
+  }
+
+  claim every position in from..@choices.size {
+    if picks.size < @max_overlays and @choices[position].may_follow(picks) {
+      result is some(pick) and pick <= position
+    }
+  }
+
   if picks.size >= @max_overlays { return none }
   for position in from..@choices.size {
     if @choices[position].may_follow(picks) { return position }
