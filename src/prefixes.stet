@@ -6,6 +6,12 @@ pub locked port Prefixes = PrefixTable { get, publish, forget_passed }
 
 // Each key is a combination that applied cleanly, and its value is the tree that it gave.
 pub type PrefixTable { trees: Map<Combination, Frozen<Tree>> = Map() }
+  // A tree never changes while it's in the table.
+  claim every method {
+    every prefix, tree in old @trees {
+      if @trees.get(prefix) is some(now) { identical(now, tree) }
+    }
+  }
 
 pub fn PrefixTable.new() -> PrefixTable { PrefixTable {} }
 
@@ -13,11 +19,20 @@ fn PrefixTable.get(self, prefix: Combination) -> Frozen<Tree>? { @trees.get(pref
 
 // Two workers may finish the same prefix, and then the first one's tree stays.
 fn PrefixTable.publish(edit self, take prefix: Combination, take tree: Frozen<Tree>) {
+  claim identical(@get(prefix), some((old self).get(prefix) else old tree))
+  claim every other: Combination {
+    other == prefix or identical(@get(other), (old self).get(other))
+  }
+
   if not @trees.has(prefix) { @trees[prefix] = tree }
 }
 
 // Drops the trees that are no use from `next` on, so that the table doesn't grow with the run.
 fn PrefixTable.forget_passed(edit self, next: Combination) {
+  claim every prefix: Combination {
+    @get(prefix) is none or identical(@get(prefix), (old self).get(prefix))
+  }
+
   @trees.retain((prefix, _) => not prefix.is_passed_at(next))
 }
 
@@ -27,6 +42,8 @@ pub data Stage { prefix: Combination, tree: Frozen<Tree> }
 // Returns the longest prefix of `combination` that's in the table. It holds the table throughout,
 // or it could pass over a long prefix and then find a shorter one that was published later.
 pub fn longest(combination: Combination) -> Stage? {
+  claim if result is some(stage) { combination.begins_with(stage.prefix) }
+
   atomic Prefixes {
     for size in reverse 1..combination.picks.size + 1 {
       prefix = combination.prefix(size)
