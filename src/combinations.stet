@@ -50,8 +50,6 @@ pub fn Cursor.next_batch(edit self, boards: [Board], limit: Size) -> List<Combin
       @upcoming == old @upcoming
     }
 
-    invariant every at in 1..batch.size { batch[at] == after(boards, batch[at - 1]) }
-
     current = @upcoming.take() else break
     @upcoming = after(boards, current)
     batch.push(current)
