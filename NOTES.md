@@ -18,3 +18,20 @@
 4. Deleting a node removes every property beneath it, and no other.
 5. Every permitted combination gets exactly one verdict, and no other combination gets one.
 6. No overlay overwrites another overlay's value without a conflict being reported.
+
+## Other rules
+- Verdicts come board by board, in the order of the files. A board comes bare first, and each
+  combination is followed by those that begin with it.
+- A combination that begins with a conflicting one gets its own line, with the same conflict.
+- An overlay's changes and properties apply in the order that they're written, and that decides
+  which conflict is first. An overlay can conflict with itself.
+- An overlay that sets a property to the board's own value has still set it, so a later overlay
+  can't change it.
+- A conflict over a value names every earlier overlay that set it. One over a missing node names the
+  overlay that last removed it, and the first property that the change sets, if it sets any.
+- Deleting a node that isn't there does nothing. The root can't be deleted.
+- Boards and overlays share one set of names across all the files, and each is described once.
+- A board can't declare a node twice, and one `node`, `add` or `patch` can't set a property twice.
+- A value can't be empty, or have an unclosed quote or a control character other than a tab.
+- The first mistake in a description is reported with its file and line, and no verdict is printed.
+  Files that describe no board are refused too.
