@@ -16,13 +16,18 @@ pub type Step = add(Place, Settings) | patch(Place, Settings) | delete(Place)
 pub type Steps = List<Step> where it.size <= 3
 pub type Number = Int where 0 <= it < 5
 
-// `needs` only counts if it's an earlier overlay, and `excludes` if it's any other.
-pub data Overlay { steps: Steps, needs: Number?, excludes: Number? }
+// An overlay in a list of names, which may take several lines.
+pub data Mention { number: Number, starts_line: Bool }
+pub type Mentions = List<Mention> where it.size <= 3
 
-// A board has every node but `lacks` and those beneath it, and each has `p = off`.
-pub data Board { lacks: Place?, max_overlays: Number? }
+// Only earlier overlays count in `needs`, and any others in `excludes`.
+pub data Overlay { steps: Steps, needs: Mentions, excludes: Mentions }
 
-// Overlay i is named oi, board i is named bi, and each board allows every overlay.
+// A board has every node but `lacks` and those beneath it, and each has `p = off`. It allows the
+// overlays in `leads` first, and then the rest but `omits`. Whatever one needs is put before it.
+pub data Board { lacks: Place?, max_overlays: Number?, leads: Mentions, omits: Number? }
+
+// Overlay i is named oi, and board i is named bi.
 pub data World { board: Board, other_board: Board?, overlays: List<Overlay> }
   where overlays.size <= 5
 
@@ -54,28 +59,56 @@ fn Settings.lines(self) -> Text {
   @pairs().map(((name, value)) => "{name.name} = {value.name}\n").join("")
 }
 
-fn World.needed_by(self, index: Int) -> Int? {
-  if @overlays[index].needs is some(other) and other < index { other } else { none }
+fn World.needed_by(self, index: Int) -> List<Mention> {
+  @overlays[index].needs.filter(other => other.number < index)
 }
 
-fn World.excluded_by(self, index: Int) -> Int? {
-  other = try @overlays[index].excludes
-  if other != index and other < @overlays.size { other } else { none }
+fn World.excluded_by(self, index: Int) -> List<Mention> {
+  @overlays[index].excludes.filter(other => other.number != index and other.number < @overlays.size)
+}
+
+fn World.allowed_on(self, board: Board) -> List<Mention> {
+  var allowed = List<Mention>()
+  for lead in board.leads {
+    if lead.number < @overlays.size { @allow(edit allowed, lead) }
+  }
+
+  for number in 0..@overlays.size {
+    if number != board.omits { @allow(edit allowed, Mention { number, starts_line: true }) }
+  }
+
+  allowed
+}
+
+fn World.allow(self, edit allowed: List<Mention>, overlay: Mention) {
+  if allowed.any(other => other.number == overlay.number) { return }
+  for needed in @needed_by(overlay.number) { @allow(edit allowed, needed) }
+  allowed.push(overlay)
+}
+
+fn listed(keyword: Str, mentions: [Mention]) -> Text {
+  var text = ""
+  for at, mention in mentions {
+    if at == 0 or mention.starts_line { text.add("\n{keyword}") }
+    text.add(" o{mention.number}")
+  }
+
+  "{text}\n"
 }
 
 pub fn World.description(self) -> Text {
   var text = ""
   for index, board in @boards() {
     text.add("board b{index}\n")
-    for allowed in 0..@overlays.size { text.add("allow o{allowed}\n") }
+    text.add(listed("allow", @allowed_on(board)))
     if board.max_overlays is some(limit) { text.add("max-overlays {limit}\n") }
     for path in board.nodes() { text.add("node {path}\np = off\n") }
   }
 
   for index, overlay in @overlays {
     text.add("overlay o{index}\n")
-    if @needed_by(index) is some(other) { text.add("needs o{other}\n") }
-    if @excluded_by(index) is some(other) { text.add("excludes o{other}\n") }
+    text.add(listed("needs", @needed_by(index)))
+    text.add(listed("excludes", @excluded_by(index)))
     for step in overlay.steps {
       text.add(match step {
         :add(place, settings) => "add {place.path}\n{settings.lines()}"
@@ -88,31 +121,38 @@ pub fn World.description(self) -> Text {
   text
 }
 
-fn World.permits(self, board: Board, set: [Int]) -> Bool {
-  if board.max_overlays is some(limit) and set.size > limit { return false }
-  for index in set {
-    if @needed_by(index) is some(other) and not set.has(other) { return false }
-    if @excluded_by(index) is some(other) and set.has(other) { return false }
-  }
+// The overlays at these positions in the board's list.
+fn World.picked(self, board: Board, picks: [Int]) -> List<Int> {
+  allowed = @allowed_on(board)
+  picks.map(pick => Int(allowed[pick].number))
+}
 
-  true
+fn World.permits(self, board: Board, picks: [Int]) -> Bool {
+  if board.max_overlays is some(limit) and picks.size > limit { return false }
+  set = @picked(board, picks)
+  set.all(
+    index => @needed_by(index).all(other => set.has(other.number))
+      and not @excluded_by(index).any(other => set.has(other.number))
+  )
 }
 
 // All that the checker should print.
 pub fn World.report(self) -> Text {
-  var sets: List<List<Int>> = [[]], text = ""
-  for index in 0..@overlays.size { sets.append(sets.map(set => set + [index])) }
+  var text = ""
   for number, board in @boards() {
-    for set in sets.sorted() {
-      if @permits(board, set) { text.add(@line(number, set)) }
+    var subsets: List<List<Int>> = [[]]
+    for pick in 0..@allowed_on(board).size { subsets.append(subsets.map(picks => picks + [pick])) }
+    for picks in subsets.sorted() {
+      if @permits(board, picks) { text.add(@line(number, picks)) }
     }
   }
 
   text
 }
 
-// The verdict on board `number` with the overlays in `set`.
-pub fn World.line(self, number: Int, set: [Int]) -> Text {
+// The verdict on board `number` with the overlays at these positions in its list.
+pub fn World.line(self, number: Int, picks: [Int]) -> Text {
+  set = @picked(@boards()[number], picks)
   title = "b{number}{set.map(index => " + o{index}").join("")}"
   nodes = @boards()[number].nodes()
   facts = nodes.map(path => Fact { path, name: :p, value: :off, overlay: none })
