@@ -101,6 +101,32 @@ test "each board applies the overlays in its own order" with scenarios {
   })
 }
 
+test "a conflict names each overlay that set the value, once and in order" with scenarios {
+  text = """
+    board x
+      allow c a b d
+    overlay a
+      patch /
+        mode = 1
+      add /
+        mode = 1
+    overlay b
+      patch /
+        mode = 1
+    overlay c
+      patch /
+        mode = 1
+    overlay d
+      patch /
+        mode = 2
+    """
+  with_tool(() => {
+    expect run_on(text).stdout
+      .lines()
+      .has("x + c + a + b + d: conflict at /:mode: c and a and b set 1, but d sets 2")
+  })
+}
+
 test "wrong input gets no verdicts" with scenarios {
   with_tool(() => {
     expect run_command("boards gone") == refused("gone: no such file or folder")
