@@ -16,23 +16,26 @@ data BatchReport { lines: Text = "", totals: Totals = Totals {}, last: Combinati
 pub fn check_all(boards: [Board], batch_size: Size = usual_batch_size) -> Totals {
   require batch_size > 0
 
-  with Prefixes = PrefixTable.new() {
-    (totals, _) = cores.fold_stream(
-      Cursor.new(boards),
-      cursor => cursor.next_batch(boards, batch_size),
-      :in_order,
-      Totals {},
-      batch => check_batch(boards, batch),
-      (edit sum, take report) => {
-        io.write_stdout(report.lines)
-        sum.combinations += report.totals.combinations
-        sum.conflicts += report.totals.conflicts
-        Prefixes.forget_passed(report.last)
-      },
-    )
+  with Prefixes = PrefixTable.new() { check_batches(boards, batch_size) }
+}
 
-    totals
-  }
+// All the batches share the caller's table.
+fn check_batches(boards: [Board], batch_size: Size) -> Totals {
+  (totals, _) = cores.fold_stream(
+    Cursor.new(boards),
+    cursor => cursor.next_batch(boards, batch_size),
+    :in_order,
+    Totals {},
+    batch => check_batch(boards, batch),
+    (edit sum, take report) => {
+      io.write_stdout(report.lines)
+      sum.combinations += report.totals.combinations
+      sum.conflicts += report.totals.conflicts
+      Prefixes.forget_passed(report.last)
+    },
+  )
+
+  totals
 }
 
 fn check_batch(boards: [Board], batch: [Combination]) -> BatchReport {

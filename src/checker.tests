@@ -49,3 +49,39 @@ test "in any order of the workers, the report is that of one worker alone" {
     expect Stdout.out == alone.out
   }
 }
+
+// Each of two boards has 64 combinations, which are all clean.
+fn roomy_boards() -> List<Board> {
+  names = ["a", "b", "c", "d", "e", "f"]
+  allow = "allow {names.join(" ")}"
+  linked("board x\n{allow}\nboard y\n{allow}\n{names.map(name => "overlay {name}\n").join("")}")
+}
+
+// A batch of one publishes every tree that it makes. So a tree is published twice if a batch didn't
+// find it, or if it was forgotten too soon.
+test "on one core, a run makes each tree once, and later batches start from it"
+    with Stdout = FakeStdout.new(), Prefixes = PrefixTable.new() {
+  cores.at_most(1)
+  _ = check_batches(roomy_boards(), batch_size: 1)
+  published = Prefixes.publish.calls.map(call => call.args.prefix)
+  expect published.size == 2 * 63 and Set.of(published).size == published.size
+}
+
+test "on several cores, batches start from each other's trees"
+    with Stdout = FakeStdout.new(), Prefixes = PrefixTable.new() {
+  simulate(only: [], () => { _ = check_batches(roomy_boards(), batch_size: 3) })
+  expect Prefixes.get returned some(_)
+}
+
+test "a run forgets trees as it goes, and ends with only those of its last combination"
+    with Stdout = FakeStdout.new(), Prefixes = PrefixTable.new() {
+  cores.at_most(4)  // Each core may be four batches ahead of the output.
+  simulate(only: [], () => { _ = check_batches(roomy_boards(), batch_size: 1) })
+  expect before Prefixes.publish(prefix, _) {
+    prefix.board == 0 or Prefixes.forget_passed(Combination { board: 0, picks: [0] }) called
+  }
+
+  published = Set.of(Prefixes.publish.calls.map(call => call.args.prefix))
+  expect published.keys().filter(prefix => Prefixes.get(prefix) is not none)
+    == [Combination { board: 1, picks: [5] }]
+}
