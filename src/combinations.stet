@@ -16,11 +16,18 @@ pub fn Combination.prefix(self, size: Size) -> Combination {
 }
 
 pub fn Combination.begins_with(self, prefix: Combination) -> Bool {
+  claim result == (@board == prefix.board and prefix.picks.is_prefix_of(@picks))
+
   @board == prefix.board and @picks.first_items(prefix.picks.size) == prefix.picks
 }
 
 // Returns whether no combination from `next` on can begin with this one.
 pub fn Combination.is_passed_at(self, next: Combination) -> Bool {
+  claim result == (@precedes(next) and not next.begins_with(self))
+  claim every later: Combination {
+    if result and (later == next or next.precedes(later)) { not later.begins_with(self) }
+  }
+
   if @board != next.board { return @board < next.board }
   @picks[..] < next.picks.first_items(@picks.size)
 }

@@ -30,7 +30,11 @@ fn PrefixTable.publish(edit self, take prefix: Combination, take tree: Frozen<Tr
 // Drops the trees that are no use from `next` on, so that the table doesn't grow with the run.
 fn PrefixTable.forget_passed(edit self, next: Combination) {
   claim every prefix: Combination {
-    @get(prefix) is none or identical(@get(prefix), (old self).get(prefix))
+    if prefix.is_passed_at(next) {
+      @get(prefix) is none
+    } else {
+      identical(@get(prefix), (old self).get(prefix))
+    }
   }
 
   @trees.retain((prefix, _) => not prefix.is_passed_at(next))
@@ -43,6 +47,19 @@ pub data Stage { prefix: Combination, tree: Frozen<Tree> }
 // or it could pass over a long prefix and then find a shorter one that was published later.
 pub fn longest(combination: Combination) -> Stage? {
   claim if result is some(stage) { combination.begins_with(stage.prefix) }
+
+  // The tree is the table's own for that prefix.
+  claim if result is some(stage) {
+    any Prefixes.get(prefix) returned found {
+      prefix == stage.prefix and identical(found, some(stage.tree))
+    }
+  }
+
+  // The table has no longer prefix.
+  claim every size in 1..combination.picks.size + 1 {
+    (result is some(stage) and size <= stage.prefix.picks.size)
+      or Prefixes.get(combination.prefix(size)) returned none
+  }
 
   atomic Prefixes {
     for size in reverse 1..combination.picks.size + 1 {
