@@ -30,6 +30,21 @@ pub spec fn Tree.node(self, path: [Text]) -> Properties? {
   if @below is some(below) { below.node(path) } else { none }
 }
 
+// The author who last removed the node at `path`, if it's missing and was once there.
+pub spec fn Tree.deleter(self, path: [Text]) -> Text? {
+  claim result is none or @node(path) is none
+
+  if @node(path) is not none { return none }
+  if @nodes.has(path) { return @author }
+  below = try @below
+  if below.node(path) is not none { @author } else { below.deleter(path) }
+}
+
+// The node at `path` has the same properties in both trees, or is missing for the same reason.
+pub spec fn Tree.agrees_at(self, other: Tree, path: [Text]) -> Bool {
+  identical(@node(path), other.node(path)) and @deleter(path) == other.deleter(path)
+}
+
 // Returns a tree that has only a root.
 pub fn Tree.new(author: Str) -> Tree {
   var tree = Tree { author, below: none }
@@ -39,7 +54,8 @@ pub fn Tree.new(author: Str) -> Tree {
 
 // Returns a tree with the same contents as `below`, for `author` to change.
 pub fn Tree.above(take below: Frozen<Tree>, author: Str) -> Tree {
-  claim every path: NodePath { identical(result.node(path), (old below).node(path)) }
+  claim result.author == author
+  claim every path: NodePath { result.agrees_at((old below).value, path) }
 
   Tree { author, below }
 }
@@ -47,6 +63,7 @@ pub fn Tree.above(take below: Frozen<Tree>, author: Str) -> Tree {
 pub fn Tree.find(self, path: [Text]) -> Lookup {
   claim (result is :present(_)) == (@node(path) is not none)
   claim if result is :present(properties) { identical(@node(path), some(properties)) }
+  claim if result is :deleted(by) { @deleter(path) == by } else { @deleter(path) is none }
 
   if @nodes.get(path) is some(written) {
     return if written is some(properties) { :present(properties) } else { :deleted(@author) }
@@ -66,9 +83,7 @@ pub fn Tree.properties_at(self, path: [Text]) -> read Properties? {
 // Gives the node at `path` these properties in place of its own, and creates it if it's missing.
 pub fn Tree.put(edit self, path: [Text], take properties: Properties) {
   claim identical(@node(path), some(old properties))
-  claim every other: NodePath {
-    other == path or identical(@node(other), (old self).node(other))
-  }
+  claim every other: NodePath { other == path or @agrees_at(old self, other) }
 
   @nodes[path] = some(properties)
 }
@@ -76,10 +91,10 @@ pub fn Tree.put(edit self, path: [Text], take properties: Properties) {
 // Removes the node at `top`, with all that's beneath it.
 pub fn Tree.remove(edit self, top: [Text]) {
   claim every path: NodePath {
-    if top.is_prefix_of(path) {
-      @node(path) is none
+    if top.is_prefix_of(path) and (old self).node(path) is not none {
+      @node(path) is none and @deleter(path) == @author
     } else {
-      identical(@node(path), (old self).node(path))
+      @agrees_at(old self, path)
     }
   }
 
