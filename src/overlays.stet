@@ -1,4 +1,5 @@
 // What an overlay does to a tree, and when it conflicts with the ones before it.
+import ./steps
 import ./tree { NodePath, Properties, Setting, Tree }
 
 pub data Overlay { name: Text, changes: List<Change> }
@@ -59,6 +60,10 @@ pub fn Overlay.applied_to(self, below: Frozen<Tree>) -> Outcome {
 }
 
 fn apply(edit next: Tree, change: Change) {
+  spec taken = steps.of_change((old next).author, change)
+  claim if succeeds { steps.give(old next, taken, next) }
+  claim if fails conflict { steps.stop_at(old next, taken, conflict) }
+
   // A deletion always applies. It removes every property beneath the node, and no other.
   claim if change is :delete(_) {
     succeeds and every path: NodePath {
@@ -83,6 +88,9 @@ fn apply(edit next: Tree, change: Change) {
 
 // Sets the properties of the node at `path`, as long as there's a node at `needed`.
 fn write(edit next: Tree, path: [Text], properties: [Property], needed: [Text]) {
+  spec taken = steps.of_block((old next).author, path, properties, needed)
+  claim if succeeds { steps.give(old next, taken, next) }
+  claim if fails conflict { steps.stop_at(old next, taken, conflict) }
   claim every other: NodePath, name: Text { is_respected(old next, next, other, name) }
   claim if succeeds {
     every property in properties {
@@ -95,12 +103,29 @@ fn write(edit next: Tree, path: [Text], properties: [Property], needed: [Text]) 
   found = next.find(needed)
   if found is not :present(_) {
     cause = Cause.missing_node(needed, if found is :deleted(by) { by } else { none })
-    fail Conflict { overlay: next.author, path, property: properties.first()?.name, cause }
+    conflict = Conflict { overlay: next.author, path, property: properties.first()?.name, cause }
+    proof steps.conflict_stands(next, taken[..1], taken[1..], conflict)
+    fail conflict
   }
 
   var settings: Properties = if next.properties_at(path) is some(had) { had } else { Map() }
   spec before = settings
   for done, property in properties {
+    invariant steps.are_clean(next, taken[..done + 1])
+    invariant every other: NodePath {
+      steps.presence(next, taken[..done + 1], other)
+        == if other == path { :present } else { steps.presence_in(next, other) }
+    }
+
+    invariant every other: NodePath, name: Text {
+      steps.held(next, taken[..done + 1], other, name)
+        == if other == path {
+          steps.held_as(settings.get(name))
+        } else {
+          steps.held_in(next, other, name)
+        }
+    }
+
     invariant every name, was in before {
       was.set_by.is_empty()
         or (settings.get(name) is some(now)
@@ -116,7 +141,9 @@ fn write(edit next: Tree, path: [Text], properties: [Property], needed: [Text]) 
 
     if set(edit settings, property, next.author) is some(earlier) {
       cause = Cause.already_set(earlier, property.value)
-      fail Conflict { overlay: next.author, path, property: property.name, cause }
+      conflict = Conflict { overlay: next.author, path, property: property.name, cause }
+      proof steps.conflict_stands(next, taken[..done + 2], taken[done + 2..], conflict)
+      fail conflict
     }
   }
 

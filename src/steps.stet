@@ -1,0 +1,132 @@
+// What it means to apply overlays in order, one line of their descriptions at a time. This is only
+// for claims. It calls none of the code that applies an overlay, and mustn't, since it judges that.
+//
+// Each function looks at a tree `start`, and the steps that have been taken on it since.
+import ./overlays { Change, Conflict, Property }
+import ./tree { NodePath, Setting, Tree }
+
+pub data Step { overlay: Text, action: Action }
+
+// An `add` or a `patch` opens a node, and then sets each of its properties.
+pub type Action =
+  | open(path: NodePath, needed: NodePath, first_property: Text?)
+  | set(path: NodePath, name: Text, value: Text)
+  | delete(top: NodePath)
+
+pub spec fn of_change(overlay: Str, change: Change) -> [Step] {
+  match change {
+    :add(path, properties) => of_block(overlay, path, properties, path[..max(path.size - 1, 0)])
+    :patch(path, properties) => of_block(overlay, path, properties, path)
+    :delete(top) => [Step { overlay, action: :delete(top) }]
+  }
+}
+
+pub spec fn of_block(overlay: Str, path: [Text], properties: [Property], needed: [Text]) -> [Step] {
+  [Step { overlay, action: :open(path, needed, properties.first()?.name) }]
+    + properties.map(property => Step {
+      overlay,
+      action: :set(path, property.name, property.value),
+    })
+}
+
+pub spec fn Step.deletes(self, path: [Text]) -> Bool {
+  @action is :delete(top) and top.is_prefix_of(path)
+}
+
+pub spec type Presence = present | deleted(by: Text) | absent
+
+pub spec fn presence_in(tree: Tree, path: [Text]) -> Presence {
+  if tree.node(path) is not none { return :present }
+  if tree.deleter(path) is some(by) { :deleted(by) } else { :absent }
+}
+
+pub spec fn presence(start: Tree, steps: [Step], path: [Text]) -> Presence {
+  last = steps.last() else return presence_in(start, path)
+  before = presence(start, steps[..steps.size - 1], path)
+  if last.action is :open(opened, _, _) and opened == path { return :present }
+  if last.deletes(path) and before is :present { :deleted(last.overlay) } else { before }
+}
+
+// A property's value, if it has one, and the overlays that set it.
+pub spec data Held { value: Text? = none, set_by: List<Text> = [] }
+
+pub spec fn held_as(setting: Setting?) -> Held {
+  if setting is some(it) { Held { value: it.value, set_by: it.set_by } } else { Held {} }
+}
+
+pub spec fn held_in(tree: Tree, path: [Text], name: Str) -> Held {
+  if tree.node(path) is some(properties) { held_as(properties.get(name)) } else { Held {} }
+}
+
+pub spec fn held(start: Tree, steps: [Step], path: [Text], name: Str) -> Held {
+  last = steps.last() else return held_in(start, path, name)
+  before = held(start, steps[..steps.size - 1], path, name)
+  if last.action is :set(at, named, value) and at == path and named == name {
+    added: [Text] = if before.set_by.has(last.overlay) { [] } else { [last.overlay] }
+    return Held { value, set_by: before.set_by + added }
+  }
+
+  if last.deletes(path) { Held {} } else { before }
+}
+
+pub spec fn can_follow(start: Tree, earlier: [Step], step: Step) -> Bool {
+  match step.action {
+    :open(_, needed, _) => presence(start, earlier, needed) is :present
+    :set(path, name, value) => {
+      before = held(start, earlier, path, name)
+      before.set_by.is_empty() or before.value == value
+    }
+    :delete(_) => true
+  }
+}
+
+// `conflict` is how to report that `step` can't follow the earlier ones.
+pub spec fn reports(start: Tree, earlier: [Step], step: Step, conflict: Conflict) -> Bool {
+  conflict.overlay == step.overlay and match (step.action, conflict.cause) {
+    (:open(path, needed, first_property), :missing_node(missing, deleter)) => conflict.path == path
+      and conflict.property == first_property
+      and missing == needed
+      and presence(start, earlier, needed)
+        == if deleter is some(by) { :deleted(by) } else { :absent }
+    (:set(path, name, value), :already_set(setting, wanted)) => conflict.path == path
+      and conflict.property == name
+      and wanted == value
+      and held(start, earlier, path, name) == held_as(setting)
+    else => false
+  }
+}
+
+pub spec fn are_clean(start: Tree, steps: [Step]) -> Bool {
+  last = steps.last() else return true
+  earlier = steps[..steps.size - 1]
+  are_clean(start, earlier) and can_follow(start, earlier, last)
+}
+
+// All the steps apply, and `end` is the tree that they give.
+pub spec fn give(start: Tree, steps: [Step], end: Tree) -> Bool {
+  are_clean(start, steps)
+    and (every path: NodePath { presence_in(end, path) == presence(start, steps, path) })
+    and every path: NodePath, name: Text {
+      held_in(end, path, name) == held(start, steps, path, name)
+    }
+}
+
+// One of the steps can't be taken, and `conflict` reports the first such.
+pub spec fn stop_at(start: Tree, steps: [Step], conflict: Conflict) -> Bool {
+  claim not (result and are_clean(start, steps))
+
+  last = steps.last() else return false
+  earlier = steps[..steps.size - 1]
+  if not are_clean(start, earlier) { return stop_at(start, earlier, conflict) }
+  not can_follow(start, earlier, last) and reports(start, earlier, last, conflict)
+}
+
+// Later steps don't change the first conflict.
+pub proof fn conflict_stands(start: Tree, steps: [Step], more: [Step], conflict: Conflict) {
+  require stop_at(start, steps, conflict)
+  claim stop_at(start, steps + more, conflict)
+
+  if more.size > 0 {
+    conflict_stands(start, steps, more[..more.size - 1], conflict)
+  }
+}
