@@ -43,6 +43,11 @@ spec fn Change.deletes(self, path: [Text]) -> Bool {
 
 // Returns `below` with the whole overlay applied, or else the overlay's first conflict.
 pub fn Overlay.applied_to(self, below: Frozen<Tree>) -> Outcome {
+  claim match result {
+    :applied(after) => steps.give(below.value, steps.of_overlay(self), after.value)
+    :conflict(conflict) => steps.stop_at(below.value, steps.of_overlay(self), conflict)
+  }
+
   // An overlay that applies cleanly overwrites no earlier overlay's value, short of deleting it.
   claim if result is :applied(after) {
     every path: NodePath, name: Text {
@@ -52,8 +57,19 @@ pub fn Overlay.applied_to(self, below: Frozen<Tree>) -> Outcome {
   }
 
   var next = Tree.above(below, @name)
-  for change in @changes {
-    apply(edit next, change) catch conflict { return :conflict(conflict) }
+  for done, change in @changes {
+    invariant next.author == @name
+    invariant steps.give(below.value, steps.of_changes(@name, @changes[..done]), next)
+
+    spec earlier = steps.of_changes(@name, @changes[..done])
+    spec taken = steps.of_change(@name, change)
+    proof steps.carry_on(below.value, earlier, next, taken)
+    apply(edit next, change) catch conflict {
+      spec later = steps.of_changes(@name, @changes[done + 1..])
+      proof steps.conflict_stands(below.value, earlier + taken, later, conflict)
+      prove earlier + taken + later == steps.of_overlay(self)
+      return :conflict(conflict)
+    }
   }
 
   :applied(Frozen.of(next))

@@ -2,7 +2,7 @@
 // for claims. It calls none of the code that applies an overlay, and mustn't, since it judges that.
 //
 // Each function looks at a tree `start`, and the steps that have been taken on it since.
-import ./overlays { Change, Conflict, Property }
+import ./overlays { Change, Conflict, Overlay, Property }
 import ./tree { NodePath, Setting, Tree }
 
 pub data Step { overlay: Text, action: Action }
@@ -12,6 +12,12 @@ pub type Action =
   | open(path: NodePath, needed: NodePath, first_property: Text?)
   | set(path: NodePath, name: Text, value: Text)
   | delete(top: NodePath)
+
+pub spec fn of_overlay(overlay: Overlay) -> [Step] { of_changes(overlay.name, overlay.changes) }
+
+pub spec fn of_changes(overlay: Str, changes: [Change]) -> [Step] {
+  changes.flat_map(change => of_change(overlay, change))
+}
 
 pub spec fn of_change(overlay: Str, change: Change) -> [Step] {
   match change {
@@ -129,4 +135,23 @@ pub proof fn conflict_stands(start: Tree, steps: [Step], more: [Step], conflict:
   if more.size > 0 {
     conflict_stands(start, steps, more[..more.size - 1], conflict)
   }
+}
+
+// Starting from the tree that some steps gave is the same as taking them again.
+pub proof fn carry_on(start: Tree, steps: [Step], middle: Tree, more: [Step]) {
+  require give(start, steps, middle)
+  claim are_clean(start, steps + more) == are_clean(middle, more)
+  claim every path: NodePath {
+    presence(start, steps + more, path) == presence(middle, more, path)
+  }
+
+  claim every path: NodePath, name: Text {
+    held(start, steps + more, path, name) == held(middle, more, path, name)
+  }
+
+  claim every conflict: Conflict {
+    stop_at(start, steps + more, conflict) == stop_at(middle, more, conflict)
+  }
+
+  if more.size > 0 { carry_on(start, steps, middle, more[..more.size - 1]) }
 }
