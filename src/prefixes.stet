@@ -1,5 +1,6 @@
 // The partly applied trees that the workers share.
-import ./combinations { Combination }
+import ./combinations { Board, Combination }
+import ./steps
 import ./tree { Tree }
 
 pub locked port Prefixes = PrefixTable { get, publish, forget_passed }
@@ -42,6 +43,12 @@ fn PrefixTable.forget_passed(edit self, next: Combination) {
 
 // A prefix that applied cleanly, and the tree that it gave.
 pub data Stage { prefix: Combination, tree: Frozen<Tree> }
+
+// The whole prefix applies cleanly to its bare board, and gives this tree.
+pub spec fn Stage.is_right(self, boards: [Board]) -> Bool {
+  boards.get(@prefix.board) is some(board)
+    and steps.give(board.bare.value, steps.of_picks(board, @prefix.picks), @tree.value)
+}
 
 // Returns the longest prefix of `combination` that's in the table. It holds the table throughout,
 // or it could pass over a long prefix and then find a shorter one that was published later.

@@ -2,6 +2,7 @@
 // for claims. It calls none of the code that applies an overlay, and mustn't, since it judges that.
 //
 // Each function looks at a tree `start`, and the steps that have been taken on it since.
+import ./combinations { Board }
 import ./overlays { Change, Conflict, Overlay, Property }
 import ./tree { NodePath, Setting, Tree }
 
@@ -12,6 +13,14 @@ pub type Action =
   | open(path: NodePath, needed: NodePath, first_property: Text?)
   | set(path: NodePath, name: Text, value: Text)
   | delete(top: NodePath)
+
+pub spec fn of_picks(board: Board, picks: [Size]) -> [Step] {
+  picks.flat_map(pick => if board.choices.get(pick) is some(choice) {
+    of_overlay(choice.overlay.value)
+  } else {
+    []
+  })
+}
 
 pub spec fn of_overlay(overlay: Overlay) -> [Step] { of_changes(overlay.name, overlay.changes) }
 

@@ -1,10 +1,21 @@
 // The line that's printed for a combination.
 import ./combinations { Board, Combination }
 import ./overlays { Conflict }
+import ./steps
 import ./tree { path_text }
 
 // `conflict` is none if the combination is clean.
 pub data Verdict { combination: Combination, conflict: Conflict? }
+
+// It's what applying the overlays in order to the bare board gives.
+pub spec fn Verdict.is_right(self, boards: [Board]) -> Bool {
+  board = boards.get(@combination.board) else return false
+  taken = steps.of_picks(board, @combination.picks)
+  match @conflict {
+    none => steps.are_clean(board.bare.value, taken)
+    some(conflict) => steps.stop_at(board.bare.value, taken, conflict)
+  }
+}
 
 pub fn Verdict.line(self, boards: [Board]) -> Text {
   board = boards[@combination.board]

@@ -1,7 +1,7 @@
 // Finds the verdicts for one batch of combinations, reusing the trees of their prefixes.
 import ./combinations { Board, Combination }
-import ./overlays { Outcome }
 import ./prefixes { Prefixes, Stage }
+import ./steps
 import ./verdicts { Verdict }
 
 // `trail` has the trees on the way to the previous combination, shortest first. Most are no use to
@@ -11,53 +11,25 @@ pub type Worker { last: Combination, trail: List<Stage> = [] }
 
 pub fn Worker.new(take last: Combination) -> Worker { Worker { last } }
 
-// What applying these picks in order to the bare board gives, with nothing shared.
-spec fn in_sequence(board: Board, picks: [Size]) -> Outcome? {
-  last = picks.last() else return :applied(board.bare)
-  match try in_sequence(board, picks[..picks.size - 1]) {
-    :applied(tree) => (try board.choices.get(last)).overlay.applied_to(tree)
-    :conflict(conflict) => :conflict(conflict)
-  }
-}
-
-proof fn first_conflict_stands(board: Board, picks: [Size], size: Int) {
-  require 0 <= size <= picks.size
-  require in_sequence(board, picks[..size]) is some(:conflict(_))
-  claim identical(in_sequence(board, picks), in_sequence(board, picks[..size]))
-
-  if size < picks.size { first_conflict_stands(board, picks[..picks.size - 1], size) }
-}
-
-// The stage's whole prefix applies cleanly, and gives its tree.
-spec fn is_right(boards: [Board], stage: Stage) -> Bool {
-  boards.get(stage.prefix.board) is some(board)
-    and in_sequence(board, stage.prefix.picks) is some(:applied(tree))
-    and identical(tree, stage.tree)
-}
-
 spec fn table_was_right(boards: [Board]) -> Bool {
   every prefixes.longest returned found {
-    if found is some(stage) { is_right(boards, stage) }
+    if found is some(stage) { stage.is_right(boards) }
   }
 }
 
 spec fn Worker.is_right(self, boards: [Board]) -> Bool {
-  every stage in @trail { is_right(boards, stage) }
+  every stage in @trail { stage.is_right(boards) }
 }
 
 pub fn Worker.check(edit self, boards: [Board], combination: Combination) -> Verdict {
   claim result.combination == combination
   claim if (old self).is_right(boards) and table_was_right(boards) {
-    @is_right(boards) and match in_sequence(boards[combination.board], combination.picks) {
-      some(:applied(_)) => result.conflict is none
-      some(:conflict(conflict)) => result.conflict == conflict
-      none => false
-    }
+    @is_right(boards) and result.is_right(boards)
   }
 
   claim before Prefixes.publish(prefix, tree) {
     if (old self).is_right(boards) and table_was_right(boards) {
-      is_right(boards, Stage { prefix, tree })
+      Stage { prefix, tree }.is_right(boards)
     }
   }
 
@@ -66,16 +38,24 @@ pub fn Worker.check(edit self, boards: [Board], combination: Combination) -> Ver
   var tree = start.tree
   for done in start.prefix.picks.size..combination.picks.size {
     invariant if (old self).is_right(boards) and table_was_right(boards) {
-      @is_right(boards) and is_right(boards, Stage { prefix: combination.prefix(done), tree })
+      @is_right(boards) and Stage { prefix: combination.prefix(done), tree }.is_right(boards)
     }
 
-    match board.choices[combination.picks[done]].overlay.applied_to(tree) {
+    overlay = board.choices[combination.picks[done]].overlay
+    spec earlier = steps.of_picks(board, combination.picks[..done])
+    spec taken = steps.of_overlay(overlay.value)
+    prove steps.of_picks(board, combination.picks[..done + 1]) == earlier + taken
+    proof if (old self).is_right(boards) and table_was_right(boards) {
+      steps.carry_on(board.bare.value, earlier, tree.value, taken)
+    }
+
+    match overlay.applied_to(tree) {
       :applied(next) => tree = next
       :conflict(conflict) => {
-        prove if (old self).is_right(boards) and table_was_right(boards) {
-          identical(in_sequence(board, combination.picks), some(Outcome.conflict(conflict)))
-        } by {
-          first_conflict_stands(board, combination.picks, done + 1)
+        spec later = steps.of_picks(board, combination.picks[done + 1..])
+        prove earlier + taken + later == steps.of_picks(board, combination.picks)
+        proof if (old self).is_right(boards) and table_was_right(boards) {
+          steps.conflict_stands(board.bare.value, earlier + taken, later, conflict)
         }
 
         return Verdict { combination, conflict }
@@ -94,7 +74,7 @@ pub fn Worker.check(edit self, boards: [Board], combination: Combination) -> Ver
 fn Worker.back_up_to(edit self, boards: [Board], combination: Combination) -> Stage {
   claim combination.begins_with(result.prefix)
   claim if (old self).is_right(boards) and table_was_right(boards) {
-    @is_right(boards) and is_right(boards, result)
+    @is_right(boards) and result.is_right(boards)
   }
 
   while @trail.last() is some(stage) {
