@@ -2,7 +2,7 @@
 import cores
 import io
 import ./combinations { Board, Combination, Cursor }
-import ./prefixes { PrefixTable, Prefixes }
+import ./prefixes { PrefixTable, Prefixes, Stage, answers_were_right }
 import ./worker { Worker }
 
 // Neighbors have the most in common, so a worker takes a run of them.
@@ -15,6 +15,7 @@ data BatchReport { lines: Text = "", totals: Totals = Totals {}, last: Combinati
 // Prints a verdict for each combination, in order, as the batches finish.
 pub fn check_all(boards: [Board], batch_size: Size = usual_batch_size) -> Totals {
   require batch_size > 0
+  claim never uses Prefixes.publish except [check_batch]
 
   with Prefixes = PrefixTable.new() { check_batches(boards, batch_size) }
 }
@@ -39,9 +40,15 @@ fn check_batches(boards: [Board], batch_size: Size) -> Totals {
 }
 
 fn check_batch(boards: [Board], batch: [Combination]) -> BatchReport {
+  claim before Prefixes.publish(prefix, tree) {
+    if answers_were_right(boards) { Stage { prefix, tree }.is_right(boards) }
+  }
+
   last = batch[batch.size - 1]
   var worker = Worker.new(last), report = BatchReport { last }
   for combination in batch {
+    invariant if answers_were_right(boards) { worker.is_right(boards) }
+
     verdict = worker.check(boards, combination)
     report.lines.add(verdict.line(boards))
     report.totals.combinations += 1

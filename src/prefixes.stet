@@ -14,15 +14,52 @@ pub type PrefixTable { trees: Map<Combination, Frozen<Tree>> = Map() }
     }
   }
 
-pub fn PrefixTable.new() -> PrefixTable { PrefixTable {} }
+  // Only publishing a wrong tree could put one in the table.
+  claim every method except [publish] {
+    every boards: List<Board> {
+      if (old self).is_right(boards) { @is_right(boards) }
+    }
+  }
 
-fn PrefixTable.get(self, prefix: Combination) -> Frozen<Tree>? { @trees.get(prefix) }
+spec fn PrefixTable.is_right(self, boards: [Board]) -> Bool {
+  every prefix, tree in @trees { Stage { prefix, tree }.is_right(boards) }
+}
+
+// What a worker relies on. A proof can't follow the table through its port, so it's a condition of
+// the workers' claims. It holds, since the table starts right, gives only right trees while it is,
+// and stays so as long as the trees that are published are right, which those claims then show.
+pub spec fn answers_were_right(boards: [Board]) -> Bool {
+  every Prefixes.get(prefix) returned found {
+    if found is some(tree) { Stage { prefix, tree }.is_right(boards) }
+  }
+}
+
+pub fn PrefixTable.new() -> PrefixTable {
+  claim every boards: List<Board> { result.is_right(boards) }
+
+  PrefixTable {}
+}
+
+fn PrefixTable.get(self, prefix: Combination) -> Frozen<Tree>? {
+  claim every boards: List<Board> {
+    if @is_right(boards) and result is some(tree) { Stage { prefix, tree }.is_right(boards) }
+  }
+
+  @trees.get(prefix)
+}
 
 // Two workers may finish the same prefix, and then the first one's tree stays.
 fn PrefixTable.publish(edit self, take prefix: Combination, take tree: Frozen<Tree>) {
   claim identical(@get(prefix), some((old self).get(prefix) else old tree))
   claim every other: Combination {
     other == prefix or identical(@get(other), (old self).get(other))
+  }
+
+  claim every boards: List<Board> {
+    if (old self).is_right(boards)
+        and Stage { prefix: old prefix, tree: old tree }.is_right(boards) {
+      @is_right(boards)
+    }
   }
 
   if not @trees.has(prefix) { @trees[prefix] = tree }

@@ -1,6 +1,6 @@
 // Finds the verdicts for one batch of combinations, reusing the trees of their prefixes.
 import ./combinations { Board, Combination }
-import ./prefixes { Prefixes, Stage }
+import ./prefixes { Prefixes, Stage, answers_were_right }
 import ./steps
 import ./verdicts { Verdict }
 
@@ -11,24 +11,18 @@ pub type Worker { last: Combination, trail: List<Stage> = [] }
 
 pub fn Worker.new(take last: Combination) -> Worker { Worker { last } }
 
-spec fn table_was_right(boards: [Board]) -> Bool {
-  every prefixes.longest returned found {
-    if found is some(stage) { stage.is_right(boards) }
-  }
-}
-
-spec fn Worker.is_right(self, boards: [Board]) -> Bool {
+pub spec fn Worker.is_right(self, boards: [Board]) -> Bool {
   every stage in @trail { stage.is_right(boards) }
 }
 
 pub fn Worker.check(edit self, boards: [Board], combination: Combination) -> Verdict {
   claim result.combination == combination
-  claim if (old self).is_right(boards) and table_was_right(boards) {
+  claim if (old self).is_right(boards) and answers_were_right(boards) {
     @is_right(boards) and result.is_right(boards)
   }
 
   claim before Prefixes.publish(prefix, tree) {
-    if (old self).is_right(boards) and table_was_right(boards) {
+    if (old self).is_right(boards) and answers_were_right(boards) {
       Stage { prefix, tree }.is_right(boards)
     }
   }
@@ -37,7 +31,7 @@ pub fn Worker.check(edit self, boards: [Board], combination: Combination) -> Ver
   start = @back_up_to(boards, combination)
   var tree = start.tree
   for done in start.prefix.picks.size..combination.picks.size {
-    invariant if (old self).is_right(boards) and table_was_right(boards) {
+    invariant if (old self).is_right(boards) and answers_were_right(boards) {
       @is_right(boards) and Stage { prefix: combination.prefix(done), tree }.is_right(boards)
     }
 
@@ -45,7 +39,7 @@ pub fn Worker.check(edit self, boards: [Board], combination: Combination) -> Ver
     spec earlier = steps.of_picks(board, combination.picks[..done])
     spec taken = steps.of_overlay(overlay.value)
     prove steps.of_picks(board, combination.picks[..done + 1]) == earlier + taken
-    proof if (old self).is_right(boards) and table_was_right(boards) {
+    proof if (old self).is_right(boards) and answers_were_right(boards) {
       steps.carry_on(board.bare.value, earlier, tree.value, taken)
     }
 
@@ -54,7 +48,7 @@ pub fn Worker.check(edit self, boards: [Board], combination: Combination) -> Ver
       :conflict(conflict) => {
         spec later = steps.of_picks(board, combination.picks[done + 1..])
         prove earlier + taken + later == steps.of_picks(board, combination.picks)
-        proof if (old self).is_right(boards) and table_was_right(boards) {
+        proof if (old self).is_right(boards) and answers_were_right(boards) {
           steps.conflict_stands(board.bare.value, earlier + taken, later, conflict)
         }
 
@@ -73,7 +67,7 @@ pub fn Worker.check(edit self, boards: [Board], combination: Combination) -> Ver
 // prefix of it, it has all that applied before that last pick, and the table isn't needed.
 fn Worker.back_up_to(edit self, boards: [Board], combination: Combination) -> Stage {
   claim combination.begins_with(result.prefix)
-  claim if (old self).is_right(boards) and table_was_right(boards) {
+  claim if (old self).is_right(boards) and answers_were_right(boards) {
     @is_right(boards) and result.is_right(boards)
   }
 
