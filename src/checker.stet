@@ -3,6 +3,7 @@ import cores
 import io
 import ./combinations { Board, Combination, Cursor }
 import ./prefixes { PrefixTable, Prefixes, Stage, answers_were_right }
+import ./verdicts { Verdict }
 import ./worker { Worker }
 
 // Neighbors have the most in common, so a worker takes a run of them.
@@ -43,6 +44,20 @@ fn check_batch(boards: [Board], batch: [Combination]) -> BatchReport {
   claim before Prefixes.publish(prefix, tree) {
     if answers_were_right(boards) { Stage { prefix, tree }.is_right(boards) }
   }
+
+  // The report is one line for each combination, in order, each from the right verdict.
+  claim Verdict.line.calls.size == batch.size
+  claim result.lines == Verdict.line.calls.flat_map(call => (call.result else "").bytes)
+  claim before Verdict.line(verdict, named_from) {
+    batch.get(Verdict.line.calls.size) == verdict.combination
+      and identical(named_from, boards)
+      and if answers_were_right(boards) { verdict.is_right(boards) }
+  }
+
+  claim result.totals.combinations == batch.size
+  claim result.totals.conflicts
+    == Worker.check.calls.count(call => call.result?.conflict is not none)
+  claim result.last == batch.last()
 
   last = batch[batch.size - 1]
   var worker = Worker.new(last), report = BatchReport { last }
