@@ -2,6 +2,8 @@
 // for claims. It calls none of the code that applies an overlay, and mustn't, since it judges that.
 //
 // Each function looks at a tree `start`, and the steps that have been taken on it since.
+part guarantees
+
 import ./combinations { Board }
 import ./overlays { Change, Conflict, Overlay, Property }
 import ./tree { NodePath, Setting, Tree }
