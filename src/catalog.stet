@@ -1,8 +1,9 @@
 // Joins the descriptions from all the files into boards that are ready to check.
 import ./combinations { Board, Choice }
 import ./descriptions { BoardDescription, Description, Mention, Mistake, OverlayDescription }
-import ./overlays { Overlay }
-import ./tree { Setting, Tree }
+import ./overlays { Overlay, Property }
+import ./steps
+import ./tree { NodePath, Setting, Tree }
 
 data Entry { overlay: Frozen<Overlay>, needs: List<Mention>, excludes: List<Mention> }
 
@@ -76,9 +77,43 @@ fn link_board(board: BoardDescription, entries: Map<Text, Entry>) -> Board {
   }
 }
 
+// The node at `path` has just the properties that were declared there, and no overlay has set them.
+spec fn has_declared(bare: Tree, path: [Text], declared: [Property]) -> Bool {
+  bare.node(path) is some(properties)
+    and (every property in declared { properties.has(property.name) })
+    and every name, setting in properties {
+      setting.set_by.is_empty()
+        and any property in declared { property.name == name and property.value == setting.value }
+    }
+}
+
+// The tree has the root and the nodes that were declared, and no others.
+spec fn has_nodes(bare: Tree, board: BoardDescription) -> Bool {
+  every path: NodePath {
+    match board.nodes.get(path) {
+      some(declared) => has_declared(bare, path, declared)
+      none => if path.is_empty() { has_declared(bare, path, []) } else { bare.node(path) is none }
+    }
+  }
+}
+
 fn bare_tree(board: BoardDescription) -> Tree {
+  claim has_nodes(result, board)
+  claim steps.is_bare(result)
+
   var bare = Tree.new(board.title.name)
   for path, properties in board.nodes {
+    invariant every other: NodePath {
+      bare.deleter(other) is none
+        and if board.nodes.get(other) is some(declared) and not _rest.has(other) {
+          has_declared(bare, other, declared)
+        } else if other.is_empty() {
+          has_declared(bare, other, [])
+        } else {
+          bare.node(other) is none
+        }
+    }
+
     settings = Map.of(properties, property => (property.name, Setting { value: property.value }))
     bare.put(path, settings)
   }

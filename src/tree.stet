@@ -47,6 +47,11 @@ pub spec fn Tree.agrees_at(self, other: Tree, path: [Text]) -> Bool {
 
 // Returns a tree that has only a root.
 pub fn Tree.new(author: Str) -> Tree {
+  claim result.node([]) is some(properties) and properties.is_empty()
+  claim every path: NodePath {
+    path.is_empty() or (result.node(path) is none and result.deleter(path) is none)
+  }
+
   var tree = Tree { author, below: none }
   tree.put([], Map())
   tree
