@@ -1,4 +1,6 @@
 // Joins the descriptions from all the files into boards that are ready to check.
+part linking
+
 import ./combinations { Board, Choice }
 import ./descriptions { BoardDescription, Description, Mention, Mistake, OverlayDescription }
 import ./overlays { Overlay, Property }
@@ -46,29 +48,8 @@ fn expect_overlay(mention: Mention, entries: Map<Text, Entry>) {
 }
 
 fn link_board(board: BoardDescription, entries: Map<Text, Entry>) -> Board {
-  var choices = Map<Text, Choice>()
-  for allowed in board.allowed {
-    expect_overlay(allowed, entries)
-    if choices.has(allowed.name) { fail mistake(allowed, "is allowed twice") }
-    var choice = Choice { overlay: entries[allowed.name].overlay }
-    for needed in entries[allowed.name].needs {
-      expect_overlay(needed, entries)
-      position = choices.position(needed.name)
-        else fail mistake(allowed, "needs `{needed.name}`, which has to be allowed before it")
-      choice.needs.push(position)
-    }
-
-    choices[allowed.name] = choice
-  }
-
-  // Either overlay of a pair may exclude the other, and the later choice records it.
-  for position, allowed in board.allowed {
-    for excluded in entries[allowed.name].excludes {
-      other = choices.position(excluded.name) else continue
-      choices.value_at(max(position, other)).excludes.push(min(position, other))
-    }
-  }
-
+  var choices = choices_for(board.allowed, entries)
+  add_exclusions(edit choices, board.allowed, entries)
   Board {
     name: board.title.name,
     bare: Frozen.of(bare_tree(board)),
@@ -77,22 +58,53 @@ fn link_board(board: BoardDescription, entries: Map<Text, Entry>) -> Board {
   }
 }
 
-// The node at `path` has just the properties that were declared there, and no overlay has set them.
-spec fn has_declared(bare: Tree, path: [Text], declared: [Property]) -> Bool {
-  bare.node(path) is some(properties)
-    and (every property in declared { properties.has(property.name) })
-    and every name, setting in properties {
-      setting.set_by.is_empty()
-        and any property in declared { property.name == name and property.value == setting.value }
+fn choices_for(allowed: [Mention], entries: Map<Text, Entry>) -> Map<Text, Choice> {
+  claim if succeeds {
+    are_choices_for(result, allowed, entries) and have_exclusions(result, allowed, 0, entries)
+  }
+
+  var choices = Map<Text, Choice>()
+  for done, own in allowed {
+    invariant are_choices_for(choices, allowed[..done], entries)
+
+    expect_overlay(own, entries)
+    if choices.has(own.name) { fail mistake(own, "is allowed twice") }
+    entry = entries[own.name]
+    var choice = Choice { overlay: entry.overlay }
+    for found, needed in entry.needs {
+      invariant are_positions(choice.needs, allowed[..done], entry.needs[..found])
+
+      expect_overlay(needed, entries)
+      position = choices.position(needed.name)
+        else fail mistake(own, "needs `{needed.name}`, which has to be allowed before it")
+      choice.needs.push(position)
     }
+
+    choices[own.name] = choice
+  }
+
+  choices
 }
 
-// The tree has the root and the nodes that were declared, and no others.
-spec fn has_nodes(bare: Tree, board: BoardDescription) -> Bool {
-  every path: NodePath {
-    match board.nodes.get(path) {
-      some(declared) => has_declared(bare, path, declared)
-      none => if path.is_empty() { has_declared(bare, path, []) } else { bare.node(path) is none }
+// Either overlay of a pair may exclude the other, and the later choice records it.
+fn add_exclusions(edit choices: Map<Text, Choice>, allowed: [Mention], entries: Map<Text, Entry>) {
+  proved require are_choices_for(choices, allowed, entries),
+    have_exclusions(choices, allowed, 0, entries)
+  claim are_choices_for(choices, allowed, entries),
+    have_exclusions(choices, allowed, allowed.size, entries)
+
+  for position, own in allowed {
+    invariant are_choices_for(choices, allowed, entries),
+      have_exclusions(choices, allowed, position, entries)
+
+    spec before = choices
+    mentions = entries[own.name].excludes
+    for found, excluded in mentions {
+      invariant are_choices_for(choices, allowed, entries)
+      invariant are_added(before, choices, position, mentions[..found])
+
+      other = choices.position(excluded.name) else continue
+      choices.value_at(max(position, other)).excludes.push(min(position, other))
     }
   }
 }
