@@ -1,5 +1,5 @@
 // Joins the descriptions from all the files into boards that are ready to check.
-part linking
+part linking, linking_proof
 
 import ./combinations { Board, Choice }
 import ./descriptions { BoardDescription, Description, Mention, Mistake, OverlayDescription }
@@ -10,8 +10,18 @@ import ./tree { NodePath, Setting, Tree }
 data Entry { overlay: Frozen<Overlay>, needs: List<Mention>, excludes: List<Mention> }
 
 pub fn link(descriptions: [Description]) -> List<Board> {
+  // There's a board for each one that's described, in order, and it says just what the files said.
+  claim if succeeds {
+    result.size == boards_in(descriptions).size and every at, board in result {
+      is_as_described(board, boards_in(descriptions)[at], descriptions)
+    }
+  }
+
   var titles = Map<Text, Mention>(), entries = Map<Text, Entry>()
-  for description in descriptions {
+  for done, description in descriptions {
+    invariant are_entries_for(entries, descriptions[..done])
+    invariant every name, _ in entries { titles.has(name) }
+
     title = match description {
       :board(board) => board.title
       :overlay(overlay) => overlay.title
@@ -25,7 +35,12 @@ pub fn link(descriptions: [Description]) -> List<Board> {
   }
 
   var boards = List<Board>()
-  for description in descriptions {
+  for done, description in descriptions {
+    invariant none_excludes_itself(descriptions[..done])
+    invariant boards.size == boards_in(descriptions[..done]).size and every at, board in boards {
+      is_linked(board, boards_in(descriptions[..done])[at], entries)
+    }
+
     match description {
       :board(board) => boards.push(link_board(board, entries))
       :overlay(overlay) => for other in overlay.needs + overlay.excludes {
@@ -33,6 +48,12 @@ pub fn link(descriptions: [Description]) -> List<Board> {
         if other.name == overlay.title.name { fail mistake(other, "can't need or exclude itself") }
       }
     }
+  }
+
+  prove every at, board in boards {
+    is_as_described(board, boards_in(descriptions)[at], descriptions)
+  } by {
+    linked_as_described(board, boards_in(descriptions)[at], descriptions, entries)
   }
 
   boards
@@ -48,6 +69,8 @@ fn expect_overlay(mention: Mention, entries: Map<Text, Entry>) {
 }
 
 fn link_board(board: BoardDescription, entries: Map<Text, Entry>) -> Board {
+  claim if succeeds { is_linked(result, board, entries) }
+
   var choices = choices_for(board.allowed, entries)
   add_exclusions(edit choices, board.allowed, entries)
   Board {

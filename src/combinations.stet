@@ -66,7 +66,7 @@ pub fn Cursor.next_batch(edit self, boards: [Board], limit: Size) -> List<Combin
 }
 
 // The rules for a set of overlays.
-spec fn Board.permits(self, picks: [Size]) -> Bool {
+pub spec fn Board.permits(self, picks: [Size]) -> Bool {
   picks.size <= @max_overlays and every at, pick in picks {
     pick < @choices.size
       and (at == 0 or picks[at - 1] < pick)

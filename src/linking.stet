@@ -1,6 +1,57 @@
 // What it means for a linked board to say what the files said. This is only for claims.
 part of catalog
 
+spec fn boards_in(descriptions: [Description]) -> [BoardDescription] {
+  descriptions.flat_map(description => if description is :board(board) { [board] } else { [] })
+}
+
+spec fn is_as_described(
+  linked: Board,
+  board: BoardDescription,
+  descriptions: [Description],
+) -> Bool {
+  linked.name == board.title.name
+    and has_nodes(linked.bare.value, board)
+    and steps.is_bare(linked.bare.value)
+    and has_overlays(linked, board, descriptions)
+    and every picks: List<Size> {
+      linked.permits(picks) == files_permit(board, descriptions, picks)
+    }
+}
+
+// The choices are the overlays that the board allows, in its order, with their own changes.
+spec fn has_overlays(linked: Board, board: BoardDescription, descriptions: [Description]) -> Bool {
+  linked.choices.size == board.allowed.size and every at, choice in linked.choices {
+    choice.overlay.name == board.allowed[at].name and any description in descriptions {
+      description is :overlay(overlay)
+        and overlay.title.name == choice.overlay.name
+        and overlay.changes == choice.overlay.changes
+    }
+  }
+}
+
+// README.md's rules for a set of overlays, given as rising positions in the board's `allow` lines.
+spec fn files_permit(board: BoardDescription, descriptions: [Description], picks: [Size]) -> Bool {
+  are_rising_below(picks, board.allowed.size)
+    and (if board.max_overlays is some(limit) { picks.size <= limit })
+    and every description in descriptions {
+      if description is :overlay(overlay) and is_picked(board, picks, overlay.title.name) {
+        (every needed in overlay.needs { is_picked(board, picks, needed.name) })
+          and every excluded in overlay.excludes { not is_picked(board, picks, excluded.name) }
+      }
+    }
+}
+
+spec fn are_rising_below(picks: [Size], end: Int) -> Bool {
+  every at, pick in picks { pick < end and (at == 0 or picks[at - 1] < pick) }
+}
+
+spec fn is_picked(board: BoardDescription, picks: [Size], name: Str) -> Bool {
+  any pick in picks {
+    pick < board.allowed.size and board.allowed[pick].name == name
+  }
+}
+
 // The node at `path` has just the properties that were declared there, and no overlay has set them.
 spec fn has_declared(bare: Tree, path: [Text], declared: [Property]) -> Bool {
   bare.node(path) is some(properties)
@@ -17,75 +68,6 @@ spec fn has_nodes(bare: Tree, board: BoardDescription) -> Bool {
     match board.nodes.get(path) {
       some(declared) => has_declared(bare, path, declared)
       none => if path.is_empty() { has_declared(bare, path, []) } else { bare.node(path) is none }
-    }
-  }
-}
-
-spec fn names(mentions: [Mention], name: Str) -> Bool {
-  any mention in mentions { mention.name == name }
-}
-
-// These are the positions in `allowed` of all the mentioned overlays, and of no others.
-spec fn are_positions(positions: [Size], allowed: [Mention], mentions: [Mention]) -> Bool {
-  (every at in positions { at < allowed.size and names(mentions, allowed[at].name) })
-    and every mention in mentions {
-      any at in positions { at < allowed.size and allowed[at].name == mention.name }
-    }
-}
-
-// There's a choice for each allowed overlay, in order, with what it needs from those before it.
-spec fn are_choices_for(
-  choices: Map<Text, Choice>,
-  allowed: [Mention],
-  entries: Map<Text, Entry>,
-) -> Bool {
-  choices.size == allowed.size and every at, own in allowed {
-    choices.key_at(at) == own.name
-      and entries.get(own.name) is some(entry)
-      and identical(choices.value_at(at).overlay, entry.overlay)
-      and are_positions(choices.value_at(at).needs, allowed[..at], entry.needs)
-  }
-}
-
-// The overlay at `at` says that it excludes the one at `other`.
-spec fn excludes(allowed: [Mention], at: Int, other: Int, entries: Map<Text, Entry>) -> Bool {
-  allowed.get(at) is some(own)
-    and allowed.get(other) is some(excluded)
-    and entries.get(own.name) is some(entry)
-    and names(entry.excludes, excluded.name)
-}
-
-// The choices record the exclusions that the first `done` overlays state, and no others.
-spec fn have_exclusions(
-  choices: Map<Text, Choice>,
-  allowed: [Mention],
-  done: Int,
-  entries: Map<Text, Entry>,
-) -> Bool {
-  every at in 0..choices.size {
-    every other: Size {
-      choices.value_at(at).excludes.has(other)
-        == (other <= at
-          and ((at < done and excludes(allowed, at, other, entries))
-            or (other < done and excludes(allowed, other, at, entries))))
-    }
-  }
-}
-
-// `after` has the exclusions in `before`, and those between `position` and each mentioned overlay.
-spec fn are_added(
-  before: Map<Text, Choice>,
-  after: Map<Text, Choice>,
-  position: Int,
-  mentions: [Mention],
-) -> Bool {
-  before.size == after.size and every at in 0..after.size {
-    every other: Size {
-      after.value_at(at).excludes.has(other)
-        == (before.value_at(at).excludes.has(other)
-          or (other <= at
-            and ((at == position and names(mentions, after.key_at(other)))
-              or (other == position and names(mentions, after.key_at(at))))))
     }
   }
 }
