@@ -35,7 +35,11 @@ pub fn Combination.is_passed_at(self, next: Combination) -> Bool {
 // Hands out each permitted combination once, in order.
 pub type Cursor { upcoming: Combination? }
 
-pub fn Cursor.new(boards: [Board]) -> Cursor { Cursor { upcoming: first(boards) } }
+pub fn Cursor.new(boards: [Board]) -> Cursor {
+  claim result.upcoming == first(boards)
+
+  Cursor { upcoming: first(boards) }
+}
 
 // Returns the next `limit` combinations, or as many as are left, or none if that's none.
 pub fn Cursor.next_batch(edit self, boards: [Board], limit: Size) -> List<Combination>? {
