@@ -67,6 +67,14 @@ test "on one core, a run makes each tree once, and later batches start from it"
   expect published.size == 2 * 63 and Set.of(published).size == published.size
 }
 
+test "a batch doesn't make a tree again for each of its combinations"
+    with Stdout = FakeStdout.new(), Prefixes = PrefixTable.new() {
+  cores.at_most(1)
+  _ = check_batches(roomy_boards(), batch_size: each(3, 10, 128))
+  published = Prefixes.publish.calls.map(call => call.args.prefix)
+  expect not published.is_empty() and Set.of(published).size == published.size
+}
+
 test "on several cores, batches start from each other's trees"
     with Stdout = FakeStdout.new(), Prefixes = PrefixTable.new() {
   simulate(only: [], () => { _ = check_batches(roomy_boards(), batch_size: 3) })
