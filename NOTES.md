@@ -34,4 +34,5 @@
 - A board can't declare a node twice, and one `node`, `add` or `patch` can't set a property twice.
 - A value can't be empty, or have an unclosed quote or a control character other than a tab.
 - The first mistake in a description is reported with its file and line, and no verdict is printed.
-  Files that describe no board are refused too.
+  Lines that can't be read come first, then names that are described twice, and then the names that
+  a board or an overlay refers to. Files that describe no board are refused too.

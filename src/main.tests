@@ -146,6 +146,27 @@ test "a file can't carry on the previous file's board" with scenarios {
   })
 }
 
+test "boards come in the order of the files, which share one set of names" with scenarios {
+  with_tool(() => {
+    write_file("one", "board z\nboard a")
+    write_file("two", "board m")
+    write_file("three", "\noverlay a")
+    expect run_command("one two").stdout == "z: clean\na: clean\nm: clean\n"
+    expect run_command("two one").stdout == "m: clean\nz: clean\na: clean\n"
+    expect run_command("one two three") == refused("three:2: `a` is already described at one:2")
+  })
+}
+
+test "names are looked up only once every line is read, and each name is unique" with scenarios {
+  start = "board x\nallow ghost\nallow spook"
+  with_tool(() => {
+    expect run_on("{start}\nboard x\nnode a\nnode b")
+      == refused("in:5: a path has to begin with `/`")
+    expect run_on("{start}\nboard x\nboard x") == refused("in:4: `x` is already described at in:1")
+    expect run_on(start) == refused("in:2: `ghost` isn't an overlay in these files")
+  })
+}
+
 test "lost output isn't taken for a verdict" with scenarios {
   with_tool(() => {
     process = start_command("boards overlays")
