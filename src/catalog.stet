@@ -123,7 +123,6 @@ fn add_exclusions(edit choices: Map<Text, Choice>, allowed: [Mention], entries: 
     spec before = choices
     mentions = entries[own.name].excludes
     for found, excluded in mentions {
-      invariant are_choices_for(choices, allowed, entries)
       invariant are_added(before, choices, position, mentions[..found])
 
       other = choices.position(excluded.name) else continue
