@@ -10,6 +10,8 @@ import ./tree { NodePath, Setting, Tree }
 data Entry { overlay: Frozen<Overlay>, needs: List<Mention>, excludes: List<Mention> }
 
 pub fn link(descriptions: [Description]) -> List<Board> {
+  claim succeeds == are_consistent(descriptions)
+
   // There's a board for each one that's described, in order, and it says just what the files said.
   claim if succeeds {
     result.size == boards_in(descriptions).size and every at, board in result {
@@ -20,7 +22,10 @@ pub fn link(descriptions: [Description]) -> List<Board> {
   var titles = Map<Text, Mention>(), entries = Map<Text, Entry>()
   for done, description in descriptions {
     invariant are_entries_for(entries, descriptions[..done])
-    invariant every name, _ in entries { titles.has(name) }
+    invariant descriptions[..done].all_distinct(earlier => name_of(earlier))
+    invariant every name: Text {
+      titles.has(name) == any earlier in descriptions[..done] { name_of(earlier) == name }
+    }
 
     title = match description {
       :board(board) => board.title
@@ -37,6 +42,7 @@ pub fn link(descriptions: [Description]) -> List<Board> {
   var boards = List<Board>()
   for done, description in descriptions {
     invariant none_excludes_itself(descriptions[..done])
+    invariant every earlier in descriptions[..done] { refers_rightly(earlier, descriptions) }
     invariant boards.size == boards_in(descriptions[..done]).size and every at, board in boards {
       is_linked(board, boards_in(descriptions[..done])[at], entries)
     }
@@ -69,6 +75,7 @@ fn expect_overlay(mention: Mention, entries: Map<Text, Entry>) {
 }
 
 fn link_board(board: BoardDescription, entries: Map<Text, Entry>) -> Board {
+  claim succeeds == can_allow(board.allowed, entries)
   claim if succeeds { is_linked(result, board, entries) }
 
   var choices = choices_for(board.allowed, entries)
@@ -82,6 +89,7 @@ fn link_board(board: BoardDescription, entries: Map<Text, Entry>) -> Board {
 }
 
 fn choices_for(allowed: [Mention], entries: Map<Text, Entry>) -> Map<Text, Choice> {
+  claim succeeds == can_allow(allowed, entries)
   claim if succeeds {
     are_choices_for(result, allowed, entries) and have_exclusions(result, allowed, 0, entries)
   }

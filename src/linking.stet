@@ -1,6 +1,43 @@
 // What it means for a linked board to say what the files said. This is only for claims.
 part of catalog
 
+// Each name is described once, and refers only to overlays that it may.
+spec fn are_consistent(descriptions: [Description]) -> Bool {
+  descriptions.all_distinct(description => name_of(description))
+    and every description in descriptions { refers_rightly(description, descriptions) }
+}
+
+spec fn name_of(description: Description) -> Text {
+  match description {
+    :board(board) => board.title.name
+    :overlay(overlay) => overlay.title.name
+  }
+}
+
+spec fn refers_rightly(description: Description, descriptions: [Description]) -> Bool {
+  match description {
+    :overlay(overlay) => every other in overlay.needs + overlay.excludes {
+      other.name != overlay.title.name and is_overlay(descriptions, other.name)
+    }
+    :board(board) => board.allowed.all_distinct(own => own.name)
+      and every at, own in board.allowed {
+        is_overlay(descriptions, own.name) and every other in descriptions {
+          if other is :overlay(overlay) and overlay.title.name == own.name {
+            every needed in overlay.needs { names(board.allowed[..at], needed.name) }
+          }
+        }
+      }
+  }
+}
+
+spec fn is_overlay(descriptions: [Description], name: Str) -> Bool {
+  any description in descriptions { description is :overlay(_) and name_of(description) == name }
+}
+
+spec fn names(mentions: [Mention], name: Str) -> Bool {
+  any mention in mentions { mention.name == name }
+}
+
 spec fn boards_in(descriptions: [Description]) -> [BoardDescription] {
   descriptions.flat_map(description => if description is :board(board) { [board] } else { [] })
 }

@@ -109,8 +109,12 @@ proof fn rising_is_sorted(picks: [Size], end: Int) {
   if picks.last() is some(last) { rising_is_sorted(picks[..picks.size - 1], last) }
 }
 
-spec fn names(mentions: [Mention], name: Str) -> Bool {
-  any mention in mentions { mention.name == name }
+// Each is an overlay, is allowed once, and comes after all that it needs.
+spec fn can_allow(allowed: [Mention], entries: Map<Text, Entry>) -> Bool {
+  allowed.all_distinct(own => own.name) and every at, own in allowed {
+    entries.get(own.name) is some(entry)
+      and every needed in entry.needs { names(allowed[..at], needed.name) }
+  }
 }
 
 // These are the positions in `allowed` of all the mentioned overlays, and of no others.
