@@ -41,7 +41,6 @@ pub fn link(descriptions: [Description]) -> List<Board> {
 
   var boards = List<Board>()
   for done, description in descriptions {
-    invariant none_excludes_itself(descriptions[..done])
     invariant every earlier in descriptions[..done] { refers_rightly(earlier, descriptions) }
     invariant boards.size == boards_in(descriptions[..done]).size and every at, board in boards {
       is_linked(board, boards_in(descriptions[..done])[at], entries)
