@@ -62,19 +62,39 @@ a different value, or if a node that it needs isn't there.
 
 ## What's proved, and what's tested
 
+The proofs start from the descriptions once they're read, and end at each batch's verdicts. They
+judge a verdict by src/steps.stet, which says what each line of an overlay does, and calls none of
+the checker's code. They don't rule out a panic, or running out of memory.
+
 Proved:
-- If the trees that a worker gets from the shared table are right, its verdict is that of applying
-  the overlays in order to the bare board. Each tree that it stores is then right too: its whole
-  prefix applied, and gave that tree.
-- A tree never changes while it's in the table.
-- A deletion removes the node and every property beneath it, and changes nothing else.
-- An overlay that applies cleanly overwrites no value that an earlier overlay set, unless it deletes
-  the node.
+- The names are accepted exactly when each is described once, only overlays are allowed, needed or
+  excluded, none needs or excludes itself, and a board allows each once, after all that it needs.
+- A board then has just its declared nodes and properties, and its overlays in its own order. It
+  permits just the sets that `needs`, `excludes` and `max-overlays` do.
 - The list of combinations is in strict order, skips none that a board permits, and has no others.
+  Each batch carries on where the previous one stopped.
+- Applying an overlay gives exactly the tree that its lines ask for, or else their first conflict.
+- If an overlay or a combination is clean, each value that it sets is there at the end, unless the
+  node is then deleted. So none is overwritten. A deletion removes the node and every property
+  beneath it, and adding the node again brings none of them back. All else stays as it was.
+- A conflict is real. One over a value names all the overlays whose different value still stands,
+  and no others. One over a missing node names an overlay that deleted it, or none if it was never
+  there.
+- A batch has one verdict for each of its combinations, and counts them and their conflicts. If the
+  trees that it gets from the shared table are right, each verdict is that of applying the overlays
+  in order to the bare board. Each tree that it stores is then right too: its whole prefix applied,
+  and gave that tree. Nothing else stores a tree.
+- The table starts with no wrong tree, and gives none unless one was stored. A tree never changes
+  while it's in the table. A search returns the longest prefix that the table offers, with the
+  table's own tree. Forgetting drops just the trees that the listing has passed.
+
+The last two fit together: the table is right as long as the batches are, and they're right as long
+as it is. The prover can't follow the table through its lock, so joining the two is only tested.
 
 Only tested:
-- Reading the descriptions, which conflict an overlay meets first, and the printed lines. These are
-  compared with a plain model on generated boards.
-- That the parts work together on several cores, so that the table returns only right trees and each
-  listed combination is printed once. The tests vary the workers' order, and a script checks 262,144
+- Reading the descriptions, the words of the printed lines, and the exit codes. These are compared
+  with a plain model on generated boards, and with written examples.
+- That the parts work together on several cores, so that each batch is printed once, in order, and
+  a search of the table is one step. The tests vary the workers' order, and a script checks 262,144
   verdicts from real threads.
+- That a run really starts from the trees that it has made, and forgets them as it goes.
