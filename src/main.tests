@@ -146,6 +146,14 @@ test "a file can't carry on the previous file's board" with scenarios {
   })
 }
 
+test "a file whose lines end in CR isn't taken for one long comment" with scenarios {
+  with_tool(() => {
+    write_file("more", "// The new board.\rboard finch\rallow radio\r")
+    expect run_command("boards overlays more")
+      == refused("more:1: the comment has a line break in it: end lines with LF or CR LF")
+  })
+}
+
 test "boards come in the order of the files, which share one set of names" with scenarios {
   with_tool(() => {
     write_file("one", "board z\nboard a")
