@@ -191,3 +191,38 @@ test "the verdicts are the plain model's" (world: World) with scenarios {
     expect result.exit_code == if expected.contains("conflict") { 1 } else { 0 }
   })
 }
+
+// All that Unicode counts as the end of a line.
+table LineEnding      | text: Str {
+  lf                  | "\n"
+  cr_lf               | "\r\n"
+  cr                  | "\r"
+  vertical_tab        | "\u{b}"
+  form_feed           | "\u{c}"
+  next_line           | "\u{85}"
+  line_separator      | "\u{2028}"
+  paragraph_separator | "\u{2029}"
+}
+
+const comments: List<Text> = ["//", "// a = \"b", "//\tboard é // c", "// \u{200f}\u{5d0}"]
+
+test "a comment never hides the next line" (world: World, place: u8, ending: LineEnding)
+    with scenarios {
+  lines = world.description().lines().map(line => "{line}")
+  changed = place % lines.size
+  var text = ""
+  for at, line in lines {
+    text.add("{line} {comments[at % comments.size]}")
+    text.add(if at == changed { ending.text } else { "\n" })
+  }
+
+  with_tool(() => {
+    result = run_on("{text}board last")
+    if ending is :lf | :cr_lf {
+      expect result.stdout == "{world.report()}last: clean\n"
+    } else {
+      complaint = "the comment has a line break in it: end lines with LF or CR LF"
+      expect result == refused("in:{changed + 1}: {complaint}")
+    }
+  })
+}
