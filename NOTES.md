@@ -33,6 +33,8 @@
 - Boards and overlays share one set of names across all the files, and each is described once.
 - A board can't declare a node twice, and one `node`, `add` or `patch` can't set a property twice.
 - A value can't be empty, or have an unclosed quote or a control character other than a tab.
+- Lines end with LF or CR LF. A comment with any other line break in it, such as a lone CR, is
+  refused, since it would hide the next line.
 - The first mistake in a description is reported with its file and line, and no verdict is printed.
   Lines that can't be read come first, then names that are described twice, and then the names that
   a board or an overlay refers to. Files that describe no board are refused too.

@@ -54,12 +54,21 @@ fn without_comment(line: Str) -> Str {
     } else if is_quoted {
       is_escaped = byte == '\\'
     } else if line.bytes[at..].starts_with("//") and (at == 0 or line[at - 1].is_space()) {
+      // An editor would show what follows the break as a statement, so it mustn't be skipped.
+      if line[at..].trim().chars.any(is_line_break) {
+        fail BadLine { message: "the comment has a line break in it: end lines with LF or CR LF" }
+      }
+
       return line[..at]
     }
   }
 
   if is_quoted { fail BadLine { message: "a quote isn't closed" } }
   line
+}
+
+fn is_line_break(char: Char) -> Bool {
+  char is '\r' | '\u{b}' | '\u{c}' | '\u{85}' | '\u{2028}' | '\u{2029}'
 }
 
 fn property(name: Str, value: Str) -> Property {
