@@ -30,6 +30,18 @@ test "a stored prefix is used, and isn't applied again" {
   }
 }
 
+test "an overlay that conflicted isn't applied again for a longer combination" {
+  with Prefixes = PrefixTable.new() {
+    var worker = Worker.new(picking([0, 2, 3]))
+    found = worker.check(linked(rivals), picking([0, 2])).conflict
+    expect found is not none
+
+    // Here b agrees with a, so the verdict shows whether it was applied again.
+    agreeing = linked(rivals.replace("clock = 2", "clock = 1"))
+    expect worker.check(agreeing, picking([0, 2, 3])).conflict == found
+  }
+}
+
 type Turns = List<u8> where it.size <= 6
 
 test "workers that check combinations in any order get the model's verdicts" (
