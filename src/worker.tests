@@ -1,5 +1,6 @@
 import cores
 import ./model { World }
+import ./overlays { Overlay }
 import ./prefixes { PrefixTable }
 import ./samples { linked, rivals }
 
@@ -9,6 +10,16 @@ fn picking(take picks: List<Size>) -> Combination { Combination { board: 0, pick
 fn check_alone(boards: [Board], combination: Combination) -> Verdict {
   var worker = Worker.new(combination)
   worker.check(boards, combination)
+}
+
+fn all_combinations(boards: [Board]) -> List<Combination> {
+  var all = List<Combination>(), next = combinations.first(boards)
+  while next is some(combination) {
+    all.push(combination)
+    next = combinations.after(boards, combination)
+  }
+
+  all
 }
 
 test "a prefix that conflicts isn't stored, in whole or in part" {
@@ -42,6 +53,39 @@ test "an overlay that conflicted isn't applied again for a longer combination" {
   }
 }
 
+// The boards, with a trap in place of each overlay but the last of `combination`. A trap always
+// conflicts, so a verdict shows whether one was applied.
+fn with_traps(take boards: List<Board>, combination: Combination) -> List<Board> {
+  for at, edit choice in boards[combination.board].choices {
+    if at != combination.picks.last() {
+      choice.overlay = Frozen.of(Overlay { name: "trap", changes: [:patch(["trap"], [])] })
+    }
+  }
+
+  boards
+}
+
+test "after a batch's first combination, each applies at most its own last overlay" (
+  world: World,
+  start: u8,
+) {
+  boards = linked(world.description())
+  all = all_combinations(boards)
+  first = start % all.size
+  with Prefixes = PrefixTable.new() {
+    // Earlier batches have finished.
+    for combination in all[..first] { _ = check_alone(boards, combination) }
+
+    var worker = Worker.new(all[all.size - 1])
+    _ = worker.check(boards, all[first])
+    for combination in all[first + 1..] {
+      verdict = worker.check(with_traps(boards, combination), combination)
+      picks = combination.picks.map(pick => Int(pick))
+      expect verdict.line(boards) == world.line(combination.board, picks)
+    }
+  }
+}
+
 type Turns = List<u8> where it.size <= 6
 
 test "workers that check combinations in any order get the model's verdicts" (
@@ -51,12 +95,7 @@ test "workers that check combinations in any order get the model's verdicts" (
   c: Turns,
 ) {
   boards = linked(world.description())
-  var all = List<Combination>(), next = combinations.first(boards)
-  while next is some(combination) {
-    all.push(combination)
-    next = combinations.after(boards, combination)
-  }
-
+  all = all_combinations(boards)
   with Prefixes = PrefixTable.new() {
     results =
       cores.map([a, b, c], turns => turns.map(turn => check_alone(boards, all[turn % all.size])))
