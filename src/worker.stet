@@ -1,5 +1,6 @@
 // Finds the verdicts for one batch of combinations, reusing the trees of their prefixes.
 import ./combinations { Board, Combination }
+import ./overlays { Conflict }
 import ./prefixes { Prefixes, Stage, answers_were_right }
 import ./steps
 import ./verdicts { Verdict }
@@ -7,12 +8,21 @@ import ./verdicts { Verdict }
 // `trail` has the trees on the way to the previous combination, shortest first. Most are no use to
 // another batch, and the cores would spend their time waiting for the table if it held them all. So
 // it only gets the prefixes of `last`, the end of this batch, where the next one carries on.
-pub type Worker { last: Combination, trail: List<Stage> = [] }
+pub type Worker { last: Combination, trail: List<Stage> = [], dead_end: DeadEnd? = none }
+
+// A prefix that conflicts. The combinations that begin with it come next, and share its conflict.
+data DeadEnd { prefix: Combination, conflict: Conflict }
+
+spec fn DeadEnd.is_right(self, boards: [Board]) -> Bool {
+  boards.get(@prefix.board) is some(board)
+    and steps.stop_at(board.bare.value, steps.of_picks(board, @prefix.picks), @conflict)
+}
 
 pub fn Worker.new(take last: Combination) -> Worker { Worker { last } }
 
 pub spec fn Worker.is_right(self, boards: [Board]) -> Bool {
-  every stage in @trail { stage.is_right(boards) }
+  (every stage in @trail { stage.is_right(boards) })
+    and if @dead_end is some(dead_end) { dead_end.is_right(boards) }
 }
 
 pub fn Worker.check(edit self, boards: [Board], combination: Combination) -> Verdict {
@@ -28,6 +38,11 @@ pub fn Worker.check(edit self, boards: [Board], combination: Combination) -> Ver
   }
 
   board = boards[combination.board]
+  if @dead_end is some(dead_end) and combination.begins_with(dead_end.prefix) {
+    proof if @is_right(boards) { dead_end_stands(boards, dead_end, combination) }
+    return Verdict { combination, conflict: dead_end.conflict }
+  }
+
   start = @back_up_to(boards, combination)
   var tree = start.tree
   for done in start.prefix.picks.size..combination.picks.size {
@@ -46,12 +61,12 @@ pub fn Worker.check(edit self, boards: [Board], combination: Combination) -> Ver
     match overlay.applied_to(tree) {
       :applied(next) => tree = next
       :conflict(conflict) => {
-        spec later = steps.of_picks(board, combination.picks[done + 1..])
-        prove earlier + taken + later == steps.of_picks(board, combination.picks)
+        dead_end = DeadEnd { prefix: combination.prefix(done + 1), conflict }
         proof if (old self).is_right(boards) and answers_were_right(boards) {
-          steps.conflict_stands(board.bare.value, earlier + taken, later, conflict)
+          dead_end_stands(boards, dead_end, combination)
         }
 
+        @dead_end = dead_end
         return Verdict { combination, conflict }
       }
     }
@@ -60,6 +75,17 @@ pub fn Worker.check(edit self, boards: [Board], combination: Combination) -> Ver
   }
 
   Verdict { combination, conflict: none }
+}
+
+proof fn dead_end_stands(boards: [Board], dead_end: DeadEnd, combination: Combination) {
+  require dead_end.is_right(boards) and combination.begins_with(dead_end.prefix)
+  claim Verdict { combination, conflict: dead_end.conflict }.is_right(boards)
+
+  board = boards[combination.board]
+  earlier = steps.of_picks(board, dead_end.prefix.picks)
+  later = steps.of_picks(board, combination.picks[dead_end.prefix.picks.size..])
+  prove earlier + later == steps.of_picks(board, combination.picks)
+  steps.conflict_stands(board.bare.value, earlier, later, dead_end.conflict)
 }
 
 // Returns the longest finished prefix of `combination`, and leaves it at the end of the trail. In a
