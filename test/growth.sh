@@ -1,0 +1,28 @@
+#!/bin/sh
+# Runs the built program, $PROGRAM, on inputs where careless work would grow much faster than the
+# input and the verdicts do. Each takes a second or two, and would then take minutes. It runs in an
+# empty folder.
+set -eu
+
+# Checks a file, all of whose combinations are clean, and expects this many of them in good time.
+expect_prompt() {
+  code=0
+  timeout 30 "$PROGRAM" "$1" > /dev/null 2> summary || code=$?
+  if [ "$code" != 0 ] || [ "$(cat summary)" != "overlay-check: $2 combinations, 0 conflicts" ]; then
+    echo "$1: expected $2 clean combinations within 30 s, but got exit code $code: $(cat summary)"
+    exit 1
+  fi
+}
+
+# A board takes any of 10 overlays, and at most one of 500 panels.
+awk 'BEGIN {
+  print "board x"
+  for (i = 0; i < 10; i++) print "allow o" i
+  for (i = 0; i < 500; i++) print "allow panel" i
+  for (i = 0; i < 10; i++) print "overlay o" i
+  for (i = 0; i < 500; i++) {
+    print "overlay panel" i
+    for (j = 0; j < 500; j++) if (j != i) print "excludes panel" j
+  }
+}' > panels
+expect_prompt panels 513,024
