@@ -133,7 +133,7 @@ fn add_exclusions(edit choices: Map<Text, Choice>, allowed: [Mention], entries: 
       invariant are_added(before, choices, position, mentions[..found])
 
       other = choices.position(excluded.name) else continue
-      choices.value_at(max(position, other)).excludes.push(min(position, other))
+      choices.value_at(max(position, other)).excludes.add(min(position, other))
     }
   }
 }

@@ -16,8 +16,9 @@ test "a board's choices are in its own order, and an exclusion works in both dir
     overlay elsewhere
     """)
     else panic("expected one board")
-  expect board.choices.map(choice => "{choice.overlay.name} {choice.needs} {choice.excludes}")
-    == ["a [] []", "b [] [0]", "c [0] []", "d [] [2]"]
+  expect board.choices.map(
+    choice => "{choice.overlay.name} {choice.needs} {choice.excludes.list()}"
+  ) == ["a [] []", "b [] [0]", "c [0] []", "d [] [2]"]
   expect board.max_overlays == 4
   expect board.bare.properties_at(["soc"]) is some(properties)
     and properties.get("status") == Setting { value: "off" }

@@ -1,4 +1,5 @@
 // The sets of overlays that each board permits, and the order in which they're listed.
+import bitset { BitSet }
 import cost
 import ./overlays { Overlay }
 import ./tree { Tree }
@@ -7,7 +8,11 @@ pub data Board { name: Text, bare: Frozen<Tree>, choices: List<Choice>, max_over
 
 // An overlay that a board allows. `needs` and `excludes` are positions of earlier choices. Since a
 // choice only looks back, each prefix of a permitted combination is permitted too.
-pub data Choice { overlay: Frozen<Overlay>, needs: List<Size> = [], excludes: List<Size> = [] }
+pub data Choice {
+  overlay: Frozen<Overlay>,
+  needs: List<Size> = [],
+  excludes: BitSet = BitSet.new(),
+}
 
 // A position in the list of boards, and rising positions in that board's choices.
 pub data Combination { board: Size, picks: List<Size> }
@@ -76,7 +81,7 @@ pub spec fn Board.permits(self, picks: [Size]) -> Bool {
     pick < @choices.size
       and (at == 0 or picks[at - 1] < pick)
       and (every needed in @choices[pick].needs { picks[..at].has(needed) })
-      and (every excluded in @choices[pick].excludes { not picks[..at].has(excluded) })
+      and (every earlier in picks[..at] { not @choices[pick].excludes.has(earlier) })
   }
 }
 
@@ -179,5 +184,5 @@ fn Choice.may_follow(self, picks: [Size]) -> Bool {
   // The listing asks this of most choices, so it mustn't take longer for one that excludes many.
   claim cost.steps() <= (@needs.size + 1) * (picks.size + 1)
 
-  @needs.all(needed => picks.has(needed)) and not @excludes.any(excluded => picks.has(excluded))
+  @needs.all(needed => picks.has(needed)) and not picks.any(pick => @excludes.has(pick))
 }

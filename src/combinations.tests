@@ -1,5 +1,9 @@
 fn choice(needs: List<Size> = [], excludes: List<Size> = []) -> Choice {
-  Choice { overlay: Frozen.of(Overlay { name: "any", changes: [] }), needs, excludes }
+  Choice {
+    overlay: Frozen.of(Overlay { name: "any", changes: [] }),
+    needs,
+    excludes: BitSet.of(excludes),
+  }
 }
 
 fn board(take choices: List<Choice>, max_overlays: Size = 9) -> Board {
