@@ -26,3 +26,12 @@ awk 'BEGIN {
   }
 }' > panels
 expect_prompt panels 513,024
+
+# An overlay replaces each of a board's 100,000 nodes.
+awk 'BEGIN {
+  print "board x\nallow swap"
+  for (i = 0; i < 100000; i++) print "node /n" i
+  print "overlay swap"
+  for (i = 0; i < 100000; i++) print "delete /n" i "\nadd /n" i
+}' > replacements
+expect_prompt replacements 2
