@@ -1,7 +1,7 @@
 #!/bin/sh
 # Runs the built program, $PROGRAM, on inputs where careless work would grow much faster than the
-# input and the verdicts do. Each takes a second or two, and would then take minutes. It runs in an
-# empty folder.
+# input and the verdicts do. Each takes a second or two, and would then take far longer. It runs in
+# an empty folder.
 set -eu
 
 # Checks a file, all of whose combinations are clean, and expects this many of them in good time.
@@ -35,3 +35,26 @@ awk 'BEGIN {
   for (i = 0; i < 100000; i++) print "delete /n" i "\nadd /n" i
 }' > replacements
 expect_prompt replacements 2
+
+# Any two kinds of change, made to each of a board's 100,000 nodes. Whether they come in turns, one
+# kind after the other, or in two overlays, none may slow the rest down.
+for first in 'add /n%d/new' 'patch /n%d' 'delete /n%d/old'; do
+  for second in 'add /n%d/old' 'patch /n%d' 'delete /n%d/new'; do
+    for layout in turns runs overlays; do
+      awk -v first="$first\n" -v second="$second\n" -v layout="$layout" 'BEGIN {
+        print "board x\nallow a b"
+        for (i = 0; i < 100000; i++) print "node /n" i "\nnode /n" i "/old"
+        print "overlay b\nneeds a"
+        if (layout == "overlays") for (i = 0; i < 100000; i++) printf second, i
+        print "overlay a"
+        for (i = 0; i < 100000; i++) {
+          printf first, i
+          if (layout == "turns") printf second, i
+        }
+        if (layout == "runs") for (i = 0; i < 100000; i++) printf second, i
+      }' > changes
+      echo "$first, $second, in $layout"
+      expect_prompt changes 3
+    done
+  done
+done
