@@ -11,23 +11,36 @@ pub data Setting { value: Text, set_by: List<Text> = [] }
 
 pub type Properties = Map<Text, Setting>
 
-// `nodes` has each node that this layer wrote, or none if it then deleted that node. `deleted` has
-// the paths at and beneath which the lower layers no longer show.
+// `nodes` has each node that this layer wrote. Its deletions are numbered from 1, and `deleted` has
+// the latest for each path. One hides all that was written before it, at that path and beneath it.
 pub type Tree {
   pub readonly author: Text,
   below: Frozen<Tree>?,
-  nodes: Map<NodePath, Properties?> = Map(),
-  deleted: List<NodePath> = [],
+  nodes: Map<NodePath, Written> = Map(),
+  deleted: Map<NodePath, Size> = Map(),
+  deletions: Size = 0,
 }
+  claim every _, written in @nodes { written.deletions_before <= @deletions }
+  claim every _, number in @deleted { number <= @deletions }
+
+data Written { properties: Properties, deletions_before: Size }
 
 // A node that's `absent` has never been there.
 pub type Lookup = present(read Properties) | deleted(by: Str) | absent
 
 // What the layers add up to: the properties of the node at `path`, if there's one.
 pub spec fn Tree.node(self, path: [Text]) -> Properties? {
-  if @nodes.get(path) is some(written) { return written }
-  if @deleted.any(top => top.is_prefix_of(path)) { return none }
+  if @nodes.get(path) is some(written) {
+    return if @hides(path, written.deletions_before) { none } else { written.properties }
+  }
+
+  if @hides(path, 0) { return none }
   if @below is some(below) { below.node(path) } else { none }
+}
+
+// One of this layer's deletions, other than the first `skipped`, is of `path` or a node above it.
+spec fn Tree.hides(self, path: [Text], skipped: Int) -> Bool {
+  any top, number in @deleted { top.is_prefix_of(path) and number > skipped }
 }
 
 // The author who last removed the node at `path`, if it's missing and was once there.
@@ -71,13 +84,25 @@ pub fn Tree.find(self, path: [Text]) -> Lookup {
   claim if result is :deleted(by) { @deleter(path) == by } else { @deleter(path) is none }
 
   if @nodes.get(path) is some(written) {
-    return if written is some(properties) { :present(properties) } else { :deleted(@author) }
+    if @is_deleted(path, written.deletions_before) { return :deleted(@author) }
+    return :present(written.properties)
   }
 
   below = @below else return :absent
   found = below.find(path)
-  if found is :present(_) and @deleted.any(top => is_within(path, top)) { return :deleted(@author) }
+  if found is :present(_) and @is_deleted(path, 0) { return :deleted(@author) }
   found
+}
+
+fn Tree.is_deleted(self, path: [Text], skipped: Size) -> Bool {
+  claim result == @hides(path, skipped)
+
+  if skipped >= @deletions { return false }
+  for size in 0..path.size + 1 {
+    if @deleted.get(path[..size]) is some(number) and number > skipped { return true }
+  }
+
+  false
 }
 
 // Returns the properties of the node at `path`, or none if there's no such node.
@@ -90,7 +115,7 @@ pub fn Tree.put(edit self, path: [Text], take properties: Properties) {
   claim identical(@node(path), some(old properties))
   claim every other: NodePath { other == path or @agrees_at(old self, other) }
 
-  @nodes[path] = some(properties)
+  @nodes[path] = Written { properties, deletions_before: @deletions }
 }
 
 // Removes the node at `top`, with all that's beneath it.
@@ -103,17 +128,8 @@ pub fn Tree.remove(edit self, top: [Text]) {
     }
   }
 
-  for path, edit written in @nodes {
-    if is_within(path, top) { written = none }
-  }
-
-  @deleted.push(top)
-}
-
-fn is_within(path: [Text], top: [Text]) -> Bool {
-  claim result == top.is_prefix_of(path)
-
-  path.first_items(top.size) == top
+  @deletions += 1
+  @deleted[top] = @deletions
 }
 
 // The root counts as its own parent.
