@@ -58,7 +58,8 @@ Properties, as `NAME = VALUE`, follow a `node`, an `add` or a `patch`. Names are
 letters, digits and `_-.,+@#?`. Values are compared as text, so `0x10` and `16` differ.
 
 An overlay may replace a value of the board's. It conflicts if an earlier overlay gave the property
-a different value, or if a node that it needs isn't there.
+a different value, or if a node that it needs isn't there. Deleting a node never conflicts, and drops
+the values that earlier overlays set there, so the node can be added again with different ones.
 
 ## What's proved, and what's tested
 
@@ -75,8 +76,8 @@ Proved:
   Each batch carries on where the previous one stopped.
 - Applying an overlay gives exactly the tree that its lines ask for, or else their first conflict.
 - If an overlay or a combination is clean, each value that it sets is there at the end, unless the
-  node is then deleted. So none is overwritten. A deletion removes the node and every property
-  beneath it, and adding the node again brings none of them back. All else stays as it was.
+  node is then deleted. A deletion removes the node and every property beneath it, and adding the
+  node again brings none of them back. All else stays as it was.
 - A conflict is real. One over a value names all the overlays whose different value still stands,
   and no others. One over a missing node names an overlay that deleted it, or none if it was never
   there.
@@ -98,3 +99,8 @@ Only tested:
   a search of the table is one step. The tests vary the workers' order, and a script checks 262,144
   verdicts from real threads.
 - That a run really starts from the trees that it has made, and forgets them as it goes.
+- That a batch finds a conflict once for all the combinations that share it, and that a run stays
+  quick with hundreds of overlays that exclude each other, or 100,000 changes to different nodes.
+
+It slows down if one overlay patches the same node thousands of times, if a patched node has
+thousands of properties, or if a combination has thousands of overlays.
