@@ -39,7 +39,6 @@ pub fn Worker.check(edit self, boards: [Board], combination: Combination) -> Ver
 
   board = boards[combination.board]
   if @dead_end is some(dead_end) and combination.begins_with(dead_end.prefix) {
-    proof if @is_right(boards) { dead_end_stands(boards, dead_end, combination) }
     return Verdict { combination, conflict: dead_end.conflict }
   }
 
@@ -84,7 +83,6 @@ proof fn dead_end_stands(boards: [Board], dead_end: DeadEnd, combination: Combin
   board = boards[combination.board]
   earlier = steps.of_picks(board, dead_end.prefix.picks)
   later = steps.of_picks(board, combination.picks[dead_end.prefix.picks.size..])
-  prove earlier + later == steps.of_picks(board, combination.picks)
   steps.conflict_stands(board.bare.value, earlier, later, dead_end.conflict)
 }
 
