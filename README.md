@@ -58,8 +58,8 @@ Properties, as `NAME = VALUE`, follow a `node`, an `add` or a `patch`. Names are
 letters, digits and `_-.,+@#?`. Values are compared as text, so `0x10` and `16` differ.
 
 An overlay may replace a value of the board's. It conflicts if an earlier overlay gave the property
-a different value, or if a node that it needs isn't there. Deleting a node never conflicts, and drops
-the values that earlier overlays set there, so the node can be added again with different ones.
+a different value, or if a node that it needs isn't there. Deleting a node never conflicts, and
+drops the values that earlier overlays set there, so the node can be added again with other values.
 
 ## What's proved, and what's tested
 
