@@ -1,6 +1,5 @@
 // The sets of overlays that each board permits, and the order in which they're listed.
 import bitset { BitSet }
-import cost
 import ./overlays { Overlay }
 import ./tree { Tree }
 
@@ -180,9 +179,7 @@ fn Board.first_addition(self, picks: [Size], from: Size) -> Size? {
   none
 }
 
+// The listing asks this of most choices, so it mustn't take longer for one that excludes many.
 fn Choice.may_follow(self, picks: [Size]) -> Bool {
-  // The listing asks this of most choices, so it mustn't take longer for one that excludes many.
-  claim cost.steps() <= (@needs.size + 1) * (picks.size + 1)
-
   @needs.all(needed => picks.has(needed)) and not picks.any(pick => @excludes.has(pick))
 }

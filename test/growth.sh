@@ -14,18 +14,26 @@ expect_prompt() {
   fi
 }
 
-# A board takes any of 10 overlays, and at most one of 500 panels.
-awk 'BEGIN {
-  print "board x"
-  for (i = 0; i < 10; i++) print "allow o" i
-  for (i = 0; i < 500; i++) print "allow panel" i
-  for (i = 0; i < 10; i++) print "overlay o" i
-  for (i = 0; i < 500; i++) {
-    print "overlay panel" i
-    for (j = 0; j < 500; j++) if (j != i) print "excludes panel" j
-  }
-}' > panels
-expect_prompt panels 513,024
+# A board takes any of 10 overlays, and at most one of 500 panels. The panels come first, last or
+# in between, and each excludes all the others, those before it or those after it.
+for place in 0 5 10; do
+  for excluded in others earlier later; do
+    awk -v place="$place" -v excluded="$excluded" 'BEGIN {
+      print "board x"
+      for (i = 0; i < place; i++) print "allow o" i
+      for (i = 0; i < 500; i++) print "allow panel" i
+      for (i = place; i < 10; i++) print "allow o" i
+      for (i = 0; i < 10; i++) print "overlay o" i
+      for (i = 0; i < 500; i++) {
+        print "overlay panel" i
+        if (excluded != "later") for (j = 0; j < i; j++) print "excludes panel" j
+        if (excluded != "earlier") for (j = i + 1; j < 500; j++) print "excludes panel" j
+      }
+    }' > panels
+    echo "panels after $place overlays, excluding $excluded"
+    expect_prompt panels 513,024
+  done
+done
 
 # An overlay replaces each of a board's 100,000 nodes.
 awk 'BEGIN {
