@@ -55,7 +55,9 @@ nothing, and a word that begins with `//` starts a comment, unless it's in doubl
 | `delete PATH` | Removes the node and all that's beneath it. |
 
 Properties, as `NAME = VALUE`, follow a `node`, an `add` or a `patch`. Names are made of ASCII
-letters, digits and `_-.,+@#?`. Values are compared as text, so `0x10` and `16` differ.
+letters, digits and `_-.,+@#?`. Values are compared as text, so `0x10` and `16` differ. A
+property can't be named `board`, `allow`, `max-overlays`, `node`, `overlay`, `needs`, `excludes`,
+`add`, `patch` or `delete`, since those are keywords. A node can, and `board-id` is fine for either.
 
 An overlay may replace a value of the board's. It conflicts if an earlier overlay gave the property
 a different value, or if a node that it needs isn't there. Deleting a node never conflicts, and

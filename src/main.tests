@@ -139,6 +139,22 @@ test "wrong input gets no verdicts" with scenarios {
   })
 }
 
+test "a keyword with `=` after it isn't taken for a property" with scenarios {
+  text = """
+    board sparrow
+      allow radio display
+      node /i2c
+    overlay radio
+    overlay display
+      patch /i2c
+        status = okay
+      excludes = radio
+    """
+  with_tool(() => {
+    expect run_on(text) == refused("in:8: `excludes` is a keyword, so it can't name a property")
+  })
+}
+
 test "a file can't carry on the previous file's board" with scenarios {
   with_tool(() => {
     write_file("more", "node /extra")

@@ -19,6 +19,11 @@ pub data BadLine { message: Text }
 
 const name_punctuation = ascii_set("_-.,+@#?")
 
+const keywords: List<Text> = [
+  "board", "allow", "max-overlays", "node", "overlay", "needs", "excludes", "add", "patch",
+  "delete",
+]
+
 // Returns none for a line that's blank, or only a comment.
 pub fn parse(line: [u8]) -> Statement? {
   whole = line.utf8() else fail BadLine { message: "the line isn't UTF-8" }
@@ -72,6 +77,11 @@ fn is_line_break(char: Char) -> Bool {
 }
 
 fn property(name: Str, value: Str) -> Property {
+  // Otherwise a slip such as `excludes = radio` would silently change what's checked.
+  if keywords.has(name) {
+    fail BadLine { message: "`{name}` is a keyword, so it can't name a property" }
+  }
+
   if value.is_empty() { fail BadLine { message: "expected a value after `=`" } }
 
   // Verdicts quote values, and mustn't be able to drive a terminal or forge a line.

@@ -12,7 +12,7 @@ test parse {
   "patch /soc"                 => :patch(["soc"])
   "delete /soc"                => :delete(["soc"])
   "#size-cells=<0>"            => :property(Property { name: "#size-cells", value: "<0>" })
-  "board = a=b  c // why"      => :property(Property { name: "board", value: "a=b  c" })
+  "board-id = a=b  c // why"   => :property(Property { name: "board-id", value: "a=b  c" })
   "url = tftp://boot"          => :property(Property { name: "url", value: "tftp://boot" })
   `label = "é \" // b" // c`   => :property(Property { name: "label", value: `"é \" // b"` })
 }
@@ -39,4 +39,28 @@ test refusal {
   "status = // none"                  => "expected a value after `=`"
   "label = \"open"                    => "a quote isn't closed"
   "label = a\rb"                      => "the value has a control character"
+}
+
+test "a keyword can't name a property, but may be part of its name, or name a node" {
+  word = each(
+    "board",
+    "allow",
+    "max-overlays",
+    "node",
+    "overlay",
+    "needs",
+    "excludes",
+    "add",
+    "patch",
+    "delete",
+  )
+  for line in ["{word} = radio", "\t{word}=radio // why", "{word} ="] {
+    expect refusal(line) == "`{word}` is a keyword, so it can't name a property"
+  }
+
+  for name in ["{word}s", "#{word}", word.upper_ascii()] {
+    expect parse("{name} = {word}") == :property(Property { name, value: word })
+  }
+
+  expect parse("add /{word}") == :add([word])
 }
