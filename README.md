@@ -63,6 +63,15 @@ An overlay may replace a value of the board's. It conflicts if an earlier overla
 a different value, or if a node that it needs isn't there. Deleting a node never conflicts, and
 drops the values that earlier overlays set there, so the node can be added again with other values.
 
+## Warnings
+
+These go to standard error, after the verdicts and before the count, and don't change the exit code.
+
+| Warning | When |
+|-|-|
+| `no board allows camera` | The overlay is never checked. |
+| `display deletes /sip, but nothing has that node` | No `node` or `add` in any file has that path, so it's probably misspelled. Deleting a missing node does nothing. |
+
 ## What's proved, and what's tested
 
 The proofs start from the descriptions once they're read, and end at each batch's verdicts. They

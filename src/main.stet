@@ -10,6 +10,7 @@ import ./catalog
 import ./checker
 import ./combinations { Board }
 import ./descriptions { Description, Mistake }
+import ./warnings
 
 // Checks every permitted combination of a board and its overlays, and prints a verdict for each.
 data Options {
@@ -22,13 +23,14 @@ type Files = List<cli.File> where not it.is_empty()
 
 Options is cli.Cli { files as "FILE", jobs as "-j --jobs N" }
 
-fn load(files: [cli.File]) -> List<Board> {
+fn load(files: [cli.File]) -> (List<Description>, List<Board>) {
   var all = List<Description>()
   for file in files {
     all.append(descriptions.read(file.text(), io.read(file.path())))
   }
 
-  catalog.link(all)
+  boards = catalog.link(all)
+  (all, boards)
 }
 
 // Prints the message on standard error, with any control characters escaped, and returns the code.
@@ -39,7 +41,7 @@ fn report(exit_code: u8, message: Str) -> u8 {
 fn main() -> u8 {
   options = cli.read<Options>("overlay-check") catch e { return cli.report(e) }
   if options.jobs is some(jobs) { cores.at_most(jobs) }
-  boards = load(options.files) catch e {
+  (described, boards) = load(options.files) catch e {
     return match e {
       Mistake(mistake) => report(2, "{mistake.at.file}:{mistake.at.line}: {mistake.message}")
       io.Error(error) => report(2, error.unquoted())
@@ -50,6 +52,10 @@ fn main() -> u8 {
   if boards.is_empty() { return report(2, "these files describe no board") }
 
   totals = checker.check_all(boards) catch e { return report(3, "the output is incomplete: {e}") }
+  for warning in warnings.all(described) {
+    Log.line("overlay-check: warning: {system.unquoted_line(warning)}")
+  }
+
   checked = totals.combinations.with_noun("combination", "combinations")
   conflicts = totals.conflicts.with_noun("conflict", "conflicts")
   report(if totals.conflicts == 0 { 0 } else { 1 }, "{checked}, {conflicts}")

@@ -22,6 +22,11 @@ fn refused(message: Str) -> CommandResult {
   CommandResult { exit_code: 2, stderr: "overlay-check: {message}\n" }
 }
 
+fn warned(warnings: [Text], count: Str) -> Text {
+  lines = warnings.map(warning => "overlay-check: warning: {warning}\n")
+  "{lines.join("")}overlay-check: {count}\n"
+}
+
 test "the example has each kind of verdict, whichever file comes first" with scenarios {
   stdout = """
     sparrow: clean
@@ -127,6 +132,74 @@ test "a conflict names each overlay that set the value, once and in order" with 
   })
 }
 
+test "an overlay that no board allows gets a warning" with scenarios {
+  text = """
+    board wren
+      node /board
+        board-id = 7
+    overlay camera
+      patch /csi
+        status = okay
+    """
+  with_tool(() => {
+    expect run_on(text) == CommandResult {
+      stdout: "wren: clean\n",
+      stderr: warned(["no board allows camera"], "1 combination, 0 conflicts"),
+    }
+  })
+}
+
+test "deleting a path that nothing has gets a warning, however long it is" with scenarios {
+  path = each("/sip", "/spi".repeat(1000))
+  with_tool(() => {
+    expect run_on("board sparrow\nallow display\nnode /spi\noverlay display\ndelete {path}")
+      == CommandResult {
+        stdout: "sparrow: clean\nsparrow + display: clean\n",
+        stderr: warned(
+          ["display deletes {path}, but nothing has that node"],
+          "2 combinations, 0 conflicts",
+        ),
+      }
+  })
+}
+
+test "only a `node` or an `add` of that very path, in any file, makes it known" with scenarios {
+  deleting = """
+    overlay z
+      delete /patched
+      delete /declared
+      delete /added/below
+      delete /added
+      delete /patched
+      delete /declared/below
+    """
+  with_tool(() => {
+    write_file("one", deleting)
+    write_file("two", "board x\nnode /declared\noverlay a\ndelete /patched\nadd /added/below")
+    write_file("three", "overlay m\npatch /patched")
+    expect run_command("one two three").stderr == warned(
+      [
+        "no board allows z",
+        "no board allows a",
+        "no board allows m",
+        "z deletes /patched, but nothing has that node",
+        "z deletes /added, but nothing has that node",
+        "z deletes /declared/below, but nothing has that node",
+        "a deletes /patched, but nothing has that node",
+      ],
+      "1 combination, 0 conflicts",
+    )
+  })
+}
+
+test "files that are refused get no warnings" with scenarios {
+  with_tool(() => {
+    expect run_on("overlay a\ndelete /sip") == refused("these files describe no board")
+    expect run_on("overlay a\ndelete /sip\nboard x\nallow b")
+      == refused("in:4: `b` isn't an overlay in these files")
+  })
+}
+
 test "wrong input gets no verdicts" with scenarios {
   with_tool(() => {
     expect run_command("boards gone") == refused("gone: no such file or folder")
@@ -199,11 +272,14 @@ test "lost output isn't taken for a verdict" with scenarios {
   })
 }
 
-test "the verdicts are the plain model's" (world: World) with scenarios {
+test "the verdicts and the warnings are the plain model's" (world: World) with scenarios {
   expected = world.report()
+  checked = expected.count("\n").with_noun("combination", "combinations")
+  conflicts = expected.count("conflict").with_noun("conflict", "conflicts")
   with_tool(() => {
     result = run_on(world.description())
     expect result.stdout == expected
+    expect result.stderr == warned(world.warnings(), "{checked}, {conflicts}")
     expect result.exit_code == if expected.contains("conflict") { 1 } else { 0 }
   })
 }

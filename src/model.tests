@@ -150,6 +150,34 @@ pub fn World.report(self) -> Text {
   text
 }
 
+// Some board has a `node` for this place, or some overlay has an `add`.
+fn World.has(self, place: Place) -> Bool {
+  @boards().any(board => board.nodes().has(place.path))
+    or @overlays.any(
+      overlay => overlay.steps.any(step => step is :add(added, _) and added == place)
+    )
+}
+
+// All the warnings that the checker should give.
+pub fn World.warnings(self) -> List<Text> {
+  var warnings = List<Text>()
+  for index in 0..@overlays.size {
+    if not @boards().any(board => @allowed_on(board).any(own => own.number == index)) {
+      warnings.push("no board allows o{index}")
+    }
+  }
+
+  for index, overlay in @overlays {
+    for step in overlay.steps {
+      if step is :delete(place) and not @has(place) {
+        warnings.push_unique("o{index} deletes {place.path}, but nothing has that node")
+      }
+    }
+  }
+
+  warnings
+}
+
 // The verdict on board `number` with the overlays at these positions in its list.
 pub fn World.line(self, number: Int, picks: [Int]) -> Text {
   set = @picked(@boards()[number], picks)

@@ -4,12 +4,14 @@
 # an empty folder.
 set -eu
 
-# Checks a file, all of whose combinations are clean, and expects this many of them in good time.
+# Checks a file, all of whose combinations are clean, and expects this many of them in good time. A
+# third argument names a file with the warnings to expect.
 expect_prompt() {
+  { cat "${3:-/dev/null}"; echo "overlay-check: $2 combinations, 0 conflicts"; } > expected
   code=0
-  timeout 30 "$PROGRAM" "$1" > /dev/null 2> summary || code=$?
-  if [ "$code" != 0 ] || [ "$(cat summary)" != "overlay-check: $2 combinations, 0 conflicts" ]; then
-    echo "$1: expected $2 clean combinations within 30 s, but got exit code $code: $(cat summary)"
+  timeout 30 "$PROGRAM" "$1" > /dev/null 2> err || code=$?
+  if [ "$code" != 0 ] || ! cmp expected err; then
+    echo "$1: expected $2 clean combinations within 30 s, but got exit code $code: $(tail -n 3 err)"
     exit 1
   fi
 }
@@ -61,8 +63,13 @@ for first in 'add /n%d/new' 'patch /n%d' 'delete /n%d/old'; do
         }
         if (layout == "runs") for (i = 0; i < 100000; i++) printf second, i
       }' > changes
+      awk -v first="$first" -v second="$second" -v layout="$layout" 'BEGIN {
+        if (first ~ /new/ || second !~ /new/) exit
+        start = "overlay-check: warning: " (layout == "overlays" ? "b" : "a") " deletes /n"
+        for (i = 0; i < 100000; i++) print start i "/new, but nothing has that node"
+      }' > warnings
       echo "$first, $second, in $layout"
-      expect_prompt changes 3
+      expect_prompt changes 3 warnings
     done
   done
 done
