@@ -70,6 +70,7 @@ These go to standard error, after the verdicts and before the count, and don't c
 | Warning | When |
 |-|-|
 | `no board allows camera` | The overlay is never checked. |
+| `wren allows gps, but no permitted combination has it` | `needs`, `excludes` and `max-overlays` leave it out of all that board's combinations. |
 | `display deletes /sip, but nothing has that node` | No `node` or `add` in any file has that path, so it's probably misspelled. Deleting a missing node does nothing. |
 
 ## What's proved, and what's tested

@@ -1,7 +1,7 @@
 // Checks every permitted combination, on several cores.
 import cores
 import io
-import ./combinations { Board, Combination, Cursor }
+import ./combinations { Allowance, Board, Combination, Cursor }
 import ./prefixes { PrefixTable, Prefixes, Stage, answers_were_right }
 import ./verdicts { Verdict }
 import ./worker { Worker }
@@ -9,7 +9,8 @@ import ./worker { Worker }
 // Neighbors have the most in common, so a worker takes a run of them.
 const usual_batch_size = 128
 
-pub data Totals { combinations: Int = 0, conflicts: Int = 0 }
+// `checked` has each overlay that's in one of its board's verdicts.
+pub data Totals { combinations: Int = 0, conflicts: Int = 0, checked: Set<Allowance> = Set() }
 
 data BatchReport { lines: Text = "", totals: Totals = Totals {}, last: Combination }
 
@@ -33,6 +34,7 @@ fn check_batches(boards: [Board], batch_size: Size) -> Totals {
       io.write_stdout(report.lines)
       sum.combinations += report.totals.combinations
       sum.conflicts += report.totals.conflicts
+      sum.checked.add_all(report.totals.checked)
       Prefixes.forget_passed(report.last)
     },
   )
@@ -57,6 +59,11 @@ fn check_batch(boards: [Board], batch: [Combination]) -> BatchReport {
   claim result.totals.combinations == batch.size
   claim result.totals.conflicts
     == Worker.check.calls.count(call => call.result?.conflict is not none)
+  claim every allowance: Allowance {
+    result.totals.checked.has(allowance)
+      == any combination in batch { combination.ends_with(allowance) }
+  }
+
   claim result.last == batch.last()
 
   last = batch[batch.size - 1]
@@ -68,6 +75,11 @@ fn check_batch(boards: [Board], batch: [Combination]) -> BatchReport {
     report.lines.add(verdict.line(boards))
     report.totals.combinations += 1
     if verdict.conflict is not none { report.totals.conflicts += 1 }
+
+    // Each earlier pick is the last of a prefix, which gets its own verdict.
+    if combination.picks.last() is some(pick) {
+      report.totals.checked.add(Allowance { board: combination.board, pick })
+    }
   }
 
   report

@@ -8,10 +8,22 @@ type BatchSize = Int where 1 <= it <= 5
 test "however the batches overlap, the report is the model's" (world: World, batch_size: BatchSize)
     with Stdout = FakeStdout.new() {
   expected = world.report()
-  totals = check_all(linked(world.description()), batch_size)
+  boards = linked(world.description())
+  totals = check_all(boards, batch_size)
   expect Stdout.out.utf8() == expected
-  expect totals
-    == Totals { combinations: expected.count("\n"), conflicts: expected.count("conflict") }
+  expect totals.combinations == expected.count("\n")
+  expect totals.conflicts == expected.count("conflict")
+
+  // An overlay counts as checked on a board just if one of that board's verdicts names it.
+  for number, board in boards {
+    titles = expected.lines()
+      .map(line => "{line.cut(':').0}")
+      .filter(title => title.starts_with(board.name))
+    for pick, choice in board.choices {
+      expect totals.checked.has(Allowance { board: number, pick })
+        == titles.any(title => title.words().has(choice.overlay.name))
+    }
+  }
 }
 
 const steps_that_meet: List<Step> = [

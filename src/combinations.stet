@@ -37,6 +37,13 @@ pub fn Combination.is_passed_at(self, next: Combination) -> Bool {
   @picks[..] < next.picks.first_items(@picks.size)
 }
 
+// One of a board's choices: a position in the list of boards, and one in that board's choices.
+pub data Allowance { board: Size, pick: Size }
+
+pub spec fn Combination.ends_with(self, allowance: Allowance) -> Bool {
+  @board == allowance.board and @picks.last() == allowance.pick
+}
+
 // Hands out each permitted combination once, in order.
 pub type Cursor { upcoming: Combination? }
 
@@ -86,6 +93,15 @@ pub spec fn Board.permits(self, picks: [Size]) -> Bool {
 
 spec fn is_permitted(boards: [Board], combination: Combination) -> Bool {
   combination.board < boards.size and boards[combination.board].permits(combination.picks)
+}
+
+// An overlay that's in a permitted combination is also the last in one, so last picks cover all.
+pub proof fn each_pick_ends_one(boards: [Board], combination: Combination, at: Size) {
+  require is_permitted(boards, combination), at < combination.picks.size
+
+  spec prefix = combination.prefix(at + 1)
+  claim is_permitted(boards, prefix)
+  claim prefix.ends_with(Allowance { board: combination.board, pick: combination.picks[at] })
 }
 
 // `a` and `b` agree before `at`, and there `a` ends or has the lower pick.

@@ -52,7 +52,7 @@ fn main() -> u8 {
   if boards.is_empty() { return report(2, "these files describe no board") }
 
   totals = checker.check_all(boards) catch e { return report(3, "the output is incomplete: {e}") }
-  for warning in warnings.all(described) {
+  for warning in warnings.all(described, boards, totals.checked) {
     Log.line("overlay-check: warning: {system.unquoted_line(warning)}")
   }
 

@@ -149,6 +149,64 @@ test "an overlay that no board allows gets a warning" with scenarios {
   })
 }
 
+test "an overlay that's allowed, but is in no combination, gets a warning" with scenarios {
+  text = """
+    board wren
+      allow uart antenna gps
+      max-overlays 2
+    overlay uart
+    overlay antenna
+      needs uart
+    overlay gps
+      needs antenna
+      patch /nowhere
+    """
+  with_tool(() => {
+    expect run_on(text) == CommandResult {
+      stdout: "wren: clean\nwren + uart: clean\nwren + uart + antenna: clean\n",
+      stderr: warned(
+        ["wren allows gps, but no permitted combination has it"],
+        "3 combinations, 0 conflicts",
+      ),
+    }
+  })
+}
+
+test "warnings come form by form and board by board, and a conflict counts as a check"
+    with scenarios {
+  text = """
+    overlay a
+      delete /sip
+      patch /nowhere
+    overlay b
+      needs a
+    overlay c
+      needs b
+      excludes a
+    overlay d
+    board y
+      allow d a
+      max-overlays 0
+    board x
+      allow a b c
+    overlay spare
+    """
+  with_tool(() => {
+    result = run_on(text)
+    expect result.exit_code == 1
+    expect result.stderr == warned(
+      [
+        "no board allows spare",
+        "y allows d, but no permitted combination has it",
+        "y allows a, but no permitted combination has it",
+        "x allows c, but no permitted combination has it",
+        "a deletes /sip, but nothing has that node",
+      ],
+      "4 combinations, 2 conflicts",
+    )
+  })
+}
+
 test "deleting a path that nothing has gets a warning, however long it is" with scenarios {
   path = each("/sip", "/spi".repeat(1000))
   with_tool(() => {

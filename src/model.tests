@@ -136,15 +136,17 @@ fn World.permits(self, board: Board, picks: [Int]) -> Bool {
   )
 }
 
+fn World.permitted_on(self, board: Board) -> List<List<Int>> {
+  var subsets: List<List<Int>> = [[]]
+  for pick in 0..@allowed_on(board).size { subsets.append(subsets.map(picks => picks + [pick])) }
+  subsets.sorted().filter(picks => @permits(board, picks))
+}
+
 // All that the checker should print.
 pub fn World.report(self) -> Text {
   var text = ""
   for number, board in @boards() {
-    var subsets: List<List<Int>> = [[]]
-    for pick in 0..@allowed_on(board).size { subsets.append(subsets.map(picks => picks + [pick])) }
-    for picks in subsets.sorted() {
-      if @permits(board, picks) { text.add(@line(number, picks)) }
-    }
+    for picks in @permitted_on(board) { text.add(@line(number, picks)) }
   }
 
   text
@@ -164,6 +166,14 @@ pub fn World.warnings(self) -> List<Text> {
   for index in 0..@overlays.size {
     if not @boards().any(board => @allowed_on(board).any(own => own.number == index)) {
       warnings.push("no board allows o{index}")
+    }
+  }
+
+  for number, board in @boards() {
+    for pick, own in @allowed_on(board) {
+      if not @permitted_on(board).any(picks => picks.has(pick)) {
+        warnings.push("b{number} allows o{own.number}, but no permitted combination has it")
+      }
     }
   }
 

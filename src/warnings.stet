@@ -1,9 +1,17 @@
 // Likely mistakes in the descriptions, which no verdict would show.
+import ./combinations { Allowance, Board }
 import ./descriptions { Description }
 import ./tree { NodePath, path_text }
 
-pub fn all(descriptions: [Description]) -> List<Text> {
-  never_allowed(descriptions) + unknown_deletions(descriptions)
+// `checked` has each overlay that's in one of its board's verdicts.
+pub fn all(descriptions: [Description], boards: [Board], checked: Set<Allowance>) -> List<Text> {
+  left_out = unchecked(boards, checked).map(allowance => {
+    board = boards[allowance.board]
+    overlay = board.choices[allowance.pick].overlay
+    "{board.name} allows {overlay.name}, but no permitted combination has it"
+  })
+
+  never_allowed(descriptions) + left_out + unknown_deletions(descriptions)
 }
 
 fn never_allowed(descriptions: [Description]) -> List<Text> {
@@ -21,6 +29,38 @@ fn never_allowed(descriptions: [Description]) -> List<Text> {
   }
 
   warnings
+}
+
+spec fn is_left_out(allowance: Allowance, boards: [Board], checked: Set<Allowance>) -> Bool {
+  boards.get(allowance.board) is some(board)
+    and allowance.pick < board.choices.size
+    and not checked.has(allowance)
+}
+
+fn unchecked(boards: [Board], checked: Set<Allowance>) -> List<Allowance> {
+  claim every allowance: Allowance {
+    result.has(allowance) == is_left_out(allowance, boards, checked)
+  }
+
+  var missed = List<Allowance>()
+  for number, board in boards {
+    invariant every other: Allowance {
+      missed.has(other) == (other.board < number and is_left_out(other, boards, checked))
+    }
+
+    for pick in 0..board.choices.size {
+      invariant every other: Allowance {
+        missed.has(other)
+          == ((other.board < number or (other.board == number and other.pick < pick))
+            and is_left_out(other, boards, checked))
+      }
+
+      allowance = Allowance { board: number, pick }
+      if not checked.has(allowance) { missed.push(allowance) }
+    }
+  }
+
+  missed
 }
 
 fn unknown_deletions(descriptions: [Description]) -> List<Text> {
