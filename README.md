@@ -60,8 +60,13 @@ property can't be named `board`, `allow`, `max-overlays`, `node`, `overlay`, `ne
 `add`, `patch` or `delete`, since those are keywords. A node can, and `board-id` is fine for either.
 
 An overlay may replace a value of the board's. It conflicts if an earlier overlay gave the property
-a different value, or if a node that it needs isn't there. Deleting a node never conflicts, and
-drops the values that earlier overlays set there, so the node can be added again with other values.
+a different value, or if a node that it needs isn't there. A `delete` conflicts if the node, or one
+beneath it, has a value that another overlay set:
+
+    sparrow + radio + display: conflict at /spi/radio:band: radio set 868MHz, but display deletes /spi
+
+To replace another overlay's part on purpose, name that overlay in `needs`, delete the node and add
+it again. A value that several overlays set needs them all, and what they need in turn doesn't count.
 
 ## Warnings
 

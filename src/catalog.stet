@@ -65,9 +65,11 @@ pub fn link(descriptions: [Description]) -> List<Board> {
 }
 
 fn entry(description: OverlayDescription) -> Entry {
-  overlay = Overlay { name: description.title.name, changes: description.changes }
+  overlay = Overlay.new(description.title.name, names_in(description.needs), description.changes)
   Entry { overlay: Frozen.of(overlay), needs: description.needs, excludes: description.excludes }
 }
+
+fn names_in(mentions: [Mention]) -> List<Text> { mentions.map(mention => mention.name) }
 
 fn expect_overlay(mention: Mention, entries: Map<Text, Entry>) {
   if not entries.has(mention.name) { fail mistake(mention, "isn't an overlay in these files") }

@@ -52,6 +52,39 @@ test "every run of four overlays on one node and its child gets the model's repo
   expect Stdout.out.utf8() == world.report()
 }
 
+// Generated overlays seldom need one that they meet, as they must to delete its values.
+test "every run of three overlays that need any earlier ones, and a deletion, gets the model's report"
+    with Stdout = FakeStdout.new() {
+  var world = World {
+    board: model.Board { lacks: none, max_overlays: none, leads: [], omits: none },
+    other_board: none,
+    overlays: [],
+  }
+
+  for index in 0..3 {
+    steps: List<Step> = match each(0..3) {
+      0 => [:patch(:a, :one(:q, :on))]
+      1 => [:add(:a_b, :both(:q, :on, :off))]
+      else => [:delete(:a_b), :add(:a_b, :one(:q, :off))]
+    }
+
+    world.overlays.push(model.Overlay { steps, needs: any_needs(index), excludes: [] })
+  }
+
+  world.overlays.push(model.Overlay { steps: [:delete(:a)], needs: any_needs(3), excludes: [] })
+  _ = check_all(linked(world.description()), batch_size: 3)
+  expect Stdout.out.utf8() == world.report()
+}
+
+fn any_needs(before: Int) -> List<model.Mention> {
+  var needs = List<model.Mention>()
+  for number in 0..before {
+    if each(false, true) { needs.push(model.Mention { number, starts_line: false }) }
+  }
+
+  needs
+}
+
 test "in any order of the workers, the report is that of one worker alone" {
   boards = linked(rivals)
   var alone = FakeStdout.new()

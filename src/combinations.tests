@@ -1,9 +1,5 @@
 fn choice(needs: List<Size> = [], excludes: List<Size> = []) -> Choice {
-  Choice {
-    overlay: Frozen.of(Overlay { name: "any", changes: [] }),
-    needs,
-    excludes: BitSet.of(excludes),
-  }
+  Choice { overlay: Frozen.of(Overlay.new("any", [], [])), needs, excludes: BitSet.of(excludes) }
 }
 
 fn board(take choices: List<Choice>, max_overlays: Size = 9) -> Board {

@@ -102,6 +102,23 @@ spec fn is_real(start: Tree, earlier: [Step], step: Step, conflict: Conflict) ->
         some(overlay) => was_deleted_by(earlier, overlay, needed)
         none => was_never_there(start, earlier, needed)
       }
+    :deletes_value(lost, top) => conflict.property is some(name)
+      and step.action is :delete(deleted, needs)
+      and deleted == top
+      and top.is_prefix_of(conflict.path)
+      and not lost.set_by.is_empty()
+      and (every overlay in lost.set_by {
+        is_set_by(earlier, overlay, conflict.path, name)
+          and overlay != step.overlay
+          and not needs.has(overlay)
+      })
+      and every at in 0..earlier.size {
+        setter = earlier[at].overlay
+        if stands(earlier, at, conflict.path, name) {
+          (lost.set_by.has(setter) or setter == step.overlay or needs.has(setter))
+            and earlier[at].value_for(conflict.path, name) == lost.value
+        }
+      }
   }
 }
 
@@ -129,6 +146,11 @@ proof fn report_is_real(start: Tree, earlier: [Step], step: Step, conflict: Conf
   if step.action is :set(path, name, _) {
     values_are_set(start, earlier, path, name)
     setters_set_it(start, earlier, path, name)
+  }
+
+  if step.action is :delete(_, _) and conflict.property is some(name) {
+    values_are_set(start, earlier, conflict.path, name)
+    setters_set_it(start, earlier, conflict.path, name)
   }
 }
 

@@ -56,13 +56,14 @@ spec fn is_as_described(
     }
 }
 
-// The choices are the overlays that the board allows, in its order, with their own changes.
+// The choices are the overlays that the board allows, in its order, with their changes and needs.
 spec fn has_overlays(linked: Board, board: BoardDescription, descriptions: [Description]) -> Bool {
   linked.choices.size == board.allowed.size and every at, choice in linked.choices {
     choice.overlay.name == board.allowed[at].name and any description in descriptions {
       description is :overlay(overlay)
         and overlay.title.name == choice.overlay.name
         and overlay.changes == choice.overlay.changes
+        and overlay.needs.map(needed => needed.name) == choice.overlay.needs
     }
   }
 }

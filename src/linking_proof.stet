@@ -4,6 +4,7 @@ part of catalog
 spec fn is_entry_for(entry: Entry, overlay: OverlayDescription) -> Bool {
   entry.overlay.name == overlay.title.name
     and entry.overlay.changes == overlay.changes
+    and entry.overlay.needs == overlay.needs.map(needed => needed.name)
     and entry.needs == overlay.needs
     and entry.excludes == overlay.excludes
 }

@@ -6,6 +6,7 @@ pub table Place | path: Str | parent: Str {
   a             | "/a"      | "/"
   a_b           | "/a/b"    | "/a"
   a_b_c         | "/a/b/c"  | "/a/b"
+  a_bc          | "/a/b-c"  | "/a"
   ab            | "/ab"     | "/"
 }
 
@@ -196,19 +197,23 @@ pub fn World.line(self, number: Int, picks: [Int]) -> Text {
   facts = nodes.map(path => Fact { path, name: :p, value: :off, overlay: none })
   var flat = Flat { nodes, facts }
   for index in set {
+    needs = @needed_by(index).map(needed => "o{needed.number}")
     for step in @overlays[index].steps {
-      flat.apply(step, "o{index}") catch clash { return "{title}: conflict at {clash.text}\n" }
+      flat.apply(step, "o{index}", needs) catch clash {
+        return "{title}: conflict at {clash.text}\n"
+      }
     }
   }
 
   "{title}: clean\n"
 }
 
-fn Flat.apply(edit self, step: Step, overlay: Str) {
+fn Flat.apply(edit self, step: Step, overlay: Str, needs: [Text]) {
   match step {
     :add(place, settings) => @write(place.parent, place.path, settings, overlay)
     :patch(place, settings) => @write(place.path, place.path, settings, overlay)
     :delete(place) => {
+      @check_deletion(place.path, overlay, needs)
       for path in @nodes {
         if is_within(path, place.path) { @last_deleter[path] = overlay }
       }
@@ -217,6 +222,21 @@ fn Flat.apply(edit self, step: Step, overlay: Str) {
       @facts.retain(fact => not is_within(fact.path, place.path))
     }
   }
+}
+
+fn Flat.check_deletion(self, top: Str, overlay: Str, needs: [Text]) {
+  lost = @facts.filter(
+    fact => is_within(fact.path, top)
+      and fact.overlay is some(setter)
+      and setter != overlay
+      and not needs.has(setter)
+  )
+
+  // A space sorts before all that a name can hold, so these paths compare part by part.
+  first = lost.min_by(fact => (fact.path.replace("/", " "), fact.name.name)) else return
+  same = lost.filter(fact => fact.path == first.path and fact.name == first.name)
+  earlier = "{same.filter_map(fact => fact.overlay).join(" and ")} set {first.value.name}"
+  fail Clash { text: "{first.path}:{first.name.name}: {earlier}, but {overlay} deletes {top}" }
 }
 
 fn Flat.write(edit self, needed: Str, path: Str, settings: Settings, overlay: Str) {

@@ -1,8 +1,18 @@
 // What an overlay does to a tree, and when it conflicts with the ones before it.
+import ./path_index { PathIndex }
 import ./steps
 import ./tree { NodePath, Properties, Setting, Tree }
 
-pub data Overlay { name: Text, changes: List<Change> }
+// `valued` has each node where it sets a value, so that a later deletion needn't search for them.
+pub type Overlay {
+  pub readonly name: Text,
+  pub readonly needs: List<Text>,
+  pub readonly changes: List<Change>,
+  valued: Frozen<PathIndex>,
+}
+  claim every change in @changes {
+    if change.valued_path() is some(path) { @valued.has(path) }
+  }
 
 pub type Change =
   | add(path: NodePath, properties: List<Property>)    // The node's parent has to exist.
@@ -19,8 +29,25 @@ pub data Conflict { overlay: Text, path: NodePath, property: Text?, cause: Cause
 pub type Cause =
   | already_set(earlier: Setting, wanted: Text)
   | missing_node(needed: NodePath, deleted_by: Text?)
+  | deletes_value(lost: Setting, top: NodePath)  // `lost` names only the overlays that object.
 
 pub type Outcome = applied(Frozen<Tree>) | conflict(Conflict)
+
+pub fn Overlay.new(name: Str, take needs: List<Text>, take changes: List<Change>) -> Overlay {
+  valued = PathIndex.new(changes.filter_map(change => change.valued_path()))
+  Overlay { name, needs, changes, valued: Frozen.of(valued) }
+}
+
+fn Change.valued_path(self) -> NodePath? {
+  match self {
+    :add(path, properties) | :patch(path, properties) => if properties.is_empty() {
+      none
+    } else {
+      path
+    }
+    :delete(_) => none
+  }
+}
 
 spec fn setting_at(within: Tree, path: [Text], name: Str) -> Setting? {
   if within.node(path) is some(properties) { properties.get(name) } else { none }
@@ -56,16 +83,16 @@ pub fn Overlay.applied_to(self, below: Frozen<Tree>) -> Outcome {
     }
   }
 
-  var next = Tree.above(below, @name)
+  var next = Tree.above(below, @name, @valued)
   for done, change in @changes {
-    invariant next.author == @name
-    invariant steps.give(below.value, steps.of_changes(@name, @changes[..done]), next)
+    invariant next.author == @name and identical(next.valued, @valued)
+    invariant steps.give(below.value, steps.of_changes(@name, @needs, @changes[..done]), next)
 
-    spec earlier = steps.of_changes(@name, @changes[..done])
-    spec taken = steps.of_change(@name, change)
+    spec earlier = steps.of_changes(@name, @needs, @changes[..done])
+    spec taken = steps.of_change(@name, @needs, change)
     proof steps.carry_on(below.value, earlier, next, taken)
-    apply(edit next, change) catch conflict {
-      spec later = steps.of_changes(@name, @changes[done + 1..])
+    apply(edit next, change, @needs) catch conflict {
+      spec later = steps.of_changes(@name, @needs, @changes[done + 1..])
       proof steps.conflict_stands(below.value, earlier + taken, later, conflict)
       prove earlier + taken + later == steps.of_overlay(self)
       return :conflict(conflict)
@@ -75,14 +102,16 @@ pub fn Overlay.applied_to(self, below: Frozen<Tree>) -> Outcome {
   :applied(Frozen.of(next))
 }
 
-fn apply(edit next: Tree, change: Change) {
-  spec taken = steps.of_change((old next).author, change)
+fn apply(edit next: Tree, change: Change, needs: [Text]) {
+  proved require if change.valued_path() is some(path) { next.valued.has(path) }
+
+  spec taken = steps.of_change((old next).author, needs, change)
   claim if succeeds { steps.give(old next, taken, next) }
   claim if fails conflict { steps.stop_at(old next, taken, conflict) }
 
-  // A deletion always applies. It removes every property beneath the node, and no other.
-  claim if change is :delete(_) {
-    succeeds and every path: NodePath {
+  // A deletion that applies removes every property beneath the node, and no other.
+  claim if change is :delete(_) and succeeds {
+    every path: NodePath {
       if change.deletes(path) {
         next.node(path) is none
       } else {
@@ -98,12 +127,33 @@ fn apply(edit next: Tree, change: Change) {
   match change {
     :add(path, properties) => write(edit next, path, properties, needed: tree.parent(path))
     :patch(path, properties) => write(edit next, path, properties, needed: path)
-    :delete(path) => next.remove(path)
+    :delete(top) => {
+      if deletion_conflict(next, top, needs) is some(conflict) { fail conflict }
+      next.remove(top)
+    }
   }
+}
+
+// Returns the conflict over the first value that the tree's author may not delete with `top`.
+fn deletion_conflict(next: Tree, top: [Text], needs: [Text]) -> Conflict? {
+  spec step = steps.Step { overlay: next.author, action: :delete(top, needs) }
+  claim (result is none) == steps.can_follow(next, [], step)
+  claim if result is some(conflict) { steps.reports(next, [], step, conflict) }
+
+  path = try next.first_with_strangers_value(top, needs)
+  properties = next.properties_at(path) else panic("a node that has a value is there")
+  kept = properties.filter((_, setting) => next.is_set_by_stranger(setting, needs))
+  name = kept.keys().min() else panic("a stranger set one of this node's values")
+  setting = properties[name]
+  set_by = setting.set_by.filter(overlay => next.is_stranger(overlay, needs))
+  cause = Cause.deletes_value(Setting { value: setting.value, set_by }, top)
+  Conflict { overlay: next.author, path, property: name, cause }
 }
 
 // Sets the properties of the node at `path`, as long as there's a node at `needed`.
 fn write(edit next: Tree, path: [Text], properties: [Property], needed: [Text]) {
+  proved require properties.is_empty() or next.valued.has(path)
+
   spec taken = steps.of_block((old next).author, path, properties, needed)
   claim if succeeds { steps.give(old next, taken, next) }
   claim if fails conflict { steps.stop_at(old next, taken, conflict) }

@@ -11,11 +11,12 @@ fn board() -> Tree {
 
 fn clock(value: Str) -> List<Property> { [Property { name: "clock", value }] }
 
-// Applies each change as an overlay of its own. They're named o0, o1 and so on.
-fn applying(changes: [Change]) -> Tree {
+// Applies each change as an overlay of its own. They're named o0, o1 and so on, and each one needs
+// those in `needs`.
+fn applying(changes: [Change], needs: List<Text> = []) -> Tree {
   var current = board()
   for index, change in changes {
-    overlay = Overlay { name: "o{index}", changes: [change] }
+    overlay = Overlay.new("o{index}", needs, [change])
     match overlay.applied_to(Frozen.of(current)) {
       :applied(next) => current = next.value
       :conflict(conflict) => fail conflict
@@ -50,9 +51,26 @@ test "a different value conflicts with every overlay that set the first, even to
 }
 
 test "a deleted node comes back empty, without the board's properties or an overlay's" {
-  result = applying([:patch(bus, clock("fast")), :delete(bus), :add(bus, [])])
+  result = applying([:patch(bus, clock("fast")), :delete(bus), :add(bus, [])], needs: ["o0"])
   expect result.properties_at(bus) is some(properties) and properties.is_empty()
   expect result.properties_at(chip) is none
+}
+
+test "a deletion conflicts with just the setters that it doesn't need, even of the board's value" {
+  set = Change.patch(bus, clock(each("fast", "slow")))
+  expect applying([set, set, set, :delete(bus)], needs: ["o1"]) fails Conflict {
+    overlay: "o3",
+    path: ["bus"],
+    property: some("clock"),
+    cause: :deletes_value(Setting { set_by: ["o0", "o2"], .. }, ["bus"]),
+  }
+
+  expect applying([set, set, :delete(bus)], needs: ["o1", "o0"]) succeeds
+}
+
+test "a deletion may take the board's values, and a node on which an overlay set nothing" {
+  expect applying([:patch(chip, []), :add(["bus", "new"], []), :delete(bus)]) succeeds
+  expect applying([:patch(bus, clock("fast")), :delete(chip)]) succeeds
 }
 
 test "deleting a missing node is no conflict" {

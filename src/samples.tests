@@ -17,6 +17,7 @@ pub const rivals = """
     add /bus
       clock = 2
   overlay c
+    needs a
     delete /bus
   overlay d
     patch /half

@@ -14,7 +14,7 @@ pub data Step { overlay: Text, action: Action }
 pub type Action =
   | open(path: NodePath, needed: NodePath, first_property: Text?)
   | set(path: NodePath, name: Text, value: Text)
-  | delete(top: NodePath)
+  | delete(top: NodePath, needs: List<Text>)  // `needs` is the deleting overlay's.
 
 pub spec fn of_picks(board: Board, picks: [Size]) -> [Step] {
   picks.flat_map(pick => if board.choices.get(pick) is some(choice) {
@@ -24,17 +24,19 @@ pub spec fn of_picks(board: Board, picks: [Size]) -> [Step] {
   })
 }
 
-pub spec fn of_overlay(overlay: Overlay) -> [Step] { of_changes(overlay.name, overlay.changes) }
-
-pub spec fn of_changes(overlay: Str, changes: [Change]) -> [Step] {
-  changes.flat_map(change => of_change(overlay, change))
+pub spec fn of_overlay(overlay: Overlay) -> [Step] {
+  of_changes(overlay.name, overlay.needs, overlay.changes)
 }
 
-pub spec fn of_change(overlay: Str, change: Change) -> [Step] {
+pub spec fn of_changes(overlay: Str, needs: [Text], changes: [Change]) -> [Step] {
+  changes.flat_map(change => of_change(overlay, needs, change))
+}
+
+pub spec fn of_change(overlay: Str, needs: [Text], change: Change) -> [Step] {
   match change {
     :add(path, properties) => of_block(overlay, path, properties, path[..max(path.size - 1, 0)])
     :patch(path, properties) => of_block(overlay, path, properties, path)
-    :delete(top) => [Step { overlay, action: :delete(top) }]
+    :delete(top) => [Step { overlay, action: :delete(top, needs) }]
   }
 }
 
@@ -47,7 +49,12 @@ pub spec fn of_block(overlay: Str, path: [Text], properties: [Property], needed:
 }
 
 pub spec fn Step.deletes(self, path: [Text]) -> Bool {
-  @action is :delete(top) and top.is_prefix_of(path)
+  @action is :delete(top, _) and top.is_prefix_of(path)
+}
+
+// This is a deletion by `setter` itself, or by an overlay that names it in `needs`.
+pub spec fn Step.may_delete_from(self, setter: Str) -> Bool {
+  @action is :delete(_, needs) and (setter == @overlay or needs.has(setter))
 }
 
 pub spec type Presence = present | deleted(by: Text) | absent
@@ -86,6 +93,33 @@ pub spec fn held(start: Tree, steps: [Step], path: [Text], name: Str) -> Held {
   if last.deletes(path) { Held {} } else { before }
 }
 
+// `step` would delete this property, and an overlay whose values it may not delete has set it.
+pub spec fn wrongly_deletes(
+  start: Tree,
+  earlier: [Step],
+  step: Step,
+  path: [Text],
+  name: Str,
+) -> Bool {
+  step.deletes(path)
+    and any setter in held(start, earlier, path, name).set_by { not step.may_delete_from(setter) }
+}
+
+spec fn is_first_wrongly_deleted(
+  start: Tree,
+  earlier: [Step],
+  step: Step,
+  path: [Text],
+  name: Str,
+) -> Bool {
+  wrongly_deletes(start, earlier, step, path, name)
+    and every other_path: NodePath, other_name: Text {
+      if wrongly_deletes(start, earlier, step, other_path, other_name) {
+        path < other_path or (path == other_path and name <= other_name)
+      }
+    }
+}
+
 pub spec fn can_follow(start: Tree, earlier: [Step], step: Step) -> Bool {
   match step.action {
     :open(_, needed, _) => presence(start, earlier, needed) is :present
@@ -93,7 +127,9 @@ pub spec fn can_follow(start: Tree, earlier: [Step], step: Step) -> Bool {
       before = held(start, earlier, path, name)
       before.set_by.is_empty() or before.value == value
     }
-    :delete(_) => true
+    :delete(_, _) => every path: NodePath, name: Text {
+      not wrongly_deletes(start, earlier, step, path, name)
+    }
   }
 }
 
@@ -109,6 +145,12 @@ pub spec fn reports(start: Tree, earlier: [Step], step: Step, conflict: Conflict
       and conflict.property == name
       and wanted == value
       and held(start, earlier, path, name) == held_as(setting)
+    (:delete(top, _), :deletes_value(lost, deleted)) => conflict.property is some(name)
+      and deleted == top
+      and is_first_wrongly_deleted(start, earlier, step, conflict.path, name)
+      and held(start, earlier, conflict.path, name).value == lost.value
+      and lost.set_by == held(start, earlier, conflict.path, name).set_by
+        .filter(setter => not step.may_delete_from(setter))
     else => false
   }
 }

@@ -2,6 +2,7 @@
 //
 // A tree is a stack of layers, with the board at the bottom and a layer for each overlay. Only the
 // top one can be edited, so starting from a stored tree copies nothing, and can't change it.
+import ./path_index { PathIndex }
 
 // The names on the way from the root to a node. The root's path is empty.
 pub type NodePath = List<Text>
@@ -13,8 +14,10 @@ pub type Properties = Map<Text, Setting>
 
 // `nodes` has each node that this layer wrote. Its deletions are numbered from 1, and `deleted` has
 // the latest for each path. One hides all that was written before it, at that path and beneath it.
+// `valued` has each node where the author may set a value. It's the overlay's own, made just once.
 pub type Tree {
   pub readonly author: Text,
+  pub readonly valued: Frozen<PathIndex>,
   below: Frozen<Tree>?,
   nodes: Map<NodePath, Written> = Map(),
   deleted: Map<NodePath, Size> = Map(),
@@ -22,6 +25,18 @@ pub type Tree {
 }
   claim every _, written in @nodes { written.deletions_before <= @deletions }
   claim every _, number in @deleted { number <= @deletions }
+
+  // An overlay's value is either in this layer's index, or was carried up from the layer below.
+  claim every path, written in @nodes {
+    @hides(path, written.deletions_before) or every name, setting in written.properties {
+      every overlay in setting.set_by {
+        (overlay == @author and @valued.has(path))
+          or (not @hides(path, 0)
+            and @below is some(below)
+            and below.is_set_by(overlay, path, name))
+      }
+    }
+  }
 
 data Written { properties: Properties, deletions_before: Size }
 
@@ -36,6 +51,12 @@ pub spec fn Tree.node(self, path: [Text]) -> Properties? {
 
   if @hides(path, 0) { return none }
   if @below is some(below) { below.node(path) } else { none }
+}
+
+pub spec fn Tree.is_set_by(self, overlay: Str, path: [Text], name: Str) -> Bool {
+  @node(path) is some(properties)
+    and properties.get(name) is some(setting)
+    and setting.set_by.has(overlay)
 }
 
 // One of this layer's deletions, other than the first `skipped`, is of `path` or a node above it.
@@ -65,17 +86,17 @@ pub fn Tree.new(author: Str) -> Tree {
     path.is_empty() or (result.node(path) is none and result.deleter(path) is none)
   }
 
-  var tree = Tree { author, below: none }
+  var tree = Tree { author, valued: Frozen.of(PathIndex.new([])), below: none }
   tree.put([], Map())
   tree
 }
 
 // Returns a tree with the same contents as `below`, for `author` to change.
-pub fn Tree.above(take below: Frozen<Tree>, author: Str) -> Tree {
-  claim result.author == author
+pub fn Tree.above(take below: Frozen<Tree>, author: Str, take valued: Frozen<PathIndex>) -> Tree {
+  claim result.author == author and identical(result.valued, old valued)
   claim every path: NodePath { result.agrees_at((old below).value, path) }
 
-  Tree { author, below }
+  Tree { author, valued, below }
 }
 
 pub fn Tree.find(self, path: [Text]) -> Lookup {
@@ -110,8 +131,57 @@ pub fn Tree.properties_at(self, path: [Text]) -> read Properties? {
   if @find(path) is :present(properties) { properties } else { none }
 }
 
+// An overlay is a stranger if it's neither the author nor one of those that the author `needs`.
+pub fn Tree.is_stranger(self, overlay: Str, needs: [Text]) -> Bool {
+  overlay != @author and not needs.has(overlay)
+}
+
+pub fn Tree.is_set_by_stranger(self, setting: Setting, needs: [Text]) -> Bool {
+  setting.set_by.any(overlay => @is_stranger(overlay, needs))
+}
+
+pub fn Tree.has_strangers_value(self, path: [Text], needs: [Text]) -> Bool {
+  @properties_at(path) is some(properties)
+    and properties.any((_, setting) => @is_set_by_stranger(setting, needs))
+}
+
+// Returns the first node, at `top` or beneath it, that has a value that a stranger set. It looks
+// only where strangers have set values, however many nodes the board and the others have there.
+pub fn Tree.first_with_strangers_value(self, top: [Text], needs: [Text]) -> read NodePath? {
+  claim if result is some(first) {
+    top.is_prefix_of(first) and @has_strangers_value(first, needs)
+  }
+
+  claim every path: NodePath {
+    if top.is_prefix_of(path) and @has_strangers_value(path, needs) {
+      result is some(first) and first <= path
+    }
+  }
+
+  var first: read NodePath? = none, layer: read Tree = self
+  loop {
+    paths = layer.valued.within(top)
+    if not paths.is_empty()
+        and @is_stranger(layer.author, needs)
+        and paths.first_where(path => @has_strangers_value(path, needs)) is some(found)
+        and not (first is some(earlier) and earlier <= found) {
+      first = found
+    }
+
+    if layer.is_deleted(top, 0) { return first }
+    below = layer.below else return first
+    layer = below.value
+  }
+}
+
 // Gives the node at `path` these properties in place of its own, and creates it if it's missing.
 pub fn Tree.put(edit self, path: [Text], take properties: Properties) {
+  proved require every name, setting in properties {
+    every overlay in setting.set_by {
+      (overlay == @author and @valued.has(path)) or @is_set_by(overlay, path, name)
+    }
+  }
+
   claim identical(@node(path), some(old properties))
   claim every other: NodePath { other == path or @agrees_at(old self, other) }
 

@@ -9,9 +9,13 @@ fn board() -> Tree {
   tree
 }
 
+fn layer_on(below: Frozen<Tree>) -> Tree {
+  Tree.above(below, "overlay", Frozen.of(PathIndex.new([])))
+}
+
 // The same nodes, either in the top layer or below it.
 fn sample() -> Tree {
-  if each(true, false) { board() } else { Tree.above(Frozen.of(board()), "overlay") }
+  if each(true, false) { board() } else { layer_on(Frozen.of(board())) }
 }
 
 fn Tree.status_at(self, path: [Text]) -> Text? { (try @properties_at(path))["status"].value }
@@ -41,7 +45,7 @@ test "removing a missing node changes nothing" {
 
 test "editing a layer leaves the tree below it alone" {
   original = Frozen.of(board())
-  var edited = Tree.above(original, "overlay")
+  var edited = layer_on(original)
   edited.put(["soc", "i2c", "sensor"], status("off"))
   edited.remove(["soc", "i2c1"])
   expect edited.status_at(["soc", "i2c", "sensor"]) == "off" and original.value == board()

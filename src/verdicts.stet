@@ -2,7 +2,7 @@
 import ./combinations { Board, Combination }
 import ./overlays { Conflict }
 import ./steps
-import ./tree { path_text }
+import ./tree { Setting, path_text }
 
 // `conflict` is none if the combination is clean.
 pub data Verdict { combination: Combination, conflict: Conflict? }
@@ -29,13 +29,15 @@ fn describe(conflict: Conflict) -> Text {
   var place = path_text(conflict.path)
   if conflict.property is some(name) { place.add(":{name}") }
   reason = match conflict.cause {
-    :already_set(earlier, wanted) =>
-      "{earlier.set_by.join(" and ")} set {earlier.value}, but {conflict.overlay} sets {wanted}"
+    :already_set(earlier, wanted) => "{who_set(earlier)}, but {conflict.overlay} sets {wanted}"
     :missing_node(needed, some(deleter)) =>
       "{deleter} deleted {path_text(needed)}, but {conflict.overlay} needs it"
     :missing_node(needed, none) =>
       "the board has no {path_text(needed)}, but {conflict.overlay} needs it"
+    :deletes_value(lost, top) => "{who_set(lost)}, but {conflict.overlay} deletes {path_text(top)}"
   }
 
   "conflict at {place}: {reason}"
 }
+
+fn who_set(setting: Setting) -> Text { "{setting.set_by.join(" and ")} set {setting.value}" }

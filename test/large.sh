@@ -3,8 +3,8 @@
 # be worked out from the overlays' names. It runs in an empty folder.
 set -eu
 
-# 18 overlays make 262,144 combinations. o3 and o11 disagree, unless o7 deletes the node between
-# them. o15 patches that node, so it conflicts after o7, unless o11 has added the node again.
+# 18 overlays make 262,144 combinations. o3 and o11 disagree, and o7 may not delete o3's value.
+# o15 patches that node, so it conflicts after o7, unless o11 has added the node again.
 awk 'BEGIN {
   print "board big\nnode /shared\nnode /soc"
   for (i = 0; i < 2000; i++) print "node /soc/device" i "\nstatus = disabled"
@@ -32,6 +32,8 @@ awk '{
     expected = "conflict at /shared:clock: o3 set 3, but o11 sets 11"
   if (/ o7[ :]/ && !/ o11[ :]/ && / o15[ :]/)
     expected = "conflict at /shared:mode: o7 deleted /shared, but o15 needs it"
+  if (/ o3[ :]/ && / o7[ :]/)
+    expected = "conflict at /shared:clock: o3 set 3, but o7 deletes /shared"
   if (substr($0, index($0, ": ") + 2) != expected) { print "wrong verdict: " $0; exit 1 }
 }' parallel
 
