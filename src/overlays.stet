@@ -1,17 +1,18 @@
 // What an overlay does to a tree, and when it conflicts with the ones before it.
 import ./path_index { PathIndex }
 import ./steps
-import ./tree { NodePath, Properties, Setting, Tree }
+import ./tree { NodePath, Properties, Setter, Setting, Tree }
 
-// `valued` has each node where it sets a value, so that a later deletion needn't search for them.
+// `setter` has each node where it sets a value, so that a later deletion needn't search for them.
 pub type Overlay {
   pub readonly name: Text,
   pub readonly needs: List<Text>,
   pub readonly changes: List<Change>,
-  valued: Frozen<PathIndex>,
+  setter: Frozen<Setter>,
 }
+  claim @setter.name == @name
   claim every change in @changes {
-    if change.valued_path() is some(path) { @valued.has(path) }
+    if change.valued_path() is some(path) { @setter.valued.has(path) }
   }
 
 pub type Change =
@@ -35,7 +36,7 @@ pub type Outcome = applied(Frozen<Tree>) | conflict(Conflict)
 
 pub fn Overlay.new(name: Str, take needs: List<Text>, take changes: List<Change>) -> Overlay {
   valued = PathIndex.new(changes.filter_map(change => change.valued_path()))
-  Overlay { name, needs, changes, valued: Frozen.of(valued) }
+  Overlay { name, needs, changes, setter: Frozen.of(Setter { name, valued }) }
 }
 
 fn Change.valued_path(self) -> NodePath? {
@@ -83,9 +84,9 @@ pub fn Overlay.applied_to(self, below: Frozen<Tree>) -> Outcome {
     }
   }
 
-  var next = Tree.above(below, @name, @valued)
+  var next = Tree.above(below, @setter)
   for done, change in @changes {
-    invariant next.author == @name and identical(next.valued, @valued)
+    invariant next.author == @name and identical(next.own, @setter)
     invariant steps.give(below.value, steps.of_changes(@name, @needs, @changes[..done]), next)
 
     spec earlier = steps.of_changes(@name, @needs, @changes[..done])
@@ -103,7 +104,7 @@ pub fn Overlay.applied_to(self, below: Frozen<Tree>) -> Outcome {
 }
 
 fn apply(edit next: Tree, change: Change, needs: [Text]) {
-  proved require if change.valued_path() is some(path) { next.valued.has(path) }
+  proved require if change.valued_path() is some(path) { next.own.valued.has(path) }
 
   spec taken = steps.of_change((old next).author, needs, change)
   claim if succeeds { steps.give(old next, taken, next) }
@@ -130,6 +131,7 @@ fn apply(edit next: Tree, change: Change, needs: [Text]) {
     :delete(top) => {
       if deletion_conflict(next, top, needs) is some(conflict) { fail conflict }
       next.remove(top)
+      if not needs.is_empty() { next.forget_values(top) }  // Otherwise it took no overlay's values.
     }
   }
 }
@@ -152,7 +154,7 @@ fn deletion_conflict(next: Tree, top: [Text], needs: [Text]) -> Conflict? {
 
 // Sets the properties of the node at `path`, as long as there's a node at `needed`.
 fn write(edit next: Tree, path: [Text], properties: [Property], needed: [Text]) {
-  proved require properties.is_empty() or next.valued.has(path)
+  proved require properties.is_empty() or next.own.valued.has(path)
 
   spec taken = steps.of_block((old next).author, path, properties, needed)
   claim if succeeds { steps.give(old next, taken, next) }

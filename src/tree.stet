@@ -14,10 +14,13 @@ pub type Properties = Map<Text, Setting>
 
 // `nodes` has each node that this layer wrote. Its deletions are numbered from 1, and `deleted` has
 // the latest for each path. One hides all that was written before it, at that path and beneath it.
-// `valued` has each node where the author may set a value. It's the overlay's own, made just once.
+//
+// `own` has the nodes where the author may set values, and `earlier` those of the overlays below.
+// That's none, and is read from the layers below, until this one deletes some of those nodes.
 pub type Tree {
   pub readonly author: Text,
-  pub readonly valued: Frozen<PathIndex>,
+  pub readonly own: Frozen<Setter>,
+  earlier: List<Frozen<Setter>>? = none,
   below: Frozen<Tree>?,
   nodes: Map<NodePath, Written> = Map(),
   deleted: Map<NodePath, Size> = Map(),
@@ -26,19 +29,31 @@ pub type Tree {
   claim every _, written in @nodes { written.deletions_before <= @deletions }
   claim every _, number in @deleted { number <= @deletions }
 
-  // An overlay's value is either in this layer's index, or was carried up from the layer below.
-  claim every path, written in @nodes {
-    @hides(path, written.deletions_before) or every name, setting in written.properties {
-      every overlay in setting.set_by {
-        (overlay == @author and @valued.has(path))
-          or (not @hides(path, 0)
-            and @below is some(below)
-            and below.is_set_by(overlay, path, name))
-      }
+  // So a deletion can find every value that an overlay has set.
+  claim every overlay: Text, path: NodePath, name: Text {
+    if @is_set_by(overlay, path, name) {
+      @own.lists(overlay, path) or @lists_earlier(overlay, path)
     }
   }
+  claim @own.name == @author
 
 data Written { properties: Properties, deletions_before: Size }
+
+// An overlay, and the nodes where it sets values, less any that later overlays have deleted.
+pub data Setter { name: Text, valued: PathIndex }
+
+pub spec fn Setter.lists(self, overlay: Str, path: [Text]) -> Bool {
+  @name == overlay and @valued.has(path)
+}
+
+spec fn Tree.lists_earlier(self, overlay: Str, path: [Text]) -> Bool {
+  if @earlier is some(setters) {
+    return any setter in setters { setter.lists(overlay, path) }
+  }
+
+  below = @below else return false
+  below.own.lists(overlay, path) or below.lists_earlier(overlay, path)
+}
 
 // A node that's `absent` has never been there.
 pub type Lookup = present(read Properties) | deleted(by: Str) | absent
@@ -86,17 +101,18 @@ pub fn Tree.new(author: Str) -> Tree {
     path.is_empty() or (result.node(path) is none and result.deleter(path) is none)
   }
 
-  var tree = Tree { author, valued: Frozen.of(PathIndex.new([])), below: none }
+  own = Frozen.of(Setter { name: author, valued: PathIndex.new([]) })
+  var tree = Tree { author, own, below: none }
   tree.put([], Map())
   tree
 }
 
-// Returns a tree with the same contents as `below`, for `author` to change.
-pub fn Tree.above(take below: Frozen<Tree>, author: Str, take valued: Frozen<PathIndex>) -> Tree {
-  claim result.author == author and identical(result.valued, old valued)
+// Returns a tree with the same contents as `below`, for the overlay `own` to change.
+pub fn Tree.above(take below: Frozen<Tree>, take own: Frozen<Setter>) -> Tree {
+  claim result.author == (old own).name and identical(result.own, old own)
   claim every path: NodePath { result.agrees_at((old below).value, path) }
 
-  Tree { author, valued, below }
+  Tree { author: own.name, own, below }
 }
 
 pub fn Tree.find(self, path: [Text]) -> Lookup {
@@ -147,7 +163,7 @@ pub fn Tree.has_strangers_value(self, path: [Text], needs: [Text]) -> Bool {
 
 // Returns the first node, at `top` or beneath it, that has a value that a stranger set. It looks
 // only where strangers have set values, however many nodes the board and the others have there.
-pub fn Tree.first_with_strangers_value(self, top: [Text], needs: [Text]) -> read NodePath? {
+pub fn Tree.first_with_strangers_value(self, top: [Text], needs: [Text]) -> [Text]? {
   claim if result is some(first) {
     top.is_prefix_of(first) and @has_strangers_value(first, needs)
   }
@@ -158,28 +174,36 @@ pub fn Tree.first_with_strangers_value(self, top: [Text], needs: [Text]) -> read
     }
   }
 
-  var first: read NodePath? = none, layer: read Tree = self
-  loop {
-    paths = layer.valued.within(top)
-    if not paths.is_empty()
-        and @is_stranger(layer.author, needs)
-        and paths.first_where(path => @has_strangers_value(path, needs)) is some(found)
-        and not (first is some(earlier) and earlier <= found) {
-      first = found
-    }
-
-    if layer.is_deleted(top, 0) { return first }
-    below = layer.below else return first
-    layer = below.value
+  var first: [Text]? = none
+  for setter in @earlier_setters() {
+    if not setter.valued.has_any_within(top) or not @is_stranger(setter.name, needs) { continue }
+    found = setter.valued.first_within(top, path => @has_strangers_value(path, needs)) else continue
+    if not (first is some(best) and best <= found) { first = found }
   }
+
+  first
+}
+
+fn Tree.earlier_setters(self) -> List<read Frozen<Setter>> {
+  claim every overlay: Text, path: NodePath {
+    @lists_earlier(overlay, path) == any setter in result { setter.lists(overlay, path) }
+  }
+
+  var found = List<read Frozen<Setter>>()
+  if @earlier is some(setters) {
+    for setter in setters { found.push(setter) }
+  } else if @below is some(below) {
+    found = below.earlier_setters()
+    found.push(below.own)
+  }
+
+  found
 }
 
 // Gives the node at `path` these properties in place of its own, and creates it if it's missing.
 pub fn Tree.put(edit self, path: [Text], take properties: Properties) {
   proved require every name, setting in properties {
-    every overlay in setting.set_by {
-      (overlay == @author and @valued.has(path)) or @is_set_by(overlay, path, name)
-    }
+    every overlay in setting.set_by { @own.lists(overlay, path) or @is_set_by(overlay, path, name) }
   }
 
   claim identical(@node(path), some(old properties))
@@ -200,6 +224,24 @@ pub fn Tree.remove(edit self, top: [Text]) {
 
   @deletions += 1
   @deleted[top] = @deletions
+}
+
+// Takes a removed node out of the earlier overlays' indexes. That changes no answer, but otherwise
+// each later deletion above it would go through all the values that are gone.
+pub fn Tree.forget_values(edit self, top: [Text]) {
+  proved require every path: NodePath {
+    if top.is_prefix_of(path) { @node(path) is none }
+  }
+
+  claim every path: NodePath { @agrees_at(old self, path) }
+
+  if not @earlier_setters().any(setter => setter.valued.has_any_within(top)) { return }
+  var setters = @earlier.take() else @earlier_setters().map(setter => copy setter)
+  for edit setter in setters {
+    if setter.valued.has_any_within(top) { setter.edit_value(it => it.valued.remove(top)) }
+  }
+
+  @earlier = setters
 }
 
 // The root counts as its own parent.

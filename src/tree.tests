@@ -10,7 +10,7 @@ fn board() -> Tree {
 }
 
 fn layer_on(below: Frozen<Tree>) -> Tree {
-  Tree.above(below, "overlay", Frozen.of(PathIndex.new([])))
+  Tree.above(below, Frozen.of(Setter { name: "overlay", valued: PathIndex.new([]) }))
 }
 
 // The same nodes, either in the top layer or below it.
