@@ -142,10 +142,19 @@ fn deletion_conflict(next: Tree, top: [Text], needs: [Text]) -> Conflict? {
   claim (result is none) == steps.can_follow(next, [], step)
   claim if result is some(conflict) { steps.reports(next, [], step, conflict) }
 
+  prove every at: NodePath, name: Text {
+    if steps.wrongly_deletes(next, [], step, at, name) { next.has_strangers_value(at, needs) }
+  }
+
   path = try next.first_with_strangers_value(top, needs)
   properties = next.properties_at(path) else panic("a node that has a value is there")
   kept = properties.filter((_, setting) => next.is_set_by_stranger(setting, needs))
   name = kept.keys().min() else panic("a stranger set one of this node's values")
+  prove every other: Text {
+    if steps.wrongly_deletes(next, [], step, path, other) { kept.has(other) }
+  }
+
+  prove every other, _ in kept { name <= other }
   setting = properties[name]
   set_by = setting.set_by.filter(overlay => next.is_stranger(overlay, needs))
   cause = Cause.deletes_value(Setting { value: setting.value, set_by }, top)

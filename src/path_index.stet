@@ -39,8 +39,16 @@ pub fn PathIndex.first_within(self, top: [Text], is_wanted: fn([Text]) -> Bool) 
   }
 
   paths = @paths.value
-  var next = paths.partition_point(path => path.first_items(top.size) < top)
+  var next = @start_of(top)
   while @remaining.first_from(next) is some(at) and paths[at].first_items(top.size) == top {
+    invariant every done in 0..paths.size {
+      if done < next {
+        not (@remaining.has(done) and top.is_prefix_of(paths[done]) and is_wanted(paths[done]))
+      } else {
+        paths[done].first_items(top.size) >= top
+      }
+    }
+
     if is_wanted(paths[at]) { return paths[at] }
     next = at + 1
   }
@@ -60,9 +68,27 @@ pub fn PathIndex.has_any_within(self, top: [Text]) -> Bool {
 pub fn PathIndex.remove(edit self, top: [Text]) {
   claim every path: NodePath { top.is_prefix_of(path) or @has(path) == (old self).has(path) }
 
-  start = @paths.value.partition_point(path => path.first_items(top.size) < top)
-  end = @paths.value.partition_point(path => path.first_items(top.size) <= top)
-  var removed = BitSet.new()
-  _ = removed.add_range(start, end)
-  @remaining.remove_all(removed)
+  @remaining.remove_all(positions(@start_of(top), @end_of(top)))
+}
+
+fn PathIndex.start_of(self, top: [Text]) -> Size {
+  claim every at, path in @paths.value { (at < result) == (path.first_items(top.size) < top) }
+
+  @paths.value.partition_point(path => path.first_items(top.size) < top)
+}
+
+fn PathIndex.end_of(self, top: [Text]) -> Size {
+  claim every at, path in @paths.value { (at < result) == (path.first_items(top.size) <= top) }
+
+  @paths.value.partition_point(path => path.first_items(top.size) <= top)
+}
+
+fn positions(start: Size, end: Size) -> BitSet {
+  claim every at: Size {
+    if result.has(at) { start <= at < end }
+  }
+
+  var range = BitSet.new()
+  _ = range.add_range(start, end)
+  range
 }

@@ -175,7 +175,23 @@ pub fn Tree.first_with_strangers_value(self, top: [Text], needs: [Text]) -> [Tex
   }
 
   var first: [Text]? = none
-  for setter in @earlier_setters() {
+  setters = @earlier_setters()
+  for done, setter in setters {
+    invariant if first is some(best) {
+      top.is_prefix_of(best) and @has_strangers_value(best, needs)
+    }
+
+    invariant every seen in setters[..done] {
+      every path: NodePath {
+        if seen.valued.has(path)
+            and @is_stranger(seen.name, needs)
+            and top.is_prefix_of(path)
+            and @has_strangers_value(path, needs) {
+          first is some(best) and best <= path
+        }
+      }
+    }
+
     if not setter.valued.has_any_within(top) or not @is_stranger(setter.name, needs) { continue }
     found = setter.valued.first_within(top, path => @has_strangers_value(path, needs)) else continue
     if not (first is some(best) and best <= found) { first = found }
