@@ -92,12 +92,16 @@ Proved:
 - The list of combinations is in strict order, skips none that a board permits, and has no others.
   Each batch carries on where the previous one stopped.
 - Applying an overlay gives exactly the tree that its lines ask for, or else their first conflict.
-- If an overlay or a combination is clean, each value that it sets is there at the end, unless the
-  node is then deleted. A deletion removes the node and every property beneath it, and adding the
-  node again brings none of them back. All else stays as it was.
+- If a combination is clean, each value that an overlay set is there at the end, unless that overlay,
+  or one that names it in `needs`, then deleted the node. A deletion removes the node and every
+  property beneath it, and adding the node again brings none of them back. All else stays as it was.
 - A conflict is real. One over a value names all the overlays whose different value still stands,
-  and no others. One over a missing node names an overlay that deleted it, or none if it was never
-  there.
+  and no others. One over a deletion gives the first value that may not go, and names just those who
+  set it, other than the deleting overlay and those that it needs. One over a missing node names an
+  overlay that deleted it, or none if it was never there.
+- A batch records just the last overlay of each of its combinations, and an overlay that's in a
+  permitted combination is the last in one. Of the overlays that a board allows, those that are
+  picked for a warning are just those that weren't recorded.
 - A batch has one verdict for each of its combinations, and counts them and their conflicts. If the
   trees that it gets from the shared table are right, each verdict is that of applying the overlays
   in order to the bare board. Each tree that it stores is then right too: its whole prefix applied,
@@ -110,14 +114,17 @@ The last two fit together: the table is right as long as the batches are, and th
 as it is. The prover can't follow the table through its lock, so joining the two is only tested.
 
 Only tested:
-- Reading the descriptions, the words of the printed lines, and the exit codes. These are compared
-  with a plain model on generated boards, and with written examples.
+- Reading the descriptions, the words of the printed lines, and the exit codes. So are adding up what
+  the batches recorded, the other two warnings, and the order of all three. These are compared with
+  a plain model on generated boards, and with written examples.
 - That the parts work together on several cores, so that each batch is printed once, in order, and
   a search of the table is one step. The tests vary the workers' order, and a script checks 262,144
   verdicts from real threads.
 - That a run really starts from the trees that it has made, and forgets them as it goes.
 - That a batch finds a conflict once for all the combinations that share it, and that a run stays
-  quick with hundreds of overlays that exclude each other, or 100,000 changes to different nodes.
+  quick with hundreds of overlays that exclude each other, 100,000 changes to different nodes, or
+  deletions among 100,000 of another overlay's values.
 
 It slows down if one overlay patches the same node thousands of times, if a patched node has
-thousands of properties, or if a combination has thousands of overlays.
+thousands of properties, or if a combination has thousands of overlays. So does a deletion above
+thousands of values that an earlier overlay set and then deleted itself.

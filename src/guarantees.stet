@@ -30,6 +30,31 @@ pub proof fn values_are_set(start: Tree, steps: [Step], path: [Text], name: Str)
   if steps.size > 0 { values_are_set(start, steps[..steps.size - 1], path, name) }
 }
 
+// After step `at`, its own overlay deletes the node, or one that names that overlay in `needs`
+// does.
+spec fn is_deleted_on_purpose(steps: [Step], at: Int, path: [Text]) -> Bool {
+  0 <= at and any later in at + 1..steps.size {
+    steps[later].action is :delete(top, needs)
+      and top.is_prefix_of(path)
+      and (steps[later].overlay == steps[at].overlay or needs.has(steps[at].overlay))
+  }
+}
+
+// If all is clean, each value that an overlay set is there at the end, or was deleted on purpose.
+pub proof fn no_value_is_lost(start: Tree, steps: [Step], path: NodePath, name: Text) {
+  require are_clean(start, steps)
+
+  spec now = held(start, steps, path, name)
+  claim every at in 0..steps.size {
+    if steps[at].value_for(path, name) is some(value)
+        and not is_deleted_on_purpose(steps, at, path) {
+      now.value == value and now.set_by.has(steps[at].overlay)
+    }
+  }
+
+  if steps.size > 0 { no_value_is_lost(start, steps[..steps.size - 1], path, name) }
+}
+
 // Nothing from before a deletion is left beneath the node, even if the node is added again.
 pub proof fn deletion_lasts(start: Tree, steps: [Step], at: Int, path: [Text], name: Str) {
   require 0 <= at < steps.size and steps[at].deletes(path)
