@@ -127,4 +127,5 @@ Only tested:
 
 It slows down if one overlay patches the same node thousands of times, if a patched node has
 thousands of properties, or if a combination has thousands of overlays. So does a deletion above
-thousands of values that an earlier overlay set and then deleted itself.
+thousands of values that an earlier overlay set and then deleted itself, and so do a million
+deletions among a million of another overlay's values.

@@ -168,12 +168,7 @@ proof fn report_is_real(start: Tree, earlier: [Step], step: Step, conflict: Conf
   claim is_real(start, earlier, step, conflict)
 
   if step.action is :open(_, needed, _) { deleter_deleted_it(start, earlier, needed) }
-  if step.action is :set(path, name, _) {
-    values_are_set(start, earlier, path, name)
-    setters_set_it(start, earlier, path, name)
-  }
-
-  if step.action is :delete(_, _) and conflict.property is some(name) {
+  if conflict.property is some(name) {
     values_are_set(start, earlier, conflict.path, name)
     setters_set_it(start, earlier, conflict.path, name)
   }

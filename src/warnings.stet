@@ -44,10 +44,6 @@ fn unchecked(boards: [Board], checked: Set<Allowance>) -> List<Allowance> {
 
   var missed = List<Allowance>()
   for number, board in boards {
-    invariant every other: Allowance {
-      missed.has(other) == (other.board < number and is_left_out(other, boards, checked))
-    }
-
     for pick in 0..board.choices.size {
       invariant every other: Allowance {
         missed.has(other)
