@@ -98,6 +98,11 @@ proof fn board_permits_it(
   claim linked.permits(picks)
 
   rising_is_sorted(picks, board.allowed.size)
+
+  // Without this step, the proof needs the longer search.
+  prove every a in picks {
+    every b in picks { not excludes(board.allowed, a, b, entries) }
+  }
 }
 
 proof fn rising_is_sorted(picks: [Size], end: Int) {
