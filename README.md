@@ -66,7 +66,8 @@ beneath it, has a value that another overlay set:
     sparrow + radio + display: conflict at /spi/radio:band: radio set 868MHz, but display deletes /spi
 
 To replace another overlay's part on purpose, name that overlay in `needs`, delete the node and add
-it again. A value that several overlays set needs them all, and what they need in turn doesn't count.
+it again. A value that several overlays set needs them all, and what they need in turn doesn't
+count.
 
 ## Warnings
 
@@ -92,9 +93,10 @@ Proved:
 - The list of combinations is in strict order, skips none that a board permits, and has no others.
   Each batch carries on where the previous one stopped.
 - Applying an overlay gives exactly the tree that its lines ask for, or else their first conflict.
-- If a combination is clean, each value that an overlay set is there at the end, unless that overlay,
-  or one that names it in `needs`, then deleted the node. A deletion removes the node and every
-  property beneath it, and adding the node again brings none of them back. All else stays as it was.
+- If a combination is clean, each value that an overlay set is there at the end, unless that
+  overlay, or one that names it in `needs`, then deleted the node. A deletion removes the node and
+  every property beneath it, and adding the node again brings none of them back. All else stays as
+  it was.
 - A conflict is real. One over a value names all the overlays whose different value still stands,
   and no others. One over a deletion gives the first value that may not go, and names just those who
   set it, other than the deleting overlay and those that it needs. One over a missing node names an
@@ -114,9 +116,9 @@ The last two fit together: the table is right as long as the batches are, and th
 as it is. The prover can't follow the table through its lock, so joining the two is only tested.
 
 Only tested:
-- Reading the descriptions, the words of the printed lines, and the exit codes. So are adding up what
-  the batches recorded, the other two warnings, and the order of all three. These are compared with
-  a plain model on generated boards, and with written examples.
+- Reading the descriptions, the words of the printed lines, and the exit codes. So are adding up
+  what the batches recorded, the other two warnings, and the order of all three. These are compared
+  with a plain model on generated boards, and with written examples.
 - That the parts work together on several cores, so that each batch is printed once, in order, and
   a search of the table is one step. The tests vary the workers' order, and a script checks 262,144
   verdicts from real threads.
