@@ -1,7 +1,8 @@
 # Notes
 
 ## Open questions
-None.
+- Does a node named `eeprom@` have an address? The ticket says "the text after the first `@`, if
+  there's any". I read that as any text, so it has none, and `/a@` and `/b@` don't conflict.
 
 ## Rules that must always hold
 1. Each verdict is the one that I'd get by applying the combination's overlays in order to the bare
@@ -14,6 +15,9 @@ None.
    or one that names it in `needs`, deleted the node.
 7. Every overlay that a board allows is in one of that board's verdicts or gets a warning for that
    board, and never both.
+8. At the end of a clean combination, no two nodes hold one resource.
+9. In a clean combination, what an overlay took is still held by that node at the end, unless an
+   overlay that names it in `needs` freed it.
 
 ## Other rules
 - Verdicts come board by board, in the order of the files. A board comes bare first, and each
@@ -30,13 +34,20 @@ None.
   For a deletion, it leaves out the deleting overlay and those that it needs. A conflict over a
   missing node names the overlay that last removed it, and the first property that the change sets,
   if it sets any.
+- Resources are judged after each overlay's last line, if no line conflicted. All that it freed
+  comes first, and then all that it took. Each goes by path, and within a node has the address first
+  and then the names in ASCII order. Of two nodes that take one free resource, the first gets it.
+- An address and a name are different resources, even if they're spelled alike. The root has no
+  address, but may use names, and its `status` can switch the whole board off.
+- A bare board in which two nodes hold one resource is refused at the first `node` line that holds
+  what an earlier one does, for its first such resource.
 - There are warnings for an overlay that no board allows, then for one that a board allows but has
   in no combination, and then for a deleted path that no `node` or `add` has. Each kind follows the
   order of the files, and for one board that of its `allow`. A path is given once for each overlay.
 - Warnings come after the last verdict and before the count, and change no verdict or exit code.
   There are none if the files are refused, or if output was lost.
 - The root can't be deleted.
-- None of the ten keywords can name a property. `Board` and `board-id` aren't keywords.
+- None of the eleven keywords can name a property. `Board` and `board-id` aren't keywords.
 - Boards and overlays share one set of names across all the files, and each is described once.
 - A board can't declare a node twice, and one `node`, `add` or `patch` can't set a property twice.
 - A value can't be empty, or have an unclosed quote or a control character other than a tab.
@@ -44,6 +55,6 @@ None.
 - Lines end with LF or CR LF. A comment with any other line break in it, such as a lone CR, is
   refused, since it would hide the next line.
 - One mistake in the descriptions is reported with its file and line, and no verdict is printed.
-  Lines that can't be read come first, then names that are described twice, and then the names that
-  a board or an overlay refers to, though not always the earliest of those. Files that describe no
-  board are refused too.
+  Lines that can't be read come first, then names that are described twice, then the names that a
+  board or an overlay refers to, though not always the earliest of those, and then a bare board's
+  resources. Files that describe no board are refused too.
