@@ -145,11 +145,11 @@ fn bare_tree(board: BoardDescription) -> Tree {
   claim steps.is_bare(result)
 
   var bare = Tree.new(board.title.name)
-  for path, properties in board.nodes {
+  for path, node in board.nodes {
     invariant every other: NodePath {
       bare.deleter(other) is none
         and if board.nodes.get(other) is some(declared) and not _rest.has(other) {
-          has_declared(bare, other, declared)
+          has_declared(bare, other, declared.properties)
         } else if other.is_empty() {
           has_declared(bare, other, [])
         } else {
@@ -157,7 +157,8 @@ fn bare_tree(board: BoardDescription) -> Tree {
         }
     }
 
-    settings = Map.of(properties, property => (property.name, Setting { value: property.value }))
+    settings =
+      Map.of(node.properties, property => (property.name, Setting { value: property.value }))
     bare.put(path, settings)
   }
 

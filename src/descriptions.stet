@@ -16,8 +16,11 @@ pub data BoardDescription {
   title: Mention,
   allowed: List<Mention> = [],
   max_overlays: Size? = none,
-  nodes: Map<NodePath, List<Property>> = Map(),
+  nodes: Map<NodePath, Node> = Map(),
 }
+
+// `line` is where it's declared, in the board's file.
+pub data Node { line: Int, properties: List<Property> = [], uses: List<Text> = [] }
 
 pub data OverlayDescription {
   title: Mention,
@@ -45,6 +48,8 @@ fn Reader.read_line(edit self, line: [u8], at: Location) {
   if statement is :property(property) {
     edit names = @block_names else fail bad("a property has to follow `node`, `add` or `patch`")
     if not names.add(property.name) { fail bad("`{property.name}` is set twice") }
+  } else if statement is :uses(_) {
+    if @block_names is none { fail bad("`uses` has to follow `node`, `add` or `patch`") }
   } else {
     @block_names = if statement is :node(_) | :add(_) | :patch(_) { Set() } else { none }
   }
@@ -77,9 +82,10 @@ fn BoardDescription.add(edit self, statement: Statement, at: Location) {
         fail bad("{tree.path_text(parent)} has to be declared first")
       }
 
-      @nodes[path] = []
+      @nodes[path] = Node { line: at.line }
     }
-    :property(property) => @nodes.value_at(@nodes.size - 1).push(property)
+    :property(property) => @nodes.value_at(@nodes.size - 1).properties.push(property)
+    :uses(names) => @nodes.value_at(@nodes.size - 1).uses.extend(names)
     else => fail bad("a board takes `allow`, `max-overlays` and `node`")
   }
 }
@@ -88,11 +94,15 @@ fn OverlayDescription.add(edit self, statement: Statement, at: Location) {
   match statement {
     :needs(names) => @needs.append(mentions(names, at))
     :excludes(names) => @excludes.append(mentions(names, at))
-    :add(path) => @changes.push(:add(path, []))
-    :patch(path) => @changes.push(:patch(path, []))
+    :add(path) => @changes.push(:add(path, [], []))
+    :patch(path) => @changes.push(:patch(path, [], []))
     :delete(path) => @changes.push(:delete(path))
     :property(property) => match edit @changes[@changes.size - 1] {
-      :add(_, properties) | :patch(_, properties) => properties.push(property)
+      :add(_, properties, _) | :patch(_, properties, _) => properties.push(property)
+      :delete(_) => panic("a deletion opens no block of properties")
+    }
+    :uses(names) => match edit @changes[@changes.size - 1] {
+      :add(_, _, uses) | :patch(_, _, uses) => uses.extend(names)
       :delete(_) => panic("a deletion opens no block of properties")
     }
     else => fail bad("an overlay takes `needs`, `excludes`, `add`, `patch` and `delete`")

@@ -25,15 +25,44 @@ test "statements go to the board or overlay above them" {
     title: at("sparrow", 1),
     allowed: [at("sensor", 2), at("radio", 3)],
     max_overlays: 1,
-    nodes: Map.of_pairs([(["soc"], [Property { name: "status", value: "off" }])]),
+    nodes: Map.of_pairs([
+      (["soc"], Node { line: 5, properties: [Property { name: "status", value: "off" }] }),
+    ]),
   }
 
   expect overlay == OverlayDescription {
     title: at("sensor", 8),
     needs: [at("radio", 9)],
     excludes: [at("modem", 10)],
-    changes: [:patch(["soc"], on), :add(["soc", "sensor"], on), :delete(["leds"])],
+    changes: [:patch(["soc"], on, []), :add(["soc", "sensor"], on, []), :delete(["leds"])],
   }
+}
+
+test "`uses` lines go anywhere among a block's properties, and add up" {
+  block = "uses a b\nx = 1\nuses a\ny = 2\nuses c"
+  text = "board one\nnode /n\n{block}\noverlay two\nadd /n\n{block}\npatch /n\n{block}"
+  properties: List<Property> = [
+    Property { name: "x", value: "1" },
+    Property { name: "y", value: "2" },
+  ]
+  uses: List<Text> = ["a", "b", "a", "c"]
+  [:board(board), :overlay(overlay)] = read("in", text) else panic("expected one of each")
+  expect board.nodes.values() == [Node { line: 2, properties, uses }]
+  expect overlay.changes == [:add(["n"], properties, uses), :patch(["n"], properties, uses)]
+}
+
+test "`uses` is refused outside a block" {
+  start = each(
+    "",
+    "board a",
+    "overlay a",
+    "board a\nnode /a\nallow b",
+    "board a\nnode /a\nboard b",
+    "overlay a\nadd /a\nneeds b",
+    "overlay a\nadd /a\ndelete /b",
+  )
+  expect mistake("{start}\nuses gpio4")
+    == "{start.count("\n") + 2}: `uses` has to follow `node`, `add` or `patch`"
 }
 
 test "a file saved on Windows reads the same" {
@@ -53,6 +82,7 @@ test mistake {
   "board a\nnode /a\nboard b\nx = 1"        => "4: a property has to follow `node`, `add` or `patch`"
   "overlay a\nadd /a\ndelete /b\nx = 1"     => "4: a property has to follow `node`, `add` or `patch`"
   "overlay a\nadd /a\nx = 1\nx = 1"         => "4: `x` is set twice"
+  "overlay a\nadd /a\nx = 1\nuses b\nx = 1" => "5: `x` is set twice"
   "board a\nnode /a\nnode /a"               => "3: /a is declared twice"
   "board a\nnode /a/b"                      => "2: /a has to be declared first"
   "board a\nmax-overlays 1\nmax-overlays 2" => "3: `max-overlays` is given twice"

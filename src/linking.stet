@@ -104,7 +104,7 @@ spec fn has_declared(bare: Tree, path: [Text], declared: [Property]) -> Bool {
 spec fn has_nodes(bare: Tree, board: BoardDescription) -> Bool {
   every path: NodePath {
     match board.nodes.get(path) {
-      some(declared) => has_declared(bare, path, declared)
+      some(declared) => has_declared(bare, path, declared.properties)
       none => if path.is_empty() { has_declared(bare, path, []) } else { bare.node(path) is none }
     }
   }

@@ -424,6 +424,13 @@ test "a keyword with `=` after it isn't taken for a property" with scenarios {
   })
 }
 
+test "`uses` can't name a property" with scenarios {
+  with_tool(() => {
+    expect run_on("board wren\n  allow fan\noverlay fan\n  add /fan\n    uses = gpio4\n")
+      == refused("in:5: `uses` is a keyword, so it can't name a property")
+  })
+}
+
 test "a file can't carry on the previous file's board" with scenarios {
   with_tool(() => {
     write_file("more", "node /extra")

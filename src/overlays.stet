@@ -15,9 +15,10 @@ pub type Overlay {
     if change.valued_path() is some(path) { @setter.valued.has(path) }
   }
 
+// An `add` needs the node's parent to exist, and a `patch` needs the node itself.
 pub type Change =
-  | add(path: NodePath, properties: List<Property>)    // The node's parent has to exist.
-  | patch(path: NodePath, properties: List<Property>)  // The node itself has to exist.
+  | add(path: NodePath, properties: List<Property>, uses: List<Text>)
+  | patch(path: NodePath, properties: List<Property>, uses: List<Text>)
   | delete(path: PathBelowRoot)
 
 pub type PathBelowRoot = NodePath where not it.is_empty()
@@ -41,7 +42,7 @@ pub fn Overlay.new(name: Str, take needs: List<Text>, take changes: List<Change>
 
 fn Change.valued_path(self) -> NodePath? {
   match self {
-    :add(path, properties) | :patch(path, properties) => if properties.is_empty() {
+    :add(path, properties, _) | :patch(path, properties, _) => if properties.is_empty() {
       none
     } else {
       path
@@ -126,8 +127,8 @@ fn apply(edit next: Tree, change: Change, needs: [Text]) {
   }
 
   match change {
-    :add(path, properties) => write(edit next, path, properties, needed: tree.parent(path))
-    :patch(path, properties) => write(edit next, path, properties, needed: path)
+    :add(path, properties, _) => write(edit next, path, properties, needed: tree.parent(path))
+    :patch(path, properties, _) => write(edit next, path, properties, needed: path)
     :delete(top) => {
       if deletion_conflict(next, top, needs) is some(conflict) { fail conflict }
       next.remove(top)

@@ -32,16 +32,16 @@ fn Tree.clock_at(self, path: [Text]) -> Setting? {
 }
 
 test "an overlay may replace the board's value, and another may agree with it" {
-  expect applying([:patch(bus, clock("fast")), :add(bus, clock("fast"))]).clock_at(bus)
+  expect applying([:patch(bus, clock("fast"), []), :add(bus, clock("fast"), [])]).clock_at(bus)
     == Setting { value: "fast", set_by: ["o0", "o1"] }
 }
 
 test "a different value conflicts with every overlay that set the first, even to the board's" {
   first = each("fast", "slow")
   expect applying([
-    :patch(bus, clock(first)),
-    :patch(bus, clock(first)),
-    :patch(bus, clock("off")),
+    :patch(bus, clock(first), []),
+    :patch(bus, clock(first), []),
+    :patch(bus, clock("off"), []),
   ]) fails Conflict {
     overlay: "o2",
     path: ["bus"],
@@ -51,13 +51,14 @@ test "a different value conflicts with every overlay that set the first, even to
 }
 
 test "a deleted node comes back empty, without the board's properties or an overlay's" {
-  result = applying([:patch(bus, clock("fast")), :delete(bus), :add(bus, [])], needs: ["o0"])
+  result =
+    applying([:patch(bus, clock("fast"), []), :delete(bus), :add(bus, [], [])], needs: ["o0"])
   expect result.properties_at(bus) is some(properties) and properties.is_empty()
   expect result.properties_at(chip) is none
 }
 
 test "a deletion conflicts with just the setters that it doesn't need, even of the board's value" {
-  set = Change.patch(bus, clock(each("fast", "slow")))
+  set = Change.patch(bus, clock(each("fast", "slow")), [])
   expect applying([set, set, set, :delete(bus)], needs: ["o1"]) fails Conflict {
     overlay: "o3",
     path: ["bus"],
@@ -69,8 +70,8 @@ test "a deletion conflicts with just the setters that it doesn't need, even of t
 }
 
 test "a deletion may take the board's values, and a node on which an overlay set nothing" {
-  expect applying([:patch(chip, []), :add(["bus", "new"], []), :delete(bus)]) succeeds
-  expect applying([:patch(bus, clock("fast")), :delete(chip)]) succeeds
+  expect applying([:patch(chip, [], []), :add(["bus", "new"], [], []), :delete(bus)]) succeeds
+  expect applying([:patch(bus, clock("fast"), []), :delete(chip)]) succeeds
 }
 
 test "deleting a missing node is no conflict" {
@@ -80,19 +81,20 @@ test "deleting a missing node is no conflict" {
 test "a missing node is blamed on the overlay that last removed it" {
   expect applying([
     :delete(bus),
-    :add(bus, []),
+    :add(bus, [], []),
     :delete(bus),
-    :patch(chip, clock("fast")),
+    :patch(chip, clock("fast"), []),
   ]) fails Conflict { property: some("clock"), cause: :missing_node(_, some("o0")), .. }
-  expect applying([:delete(bus), :add(bus, []), :delete(bus), :add(chip, [])]) fails Conflict {
-    property: none,
-    cause: :missing_node(["bus"], some("o2")),
-    ..,
-  }
+  expect applying([
+    :delete(bus),
+    :add(bus, [], []),
+    :delete(bus),
+    :add(chip, [], []),
+  ]) fails Conflict { property: none, cause: :missing_node(["bus"], some("o2")), .. }
 }
 
 test "a node that was never there is blamed on no overlay" {
-  expect applying([:delete(bus), :patch(["bus", "other"], [])]) fails Conflict {
+  expect applying([:delete(bus), :patch(["bus", "other"], [], [])]) fails Conflict {
     cause: :missing_node(["bus", "other"], none),
     ..,
   }

@@ -14,6 +14,7 @@ pub type Statement =
   | patch(NodePath)
   | delete(PathBelowRoot)
   | property(Property)
+  | uses(resources: List<Text>)
 
 pub data BadLine { message: Text }
 
@@ -21,7 +22,7 @@ const name_punctuation = ascii_set("_-.,+@#?")
 
 const keywords: List<Text> = [
   "board", "allow", "max-overlays", "node", "overlay", "needs", "excludes", "add", "patch",
-  "delete",
+  "delete", "uses",
 ]
 
 // Returns none for a line that's blank, or only a comment.
@@ -44,6 +45,7 @@ pub fn parse(line: [u8]) -> Statement? {
     "add" => :add(path(only(operands, keyword)))
     "patch" => :patch(path(only(operands, keyword)))
     "delete" => :delete(path_below_root(only(operands, keyword)))
+    "uses" => :uses(names(operands, keyword))
     else => fail BadLine { message: "`{keyword}` isn't a keyword, and the line has no `=`" }
   }
 }

@@ -11,6 +11,7 @@ test parse {
   "add /soc/i2c@7e80"          => :add(["soc", "i2c@7e80"])
   "patch /soc"                 => :patch(["soc"])
   "delete /soc"                => :delete(["soc"])
+  "uses gpio4 irq#9 // why"    => :uses(["gpio4", "irq#9"])
   "#size-cells=<0>"            => :property(Property { name: "#size-cells", value: "<0>" })
   "board-id = a=b  c // why"   => :property(Property { name: "board-id", value: "a=b  c" })
   "url = tftp://boot"          => :property(Property { name: "url", value: "tftp://boot" })
@@ -28,6 +29,8 @@ test refusal {
   "board"                             => "expected one word after `board`"
   "patch /a /b"                       => "expected one word after `patch`"
   "allow"                             => "expected a name after `allow`"
+  "uses"                              => "expected a name after `uses`"
+  "uses gpio4 /a"                     => "`/a` isn't a name: use ASCII letters, digits and _-.,+@#?"
   "overlay a:b"                       => "`a:b` isn't a name: use ASCII letters, digits and _-.,+@#?"
   "max-overlays -1"                   => "`-1` isn't a number of overlays"
   "max-overlays 99999999999999999999" => "`99999999999999999999` isn't a number of overlays"
@@ -53,6 +56,7 @@ test "a keyword can't name a property, but may be part of its name, or name a no
     "add",
     "patch",
     "delete",
+    "uses",
   )
   for line in ["{word} = radio", "\t{word}=radio // why", "{word} ="] {
     expect refusal(line) == "`{word}` is a keyword, so it can't name a property"

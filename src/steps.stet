@@ -34,8 +34,8 @@ pub spec fn of_changes(overlay: Str, needs: [Text], changes: [Change]) -> [Step]
 
 pub spec fn of_change(overlay: Str, needs: [Text], change: Change) -> [Step] {
   match change {
-    :add(path, properties) => of_block(overlay, path, properties, path[..max(path.size - 1, 0)])
-    :patch(path, properties) => of_block(overlay, path, properties, path)
+    :add(path, properties, _) => of_block(overlay, path, properties, path[..max(path.size - 1, 0)])
+    :patch(path, properties, _) => of_block(overlay, path, properties, path)
     :delete(top) => [Step { overlay, action: :delete(top, needs) }]
   }
 }

@@ -82,7 +82,7 @@ fn known_paths(descriptions: [Description]) -> Set<[Text]> {
     match description {
       :board(board) => for path, _ in board.nodes { paths.add(path) }
       :overlay(overlay) => for change in overlay.changes {
-        if change is :add(path, _) { paths.add(path) }
+        if change is :add(path, _, _) { paths.add(path) }
       }
     }
   }

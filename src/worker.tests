@@ -58,7 +58,7 @@ test "an overlay that conflicted isn't applied again for a longer combination" {
 fn with_traps(take boards: List<Board>, combination: Combination) -> List<Board> {
   for at, edit choice in boards[combination.board].choices {
     if at != combination.picks.last() {
-      choice.overlay = Frozen.of(Overlay.new("trap", [], [:patch(["trap"], [])]))
+      choice.overlay = Frozen.of(Overlay.new("trap", [], [:patch(["trap"], [], [])]))
     }
   }
 
