@@ -1,0 +1,77 @@
+// What each node uses, and which nodes are off, as sets of the numbers in a board's HoldingIndex.
+// So switching off a bus with hundreds of devices changes a few words, and visits none of them.
+import bitset { BitSet }
+import ./overlays { Change }
+import ./resources { HoldingIndex, Span }
+
+// What one `node`, `add`, `patch` or `delete` does, with its names already looked up. `span` has
+// the holdings of its node and of those beneath it, and `depth` is the size of the node's path.
+pub data Edit { span: Span, depth: Size, action: Action }
+
+// `is_disabled` is none if the node's `status` isn't set.
+pub type Action = write(used: List<Size>, is_disabled: Bool?) | delete
+
+// `off[depth]` has the holdings that are at or beneath a disabled node of that depth. Each depth
+// has its own set, so that switching a bus on leaves its disabled devices off.
+pub type Usage { used: BitSet = BitSet.new(), off: List<BitSet> = [] }
+
+pub fn disables(status: Str) -> Bool { status == "disabled" or status == `"disabled"` }
+
+// Leaves out the changes that can't affect any resource.
+pub fn edits_for(index: HoldingIndex, changes: [Change]) -> List<Edit> {
+  var edits = List<Edit>()
+  for change in changes {
+    next = edit_for(index, change)
+    if next.span.start < next.span.end { edits.push(next) }
+  }
+
+  edits
+}
+
+fn edit_for(index: HoldingIndex, change: Change) -> Edit {
+  match change {
+    :add(path, properties, uses) | :patch(path, properties, uses) => {
+      status = properties.last_where(property => property.name == "status")
+      Edit.write(index, path, uses, status.map(property => disables(property.value)))
+    }
+    :delete(top) => Edit { span: index.within(top), depth: top.size, action: :delete }
+  }
+}
+
+pub fn Edit.write(index: HoldingIndex, path: [Text], uses: [Text], is_disabled: Bool?) -> Edit {
+  used = resources.used_by(path, uses).map(holding => index.number_of(holding))
+  Edit { span: index.within(path), depth: path.size, action: :write(used, is_disabled) }
+}
+
+pub fn Usage.new() -> Usage { Usage {} }
+
+pub fn Usage.apply(edit self, next: Edit) {
+  match next.action {
+    :write(used, is_disabled) => {
+      for number in used { @used.add(number) }
+      if is_disabled == true {
+        @off.grow_to(next.depth + 1, BitSet.new())
+        _ = @off[next.depth].add_range(next.span.start, next.span.end)
+      } else if is_disabled == false and next.depth < @off.size {
+        remove_span(edit @off[next.depth], next.span)
+      }
+    }
+    :delete => {
+      remove_span(edit @used, next.span)
+      for depth in next.depth..@off.size { remove_span(edit @off[depth], next.span) }
+    }
+  }
+}
+
+// Returns all that's used by nodes that aren't off.
+pub fn Usage.held(self) -> BitSet {
+  var held = copy @used
+  for numbers in @off { held.remove_all(numbers) }
+  held
+}
+
+fn remove_span(edit numbers: BitSet, span: Span) {
+  var removed = BitSet.new()
+  _ = removed.add_range(span.start, span.end)
+  numbers.remove_all(removed)
+}

@@ -1,0 +1,48 @@
+import ./descriptions
+
+// Returns what's held after these lines of an overlay, starting from nothing.
+fn held_after(lines: Str) -> Text {
+  [:overlay(overlay)] = descriptions.read("in", "overlay o\n{lines.replace("; ", "\n")}")
+    else panic("expected one overlay")
+  index = HoldingIndex.new(overlay.changes.flat_map(change => match change {
+    :add(path, _, uses) | :patch(path, _, uses) => resources.used_by(path, uses)
+    :delete(_) => []
+  }))
+
+  var usage = Usage.new()
+  for next in edits_for(index, overlay.changes) { usage.apply(next) }
+  usage.held().list().map(number => index.holdings[number].resource.label()).join(", ")
+}
+
+test "`uses` lines add up, beside the address" {
+  expect held_after("add /a@1; uses q; patch /a@1; uses p q") == "address 1, p, q"
+}
+
+test "only the two spellings of a `status` of disabled switch a node off" {
+  expect held_after("add /a@1; uses p; status = {each("disabled", `"disabled"`)}") == ""
+  other = each("status = Disabled", "status = 'disabled'", "status = fail", "state = disabled")
+  expect held_after("add /a@1; uses p; {other}") == "address 1, p"
+}
+
+const bus = "add /a; uses p; add /a/b; uses q; add /a/c; uses r; status = disabled; add /ab; uses s"
+
+test "a node is off if it, or any node above it, is disabled" {
+  expect held_after(bus) == "p, q, s"
+  expect held_after("{bus}; patch /a; status = disabled; patch /a/c; status = okay") == "s"
+  expect held_after("{bus}; patch /; status = disabled") == ""
+}
+
+test "switching a bus on leaves its disabled devices off" {
+  expect held_after("{bus}; patch /a; status = disabled; patch /a; status = okay") == "p, q, s"
+}
+
+test "a node that's added again has none of its names, and isn't disabled" {
+  expect held_after("{bus}; delete /a; add /a; add /a/b; add /a/c") == "s"
+  expect held_after(
+    "{bus}; delete {each("/a", "/a/c")}; add /a; uses p; add /a/b; uses q; add /a/c; uses r"
+  ) == "p, q, r, s"
+}
+
+test "a node that's added again beneath a disabled one is still off" {
+  expect held_after("{bus}; patch /a; status = disabled; delete /a/b; add /a/b; uses q") == "s"
+}
