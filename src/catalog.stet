@@ -81,12 +81,14 @@ fn link_board(board: BoardDescription, entries: Map<Text, Entry>) -> Board {
 
   var choices = choices_for(board.allowed, entries)
   add_exclusions(edit choices, board.allowed, entries)
-  Board {
-    name: board.title.name,
-    bare: Frozen.of(bare_tree(board)),
-    choices: choices.values(),
-    max_overlays: board.max_overlays else choices.size,
-  }
+  max_overlays = board.max_overlays else choices.size
+  Board.new(
+    board.title.name,
+    board.nodes,
+    Frozen.of(bare_tree(board)),
+    choices.values(),
+    max_overlays,
+  )
 }
 
 fn choices_for(allowed: [Mention], entries: Map<Text, Entry>) -> Map<Text, Choice> {

@@ -1,9 +1,29 @@
 // The sets of overlays that each board permits, and the order in which they're listed.
 import bitset { BitSet }
+import ./descriptions { Node }
+import ./inventory { Inventory }
 import ./overlays { Overlay }
-import ./tree { Tree }
+import ./tree { NodePath, Tree }
 
-pub data Board { name: Text, bare: Frozen<Tree>, choices: List<Choice>, max_overlays: Size }
+pub type Board {
+  pub readonly name: Text,
+  pub readonly bare: Frozen<Tree>,
+  pub readonly choices: List<Choice>,
+  pub readonly max_overlays: Size,
+  pub readonly inventory: Inventory,
+}
+
+// `bare` is the tree that `nodes` declare.
+pub fn Board.new(
+  name: Str,
+  nodes: Map<NodePath, Node>,
+  take bare: Frozen<Tree>,
+  take choices: List<Choice>,
+  max_overlays: Size,
+) -> Board {
+  inventory = Inventory.new(nodes, bare.value, choices.map(choice => choice.overlay))
+  Board { name, bare, choices, max_overlays, inventory }
+}
 
 // An overlay that a board allows. `needs` and `excludes` are positions of earlier choices. Since a
 // choice only looks back, each prefix of a permitted combination is permitted too.

@@ -3,7 +3,7 @@ fn choice(needs: List<Size> = [], excludes: List<Size> = []) -> Choice {
 }
 
 fn board(take choices: List<Choice>, max_overlays: Size = 9) -> Board {
-  Board { name: "any", bare: Frozen.of(Tree.new("any")), choices, max_overlays }
+  Board.new("any", Map(), Frozen.of(Tree.new("any")), choices, max_overlays)
 }
 
 // Writes each combination as its board, a colon and its picks.

@@ -6,6 +6,7 @@ import cli
 import cores
 import io
 import system
+import ./bare_boards
 import ./catalog
 import ./checker
 import ./combinations { Board }
@@ -30,6 +31,7 @@ fn load(files: [cli.File]) -> (List<Description>, List<Board>) {
   }
 
   boards = catalog.link(all)
+  bare_boards.check_all(all, boards)
   (all, boards)
 }
 

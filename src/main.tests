@@ -431,6 +431,49 @@ test "`uses` can't name a property" with scenarios {
   })
 }
 
+test "a bare board in which two nodes hold one pin is refused" with scenarios {
+  text = """
+    board wren
+      node /led
+        uses gpio4
+      node /buzzer
+        uses gpio4
+        status = disabled
+      node /fan
+        speed = 3
+        uses gpio4
+    """
+  with_tool(() => {
+    expect run_on(text) == refused("in:7: /led and /fan both hold gpio4")
+  })
+}
+
+test "a bare board is refused at the first `node` that clashes, for its first resource"
+    with scenarios {
+  (nodes, message) = each(
+    ("node /z@1\nuses a\nnode /y@1\nuses a\nnode /x@1", "5: /z@1 and /y@1 both hold address 1"),
+    ("node /a\nuses irq9 irq10\nnode /b\nuses irq9 irq10", "5: /a and /b both hold irq10"),
+    ("node /a\nuses p\nnode /\nuses p", "5: /a and / both hold p"),
+  )
+  with_tool(() => {
+    write_file("more", "overlay spare\nboard x\n{nodes}")
+    expect run_command("boards more overlays") == refused("more:{message}")
+  })
+}
+
+test "a bare board may repeat a resource on one node, on two buses, or on a node that's off"
+    with scenarios {
+  nodes = each(
+    "node /a\nuses p p\nuses p",
+    "node /a\nnode /a/x@1\nnode /y@1\nuses 1",
+    "node /a\nstatus = \"disabled\"\nnode /a/x@1\nuses p\nstatus = okay\nnode /a/y@1\nnode /b\nuses p",
+    "node /x@1\nnode /y@1\nnode /\nstatus = disabled",
+  )
+  with_tool(() => {
+    expect run_on("board x\n{nodes}\nboard y\n{nodes}").stdout == "x: clean\ny: clean\n"
+  })
+}
+
 test "a file can't carry on the previous file's board" with scenarios {
   with_tool(() => {
     write_file("more", "node /extra")
@@ -463,6 +506,8 @@ test "names are looked up only once every line is read, and each name is unique"
     expect run_on("{start}\nboard x\nnode a\nnode b")
       == refused("in:5: a path has to begin with `/`")
     expect run_on("{start}\nboard x\nboard x") == refused("in:4: `x` is already described at in:1")
+    expect run_on("board y\nnode /a@1\nnode /b@1\n{start}")
+      == refused("in:5: `ghost` isn't an overlay in these files")
     expect run_on(start) == refused("in:2: `ghost` isn't an overlay in these files")
   })
 }

@@ -1,6 +1,7 @@
 import cores
+import ./catalog
+import ./descriptions { Description }
 import ./model { World }
-import ./overlays { Overlay }
 import ./prefixes { PrefixTable }
 import ./samples { linked, rivals }
 
@@ -53,23 +54,30 @@ test "an overlay that conflicted isn't applied again for a longer combination" {
   }
 }
 
-// The boards, with a trap in place of each overlay but the last of `combination`. A trap always
+// The boards, with a trap at the start of each overlay but the last of `combination`. A trap always
 // conflicts, so a verdict shows whether one was applied.
-fn with_traps(take boards: List<Board>, combination: Combination) -> List<Board> {
-  for at, edit choice in boards[combination.board].choices {
-    if at != combination.picks.last() {
-      choice.overlay = Frozen.of(Overlay.new("trap", [], [:patch(["trap"], [], [])]))
+fn with_traps(
+  take described: List<Description>,
+  boards: [Board],
+  combination: Combination,
+) -> List<Board> {
+  spared =
+    combination.picks.last().map(pick => "{boards[combination.board].choices[pick].overlay.name}")
+  for edit description in described {
+    if edit description is :overlay(overlay) and overlay.title.name != spared {
+      overlay.changes.insert(0, :patch(["trap"], [], []))
     }
   }
 
-  boards
+  catalog.link(described)
 }
 
 test "after a batch's first combination, each applies at most its own last overlay" (
   world: World,
   start: u8,
 ) {
-  boards = linked(world.description())
+  described = descriptions.read("in", world.description())
+  boards = catalog.link(described)
   all = all_combinations(boards)
   first = start % all.size
   with Prefixes = PrefixTable.new() {
@@ -79,7 +87,7 @@ test "after a batch's first combination, each applies at most its own last overl
     var worker = Worker.new(all[all.size - 1])
     _ = worker.check(boards, all[first])
     for combination in all[first + 1..] {
-      verdict = worker.check(with_traps(boards, combination), combination)
+      verdict = worker.check(with_traps(described, boards, combination), combination)
       picks = combination.picks.map(pick => Int(pick))
       expect verdict.line(boards) == world.line(combination.board, picks)
     }
