@@ -144,6 +144,7 @@ spec fn is_real(start: Tree, earlier: [Step], step: Step, conflict: Conflict) ->
             and earlier[at].value_for(conflict.path, name) == lost.value
         }
       }
+    :frees(_, _) | :already_held(_, _) => false  // No single line causes these.
   }
 }
 

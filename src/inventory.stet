@@ -1,13 +1,17 @@
 // A board's resources, numbered once, so that checking a combination looks up no names.
-import bitset { BitSet }
 import ./descriptions { Node }
+import ./ledger { Ledger }
 import ./overlays { Overlay }
 import ./resources { Holding, HoldingIndex }
 import ./tree { NodePath, Tree }
 import ./usage { Edit, Usage }
 
-// `bare` has what the board holds before any overlay.
-pub type Inventory { index: HoldingIndex, bare: BitSet }
+// `bare` has what the board holds before any overlay, and `edits` has a list for each overlay.
+pub type Inventory {
+  pub readonly index: HoldingIndex,
+  pub readonly bare: Frozen<Ledger>,
+  pub readonly edits: List<List<Edit>>,
+}
 
 // `nodes` and `tree` are the bare board's, and `overlays` are those that it allows.
 pub fn Inventory.new(
@@ -16,7 +20,9 @@ pub fn Inventory.new(
   overlays: [Frozen<Overlay>],
 ) -> Inventory {
   index = HoldingIndex.new(all_uses(nodes, overlays))
-  Inventory { bare: bare_usage(index, nodes, tree).held(), index }
+  bare = Frozen.of(Ledger.bare(bare_usage(index, nodes, tree)))
+  edits = overlays.map(overlay => usage.edits_for(index, overlay.changes))
+  Inventory { index, bare, edits }
 }
 
 fn all_uses(nodes: Map<NodePath, Node>, overlays: [Frozen<Overlay>]) -> List<Holding> {
@@ -46,4 +52,6 @@ fn bare_usage(index: HoldingIndex, nodes: Map<NodePath, Node>, tree: Tree) -> Us
 }
 
 // Returns whether the bare board holds this, which one of its nodes has to use.
-pub fn Inventory.bare_holds(self, holding: Holding) -> Bool { @bare.has(@index.number_of(holding)) }
+pub fn Inventory.bare_holds(self, holding: Holding) -> Bool {
+  @bare.holds(@index.number_of(holding))
+}

@@ -1,5 +1,6 @@
 // What an overlay does to a tree, and when it conflicts with the ones before it.
 import ./path_index { PathIndex }
+import ./resources { Holding, Resource }
 import ./steps
 import ./tree { NodePath, Properties, Setter, Setting, Tree }
 
@@ -25,13 +26,16 @@ pub type PathBelowRoot = NodePath where not it.is_empty()
 
 pub data Property { name: Text, value: Text }
 
-// The first thing that `overlay` couldn't do. `property` is none for a change that sets nothing.
+// The first thing that `overlay` couldn't do. `property` is none for a change that sets nothing,
+// and for a conflict over a resource.
 pub data Conflict { overlay: Text, path: NodePath, property: Text?, cause: Cause }
 
 pub type Cause =
   | already_set(earlier: Setting, wanted: Text)
   | missing_node(needed: NodePath, deleted_by: Text?)
   | deletes_value(lost: Setting, top: NodePath)  // `lost` names only the overlays that object.
+  | frees(resource: Resource, taken_by: Text)
+  | already_held(holder: Holding, taken_by: Text?)  // `taken_by` is none for the board.
 
 pub type Outcome = applied(Frozen<Tree>) | conflict(Conflict)
 

@@ -1,16 +1,16 @@
-// The partly applied trees that the workers share.
+// The partly applied trees that the workers share, each with the ledger of its resources.
 import ./combinations { Board, Combination }
+import ./states { State }
 import ./steps
-import ./tree { Tree }
 
 pub locked port Prefixes = PrefixTable { get, publish, forget_passed }
 
 // Each key is a combination that applied cleanly, and its value is the tree that it gave.
-pub type PrefixTable { trees: Map<Combination, Frozen<Tree>> = Map() }
+pub type PrefixTable { states: Map<Combination, State> = Map() }
   // A tree never changes while it's in the table.
   claim every method {
-    every prefix, tree in old @trees {
-      if @trees.get(prefix) is some(now) { identical(now, tree) }
+    every prefix, state in old @states {
+      if @states.get(prefix) is some(now) { identical(now, state) }
     }
   }
 
@@ -22,7 +22,7 @@ pub type PrefixTable { trees: Map<Combination, Frozen<Tree>> = Map() }
   }
 
 spec fn PrefixTable.is_right(self, boards: [Board]) -> Bool {
-  every prefix, tree in @trees { Stage { prefix, tree }.is_right(boards) }
+  every prefix, state in @states { Stage { prefix, state }.is_right(boards) }
 }
 
 // What a worker relies on. A proof can't follow the table through its port, so it's a condition of
@@ -30,7 +30,7 @@ spec fn PrefixTable.is_right(self, boards: [Board]) -> Bool {
 // and stays so as long as the trees that are published are right, which those claims then show.
 pub spec fn answers_were_right(boards: [Board]) -> Bool {
   every Prefixes.get(prefix) returned found {
-    if found is some(tree) { Stage { prefix, tree }.is_right(boards) }
+    if found is some(state) { Stage { prefix, state }.is_right(boards) }
   }
 }
 
@@ -40,29 +40,29 @@ pub fn PrefixTable.new() -> PrefixTable {
   PrefixTable {}
 }
 
-fn PrefixTable.get(self, prefix: Combination) -> Frozen<Tree>? {
+fn PrefixTable.get(self, prefix: Combination) -> State? {
   claim every boards: List<Board> {
-    if @is_right(boards) and result is some(tree) { Stage { prefix, tree }.is_right(boards) }
+    if @is_right(boards) and result is some(state) { Stage { prefix, state }.is_right(boards) }
   }
 
-  @trees.get(prefix)
+  @states.get(prefix)
 }
 
 // Two workers may finish the same prefix, and then the first one's tree stays.
-fn PrefixTable.publish(edit self, take prefix: Combination, take tree: Frozen<Tree>) {
-  claim identical(@get(prefix), some((old self).get(prefix) else old tree))
+fn PrefixTable.publish(edit self, take prefix: Combination, take state: State) {
+  claim identical(@get(prefix), some((old self).get(prefix) else old state))
   claim every other: Combination {
     other == prefix or identical(@get(other), (old self).get(other))
   }
 
   claim every boards: List<Board> {
     if (old self).is_right(boards)
-        and Stage { prefix: old prefix, tree: old tree }.is_right(boards) {
+        and Stage { prefix: old prefix, state: old state }.is_right(boards) {
       @is_right(boards)
     }
   }
 
-  if not @trees.has(prefix) { @trees[prefix] = tree }
+  if not @states.has(prefix) { @states[prefix] = state }
 }
 
 // Drops the trees that are no use from `next` on, so that the table doesn't grow with the run.
@@ -75,16 +75,16 @@ fn PrefixTable.forget_passed(edit self, next: Combination) {
     }
   }
 
-  @trees.retain((prefix, _) => not prefix.is_passed_at(next))
+  @states.retain((prefix, _) => not prefix.is_passed_at(next))
 }
 
 // A prefix that applied cleanly, and the tree that it gave.
-pub data Stage { prefix: Combination, tree: Frozen<Tree> }
+pub data Stage { prefix: Combination, state: State }
 
 // The whole prefix applies cleanly to its bare board, and gives this tree.
 pub spec fn Stage.is_right(self, boards: [Board]) -> Bool {
   boards.get(@prefix.board) is some(board)
-    and steps.give(board.bare.value, steps.of_picks(board, @prefix.picks), @tree.value)
+    and steps.give(board.bare.value, steps.of_picks(board, @prefix.picks), @state.tree.value)
 }
 
 // Returns the longest prefix of `combination` that's in the table. It holds the table throughout,
@@ -95,7 +95,7 @@ pub fn longest(combination: Combination) -> Stage? {
   // The tree is the table's own for that prefix.
   claim if result is some(stage) {
     any Prefixes.get(prefix) returned found {
-      prefix == stage.prefix and identical(found, some(stage.tree))
+      prefix == stage.prefix and identical(found, some(stage.state))
     }
   }
 
@@ -108,7 +108,7 @@ pub fn longest(combination: Combination) -> Stage? {
   atomic Prefixes {
     for size in reverse 1..combination.picks.size + 1 {
       prefix = combination.prefix(size)
-      if Prefixes.get(prefix) is some(tree) { return Stage { prefix, tree } }
+      if Prefixes.get(prefix) is some(state) { return Stage { prefix, state } }
     }
   }
 

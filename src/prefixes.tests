@@ -1,5 +1,8 @@
 import concurrency_check { Call, Timing }
 import cores
+import ./ledger { Ledger }
+import ./tree { Tree }
+import ./usage { Usage }
 
 // These overlap, so that one is often a prefix of another.
 table Chain | board: Size | picks: [Size] {
@@ -13,7 +16,9 @@ table Chain | board: Size | picks: [Size] {
 fn Chain.combination(self) -> Combination { Combination { board: @board, picks: @picks } }
 
 // A tree that can be told from others by its mark.
-fn marked(mark: Int) -> Frozen<Tree> { Frozen.of(Tree.new("{mark}")) }
+fn marked(mark: Int) -> State {
+  State { tree: Frozen.of(Tree.new("{mark}")), ledger: Frozen.of(Ledger.bare(Usage.new())) }
+}
 
 test "the longest prefix is found, across a gap, and only on its own board" {
   with Prefixes = PrefixTable.new() {
@@ -21,9 +26,9 @@ test "the longest prefix is found, across a gap, and only on its own board" {
     Prefixes.publish(Chain.short.combination(), marked(1))
     Prefixes.publish(Chain.long.combination(), marked(3))
     expect longest(Combination { board: 0, picks: [0, 1, 2, 3] })
-      == Stage { prefix: Chain.long.combination(), tree: marked(3) }
+      == Stage { prefix: Chain.long.combination(), state: marked(3) }
     expect longest(Chain.middle.combination())
-      == Stage { prefix: Chain.short.combination(), tree: marked(1) }
+      == Stage { prefix: Chain.short.combination(), state: marked(1) }
     expect longest(Chain.elsewhere.combination()) is none
   }
 }
@@ -35,7 +40,7 @@ test "a tree is forgotten only once no later combination can begin with it" {
   expect Chain.all.filter(chain => table.get(chain.combination()) is not none)
     == [:short, :fork, :elsewhere]
   table.forget_passed(Combination { board: 1, picks: [] })
-  expect table.trees.keys() == [Chain.elsewhere.combination()]
+  expect table.states.keys() == [Chain.elsewhere.combination()]
 }
 
 type Request = find(Chain) | publish(Chain, mark: u8)
@@ -62,7 +67,7 @@ fn fits(edit published: List<(Chain, u8)>, call: Call<Request, Answer>) -> Bool 
       best = usable.max_by(((other, _)) => other.picks.size)
       call.result == :found(best.map(((other, mark)) => Stage {
         prefix: other.combination(),
-        tree: marked(mark),
+        state: marked(mark),
       }))
     }
     :publish(chain, mark) => {

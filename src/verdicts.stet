@@ -35,6 +35,11 @@ fn describe(conflict: Conflict) -> Text {
     :missing_node(needed, none) =>
       "the board has no {path_text(needed)}, but {conflict.overlay} needs it"
     :deletes_value(lost, top) => "{who_set(lost)}, but {conflict.overlay} deletes {path_text(top)}"
+    :frees(resource, taker) => "{taker} took {resource.label()}, but {conflict.overlay} frees it"
+    :already_held(holder, taker) => {
+      taking = "{holder.resource.label()} for {path_text(holder.path)}"
+      "{taker else "the board"} took {taking}, but {conflict.overlay} needs it"
+    }
   }
 
   "conflict at {place}: {reason}"

@@ -2,6 +2,7 @@
 import ./combinations { Board, Combination }
 import ./overlays { Conflict }
 import ./prefixes { Prefixes, Stage, answers_were_right }
+import ./states { State }
 import ./steps
 import ./verdicts { Verdict }
 
@@ -31,9 +32,9 @@ pub fn Worker.check(edit self, boards: [Board], combination: Combination) -> Ver
     @is_right(boards) and result.is_right(boards)
   }
 
-  claim before Prefixes.publish(prefix, tree) {
+  claim before Prefixes.publish(prefix, state) {
     if (old self).is_right(boards) and answers_were_right(boards) {
-      Stage { prefix, tree }.is_right(boards)
+      Stage { prefix, state }.is_right(boards)
     }
   }
 
@@ -43,34 +44,31 @@ pub fn Worker.check(edit self, boards: [Board], combination: Combination) -> Ver
   }
 
   start = @back_up_to(boards, combination)
-  var tree = start.tree
+  var state = start.state
   for done in start.prefix.picks.size..combination.picks.size {
     invariant if (old self).is_right(boards) and answers_were_right(boards) {
-      @is_right(boards) and Stage { prefix: combination.prefix(done), tree }.is_right(boards)
+      @is_right(boards) and Stage { prefix: combination.prefix(done), state }.is_right(boards)
     }
 
-    overlay = board.choices[combination.picks[done]].overlay
+    spec overlay = board.choices[combination.picks[done]].overlay
     spec earlier = steps.of_picks(board, combination.picks[..done])
     spec taken = steps.of_overlay(overlay.value)
     prove steps.of_picks(board, combination.picks[..done + 1]) == earlier + taken
     proof if (old self).is_right(boards) and answers_were_right(boards) {
-      steps.carry_on(board.bare.value, earlier, tree.value, taken)
+      steps.carry_on(board.bare.value, earlier, state.tree.value, taken)
     }
 
-    match overlay.applied_to(tree) {
-      :applied(next) => tree = next
-      :conflict(conflict) => {
-        dead_end = DeadEnd { prefix: combination.prefix(done + 1), conflict }
-        proof if (old self).is_right(boards) and answers_were_right(boards) {
-          dead_end_stands(boards, dead_end, combination)
-        }
-
-        @dead_end = dead_end
-        return Verdict { combination, conflict }
+    state = state.after(board, combination.picks[done]) catch conflict {
+      dead_end = DeadEnd { prefix: combination.prefix(done + 1), conflict }
+      proof if (old self).is_right(boards) and answers_were_right(boards) {
+        dead_end_stands(boards, dead_end, combination)
       }
+
+      @dead_end = dead_end
+      return Verdict { combination, conflict }
     }
 
-    @keep(Stage { prefix: combination.prefix(done + 1), tree })
+    @keep(Stage { prefix: combination.prefix(done + 1), state })
   }
 
   Verdict { combination, conflict: none }
@@ -101,12 +99,12 @@ fn Worker.back_up_to(edit self, boards: [Board], combination: Combination) -> St
   }
 
   stage = prefixes.longest(combination)
-    else Stage { prefix: combination.prefix(0), tree: boards[combination.board].bare }
+    else Stage { prefix: combination.prefix(0), state: State.bare(boards[combination.board]) }
   @trail.push(stage)
   stage
 }
 
 fn Worker.keep(edit self, take stage: Stage) {
-  if @last.begins_with(stage.prefix) { Prefixes.publish(stage.prefix, stage.tree) }
+  if @last.begins_with(stage.prefix) { Prefixes.publish(stage.prefix, stage.state) }
   @trail.push(stage)
 }

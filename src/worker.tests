@@ -29,7 +29,7 @@ test "a prefix that conflicts isn't stored, in whole or in part" {
     expect check_alone(boards, picking([0, 2, 3])).conflict is not none
     expect prefixes.longest(picking([0, 2, 3])) is some(start)
       and start.prefix == picking([0])
-      and start.tree.find(["half"]) is :absent
+      and start.state.tree.find(["half"]) is :absent
   }
 }
 
@@ -37,7 +37,7 @@ test "a stored prefix is used, and isn't applied again" {
   boards = linked(rivals)
   with Prefixes = PrefixTable.new() {
     // This isn't the tree that a gives, so the verdict shows where the check began.
-    Prefixes.publish(picking([0]), boards[0].bare)
+    Prefixes.publish(picking([0]), State.bare(boards[0]))
     expect check_alone(boards, picking([0, 2])).conflict is none
   }
 }
