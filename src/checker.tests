@@ -1,5 +1,6 @@
+import random
 import system { FakeStdout }
-import ./model { Step, World }
+import ./model { Pin, Spot, Status, Step, Wiring, World }
 import ./samples { linked, rivals }
 
 type BatchSize = Int where 1 <= it <= 5
@@ -83,6 +84,57 @@ fn any_needs(before: Int) -> List<model.Mention> {
   }
 
   needs
+}
+
+fn any_wiring(edit rng: random.Rng) -> Wiring {
+  var pins = List<Pin>()
+  if rng.below(2) == 0 { pins.push(Pin.all[rng.below(Pin.all.size)]) }
+  if rng.below(6) == 0 { pins.push(Pin.all[rng.below(Pin.all.size)]) }
+  status: Status? = if rng.below(3) == 0 { Status.all[rng.below(Status.all.size)] } else { none }
+  Wiring { spot: Spot.all[rng.below(Spot.all.size)], pins, status }
+}
+
+// Four overlays that do nothing but plug and unplug devices.
+fn wired_world(edit rng: random.Rng) -> World {
+  var board = model.Board { lacks: none, max_overlays: none, leads: [], omits: none }
+  for _ in 0..4 { board.wirings.push(any_wiring(edit rng)) }
+  var world = World { board, other_board: none, overlays: [] }
+  for index in 0..4 {
+    var overlay = model.Overlay { steps: [], needs: [], excludes: [] }
+    for _ in 0..=rng.below(3) {
+      wiring = any_wiring(edit rng)
+      overlay.steps.push(if rng.below(4) == 0 { :unplug(wiring.spot) } else { :plug(wiring) })
+    }
+
+    for number in 0..index {
+      if rng.below(4) == 0 {
+        overlay.needs.push(model.Mention { number, starts_line: true })
+      }
+    }
+
+    world.overlays.push(overlay)
+  }
+
+  world
+}
+
+// Generated overlays seldom meet over a resource.
+test "overlays that compete for a few resources get the model's report" {
+  var rng = random.new(each(0..4)), reports = ""
+  for _ in 0..100 {
+    world = wired_world(edit rng)
+    expected = world.report()
+    with Stdout = FakeStdout.new() {
+      _ = check_all(linked(world.description()), batch_size: 3)
+      expect Stdout.out.utf8() == expected
+    }
+
+    reports.add(expected)
+  }
+
+  for words in ["frees it", "the board took", "o0 took address 1 for", "o3: clean"] {
+    expect reports.contains(words)
+  }
 }
 
 test "in any order of the workers, the report is that of one worker alone" {

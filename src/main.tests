@@ -724,6 +724,18 @@ test "the verdicts and the warnings are the plain model's" (world: World) with s
   })
 }
 
+test "a bare board is refused just when the plain model's is" (board: model.Board) with scenarios {
+  (text, complaint) = board.with_every_wiring()
+  with_tool(() => {
+    result = run_on(text)
+    if complaint is some(words) {
+      expect result == refused("in:{words}")
+    } else {
+      expect result.stdout == "b: clean\n"
+    }
+  })
+}
+
 // All that Unicode counts as the end of a line.
 table LineEnding      | text: Str {
   lf                  | "\n"

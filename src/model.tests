@@ -13,7 +13,42 @@ pub table Place | path: Str | parent: Str {
 pub type Name = p | q
 pub type Value = on | off
 pub type Settings = none_set | one(Name, Value) | both(first: Name, Value, Value)
-pub type Step = add(Place, Settings) | patch(Place, Settings) | delete(Place)
+
+// The nodes that may use resources. Only the two devices on /a compete for their address.
+pub table Spot | path: Str       | parent: Str | address: Str {
+  a            | "/a"            | "/"         | ""
+  a_x          | "/a/x@1"        | "/a"        | "1"
+  a_y          | "/a/b@1"        | "/a"        | "1"
+  a_b          | "/a/b"          | "/a"        | ""
+  ab_x         | "/ab/x@1"       | "/ab"       | "1"
+  a_x_port     | "/a/x@1/port@1" | "/a/x@1"    | "1"
+  root         | "/"             | "/"         | ""
+}
+
+pub table Pin | text: Str {
+  irq9        | "irq9"
+  irq10       | "irq10"
+  one         | "1"
+}
+
+pub table Status | text: Str {
+  okay           | "okay"
+  disabled       | "disabled"
+  quoted         | `"disabled"`
+}
+
+pub type Pins = List<Pin> where it.size <= 2
+pub data Wiring { spot: Spot, pins: Pins, status: Status? }
+pub type Wirings = List<Wiring> where it.size <= 4
+
+pub type Step =
+  | add(Place, Settings)
+  | patch(Place, Settings)
+  | delete(Place)
+  | plug(Wiring)    // An `add`.
+  | rewire(Wiring)  // A `patch`.
+  | unplug(Spot)    // A `delete`, or nothing for the root.
+
 pub type Steps = List<Step> where it.size <= 3
 pub type Number = Int where 0 <= it < 5
 
@@ -26,25 +61,92 @@ pub data Overlay { steps: Steps, needs: Mentions, excludes: Mentions }
 
 // A board has every node but `lacks` and those beneath it, and each has `p = off`. It allows the
 // overlays in `leads` first, and then the rest but `omits`. Whatever one needs is put before it.
-pub data Board { lacks: Place?, max_overlays: Number?, leads: Mentions, omits: Number? }
+// It also has each of its `wirings` that doesn't get it refused.
+pub data Board {
+  lacks: Place?,
+  max_overlays: Number?,
+  leads: Mentions,
+  omits: Number?,
+  wirings: Wirings = [],
+}
 
 // Overlay i is named oi, and board i is named bi.
 pub data World { board: Board, other_board: Board?, overlays: List<Overlay> }
   where overlays.size <= 5
 
-data Fact { path: Text, name: Name, value: Value, overlay: Text? }
-data Flat { nodes: List<Text>, facts: List<Fact>, last_deleter: Map<Text, Text> = Map() }
+// A `node`, an `add` or a `patch`.
+data Block { path: Text, pairs: List<(Text, Text)>, pins: List<Pin> = [] }
+data Fact { path: Text, name: Text, value: Text, overlay: Text? }
+
+// A node and a resource, as it's printed. `bus` is the parent for an address, and empty for a name.
+data Use { path: Text, resource: Text, bus: Text }
+
+data Flat {
+  nodes: List<Text> = [],
+  facts: List<Fact> = [],
+  pins: List<(Text, Pin)> = [],
+  last_deleter: Map<Text, Text> = Map(),
+  takers: Map<Use, Text> = Map(),
+}
+
 data Clash { text: Text }
 
 pub fn World.boards(self) -> List<Board> {
   if @other_board is some(other) { [@board, other] } else { [@board] }
 }
 
-fn is_within(path: Str, top: Str) -> Bool { path == top or path.starts_with("{top}/") }
+fn is_within(path: Str, top: Str) -> Bool {
+  top == "/" or path == top or path.starts_with("{top}/")
+}
 
-fn Board.nodes(self) -> List<Text> {
+// The board's `node` blocks, if it had these wirings. One whose parent is missing is left out.
+fn Board.blocks_with(self, wirings: [Wiring]) -> List<Block> {
   places = Place.all.filter(place => not (@lacks is some(top) and is_within(place.path, top.path)))
-  places.map(place => "{place.path}")
+  var blocks = places.map(place => Settings.one(:p, :off).block(place))
+  for wiring in wirings {
+    wired = wiring.block()
+    if edit blocks.first_where(block => block.path == wired.path) is some(block) {
+      block.pins.extend(wired.pins)
+      if not block.pairs.any(((name, _)) => name == "status") { block.pairs.extend(wired.pairs) }
+    } else if wiring.spot is :root or blocks.any(block => block.path == wiring.spot.parent) {
+      blocks.push(wired)
+    }
+  }
+
+  blocks
+}
+
+fn Board.blocks(self) -> List<Block> {
+  var kept = List<Wiring>()
+  for wiring in @wirings {
+    if refusal(@blocks_with(kept + [wiring])) is none { kept.push(wiring) }
+  }
+
+  @blocks_with(kept)
+}
+
+// Returns the position of the block at which a board is refused, and why.
+fn refusal(blocks: [Block]) -> (Int, Text)? {
+  held = bare(blocks).held()
+  for at, block in blocks {
+    for own in held.filter(use => use.path == block.path) {
+      for earlier in blocks[..at] {
+        if held.has(Use { ..own, path: earlier.path }) {
+          return (at, "{earlier.path} and {own.path} both hold {own.resource}")
+        }
+      }
+    }
+  }
+
+  none
+}
+
+// Returns a file with just this board and all its wirings, and the line and words of its refusal.
+pub fn Board.with_every_wiring(self) -> (Text, Text?) {
+  blocks = @blocks_with(@wirings)
+  texts = blocks.map(block => block.lines("node"))
+  complaint = refusal(blocks).map(((at, why)) => "{texts[..at].join("").count("\n") + 2}: {why}")
+  ("board b\n{texts.join("")}", complaint)
 }
 
 fn Settings.pairs(self) -> List<(Name, Value)> {
@@ -56,8 +158,37 @@ fn Settings.pairs(self) -> List<(Name, Value)> {
   }
 }
 
-fn Settings.lines(self) -> Text {
-  @pairs().map(((name, value)) => "{name.name} = {value.name}\n").join("")
+fn Settings.block(self, place: Place) -> Block {
+  Block {
+    path: place.path,
+    pairs: @pairs().map(((name, value)) => ("{name.name}", "{value.name}")),
+  }
+}
+
+fn Wiring.block(self) -> Block {
+  var block = Block { path: @spot.path, pairs: [], pins: @pins }
+  if @status is some(status) { block.pairs.push(("status", status.text)) }
+  block
+}
+
+fn Block.lines(self, keyword: Str) -> Text {
+  properties = @pairs.map(((name, value)) => "{name} = {value}\n")
+  "{keyword} {@path}\n{@pins.map(pin => "uses {pin.text}\n").join("")}{properties.join("")}"
+}
+
+// What a step comes to. `needed` is the node that has to be there.
+type Line = write(keyword: Text, needed: Text, Block) | delete(Text) | nothing
+
+fn Step.line(self) -> Line {
+  match self {
+    :add(place, settings) => :write("add", place.parent, settings.block(place))
+    :patch(place, settings) => :write("patch", place.path, settings.block(place))
+    :delete(place) => :delete(place.path)
+    :plug(wiring) => :write("add", wiring.spot.parent, wiring.block())
+    :rewire(wiring) => :write("patch", wiring.spot.path, wiring.block())
+    :unplug(:root) => :nothing
+    :unplug(spot) => :delete(spot.path)
+  }
 }
 
 fn World.needed_by(self, index: Int) -> List<Mention> {
@@ -103,7 +234,7 @@ pub fn World.description(self) -> Text {
     text.add("board b{index}\n")
     text.add(listed("allow", @allowed_on(board)))
     if board.max_overlays is some(limit) { text.add("max-overlays {limit}\n") }
-    for path in board.nodes() { text.add("node {path}\np = off\n") }
+    for block in board.blocks() { text.add(block.lines("node")) }
   }
 
   for index, overlay in @overlays {
@@ -111,10 +242,10 @@ pub fn World.description(self) -> Text {
     text.add(listed("needs", @needed_by(index)))
     text.add(listed("excludes", @excluded_by(index)))
     for step in overlay.steps {
-      text.add(match step {
-        :add(place, settings) => "add {place.path}\n{settings.lines()}"
-        :patch(place, settings) => "patch {place.path}\n{settings.lines()}"
-        :delete(place) => "delete {place.path}\n"
+      text.add(match step.line() {
+        :write(keyword, _, block) => block.lines(keyword)
+        :delete(top) => "delete {top}\n"
+        :nothing => ""
       })
     }
   }
@@ -153,11 +284,13 @@ pub fn World.report(self) -> Text {
   text
 }
 
-// Some board has a `node` for this place, or some overlay has an `add`.
-fn World.has(self, place: Place) -> Bool {
-  @boards().any(board => board.nodes().has(place.path))
+// Some board has a `node` for this path, or some overlay has an `add`.
+fn World.has(self, path: Str) -> Bool {
+  @boards().any(board => board.blocks().any(block => block.path == path))
     or @overlays.any(
-      overlay => overlay.steps.any(step => step is :add(added, _) and added == place)
+      overlay => overlay.steps.any(
+        step => step.line() is :write("add", _, block) and block.path == path
+      )
     )
 }
 
@@ -180,8 +313,8 @@ pub fn World.warnings(self) -> List<Text> {
 
   for index, overlay in @overlays {
     for step in overlay.steps {
-      if step is :delete(place) and not @has(place) {
-        warnings.push_unique("o{index} deletes {place.path}, but nothing has that node")
+      if step.line() is :delete(top) and not @has(top) {
+        warnings.push_unique("o{index} deletes {top}, but nothing has that node")
       }
     }
   }
@@ -193,35 +326,93 @@ pub fn World.warnings(self) -> List<Text> {
 pub fn World.line(self, number: Int, picks: [Int]) -> Text {
   set = @picked(@boards()[number], picks)
   title = "b{number}{set.map(index => " + o{index}").join("")}"
-  nodes = @boards()[number].nodes()
-  facts = nodes.map(path => Fact { path, name: :p, value: :off, overlay: none })
-  var flat = Flat { nodes, facts }
+  var flat = bare(@boards()[number].blocks())
   for index in set {
     needs = @needed_by(index).map(needed => "o{needed.number}")
-    for step in @overlays[index].steps {
-      flat.apply(step, "o{index}", needs) catch clash {
-        return "{title}: conflict at {clash.text}\n"
-      }
+    flat.apply(@overlays[index].steps, "o{index}", needs) catch clash {
+      return "{title}: conflict at {clash.text}\n"
     }
   }
 
   "{title}: clean\n"
 }
 
-fn Flat.apply(edit self, step: Step, overlay: Str, needs: [Text]) {
-  match step {
-    :add(place, settings) => @write(place.parent, place.path, settings, overlay)
-    :patch(place, settings) => @write(place.path, place.path, settings, overlay)
-    :delete(place) => {
-      @check_deletion(place.path, overlay, needs)
-      for path in @nodes {
-        if is_within(path, place.path) { @last_deleter[path] = overlay }
-      }
+fn bare(blocks: [Block]) -> Flat {
+  var flat = Flat {}
+  for block in blocks {
+    path = block.path
+    flat.nodes.push(path)
+    for (name, value) in block.pairs { flat.facts.push(Fact { path, name, value, overlay: none }) }
+    for pin in block.pins { flat.pins.push_unique((path, pin)) }
+  }
 
-      @nodes.retain(path => not is_within(path, place.path))
-      @facts.retain(fact => not is_within(fact.path, place.path))
+  flat
+}
+
+fn Flat.apply(edit self, steps: [Step], overlay: Str, needs: [Text]) {
+  before = @held()
+  for step in steps {
+    match step.line() {
+      :write(_, needed, block) => @write(needed, block, overlay)
+      :delete(top) => @delete(top, overlay, needs)
+      :nothing => {}
     }
   }
+
+  @judge(before, overlay, needs)
+}
+
+// Returns all that the nodes hold, in the order in which it's judged.
+fn Flat.held(self) -> List<Use> {
+  var uses = @pins.map(((path, pin)) => Use { path, resource: pin.text, bus: "" })
+  for spot in Spot.all {
+    if spot.address != "" and @nodes.has(spot.path) {
+      uses.push(Use { path: spot.path, resource: "address {spot.address}", bus: spot.parent })
+    }
+  }
+
+  uses
+    .filter(use => not @is_off(use.path))
+    .sorted_by(use => (use.path.replace("/", " "), use.bus == "", "{use.resource}"))
+}
+
+fn Flat.is_off(self, path: Str) -> Bool {
+  @nodes.any(
+    top => is_within(path, top)
+      and @facts.last_where(fact => fact.path == top and fact.name == "status") is some(latest)
+      and latest.value is "disabled" | `"disabled"`
+  )
+}
+
+fn Flat.judge(edit self, before: [Use], overlay: Str, needs: [Text]) {
+  now = @held()
+  for freed in before.filter(use => not now.has(use)) {
+    if @takers.swap_remove(freed) is some(taker) and not needs.has(taker) {
+      fail Clash { text: "{freed.path}: {taker} took {freed.resource}, but {overlay} frees it" }
+    }
+  }
+
+  var holders = before.filter(use => now.has(use))
+  for taken in now.filter(use => not before.has(use)) {
+    if holders.first_where(use => Use { ..use, path: taken.path } == taken) is some(rival) {
+      earlier = "{@takers.get(rival) else "the board"} took {rival.resource} for {rival.path}"
+      fail Clash { text: "{taken.path}: {earlier}, but {overlay} needs it" }
+    }
+
+    holders.push(taken)
+    @takers[taken] = overlay
+  }
+}
+
+fn Flat.delete(edit self, top: Str, overlay: Str, needs: [Text]) {
+  @check_deletion(top, overlay, needs)
+  for path in @nodes {
+    if is_within(path, top) { @last_deleter[path] = overlay }
+  }
+
+  @nodes.retain(path => not is_within(path, top))
+  @facts.retain(fact => not is_within(fact.path, top))
+  @pins.retain(((path, _)) => not is_within(path, top))
 }
 
 fn Flat.check_deletion(self, top: Str, overlay: Str, needs: [Text]) {
@@ -233,21 +424,23 @@ fn Flat.check_deletion(self, top: Str, overlay: Str, needs: [Text]) {
   )
 
   // A space sorts before all that a name can hold, so these paths compare part by part.
-  first = lost.min_by(fact => (fact.path.replace("/", " "), fact.name.name)) else return
+  first = lost.min_by(fact => (fact.path.replace("/", " "), "{fact.name}")) else return
   same = lost.filter(fact => fact.path == first.path and fact.name == first.name)
-  earlier = "{same.filter_map(fact => fact.overlay).join(" and ")} set {first.value.name}"
-  fail Clash { text: "{first.path}:{first.name.name}: {earlier}, but {overlay} deletes {top}" }
+  earlier = "{same.filter_map(fact => fact.overlay).join(" and ")} set {first.value}"
+  fail Clash { text: "{first.path}:{first.name}: {earlier}, but {overlay} deletes {top}" }
 }
 
-fn Flat.write(edit self, needed: Str, path: Str, settings: Settings, overlay: Str) {
+fn Flat.write(edit self, needed: Str, block: Block, overlay: Str) {
+  path = block.path
   if needed != "/" and not @nodes.has(needed) {
-    property = if settings.pairs().first() is some((name, _)) { ":{name.name}" } else { "" }
+    property = if block.pairs.first() is some((name, _)) { ":{name}" } else { "" }
     why = if @last_deleter.get(needed) is some(who) { "{who} deleted" } else { "the board has no" }
     fail Clash { text: "{path}{property}: {why} {needed}, but {overlay} needs it" }
   }
 
   @nodes.push_unique(path)
-  for (name, value) in settings.pairs() {
+  for pin in block.pins { @pins.push_unique((path, pin)) }
+  for (name, value) in block.pairs {
     rivals = @facts.filter(
       fact => fact.path == path
         and fact.name == name
@@ -255,8 +448,8 @@ fn Flat.write(edit self, needed: Str, path: Str, settings: Settings, overlay: St
         and fact.overlay is not none
     )
     if rivals.first() is some(rival) {
-      earlier = "{rivals.filter_map(fact => fact.overlay).join(" and ")} set {rival.value.name}"
-      fail Clash { text: "{path}:{name.name}: {earlier}, but {overlay} sets {value.name}" }
+      earlier = "{rivals.filter_map(fact => fact.overlay).join(" and ")} set {rival.value}"
+      fail Clash { text: "{path}:{name}: {earlier}, but {overlay} sets {value}" }
     }
 
     @facts.push_unique(Fact { path, name, value, overlay })
