@@ -22,7 +22,6 @@ pub fn Ledger.above(
   overlay: Overlay,
   edits: [Edit],
 ) -> Frozen<Ledger> {
-  if edits.is_empty() { return below }
   var usage = copy below.usage
   for next in edits { usage.apply(next) }
   after = Ledger { held: usage.held(), usage, turn: Turn { overlay: overlay.name, below } }

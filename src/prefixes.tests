@@ -1,8 +1,6 @@
 import concurrency_check { Call, Timing }
 import cores
-import ./ledger { Ledger }
 import ./tree { Tree }
-import ./usage { Usage }
 
 // These overlap, so that one is often a prefix of another.
 table Chain | board: Size | picks: [Size] {
@@ -16,9 +14,7 @@ table Chain | board: Size | picks: [Size] {
 fn Chain.combination(self) -> Combination { Combination { board: @board, picks: @picks } }
 
 // A tree that can be told from others by its mark.
-fn marked(mark: Int) -> State {
-  State { tree: Frozen.of(Tree.new("{mark}")), ledger: Frozen.of(Ledger.bare(Usage.new())) }
-}
+fn marked(mark: Int) -> State { State { tree: Frozen.of(Tree.new("{mark}")) } }
 
 test "the longest prefix is found, across a gap, and only on its own board" {
   with Prefixes = PrefixTable.new() {
