@@ -70,7 +70,14 @@ pub fn Usage.held(self) -> BitSet {
   held
 }
 
+// A set that has the span takes a word for each 64 numbers up to its end. So on a very large board,
+// it's quicker to remove a device's few numbers one by one.
 fn remove_span(edit numbers: BitSet, span: Span) {
+  if span.end - span.start <= span.end / 64 {
+    for number in span.start..span.end { numbers.remove(number) }
+    return
+  }
+
   var removed = BitSet.new()
   _ = removed.add_range(span.start, span.end)
   numbers.remove_all(removed)

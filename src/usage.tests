@@ -46,3 +46,13 @@ test "a node that's added again has none of its names, and isn't disabled" {
 test "a node that's added again beneath a disabled one is still off" {
   expect held_after("{bus}; patch /a; status = disabled; delete /a/b; add /a/b; uses q") == "s"
 }
+
+test "removing a span, short or long, takes just its numbers" {
+  start = each(0, 63, 64, 500)
+  end = start + each(0, 1, 7, 8, 130)
+  var numbers = BitSet.new().complement(600)
+  remove_span(edit numbers, Span { start, end })
+  for number in 0..700 {
+    expect numbers.has(number) == (number < start or end <= number < 600)
+  }
+}
