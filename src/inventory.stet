@@ -13,6 +13,11 @@ pub type Inventory {
   pub readonly edits: List<List<Edit>>,
 }
 
+// A `node` of the bare board uses this.
+pub spec fn Inventory.declares(self, holding: Holding) -> Bool {
+  any number, own in @index.holdings { own == holding and @bare.usage.is_used(number) }
+}
+
 // `nodes` and `tree` are the bare board's, and `overlays` are those that it allows.
 pub fn Inventory.new(
   nodes: Map<NodePath, Node>,

@@ -6,7 +6,7 @@ import ./usage { Edit, Usage }
 
 // The sets have numbers in a board's HoldingIndex. Like a tree, a ledger is a stack, with the bare
 // board at the bottom, where `turn` is none.
-pub type Ledger { usage: Usage, held: BitSet, turn: Turn? }
+pub type Ledger { pub readonly usage: Usage, held: BitSet, turn: Turn? }
 
 // The latest overlay, and the ledger from before it.
 data Turn { overlay: Text, below: Frozen<Ledger> }

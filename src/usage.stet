@@ -15,6 +15,8 @@ pub type Action = write(used: List<Size>, is_disabled: Bool?) | delete
 // has its own set, so that switching a bus on leaves its disabled devices off.
 pub type Usage { used: BitSet = BitSet.new(), off: List<BitSet> = [] }
 
+pub spec fn Usage.is_used(self, number: Int) -> Bool { @used.has(number) }
+
 pub fn disables(status: Str) -> Bool { status == "disabled" or status == `"disabled"` }
 
 // Leaves out the changes that can't affect any resource.
