@@ -1,8 +1,13 @@
 // What each node uses, and which nodes are off, as sets of the numbers in a board's HoldingIndex.
 // So switching off a bus with hundreds of devices changes a few words, and visits none of them.
+part usage_proof
+
 import bitset { BitSet }
-import ./overlays { Change }
-import ./resources { HoldingIndex, Span }
+import ./holding_rules
+import ./overlays { Change, Overlay, Property }
+import ./resources { Holding, HoldingIndex, Span }
+import ./steps { Step }
+import ./tree { NodePath, Tree }
 
 // What one `node`, `add`, `patch` or `delete` does, with its names already looked up. `span` has
 // the holdings of its node and of those beneath it, and `depth` is the size of the node's path.
@@ -17,13 +22,26 @@ pub type Usage { used: BitSet = BitSet.new(), off: List<BitSet> = [] }
 
 pub spec fn Usage.is_used(self, number: Int) -> Bool { @used.has(number) }
 
+pub spec fn Usage.is_off(self, depth: Int, number: Int) -> Bool {
+  @off.get(depth) is some(numbers) and numbers.has(number)
+}
+
+pub spec fn Usage.holds(self, number: Int) -> Bool {
+  @is_used(number) and every depth: Size { not @is_off(depth, number) }
+}
+
 pub fn disables(status: Str) -> Bool { status == "disabled" or status == `"disabled"` }
 
 // Leaves out the changes that can't affect any resource.
 pub fn edits_for(index: HoldingIndex, changes: [Change]) -> List<Edit> {
+  claim act_as(result, index, changes)
+
   var edits = List<Edit>()
-  for change in changes {
+  for done, change in changes {
+    invariant act_as(edits, index, changes[..done])
+
     next = edit_for(index, change)
+    proof one_more(edits, next, index, changes[..done + 1])
     if next.span.start < next.span.end { edits.push(next) }
   }
 
@@ -31,26 +49,64 @@ pub fn edits_for(index: HoldingIndex, changes: [Change]) -> List<Edit> {
 }
 
 fn edit_for(index: HoldingIndex, change: Change) -> Edit {
+  claim result.acts_as(index, change)
+
   match change {
     :add(path, properties, uses) | :patch(path, properties, uses) => {
-      status = properties.last_where(property => property.name == "status")
-      Edit.write(index, path, uses, status.map(property => disables(property.value)))
+      Edit.write(index, path, uses, is_disabled_by(properties))
     }
     :delete(top) => Edit { span: index.within(top), depth: top.size, action: :delete }
   }
 }
 
+// Returns none if these properties have no `status`.
+fn is_disabled_by(properties: [Property]) -> Bool? {
+  claim result == switch_in(properties)
+
+  var is_disabled: Bool? = none
+  for done, property in properties {
+    invariant is_disabled == switch_in(properties[..done])
+
+    if property.name == "status" { is_disabled = disables(property.value) }
+  }
+
+  is_disabled
+}
+
 pub fn Edit.write(index: HoldingIndex, path: [Text], uses: [Text], is_disabled: Bool?) -> Edit {
+  claim result.writes(index, path, uses, is_disabled)
+
   used = resources.used_by(path, uses).map(holding => index.number_of(holding))
+  prove every a in 0..index.holdings.size {
+    every b in 0..a { index.holdings[a] != index.holdings[b] }
+  } by {
+    resources.numbers_are_in_order(index, b, a)
+  }
+
   Edit { span: index.within(path), depth: path.size, action: :write(used, is_disabled) }
 }
 
 pub fn Usage.new() -> Usage { Usage {} }
 
 pub fn Usage.apply(edit self, next: Edit) {
+  claim every number: Size {
+    @is_used(number) == next.used_after((old self).is_used(number), number)
+  }
+
+  claim every depth: Size, number: Size {
+    @is_off(depth, number) == next.off_after((old self).is_off(depth, number), depth, number)
+  }
+
   match next.action {
     :write(used, is_disabled) => {
-      for number in used { @used.add(number) }
+      for done, number in used {
+        invariant every other: Size {
+          @used.has(other) == ((old self).is_used(other) or used[..done].has(other))
+        }
+
+        @used.add(number)
+      }
+
       if is_disabled == true {
         @off.grow_to(next.depth + 1, BitSet.new())
         _ = @off[next.depth].add_range(next.span.start, next.span.end)
@@ -60,23 +116,52 @@ pub fn Usage.apply(edit self, next: Edit) {
     }
     :delete => {
       remove_span(edit @used, next.span)
-      for depth in next.depth..@off.size { remove_span(edit @off[depth], next.span) }
+      for depth in next.depth..@off.size {
+        invariant every other: Size, number: Size {
+          @is_off(other, number)
+            == ((old self).is_off(other, number)
+              and not (next.depth <= other < depth and next.span.has(number)))
+        }
+
+        remove_span(edit @off[depth], next.span)
+      }
     }
   }
 }
 
 // Returns all that's used by nodes that aren't off.
 pub fn Usage.held(self) -> BitSet {
+  claim every number: Size { result.has(number) == @holds(number) }
+
   var held = copy @used
-  for numbers in @off { held.remove_all(numbers) }
+  for done, numbers in @off {
+    invariant every number: Size {
+      held.has(number)
+        == (@is_used(number) and every depth in 0..done { not @is_off(depth, number) })
+    }
+
+    held.remove_all(numbers)
+  }
+
   held
 }
 
 // A set that has the span takes a word for each 64 numbers up to its end. So on a very large board,
 // it's quicker to remove a device's few numbers one by one.
 fn remove_span(edit numbers: BitSet, span: Span) {
+  claim every number: Size {
+    numbers.has(number) == ((old numbers).has(number) and not span.has(number))
+  }
+
   if span.end - span.start <= span.end / 64 {
-    for number in span.start..span.end { numbers.remove(number) }
+    for number in span.start..span.end {
+      invariant every other: Size {
+        numbers.has(other) == ((old numbers).has(other) and not (span.start <= other < number))
+      }
+
+      numbers.remove(number)
+    }
+
     return
   }
 

@@ -1,0 +1,203 @@
+// How the proofs get from edits, which have numbers, to the changes that they stand for.
+part of usage
+
+// Whether a holding is used after this edit, given whether it `was` before.
+pub spec fn Edit.used_after(self, was: Bool, number: Size) -> Bool {
+  match @action {
+    :write(used, _) => was or used.has(number)
+    :delete => was and not @span.has(number)
+  }
+}
+
+// The same, for whether the node at `depth` on the way to the holding is disabled.
+pub spec fn Edit.off_after(self, was: Bool, depth: Int, number: Int) -> Bool {
+  match @action {
+    :write(_, is_disabled) => if depth == @depth and @span.has(number) {
+      is_disabled else was
+    } else {
+      was
+    }
+    :delete => was and not (depth >= @depth and @span.has(number))
+  }
+}
+
+pub spec fn used_after(was: Bool, edits: [Edit], number: Size) -> Bool {
+  last = edits.last() else return was
+  last.used_after(used_after(was, edits[..edits.size - 1], number), number)
+}
+
+pub spec fn off_after(was: Bool, edits: [Edit], depth: Int, number: Int) -> Bool {
+  last = edits.last() else return was
+  last.off_after(off_after(was, edits[..edits.size - 1], depth, number), depth, number)
+}
+
+spec fn switch_in(properties: [Property]) -> Bool? {
+  last = properties.last() else return none
+  if last.name == "status" { return holding_rules.is_disabling(last.value) }
+  switch_in(properties[..properties.size - 1])
+}
+
+// Whether the node at `path` is disabled after these changes, given whether it `was` before.
+pub spec fn disabled_after(was: Bool, changes: [Change], path: [Text]) -> Bool {
+  last = changes.last() else return was
+  before = disabled_after(was, changes[..changes.size - 1], path)
+  match last {
+    :add(at, properties, _) | :patch(at, properties, _) => if at == path {
+      switch_in(properties) else before
+    } else {
+      before
+    }
+    :delete(top) => before and not top.is_prefix_of(path)
+  }
+}
+
+pub spec fn Edit.is_at(self, index: HoldingIndex, path: [Text]) -> Bool {
+  @depth == path.size and every number, holding in index.holdings {
+    @span.has(number) == path.is_prefix_of(holding.path)
+  }
+}
+
+pub spec fn Edit.writes(
+  self,
+  index: HoldingIndex,
+  path: [Text],
+  names: [Text],
+  switch: Bool?,
+) -> Bool {
+  @is_at(index, path)
+    and @action is :write(used, is_disabled)
+    and is_disabled == switch
+    and (every number, holding in index.holdings {
+      used.has(number) == holding_rules.is_listed(holding, path, names)
+    })
+    and every holding: Holding {
+      if holding_rules.is_listed(holding, path, names) { index.holdings.has(holding) }
+    }
+}
+
+spec fn Edit.acts_as(self, index: HoldingIndex, change: Change) -> Bool {
+  match change {
+    :add(path, properties, names) | :patch(path, properties, names) =>
+      @writes(index, path, names, switch_in(properties))
+    :delete(top) => @is_at(index, top) and @action is :delete
+  }
+}
+
+// The edits do to each number what the changes do to its holding, and the changes use no others.
+pub spec fn act_as(edits: [Edit], index: HoldingIndex, changes: [Change]) -> Bool {
+  (every number, holding in index.holdings { act_on(edits, number, changes, holding) })
+    and every holding: Holding {
+      if holding_rules.uses_after(false, changes, holding) { index.holdings.has(holding) }
+    }
+}
+
+pub spec fn act_on(edits: [Edit], number: Size, changes: [Change], holding: Holding) -> Bool {
+  (every was: Bool {
+    used_after(was, edits, number) == holding_rules.uses_after(was, changes, holding)
+  })
+    and every was: Bool, depth: Size {
+      if depth <= holding.path.size {
+        off_after(was, edits, depth, number) == disabled_after(was, changes, holding.path[..depth])
+      } else {
+        not off_after(false, edits, depth, number)
+      }
+    }
+}
+
+proof fn one_more(edits: [Edit], next: Edit, index: HoldingIndex, changes: [Change]) {
+  require changes.size > 0 and act_as(edits, index, changes[..changes.size - 1])
+  require next.acts_as(index, changes[changes.size - 1])
+  claim act_as(edits + [next], index, changes)
+  claim next.span.start < next.span.end or act_as(edits, index, changes)
+
+  prove every number, holding in index.holdings {
+    act_on(edits + [next], number, changes, holding)
+      and (next.span.has(number) or act_on(edits, number, changes, holding))
+  } by {
+    one_more_on(edits, next, index, changes, number)
+  }
+}
+
+proof fn one_more_on(
+  edits: [Edit],
+  next: Edit,
+  index: HoldingIndex,
+  changes: [Change],
+  number: Size,
+) {
+  require changes.size > 0 and number < index.holdings.size
+
+  spec holding = index.holdings[number]
+
+  require act_on(edits, number, changes[..changes.size - 1], holding)
+  require next.acts_as(index, changes[changes.size - 1])
+
+  claim act_on(edits + [next], number, changes, holding)
+  claim next.span.has(number) or act_on(edits, number, changes, holding)
+
+  prove (edits + [next])[..edits.size] == edits
+}
+
+pub spec fn is_disabled_after(start: Tree, taken: [Step], path: [Text]) -> Bool {
+  holding_rules.is_disabling(steps.held(start, taken, path, "status").value)
+}
+
+// `disabled_after` follows the `status` that the tree has.
+pub proof fn status_follows(
+  start: Tree,
+  earlier: [Step],
+  overlay: Text,
+  needs: [Text],
+  changes: [Change],
+  path: [Text],
+) {
+  claim is_disabled_after(start, earlier + steps.of_changes(overlay, needs, changes), path)
+    == disabled_after(is_disabled_after(start, earlier, path), changes, path)
+
+  if changes.last() is some(last) {
+    rest = changes[..changes.size - 1]
+    status_follows(start, earlier, overlay, needs, rest, path)
+    before = earlier + steps.of_changes(overlay, needs, rest)
+    prove earlier + steps.of_changes(overlay, needs, changes)
+      == before + steps.of_change(overlay, needs, last)
+    match last {
+      :add(at, properties, _) => status_in_block(
+        start,
+        before,
+        overlay,
+        at,
+        properties,
+        at[..max(at.size - 1, 0)],
+        properties.size,
+        path,
+      )
+      :patch(at, properties, _) =>
+        status_in_block(start, before, overlay, at, properties, at, properties.size, path)
+      :delete(_) => {}
+    }
+  }
+}
+
+proof fn status_in_block(
+  start: Tree,
+  earlier: [Step],
+  overlay: Text,
+  at: [Text],
+  properties: [Property],
+  needed: [Text],
+  done: Int,
+  path: [Text],
+) {
+  require 0 <= done <= properties.size
+
+  spec was = is_disabled_after(start, earlier, path)
+  spec block = steps.of_block(overlay, at, properties, needed)
+  claim is_disabled_after(start, earlier + block[..done + 1], path)
+    == if at == path { switch_in(properties[..done]) else was } else { was }
+
+  if done > 0 {
+    status_in_block(start, earlier, overlay, at, properties, needed, done - 1, path)
+  }
+
+  prove earlier + block[..done + 1] == (earlier + block[..done]) + [block[done]]
+}
