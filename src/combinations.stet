@@ -4,6 +4,7 @@ import ./descriptions { Node }
 import ./inventory { Inventory }
 import ./overlays { Overlay }
 import ./tree { NodePath, Tree }
+import ./usage
 
 pub type Board {
   pub readonly name: Text,
@@ -12,6 +13,10 @@ pub type Board {
   pub readonly max_overlays: Size,
   pub readonly inventory: Inventory,
 }
+  claim @inventory.starts_as(@bare.value)
+  claim @inventory.edits.size == @choices.size and every at, choice in @choices {
+    usage.act_as(@inventory.edits[at], @inventory.index, choice.overlay.changes)
+  }
 
 // `bare` is the tree that `nodes` declare.
 pub fn Board.new(
@@ -21,8 +26,14 @@ pub fn Board.new(
   take choices: List<Choice>,
   max_overlays: Size,
 ) -> Board {
-  inventory = Inventory.new(nodes, bare.value, choices.map(choice => choice.overlay))
-  Board { name, bare, choices, max_overlays, inventory }
+  proved require every path: NodePath {
+    nodes.has(path) or not inventory.is_disabled_in(bare.value, path)
+  }
+
+  claim result.inventory.declares_just(nodes)
+
+  overlays = choices.map(choice => choice.overlay)
+  Board { inventory: Inventory.new(nodes, bare.value, overlays), name, bare, choices, max_overlays }
 }
 
 // An overlay that a board allows. `needs` and `excludes` are positions of earlier choices. Since a

@@ -1,56 +1,82 @@
-// Who took each resource that a node holds, and when an overlay may not free or take one.
+// Who took each resource that a node holds, and which ones an overlay may not free or take.
 import bitset { BitSet }
-import ./overlays { Cause, Conflict, Overlay }
 import ./resources { HoldingIndex }
 import ./usage { Edit, Usage }
 
 // The sets have numbers in a board's HoldingIndex. Like a tree, a ledger is a stack, with the bare
 // board at the bottom, where `turn` is none.
 pub type Ledger { pub readonly usage: Usage, held: BitSet, turn: Turn? }
+  claim every number: Size { @held.has(number) == @usage.holds(number) }
 
 // The latest overlay, and the ledger from before it.
 data Turn { overlay: Text, below: Frozen<Ledger> }
 
-pub fn Ledger.bare(take usage: Usage) -> Ledger { Ledger { held: usage.held(), usage, turn: none } }
-
-pub fn Ledger.holds(self, number: Int) -> Bool { @held.has(number) }
-
-// Returns `below` after the overlay, whose lines come to `edits`, or fails with its first conflict.
-pub fn Ledger.above(
-  below: Frozen<Ledger>,
-  index: HoldingIndex,
-  overlay: Overlay,
-  edits: [Edit],
-) -> Frozen<Ledger> {
-  var usage = copy below.usage
-  for next in edits { usage.apply(next) }
-  after = Ledger { held: usage.held(), usage, turn: Turn { overlay: overlay.name, below } }
-
-  if below.first_wrongly_freed(after, overlay.needs) is some(number) {
-    freed = index.holdings[number]
-    taker = below.taker(number) else panic("anyone may free what the board took")
-    cause = Cause.frees(freed.resource, taker)
-    fail Conflict { overlay: overlay.name, path: freed.path, property: none, cause }
-  }
-
-  if below.first_clash(after, index) is some((number, other)) {
-    cause = Cause.already_held(index.holdings[other], after.taker(other))
-    fail Conflict {
-      overlay: overlay.name,
-      path: index.holdings[number].path,
-      property: none,
-      cause,
-    }
-  }
-
-  Frozen.of(after)
+// The overlay that last took this holding, or none for the board.
+pub spec fn Ledger.taker(self, number: Size) -> Text? {
+  turn = try @turn
+  if @holds(number) and not turn.below.holds(number) { return turn.overlay }
+  turn.below.taker(number)
 }
 
-// Returns the overlay that last took this holding, or none for the board.
-fn Ledger.taker(self, number: Size) -> Text? {
+pub spec fn Ledger.is_taken_by_stranger(self, number: Size, needs: [Text]) -> Bool {
+  @taker(number) is some(overlay) and not needs.has(overlay)
+}
+
+pub spec fn Ledger.is_wrongly_freed(self, after: Ledger, needs: [Text], number: Size) -> Bool {
+  @holds(number) and not after.holds(number) and @is_taken_by_stranger(number, needs)
+}
+
+// `number` is new in `after`, though `rival` has kept its resource, or has just taken it first.
+pub spec fn Ledger.is_clash(
+  self,
+  after: Ledger,
+  index: HoldingIndex,
+  number: Size,
+  rival: Size,
+) -> Bool {
+  number < index.holdings.size
+    and rival < index.holdings.size
+    and index.holdings[rival].resource == index.holdings[number].resource
+    and after.holds(number)
+    and not @holds(number)
+    and after.holds(rival)
+    and (rival < number or @holds(rival))
+}
+
+// This is what an overlay's edits make of `below`.
+pub spec fn Ledger.is_above(self, below: Ledger, overlay: Str, edits: [Edit]) -> Bool {
+  @usage.follows(below.usage, edits) and every number: Size {
+    if @holds(number) and not below.holds(number) {
+      @taker(number) == overlay
+    } else {
+      @taker(number) == below.taker(number)
+    }
+  }
+}
+
+pub fn Ledger.bare(take usage: Usage) -> Ledger { Ledger { held: usage.held(), usage, turn: none } }
+
+pub fn Ledger.above(take below: Frozen<Ledger>, overlay: Str, edits: [Edit]) -> Ledger {
+  claim result.is_above((old below).value, overlay, edits)
+
+  var usage = copy below.usage
+  for done, next in edits {
+    invariant usage.follows(below.usage, edits[..done])
+
+    usage.apply(next)
+  }
+
+  Ledger { held: usage.held(), usage, turn: Turn { overlay, below } }
+}
+
+pub fn Ledger.holds(self, number: Size) -> Bool { @held.has(number) }
+
+pub fn Ledger.find_taker(self, number: Size) -> Text? {
+  claim result == @taker(number)
+
   turn = try @turn
   if @held.has(number) and not turn.below.held.has(number) { return turn.overlay }
-  turn.below.taker(number)
+  turn.below.find_taker(number)
 }
 
 // Returns all that's held here and not in `other`.
@@ -60,15 +86,22 @@ fn Ledger.held_beyond(self, other: Ledger) -> BitSet {
   extra
 }
 
-fn Ledger.first_wrongly_freed(self, after: Ledger, needs: [Text]) -> Size? {
+// Returns the first holding that's gone in `after`, and that an overlay outside `needs` took.
+pub fn Ledger.first_wrongly_freed(self, after: Ledger, needs: [Text]) -> Size? {
+  claim if result is some(first) { @is_wrongly_freed(after, needs, first) }
+  claim every number: Size {
+    if @is_wrongly_freed(after, needs, number) { result is some(first) and first <= number }
+  }
+
   var freed = @held_beyond(after)
   if freed.is_empty() { return none }
   freed.retain_all(@taken_by_strangers(needs))
   freed.first_from(0)
 }
 
-// Returns the holdings that were last taken by an overlay that isn't in `needs`.
 fn Ledger.taken_by_strangers(self, needs: [Text]) -> BitSet {
+  claim every number: Size { result.has(number) == @is_taken_by_stranger(number, needs) }
+
   turn = @turn else return BitSet.new()
   var taken = turn.below.taken_by_strangers(needs)
   took = @held_beyond(turn.below.value)
@@ -76,12 +109,22 @@ fn Ledger.taken_by_strangers(self, needs: [Text]) -> BitSet {
   taken
 }
 
-// Returns the first holding that's new in `after`, though another node has kept its resource or an
-// earlier node has just taken it. With it comes that node's holding.
-fn Ledger.first_clash(self, after: Ledger, index: HoldingIndex) -> (Size, Size)? {
-  for number in after.held_beyond(self).list() {
-    for other in index.sharing(number) {
-      if after.held.has(other) and (other < number or @held.has(other)) { return (number, other) }
+// Returns the first holding that's new in `after` though another node has its resource, and that
+// node's holding.
+pub fn Ledger.first_clash(self, after: Ledger, index: HoldingIndex) -> (Size, Size)? {
+  claim if result is some((first, rival)) { @is_clash(after, index, first, rival) }
+  claim every number: Size, rival: Size {
+    if @is_clash(after, index, number, rival) { result is some((first, _)) and first <= number }
+  }
+
+  taken = after.held_beyond(self).list()
+  for done, number in taken {
+    invariant every seen in taken[..done] {
+      every rival: Size { not @is_clash(after, index, seen, rival) }
+    }
+
+    for rival in index.sharing(number) {
+      if after.held.has(rival) and (rival < number or @held.has(rival)) { return (number, rival) }
     }
   }
 

@@ -50,6 +50,7 @@ spec fn is_as_described(
   linked.name == board.title.name
     and has_nodes(linked.bare.value, board)
     and steps.is_bare(linked.bare.value)
+    and linked.inventory.declares_just(board.nodes)
     and has_overlays(linked, board, descriptions)
     and every picks: List<Size> {
       linked.permits(picks) == files_permit(board, descriptions, picks)

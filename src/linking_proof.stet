@@ -32,6 +32,7 @@ spec fn is_linked(linked: Board, board: BoardDescription, entries: Map<Text, Ent
   linked.name == board.title.name
     and has_nodes(linked.bare.value, board)
     and steps.is_bare(linked.bare.value)
+    and linked.inventory.declares_just(board.nodes)
     and has_choices(linked, board, entries)
 }
 

@@ -1,7 +1,6 @@
 // The partly applied trees that the workers share, each with the ledger of its resources.
 import ./combinations { Board, Combination }
 import ./states { State }
-import ./steps
 
 pub locked port Prefixes = PrefixTable { get, publish, forget_passed }
 
@@ -81,10 +80,9 @@ fn PrefixTable.forget_passed(edit self, next: Combination) {
 // A prefix that applied cleanly, and the tree that it gave.
 pub data Stage { prefix: Combination, state: State }
 
-// The whole prefix applies cleanly to its bare board, and gives this tree.
+// The whole prefix applies cleanly to its bare board, and gives this tree and ledger.
 pub spec fn Stage.is_right(self, boards: [Board]) -> Bool {
-  boards.get(@prefix.board) is some(board)
-    and steps.give(board.bare.value, steps.of_picks(board, @prefix.picks), @state.tree.value)
+  boards.get(@prefix.board) is some(board) and @state.is_right(board, @prefix.picks)
 }
 
 // Returns the longest prefix of `combination` that's in the table. It holds the table throughout,

@@ -64,6 +64,14 @@ pub proof fn numbers_are_in_order(index: HoldingIndex, a: Int, b: Int) {
   if a < b { numbers_are_in_order(index, a, b - 1) }
 }
 
+pub proof fn are_distinct(index: HoldingIndex) {
+  claim every a in 0..index.holdings.size {
+    every b in 0..a { index.holdings[a] != index.holdings[b] }
+  } by {
+    numbers_are_in_order(index, b, a)
+  }
+}
+
 // The numbers from `start` up to, but not including, `end`.
 pub data Span { start: Size, end: Size }
 

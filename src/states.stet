@@ -1,25 +1,97 @@
 // A board with some of its overlays applied.
+part states_proof
+
 import ./combinations { Board }
+import ./holding_rules
 import ./ledger { Ledger }
+import ./overlays { Cause, Conflict }
+import ./resources { Holding }
+import ./steps
 import ./tree { Tree }
+import ./usage
 
 // `ledger` is none while it's still the bare board's. Otherwise, on a board without resources, the
 // cores would take turns to count their references to that one ledger.
 pub data State { tree: Frozen<Tree>, ledger: Frozen<Ledger>? = none }
 
-pub fn State.bare(board: Board) -> State { State { tree: board.bare } }
+// All of `picks` apply cleanly to the bare board, and give this tree and this ledger.
+pub spec fn State.is_right(self, board: Board, picks: [Size]) -> Bool {
+  holding_rules.are_clean(board, picks)
+    and steps.give(board.bare.value, steps.of_picks(board, picks), @tree.value)
+    and is_ledger_for((@ledger else board.inventory.bare).value, board, picks)
+}
 
-// Returns the state after the board's choice at `pick`, or fails with that overlay's first
-// conflict. Resources are judged only if none of its lines conflicted.
-pub fn State.after(self, board: Board, pick: Size) -> State {
+pub fn State.bare(board: Board) -> State {
+  claim result.is_right(board, [])
+
+  proof bare_ledger_is_right(board)
+  State { tree: board.bare }
+}
+
+// Applies the last of `picks` to the state that the others gave, or fails with its first conflict.
+// Its resources are judged only if none of its lines conflicted.
+pub fn State.after(self, board: Board, picks: [Size]) -> State {
+  spec earlier = holding_rules.earlier(picks)
+  claim if @is_right(board, earlier) and succeeds { result.is_right(board, picks) }
+  claim if @is_right(board, earlier) and fails conflict {
+    holding_rules.stop_at(board, picks, conflict)
+  }
+
+  pick = picks[picks.size - 1]
   overlay = board.choices[pick].overlay
+  spec lines = steps.of_overlay(overlay.value)
+  prove steps.of_picks(board, picks) == steps.of_picks(board, earlier) + lines
+  proof if @is_right(board, earlier) {
+    steps.carry_on(board.bare.value, steps.of_picks(board, earlier), @tree.value, lines)
+  }
+
   tree = match overlay.applied_to(@tree) {
     :applied(next) => next
     :conflict(conflict) => fail conflict
   }
 
   edits = board.inventory.edits[pick]
-  if edits.is_empty() { return State { tree, ledger: @ledger } }
-  below = @ledger else board.inventory.bare
-  State { tree, ledger: Ledger.above(below, board.inventory.index, overlay.value, edits) }
+  below = if @ledger is some(own) { own } else { board.inventory.bare }
+  if edits.is_empty() {
+    proof if @is_right(board, earlier) { nothing_changes(below.value, board, picks) }
+    return State { tree, ledger: @ledger }
+  }
+
+  ledger = Ledger.above(below, overlay.name, edits)
+  proof if @is_right(board, earlier) { ledger_follows(below.value, ledger, board, picks) }
+  if resource_conflict(below.value, ledger, board, picks) is some(conflict) { fail conflict }
+  State { tree, ledger: Frozen.of(ledger) }
+}
+
+// Returns the first thing that the last of `picks` wrongly freed, or else wrongly took.
+fn resource_conflict(before: Ledger, after: Ledger, board: Board, picks: [Size]) -> Conflict? {
+  claim if are_ledgers_around(before, after, board, picks) {
+    if result is some(conflict) {
+      holding_rules.reports(board, picks, conflict) and not holding_rules.is_fair(board, picks)
+    } else {
+      holding_rules.is_fair(board, picks)
+    }
+  }
+
+  overlay = board.choices[picks[picks.size - 1]].overlay
+  holdings = board.inventory.index.holdings
+  freed = before.first_wrongly_freed(after, overlay.needs)
+  proof if are_ledgers_around(before, after, board, picks) {
+    freed_first(before, after, board, picks, overlay.needs, freed)
+  }
+
+  if freed is some(number) {
+    taker = before.find_taker(number) else panic("anyone may free what the board took")
+    cause = Cause.frees(holdings[number].resource, taker)
+    return Conflict { overlay: overlay.name, path: holdings[number].path, property: none, cause }
+  }
+
+  clash = before.first_clash(after, board.inventory.index)
+  proof if are_ledgers_around(before, after, board, picks) {
+    clashed_first(before, after, board, picks, clash)
+  }
+
+  (number, rival) = try clash
+  cause = Cause.already_held(holdings[rival], after.find_taker(rival))
+  Conflict { overlay: overlay.name, path: holdings[number].path, property: none, cause }
 }

@@ -77,12 +77,7 @@ pub fn Edit.write(index: HoldingIndex, path: [Text], uses: [Text], is_disabled: 
   claim result.writes(index, path, uses, is_disabled)
 
   used = resources.used_by(path, uses).map(holding => index.number_of(holding))
-  prove every a in 0..index.holdings.size {
-    every b in 0..a { index.holdings[a] != index.holdings[b] }
-  } by {
-    resources.numbers_are_in_order(index, b, a)
-  }
-
+  proof resources.are_distinct(index)
   Edit { span: index.within(path), depth: path.size, action: :write(used, is_disabled) }
 }
 

@@ -31,6 +31,16 @@ pub spec fn off_after(was: Bool, edits: [Edit], depth: Int, number: Int) -> Bool
   last.off_after(off_after(was, edits[..edits.size - 1], depth, number), depth, number)
 }
 
+// This is what the edits make of `before`.
+pub spec fn Usage.follows(self, before: Usage, edits: [Edit]) -> Bool {
+  (every number: Size {
+    @is_used(number) == used_after(before.is_used(number), edits, number)
+  })
+    and every depth: Size, number: Size {
+      @is_off(depth, number) == off_after(before.is_off(depth, number), edits, depth, number)
+    }
+}
+
 spec fn switch_in(properties: [Property]) -> Bool? {
   last = properties.last() else return none
   if last.name == "status" { return holding_rules.is_disabling(last.value) }

@@ -1,7 +1,7 @@
 // The line that's printed for a combination.
 import ./combinations { Board, Combination }
+import ./holding_rules
 import ./overlays { Conflict }
-import ./steps
 import ./tree { Setting, path_text }
 
 // `conflict` is none if the combination is clean.
@@ -10,10 +10,9 @@ pub data Verdict { combination: Combination, conflict: Conflict? }
 // It's what applying the overlays in order to the bare board gives.
 pub spec fn Verdict.is_right(self, boards: [Board]) -> Bool {
   board = boards.get(@combination.board) else return false
-  taken = steps.of_picks(board, @combination.picks)
   match @conflict {
-    none => steps.are_clean(board.bare.value, taken)
-    some(conflict) => steps.stop_at(board.bare.value, taken, conflict)
+    none => holding_rules.are_clean(board, @combination.picks)
+    some(conflict) => holding_rules.stop_at(board, @combination.picks, conflict)
   }
 }
 

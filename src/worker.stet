@@ -1,9 +1,9 @@
 // Finds the verdicts for one batch of combinations, reusing the trees of their prefixes.
 import ./combinations { Board, Combination }
+import ./holding_rules
 import ./overlays { Conflict }
 import ./prefixes { Prefixes, Stage, answers_were_right }
 import ./states { State }
-import ./steps
 import ./verdicts { Verdict }
 
 // `trail` has the trees on the way to the previous combination, shortest first. Most are no use to
@@ -16,7 +16,7 @@ data DeadEnd { prefix: Combination, conflict: Conflict }
 
 spec fn DeadEnd.is_right(self, boards: [Board]) -> Bool {
   boards.get(@prefix.board) is some(board)
-    and steps.stop_at(board.bare.value, steps.of_picks(board, @prefix.picks), @conflict)
+    and holding_rules.stop_at(board, @prefix.picks, @conflict)
 }
 
 pub fn Worker.new(take last: Combination) -> Worker { Worker { last } }
@@ -50,15 +50,7 @@ pub fn Worker.check(edit self, boards: [Board], combination: Combination) -> Ver
       @is_right(boards) and Stage { prefix: combination.prefix(done), state }.is_right(boards)
     }
 
-    spec overlay = board.choices[combination.picks[done]].overlay
-    spec earlier = steps.of_picks(board, combination.picks[..done])
-    spec taken = steps.of_overlay(overlay.value)
-    prove steps.of_picks(board, combination.picks[..done + 1]) == earlier + taken
-    proof if (old self).is_right(boards) and answers_were_right(boards) {
-      steps.carry_on(board.bare.value, earlier, state.tree.value, taken)
-    }
-
-    state = state.after(board, combination.picks[done]) catch conflict {
+    state = state.after(board, combination.picks[..done + 1]) catch conflict {
       dead_end = DeadEnd { prefix: combination.prefix(done + 1), conflict }
       proof if (old self).is_right(boards) and answers_were_right(boards) {
         dead_end_stands(boards, dead_end, combination)
@@ -79,9 +71,9 @@ proof fn dead_end_stands(boards: [Board], dead_end: DeadEnd, combination: Combin
   claim Verdict { combination, conflict: dead_end.conflict }.is_right(boards)
 
   board = boards[combination.board]
-  earlier = steps.of_picks(board, dead_end.prefix.picks)
-  later = steps.of_picks(board, combination.picks[dead_end.prefix.picks.size..])
-  steps.conflict_stands(board.bare.value, earlier, later, dead_end.conflict)
+  holding_rules.conflict_stands(
+    board, combination.picks, dead_end.prefix.picks.size, dead_end.conflict,
+  )
 }
 
 // Returns the longest finished prefix of `combination`, and leaves it at the end of the trail. In a
