@@ -38,7 +38,7 @@ spec fn names(mentions: [Mention], name: Str) -> Bool {
   any mention in mentions { mention.name == name }
 }
 
-spec fn boards_in(descriptions: [Description]) -> [BoardDescription] {
+pub spec fn boards_in(descriptions: [Description]) -> [BoardDescription] {
   descriptions.flat_map(description => if description is :board(board) { [board] } else { [] })
 }
 

@@ -11,6 +11,7 @@ import ./catalog
 import ./checker
 import ./combinations { Board }
 import ./descriptions { Description, Mistake }
+import ./holding_rules
 import ./warnings
 
 // Checks every permitted combination of a board and its overlays, and prints a verdict for each.
@@ -25,6 +26,10 @@ type Files = List<cli.File> where not it.is_empty()
 Options is cli.Cli { files as "FILE", jobs as "-j --jobs N" }
 
 fn load(files: [cli.File]) -> (List<Description>, List<Board>) {
+  claim if succeeds {
+    every board in result.1 { holding_rules.is_exclusive(board, []) }
+  }
+
   var all = List<Description>()
   for file in files {
     all.append(descriptions.read(file.text(), io.read(file.path())))

@@ -54,6 +54,15 @@ proof fn bare_ledger_is_right(board: Board) {
   resources.are_distinct(board.inventory.index)
 }
 
+pub proof fn bare_holds_agree(board: Board) {
+  claim every number, holding in board.inventory.index.holdings {
+    board.inventory.bare.holds(number) == holding_rules.holds(board, [], holding)
+  }
+
+  bare_ledger_is_right(board)
+  holds_agree(board.inventory.bare.value, board, [])
+}
+
 proof fn usage_follows(before: usage.Usage, after: usage.Usage, board: Board, picks: [Size]) {
   require picks.last() is some(pick)
     and pick < board.choices.size
