@@ -1,8 +1,9 @@
 # overlay-check
 
 Checks every permitted combination of a board and its overlays, on all cores, and prints one verdict
-for each: clean, or the first conflicting property and the overlays that disagree. Workers start
-from partly applied trees that they share, and the output is the same on any number of cores.
+for each: clean, or the first conflicting property, pin or bus address and the overlays that
+disagree. Workers start from partly applied trees that they share, and the output is the same on any
+number of cores.
 
     $ stet build -o tmp/overlay-check
     $ tmp/overlay-check example/boards.txt example/overlays.txt
@@ -57,7 +58,8 @@ nothing, and a word that begins with `//` starts a comment, unless it's in doubl
 Properties, as `NAME = VALUE`, follow a `node`, an `add` or a `patch`. Names are made of ASCII
 letters, digits and `_-.,+@#?`. Values are compared as text, so `0x10` and `16` differ. A
 property can't be named `board`, `allow`, `max-overlays`, `node`, `overlay`, `needs`, `excludes`,
-`add`, `patch` or `delete`, since those are keywords. A node can, and `board-id` is fine for either.
+`add`, `patch`, `delete` or `uses`, since those are keywords. A node can, and `board-id` is fine for
+either.
 
 An overlay may replace a value of the board's. It conflicts if an earlier overlay gave the property
 a different value, or if a node that it needs isn't there. A `delete` conflicts if the node, or one
@@ -68,6 +70,65 @@ beneath it, has a value that another overlay set:
 To replace another overlay's part on purpose, name that overlay in `needs`, delete the node and add
 it again. A value that several overlays set needs them all, and what they need in turn doesn't
 count.
+
+## Pins and addresses
+
+Two nodes can't hold one resource. In example/resources.txt, the serial port shares its pins with
+Bluetooth, so `gps` only works once `no-bt` has freed them:
+
+    board finch
+      allow no-bt gps
+      node /bluetooth
+        uses gpio14 gpio15
+      node /uart
+        status = disabled
+        uses gpio14 gpio15
+
+    overlay no-bt
+      patch /bluetooth
+        status = disabled
+
+    overlay gps
+      patch /uart
+        status = okay
+
+Its verdicts are:
+
+    finch: clean
+    finch + no-bt: clean
+    finch + no-bt + gps: clean
+    finch + gps: conflict at /uart: the board took gpio14 for /bluetooth, but gps needs it
+
+A node *uses* two kinds of resource:
+- The names on its `uses NAME...` lines, such as pins and interrupts. These lines go anywhere among
+  the properties of a `node`, an `add` or a `patch`, and nowhere else, but they aren't properties.
+  They add up, from the board and every overlay, and repeats are harmless. They go when the node is
+  deleted, and adding it again brings none back. A name applies across the whole tree, and has
+  nothing to do with the names of boards and overlays.
+- Its address, which is the text after the first `@` in its own name, if there's any. Addresses
+  compare as text, and only among nodes with the same parent. So `/i2c/thermometer@76` competes with
+  `/i2c/barometer@76`, but not with `/i2c/probe@0x76` or `/i2c2/probe@76`.
+
+A node is off if its `status`, or that of any node above it, is exactly `disabled` or `"disabled"`.
+One that's off holds nothing, and any other *holds* all that it uses. If two nodes of a bare board
+hold one resource, the files are refused, at the line of the later `node`.
+
+Resources are judged after each overlay's last line, if none of its lines conflicted. The overlay
+*took* what a path holds now and didn't before, and *freed* what a path held and no longer does.
+What's the same keeps its taker, even if the node was deleted and added again, and the board took
+all that the bare board holds. So one overlay can move a pin between nodes with its lines in either
+order, but a later overlay can't repair a conflict.
+
+An overlay may free only what the board took, or an overlay that it directly names in `needs`. And
+it may not take what another node still holds:
+
+    sparrow + radio + display: conflict at /spi/radio: radio took gpio25, but display frees it
+    sparrow + sensor + weather: conflict at /i2c/barometer@76: sensor took address 76 for /i2c/thermometer@76, but weather needs it
+
+The first conflict is reported, among all that it freed and then all that it took. Each goes by
+path, part by part, and within a node has the address first and then the names in ASCII order. If an
+overlay takes one free resource for two nodes, the first gets it, and the overlay conflicts with
+itself at the second.
 
 ## Warnings
 
@@ -82,32 +143,39 @@ These go to standard error, after the verdicts and before the count, and don't c
 ## What's proved, and what's tested
 
 The proofs start from the descriptions once they're read, and end at each batch's verdicts. They
-judge a verdict by src/steps.stet, which says what each line of an overlay does, and calls none of
-the checker's code. They don't rule out a panic, or running out of memory.
+judge a verdict by src/steps.stet, which says what each line of an overlay does, and by
+src/holding_rules.stet, which says what it may free and take. Neither calls the checker's code. They
+don't rule out a panic, or running out of memory.
 
 Proved:
 - The names are accepted exactly when each is described once, only overlays are allowed, needed or
   excluded, none needs or excludes itself, and a board allows each once, after all that it needs.
-- A board then has just its declared nodes and properties, and its overlays in its own order. It
-  permits just the sets that `needs`, `excludes` and `max-overlays` do.
+- A board then has just its declared nodes, properties and resources, and its overlays in its own
+  order. It permits just the sets that `needs`, `excludes` and `max-overlays` do.
 - The list of combinations is in strict order, skips none that a board permits, and has no others.
   Each batch carries on where the previous one stopped.
 - Applying an overlay gives exactly the tree that its lines ask for, or else their first conflict.
+  If they have none, it conflicts just when it frees or takes what it may not. The conflict is then
+  the first such, and names the right resource, nodes and taker.
+- A bare board is refused just when two of its nodes hold one resource, and no two do at the end of
+  a clean combination.
+- In a clean combination, what an overlay took is still held by that node at the end, unless an
+  overlay that names it in `needs` freed it.
 - If a combination is clean, each value that an overlay set is there at the end, unless that
   overlay, or one that names it in `needs`, then deleted the node. A deletion removes the node and
   every property beneath it, and adding the node again brings none of them back. All else stays as
   it was.
-- A conflict is real. One over a value names all the overlays whose different value still stands,
-  and no others. One over a deletion gives the first value that may not go, and names just those who
-  set it, other than the deleting overlay and those that it needs. One over a missing node names an
-  overlay that deleted it, or none if it was never there.
+- A line's conflict is real. One over a value names all the overlays whose different value still
+  stands, and no others. One over a deletion gives the first value that may not go, and names just
+  those who set it, other than the deleting overlay and those that it needs. One over a missing node
+  names an overlay that deleted it, or none if it was never there.
 - A batch records just the last overlay of each of its combinations, and an overlay that's in a
   permitted combination is the last in one. Of the overlays that a board allows, those that are
   picked for a warning are just those that weren't recorded.
 - A batch has one verdict for each of its combinations, and counts them and their conflicts. If the
   trees that it gets from the shared table are right, each verdict is that of applying the overlays
   in order to the bare board. Each tree that it stores is then right too: its whole prefix applied,
-  and gave that tree. Nothing else stores a tree.
+  and gave that tree and its record of who took what. Nothing else stores a tree.
 - The table starts with no wrong tree, and gives none unless one was stored. A tree never changes
   while it's in the table. A search returns the longest prefix that the table offers, with the
   table's own tree. Forgetting drops just the trees that the listing has passed.
@@ -117,8 +185,9 @@ as it is. The prover can't follow the table through its lock, so joining the two
 
 Only tested:
 - Reading the descriptions, the words of the printed lines, and the exit codes. So are adding up
-  what the batches recorded, the other two warnings, and the order of all three. These are compared
-  with a plain model on generated boards, and with written examples.
+  what the batches recorded, the other two warnings, the order of all three, and which line and
+  nodes a bare board's refusal names. These are compared with a plain model on generated boards, and
+  with written examples.
 - That the parts work together on several cores, so that each batch is printed once, in order, and
   a search of the table is one step. The tests vary the workers' order, and a script checks 262,144
   verdicts from real threads.
@@ -126,8 +195,11 @@ Only tested:
 - That a batch finds a conflict once for all the combinations that share it, and that a run stays
   quick with hundreds of overlays that exclude each other, 100,000 changes to different nodes, or
   deletions among 100,000 of another overlay's values.
+- That two million combinations take only seconds on a board with 600 devices that have addresses
+  and pins, even if overlays switch 300 at a time.
 
 It slows down if one overlay patches the same node thousands of times, if a patched node has
 thousands of properties, or if a combination has thousands of overlays. So does a deletion above
 thousands of values that an earlier overlay set and then deleted itself, and so do a million
-deletions among a million of another overlay's values.
+deletions among a million of another overlay's values. Each board keeps its own index of all that
+its nodes and overlays use, which takes time and memory if there are thousands of large boards.

@@ -4,6 +4,7 @@ import ./model { World }
 
 const example_boards: [u8] = embed "../example/boards.txt"
 const example_overlays: [u8] = embed "../example/overlays.txt"
+const example_resources: [u8] = embed "../example/resources.txt"
 
 fn with_tool(scene: fn()) {
   scenarios.run(main, autostart: false, () => {
@@ -53,6 +54,18 @@ test "the example has each kind of verdict, whichever file comes first" with sce
         stdout,
         stderr: "overlay-check: 9 combinations, 3 conflicts\n",
       }
+  })
+}
+
+test "the example of shared pins has the verdicts that README.md shows" with scenarios {
+  with_tool(() => {
+    expect run_on(example_resources).stdout == """
+      finch: clean
+      finch + no-bt: clean
+      finch + no-bt + gps: clean
+      finch + gps: conflict at /uart: the board took gpio14 for /bluetooth, but gps needs it
+
+      """
   })
 }
 
