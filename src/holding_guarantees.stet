@@ -16,16 +16,7 @@ pub proof fn nothing_is_held_twice(board: Board, picks: [Size]) {
   require is_exclusive(board, []) and are_clean(board, picks)
   claim is_exclusive(board, picks)
 
-  if picks.size > 0 {
-    nothing_is_held_twice(board, picks[..picks.size - 1])
-    prove every a: Holding, b: Holding {
-      if holds(board, picks, a) and holds(board, picks, b) and a.resource == b.resource {
-        a.path == b.path
-      }
-    } by {
-      prove not blocks(board, picks, a, b) and not blocks(board, picks, b, a)
-    }
-  }
+  if picks.size > 0 { nothing_is_held_twice(board, picks[..picks.size - 1]) }
 }
 
 // After the first `done` overlays, one that names `overlay` in `needs` freed this.
@@ -57,7 +48,8 @@ pub proof fn nothing_taken_is_lost(
 
   if done < picks.size {
     nothing_taken_is_lost(board, picks[..picks.size - 1], done, overlay, holding)
+
+    // So if the last overlay frees it, that one needs its taker.
     prove not wrongly_freed(board, picks, holding)
-    prove picks[..picks.size] == picks
   }
 }

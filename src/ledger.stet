@@ -60,12 +60,7 @@ pub fn Ledger.above(take below: Frozen<Ledger>, overlay: Str, edits: [Edit]) -> 
   claim result.is_above((old below).value, overlay, edits)
 
   var usage = copy below.usage
-  for done, next in edits {
-    invariant usage.follows(below.usage, edits[..done])
-
-    usage.apply(next)
-  }
-
+  for next in edits { usage.apply(next) }
   Ledger { held: usage.held(), usage, turn: Turn { overlay, below } }
 }
 

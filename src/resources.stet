@@ -85,7 +85,6 @@ pub fn HoldingIndex.new(take all: List<Holding>) -> HoldingIndex {
       group < groups.size and groups.key_at(group) == holdings[done].resource
     }
 
-    invariant every done in 0..number { groups.has(holdings[done].resource) }
     invariant every resource, group in groups {
       every other: Size {
         group.has(other) == (other < number and holdings[other].resource == resource)
@@ -106,8 +105,6 @@ fn sorted_once_each(take all: List<Holding>) -> List<Holding> {
   all.sort()
   var kept = List<Holding>()
   for holding in take all {
-    invariant are_rising(kept)
-
     if not (kept.last() is some(last) and last >= holding) { kept.push(holding) }
   }
 

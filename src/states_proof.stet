@@ -154,8 +154,6 @@ proof fn freed_first(
         and holding_rules.is_no_later(holdings[first], other)
     }
   } by {
-    holds_agree(before, board, holding_rules.earlier(picks))
-    holds_agree(after, board, picks)
     if holdings.find(other) is some(number) {
       prove before.is_wrongly_freed(after, needs, number)
       if found is some(first) {

@@ -41,7 +41,6 @@ pub fn edits_for(index: HoldingIndex, changes: [Change]) -> List<Edit> {
     invariant act_as(edits, index, changes[..done])
 
     next = edit_for(index, change)
-    proof one_more(edits, next, index, changes[..done + 1])
     if next.span.start < next.span.end { edits.push(next) }
   }
 
@@ -111,15 +110,7 @@ pub fn Usage.apply(edit self, next: Edit) {
     }
     :delete => {
       remove_span(edit @used, next.span)
-      for depth in next.depth..@off.size {
-        invariant every other: Size, number: Size {
-          @is_off(other, number)
-            == ((old self).is_off(other, number)
-              and not (next.depth <= other < depth and next.span.has(number)))
-        }
-
-        remove_span(edit @off[depth], next.span)
-      }
+      for depth in next.depth..@off.size { remove_span(edit @off[depth], next.span) }
     }
   }
 }
@@ -129,15 +120,7 @@ pub fn Usage.held(self) -> BitSet {
   claim every number: Size { result.has(number) == @holds(number) }
 
   var held = copy @used
-  for done, numbers in @off {
-    invariant every number: Size {
-      held.has(number)
-        == (@is_used(number) and every depth in 0..done { not @is_off(depth, number) })
-    }
-
-    held.remove_all(numbers)
-  }
-
+  for numbers in @off { held.remove_all(numbers) }
   held
 }
 
@@ -149,14 +132,7 @@ fn remove_span(edit numbers: BitSet, span: Span) {
   }
 
   if span.end - span.start <= span.end / 64 {
-    for number in span.start..span.end {
-      invariant every other: Size {
-        numbers.has(other) == ((old numbers).has(other) and not (span.start <= other < number))
-      }
-
-      numbers.remove(number)
-    }
-
+    for number in span.start..span.end { numbers.remove(number) }
     return
   }
 

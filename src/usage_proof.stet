@@ -114,40 +114,6 @@ pub spec fn act_on(edits: [Edit], number: Size, changes: [Change], holding: Hold
     }
 }
 
-proof fn one_more(edits: [Edit], next: Edit, index: HoldingIndex, changes: [Change]) {
-  require changes.size > 0 and act_as(edits, index, changes[..changes.size - 1])
-  require next.acts_as(index, changes[changes.size - 1])
-  claim act_as(edits + [next], index, changes)
-  claim next.span.start < next.span.end or act_as(edits, index, changes)
-
-  prove every number, holding in index.holdings {
-    act_on(edits + [next], number, changes, holding)
-      and (next.span.has(number) or act_on(edits, number, changes, holding))
-  } by {
-    one_more_on(edits, next, index, changes, number)
-  }
-}
-
-proof fn one_more_on(
-  edits: [Edit],
-  next: Edit,
-  index: HoldingIndex,
-  changes: [Change],
-  number: Size,
-) {
-  require changes.size > 0 and number < index.holdings.size
-
-  spec holding = index.holdings[number]
-
-  require act_on(edits, number, changes[..changes.size - 1], holding)
-  require next.acts_as(index, changes[changes.size - 1])
-
-  claim act_on(edits + [next], number, changes, holding)
-  claim next.span.has(number) or act_on(edits, number, changes, holding)
-
-  prove (edits + [next])[..edits.size] == edits
-}
-
 pub spec fn is_disabled_after(start: Tree, taken: [Step], path: [Text]) -> Bool {
   holding_rules.is_disabling(steps.held(start, taken, path, "status").value)
 }
@@ -168,8 +134,6 @@ pub proof fn status_follows(
     rest = changes[..changes.size - 1]
     status_follows(start, earlier, overlay, needs, rest, path)
     before = earlier + steps.of_changes(overlay, needs, rest)
-    prove earlier + steps.of_changes(overlay, needs, changes)
-      == before + steps.of_change(overlay, needs, last)
     match last {
       :add(at, properties, _) => status_in_block(
         start,
@@ -208,6 +172,4 @@ proof fn status_in_block(
   if done > 0 {
     status_in_block(start, earlier, overlay, at, properties, needed, done - 1, path)
   }
-
-  prove earlier + block[..done + 1] == (earlier + block[..done]) + [block[done]]
 }
