@@ -65,9 +65,10 @@ fn check(described: BoardDescription, board: Board) {
 
       if not board.inventory.bare_holds(holding) { continue }
       if holders.put(holding.resource, path) is some(earlier) and earlier != path {
+        nodes = "{path_text(earlier)} and {path_text(path)}"
         fail Mistake {
           at: Location { file: described.title.at.file, line: node.line },
-          message: "{path_text(earlier)} and {path_text(path)} both hold {holding.resource.label()}",
+          message: "{nodes} both hold {holding.resource.label()}",
         }
       }
     }

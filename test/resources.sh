@@ -7,7 +7,8 @@ set -eu
 # Checks the file that it reads, and expects this count in good time. The verdicts go to $3.
 expect_prompt() {
   cat > in
-  timeout 60 "$PROGRAM" in > "${3:-/dev/null}" 2> err || test $? = 1 || { echo "$1: no end"; exit 1; }
+  timeout 60 "$PROGRAM" in > "${3:-/dev/null}" 2> err || test $? = 1 ||
+    { echo "$1: no end"; exit 1; }
   test "$(cat err)" = "overlay-check: $2" || { echo "$1: expected $2: $(tail -n 3 err)"; exit 1; }
 }
 
