@@ -1,8 +1,10 @@
 # Notes
 
 ## Open questions
-- Does a node named `eeprom@` have an address? The ticket says "the text after the first `@`, if
-  there's any". I read that as any text, so it has none, and `/a@` and `/b@` don't conflict.
+- May an overlay unset a value that an overlay set? The ticket doesn't say, and rule 6 lets such a
+  value go only with its node. So I made it a conflict, even if the value is the overlay's own or
+  that of one it `needs`: `conflict at /spi:dma: audio set 3, but display unsets it`. Allowing
+  either would mean changing rule 6.
 
 ## Rules that must always hold
 1. Each verdict is the one that I'd get by applying the combination's overlays in order to the bare
@@ -18,6 +20,9 @@
 8. At the end of a clean combination, no two nodes hold one resource.
 9. In a clean combination, what an overlay took is still held by that node at the end, unless an
    overlay that names it in `needs` freed it.
+10. In a clean combination, a property that an overlay unset is absent at the end, unless its node
+    was deleted afterward.
+11. Unsetting a property changes no other property, and removes no node.
 
 ## Other rules
 - Verdicts come board by board, in the order of the files. A board comes bare first, and each
@@ -26,14 +31,17 @@
 - An overlay's changes and properties apply in the order that they're written, and that decides
   which conflict is first. An overlay can conflict with itself.
 - An overlay that sets a property to the board's own value has still set it, so a later overlay
-  can't change it, and has to name it in `needs` to delete it.
+  can't change or unset it, and has to name it in `needs` to delete it.
+- An `unset` counts even if the property isn't there, and any later line that sets it conflicts.
+  Deleting the node, or one above it, forgets the `unset`, and is no conflict.
+- Unsetting `status` switches a node on, unless one above it is off, so it can take resources.
 - A `delete` conflicts at its own line if it would remove a value that another overlay set, and the
   deleting overlay doesn't itself name that one in `needs`. The first such value is reported, by
   path and then by name. Paths compare part by part, and parts and names in ASCII order.
-- A conflict over a value names every earlier overlay that set it, in the order that they applied.
-  For a deletion, it leaves out the deleting overlay and those that it needs. A conflict over a
-  missing node names the overlay that last removed it, and the first property that the change sets,
-  if it sets any.
+- A conflict over a property names every earlier overlay that set or unset it, once each, in the
+  order that they applied. For a deletion, it leaves out the deleting overlay and those that it
+  needs. A conflict over a missing node names the overlay that last removed it, and the first
+  property that the change sets or unsets, if there's any.
 - Resources are judged after each overlay's last line, if no line conflicted. All that it freed
   comes first, and then all that it took. Each goes by path, and within a node has the address first
   and then the names in ASCII order. Of two nodes that take one free resource, the first gets it.
@@ -47,9 +55,12 @@
 - Warnings come after the last verdict and before the count, and change no verdict or exit code.
   There are none if the files are refused, or if output was lost.
 - The root can't be deleted.
-- None of the eleven keywords can name a property. `Board` and `board-id` aren't keywords.
+- None of the twelve keywords can name a property, even after `unset`. `Board` and `board-id` aren't
+  keywords.
 - Boards and overlays share one set of names across all the files, and each is described once.
-- A board can't declare a node twice, and one `node`, `add` or `patch` can't set a property twice.
+- A board can't declare a node twice. One `node`, `add` or `patch` can't name a property twice,
+  whether to set it or to unset it, so `unset dma dma` is refused too.
+- `unset` is refused anywhere but in an `add` or a `patch`.
 - A value can't be empty, or have an unclosed quote or a control character other than a tab.
   Inside double quotes, a backslash keeps the next character from closing them.
 - Lines end with LF or CR LF. A comment with any other line break in it, such as a lone CR, is
