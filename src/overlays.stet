@@ -24,14 +24,15 @@ pub type Change =
 
 pub type PathBelowRoot = NodePath where not it.is_empty()
 
-pub data Property { name: Text, value: Text }
+// `value` is none for a property that an overlay unsets.
+pub data Property { name: Text, value: Text? }
 
-// The first thing that `overlay` couldn't do. `property` is none for a change that sets nothing,
+// The first thing that `overlay` couldn't do. `property` is none for a change that names none,
 // and for a conflict over a resource.
 pub data Conflict { overlay: Text, path: NodePath, property: Text?, cause: Cause }
 
 pub type Cause =
-  | already_set(earlier: Setting, wanted: Text)
+  | already_set(earlier: Setting, wanted: Text?)  // Either of them may be an `unset`.
   | missing_node(needed: NodePath, deleted_by: Text?)
   | deletes_value(lost: Setting, top: NodePath)  // `lost` names only the overlays that object.
   | frees(resource: Resource, taken_by: Text)
@@ -46,20 +47,20 @@ pub fn Overlay.new(name: Str, take needs: List<Text>, take changes: List<Change>
 
 fn Change.valued_path(self) -> NodePath? {
   match self {
-    :add(path, properties, _) | :patch(path, properties, _) => if properties.is_empty() {
-      none
-    } else {
-      path
-    }
-    :delete(_) => none
+    :add(path, properties, _) | :patch(path, properties, _) if has_value(properties) => path
+    else => none
   }
+}
+
+fn has_value(properties: [Property]) -> Bool {
+  properties.any(property => property.value is not none)
 }
 
 spec fn setting_at(within: Tree, path: [Text], name: Str) -> Setting? {
   if within.node(path) is some(properties) { properties.get(name) } else { none }
 }
 
-// If an overlay had set this property in `before`, it has the same value in `after`.
+// If an overlay had set or unset this property in `before`, it's the same in `after`.
 spec fn is_respected(before: Tree, after: Tree, path: [Text], name: Str) -> Bool {
   if setting_at(before, path, name) is some(was) and not was.set_by.is_empty() {
     setting_at(after, path, name) is some(now)
@@ -166,9 +167,9 @@ fn deletion_conflict(next: Tree, top: [Text], needs: [Text]) -> Conflict? {
   Conflict { overlay: next.author, path, property: name, cause }
 }
 
-// Sets the properties of the node at `path`, as long as there's a node at `needed`.
+// Sets or unsets the properties of the node at `path`, as long as there's a node at `needed`.
 fn write(edit next: Tree, path: [Text], properties: [Property], needed: [Text]) {
-  proved require properties.is_empty() or next.own.valued.has(path)
+  proved require not has_value(properties) or next.own.valued.has(path)
 
   spec taken = steps.of_block((old next).author, path, properties, needed)
   claim if succeeds { steps.give(old next, taken, next) }
@@ -232,7 +233,8 @@ fn write(edit next: Tree, path: [Text], properties: [Property], needed: [Text]) 
   next.put(path, settings)
 }
 
-// Sets a property, unless an overlay has given it another value, and then returns that setting.
+// Sets or unsets a property, unless an overlay has decided otherwise, and then returns that
+// setting.
 fn set(edit settings: Properties, property: Property, overlay: Str) -> Setting? {
   // Only a real disagreement is refused.
   claim (result is not none)
@@ -240,7 +242,7 @@ fn set(edit settings: Properties, property: Property, overlay: Str) -> Setting? 
       and not was.set_by.is_empty()
       and was.value != property.value)
 
-  edit setting = settings.get_or_insert_by(property.name, () => Setting { value: "" })
+  edit setting = settings.get_or_insert_by(property.name, () => Setting { value: none })
   if setting.set_by.is_empty() {
     setting.value = property.value
   } else if setting.value != property.value {

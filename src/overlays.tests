@@ -9,7 +9,7 @@ fn board() -> Tree {
   tree
 }
 
-fn clock(value: Str) -> List<Property> { [Property { name: "clock", value }] }
+fn clock(value: Text?) -> List<Property> { [Property { name: "clock", value }] }
 
 // Applies each change as an overlay of its own. They're named o0, o1 and so on, and each one needs
 // those in `needs`.
@@ -46,7 +46,7 @@ test "a different value conflicts with every overlay that set the first, even to
     overlay: "o2",
     path: ["bus"],
     property: some("clock"),
-    cause: :already_set(Setting { set_by: ["o0", "o1"], .. }, "off"),
+    cause: :already_set(Setting { set_by: ["o0", "o1"], .. }, some("off")),
   }
 }
 
@@ -96,6 +96,45 @@ test "a missing node is blamed on the overlay that last removed it" {
 test "a node that was never there is blamed on no overlay" {
   expect applying([:delete(bus), :patch(["bus", "other"], [], [])]) fails Conflict {
     cause: :missing_node(["bus", "other"], none),
+    ..,
+  }
+}
+
+test "unsetting takes just that property, and counts even if it isn't there" {
+  result = applying([:patch(bus, clock(none), []), :add(chip, clock(none), [])])
+  expect result.clock_at(bus) == Setting { value: none, set_by: ["o0"] }
+  expect result.clock_at(chip) == Setting { value: none, set_by: ["o1"] }
+  expect result.properties_at(chip) is some(properties) and properties["address"].value == "7"
+}
+
+test "a value conflicts with every overlay that unset the property, even if it's the board's" {
+  unset = Change.patch(bus, clock(none), [])
+  expect applying([unset, unset, :patch(bus, clock(each("fast", "slow")), [])]) fails Conflict {
+    overlay: "o2",
+    property: some("clock"),
+    cause: :already_set(Setting { value: none, set_by: ["o0", "o1"] }, some(_)),
+    ..,
+  }
+}
+
+test "an overlay's value can't be unset, even by one that needs it" {
+  set = Change.patch(bus, clock(each("fast", "slow")), [])
+  expect applying([set, :patch(bus, clock(none), [])], needs: ["o0"]) fails Conflict {
+    overlay: "o1",
+    property: some("clock"),
+    cause: :already_set(Setting { value: some(_), set_by: ["o0"] }, none),
+    ..,
+  }
+}
+
+test "a deletion forgets what was unset, and conflicts only with a value beside it" {
+  result = applying([:patch(bus, clock(none), []), :delete(bus), :add(bus, clock("fast"), [])])
+  expect result.clock_at(bus) == Setting { value: "fast", set_by: ["o2"] }
+
+  both = clock(none) + [Property { name: "mode", value: "3" }]
+  expect applying([:patch(chip, both, []), :delete(bus)]) fails Conflict {
+    property: some("mode"),
+    cause: :deletes_value(_, _),
     ..,
   }
 }

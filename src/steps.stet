@@ -10,10 +10,11 @@ import ./tree { NodePath, Setting, Tree }
 
 pub data Step { overlay: Text, action: Action }
 
-// An `add` or a `patch` opens a node, and then sets each of its properties.
+// An `add` or a `patch` opens a node, and then sets each of its properties. To unset one is to
+// set it to none.
 pub type Action =
   | open(path: NodePath, needed: NodePath, first_property: Text?)
-  | set(path: NodePath, name: Text, value: Text)
+  | set(path: NodePath, name: Text, value: Text?)
   | delete(top: NodePath, needs: List<Text>)  // `needs` is the deleting overlay's.
 
 pub spec fn of_picks(board: Board, picks: [Size]) -> [Step] {
@@ -71,7 +72,7 @@ pub spec fn presence(start: Tree, steps: [Step], path: [Text]) -> Presence {
   if last.deletes(path) and before is :present { :deleted(last.overlay) } else { before }
 }
 
-// A property's value, if it has one, and the overlays that set it.
+// A property's value, if it has one, and the overlays that set it, or else that unset it.
 pub spec data Held { value: Text? = none, set_by: List<Text> = [] }
 
 pub spec fn held_as(setting: Setting?) -> Held {
@@ -93,7 +94,7 @@ pub spec fn held(start: Tree, steps: [Step], path: [Text], name: Str) -> Held {
   if last.deletes(path) { Held {} } else { before }
 }
 
-// `step` would delete this property, and an overlay whose values it may not delete has set it.
+// `step` would delete this property's value, which an overlay whose values it may not delete set.
 pub spec fn wrongly_deletes(
   start: Tree,
   earlier: [Step],
@@ -102,6 +103,7 @@ pub spec fn wrongly_deletes(
   name: Str,
 ) -> Bool {
   step.deletes(path)
+    and held(start, earlier, path, name).value is not none
     and any setter in held(start, earlier, path, name).set_by { not step.may_delete_from(setter) }
 }
 

@@ -8,7 +8,8 @@ import ./path_index { PathIndex }
 pub type NodePath = List<Text>
 
 // A property's value, and the overlays that set it to that. There are none if it's the board's own.
-pub data Setting { value: Text, set_by: List<Text> = [] }
+// If `value` is none, the property is absent, and they're the overlays that unset it.
+pub data Setting { value: Text?, set_by: List<Text> = [] }
 
 pub type Properties = Map<Text, Setting>
 
@@ -71,6 +72,7 @@ pub spec fn Tree.node(self, path: [Text]) -> Properties? {
 pub spec fn Tree.is_set_by(self, overlay: Str, path: [Text], name: Str) -> Bool {
   @node(path) is some(properties)
     and properties.get(name) is some(setting)
+    and setting.value is not none
     and setting.set_by.has(overlay)
 }
 
@@ -153,7 +155,7 @@ pub fn Tree.is_stranger(self, overlay: Str, needs: [Text]) -> Bool {
 }
 
 pub fn Tree.is_set_by_stranger(self, setting: Setting, needs: [Text]) -> Bool {
-  setting.set_by.any(overlay => @is_stranger(overlay, needs))
+  setting.value is not none and setting.set_by.any(overlay => @is_stranger(overlay, needs))
 }
 
 pub fn Tree.has_strangers_value(self, path: [Text], needs: [Text]) -> Bool {
@@ -219,7 +221,9 @@ fn Tree.earlier_setters(self) -> List<read Frozen<Setter>> {
 // Gives the node at `path` these properties in place of its own, and creates it if it's missing.
 pub fn Tree.put(edit self, path: [Text], take properties: Properties) {
   proved require every name, setting in properties {
-    every overlay in setting.set_by { @own.lists(overlay, path) or @is_set_by(overlay, path, name) }
+    setting.value is none or every overlay in setting.set_by {
+      @own.lists(overlay, path) or @is_set_by(overlay, path, name)
+    }
   }
 
   claim identical(@node(path), some(old properties))

@@ -13,7 +13,7 @@ import ./tree { NodePath, Tree }
 // the holdings of its node and of those beneath it, and `depth` is the size of the node's path.
 pub data Edit { span: Span, depth: Size, action: Action }
 
-// `is_disabled` is none if the node's `status` isn't set.
+// `is_disabled` is none if the node's `status` is neither set nor unset.
 pub type Action = write(used: List<Size>, is_disabled: Bool?) | delete
 
 // `off[depth]` has the holdings that are at or beneath a disabled node of that depth. Each depth
@@ -30,7 +30,7 @@ pub spec fn Usage.holds(self, number: Int) -> Bool {
   @is_used(number) and every depth: Size { not @is_off(depth, number) }
 }
 
-pub fn disables(status: Str) -> Bool { status == "disabled" or status == `"disabled"` }
+pub fn disables(status: Text?) -> Bool { status == "disabled" or status == `"disabled"` }
 
 // Leaves out the changes that can't affect any resource.
 pub fn edits_for(index: HoldingIndex, changes: [Change]) -> List<Edit> {
@@ -58,7 +58,7 @@ fn edit_for(index: HoldingIndex, change: Change) -> Edit {
   }
 }
 
-// Returns none if these properties have no `status`.
+// Returns none if these properties neither set nor unset `status`.
 fn is_disabled_by(properties: [Property]) -> Bool? {
   claim result == switch_in(properties)
 

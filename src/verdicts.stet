@@ -28,7 +28,9 @@ fn describe(conflict: Conflict) -> Text {
   var place = path_text(conflict.path)
   if conflict.property is some(name) { place.add(":{name}") }
   reason = match conflict.cause {
-    :already_set(earlier, wanted) => "{who_set(earlier)}, but {conflict.overlay} sets {wanted}"
+    :already_set(earlier, some(wanted)) =>
+      "{who_set(earlier)}, but {conflict.overlay} sets {wanted}"
+    :already_set(earlier, none) => "{who_set(earlier)}, but {conflict.overlay} unsets it"
     :missing_node(needed, some(deleter)) =>
       "{deleter} deleted {path_text(needed)}, but {conflict.overlay} needs it"
     :missing_node(needed, none) =>
@@ -44,4 +46,7 @@ fn describe(conflict: Conflict) -> Text {
   "conflict at {place}: {reason}"
 }
 
-fn who_set(setting: Setting) -> Text { "{setting.set_by.join(" and ")} set {setting.value}" }
+fn who_set(setting: Setting) -> Text {
+  who = setting.set_by.join(" and ")
+  if setting.value is some(value) { "{who} set {value}" } else { "{who} unset it" }
+}
