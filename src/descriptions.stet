@@ -30,7 +30,8 @@ pub data OverlayDescription {
 }
 
 // `block_names` has the properties of the open `node`, `add` or `patch`, or is none outside one.
-type Reader { descriptions: List<Description> = [], block_names: Set<Text>? = none }
+type Reader { descriptions: List<Description> = [], block_names: Map<Text, Verb>? = none }
+type Verb = set | unset
 
 pub fn read(file: Str, contents: [u8]) -> List<Description> {
   var reader = Reader {}, line_number = 0
@@ -47,11 +48,17 @@ fn Reader.read_line(edit self, line: [u8], at: Location) {
   statement = statements.parse(line) else return
   if statement is :property(property) {
     edit names = @block_names else fail bad("a property has to follow `node`, `add` or `patch`")
-    if not names.add(property.name) { fail bad("`{property.name}` is set twice") }
+    name_once(edit names, property.name, :set)
+  } else if statement is :unset(properties) {
+    if edit @block_names is some(names) and @descriptions.last() is some(:overlay(_)) {
+      for name in properties { name_once(edit names, name, :unset) }
+    } else {
+      fail bad("`unset` has to follow `add` or `patch`")
+    }
   } else if statement is :uses(_) {
     if @block_names is none { fail bad("`uses` has to follow `node`, `add` or `patch`") }
   } else {
-    @block_names = if statement is :node(_) | :add(_) | :patch(_) { Set() } else { none }
+    @block_names = if statement is :node(_) | :add(_) | :patch(_) { Map() } else { none }
   }
 
   match statement {
@@ -66,6 +73,12 @@ fn Reader.read_line(edit self, line: [u8], at: Location) {
       }
     }
   }
+}
+
+fn name_once(edit names: Map<Text, Verb>, name: Str, verb: Verb) {
+  earlier = names.put(name, verb) else return
+  if earlier == verb { fail bad("`{name}` is {verb.name} twice") }
+  fail bad("`{name}` is both set and unset")
 }
 
 fn BoardDescription.add(edit self, statement: Statement, at: Location) {
@@ -97,15 +110,20 @@ fn OverlayDescription.add(edit self, statement: Statement, at: Location) {
     :add(path) => @changes.push(:add(path, [], []))
     :patch(path) => @changes.push(:patch(path, [], []))
     :delete(path) => @changes.push(:delete(path))
-    :property(property) => match edit @changes[@changes.size - 1] {
-      :add(_, properties, _) | :patch(_, properties, _) => properties.push(property)
-      :delete(_) => panic("a deletion opens no block of properties")
-    }
+    :property(property) => @add_property(property)
+    :unset(names) => for name in names { @add_property(Property { name, value: none }) }
     :uses(names) => match edit @changes[@changes.size - 1] {
       :add(_, _, uses) | :patch(_, _, uses) => uses.extend(names)
       :delete(_) => panic("a deletion opens no block of properties")
     }
     else => fail bad("an overlay takes `needs`, `excludes`, `add`, `patch` and `delete`")
+  }
+}
+
+fn OverlayDescription.add_property(edit self, take property: Property) {
+  match edit @changes[@changes.size - 1] {
+    :add(_, properties, _) | :patch(_, properties, _) => properties.push(property)
+    :delete(_) => panic("a deletion opens no block of properties")
   }
 }
 

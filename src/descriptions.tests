@@ -65,6 +65,35 @@ test "`uses` is refused outside a block" {
     == "{start.count("\n") + 2}: `uses` has to follow `node`, `add` or `patch`"
 }
 
+test "`unset` lines go anywhere among a change's properties, and keep their order" {
+  block = "unset b a\nx = 1\nuses a\nunset c"
+  properties: List<Property> = [
+    Property { name: "b", value: none },
+    Property { name: "a", value: none },
+    Property { name: "x", value: "1" },
+    Property { name: "c", value: none },
+  ]
+  [:overlay(overlay)] =
+    read("in", "overlay o\nadd /n\n{block}\npatch /n\n{block}") else panic("expected one overlay")
+  expect overlay.changes == [:add(["n"], properties, ["a"]), :patch(["n"], properties, ["a"])]
+}
+
+test "`unset` is refused outside an `add` or a `patch`" {
+  start = each(
+    "",
+    "board a",
+    "overlay a",
+    "board a\nnode /a",
+    "board a\nnode /a\ndma = 1",
+    "overlay a\nadd /a\nboard b\nnode /a",
+    "overlay a\nadd /a\noverlay b",
+    "overlay a\nadd /a\nneeds b",
+    "overlay a\nadd /a\ndelete /b",
+  )
+  expect mistake("{start}\nunset dma")
+    == "{start.count("\n") + 2}: `unset` has to follow `add` or `patch`"
+}
+
 test "a file saved on Windows reads the same" {
   expect read("in", "\u{feff}board a\r\nnode /\r\nx = 1\r\n")
     == read("in", "board a\nnode /\nx = 1")
@@ -83,6 +112,10 @@ test mistake {
   "overlay a\nadd /a\ndelete /b\nx = 1"     => "4: a property has to follow `node`, `add` or `patch`"
   "overlay a\nadd /a\nx = 1\nx = 1"         => "4: `x` is set twice"
   "overlay a\nadd /a\nx = 1\nuses b\nx = 1" => "5: `x` is set twice"
+  "overlay a\nadd /a\nunset x y x"          => "3: `x` is unset twice"
+  "overlay a\nadd /a\nunset x\nunset x"     => "4: `x` is unset twice"
+  "overlay a\nadd /a\nx = 1\nunset y x"     => "4: `x` is both set and unset"
+  "overlay a\nadd /a\nunset x\nx = 1"       => "4: `x` is both set and unset"
   "board a\nnode /a\nnode /a"               => "3: /a is declared twice"
   "board a\nnode /a/b"                      => "2: /a has to be declared first"
   "board a\nmax-overlays 1\nmax-overlays 2" => "3: `max-overlays` is given twice"

@@ -475,6 +475,215 @@ test "a line's conflict comes first, then what's freed, and then what's taken" w
   with_tool(() => expect_conflicts(text, stdout))
 }
 
+test "a value conflicts with each overlay that unset the property, once and in order"
+    with scenarios {
+  text = """
+    board sparrow
+      allow display camera audio
+      node /spi
+        dma = 1
+    overlay display
+      patch /spi
+        unset dma
+    overlay camera
+      add /spi
+        unset dma
+      patch /spi
+        unset dma
+    overlay audio
+      patch /spi
+        dma = 3
+    """
+  stdout = """
+    sparrow: clean
+    sparrow + display: clean
+    sparrow + display + camera: clean
+    sparrow + display + camera + audio: conflict at /spi:dma: display and camera unset it, but audio sets 3
+    sparrow + display + audio: conflict at /spi:dma: display unset it, but audio sets 3
+    sparrow + camera: clean
+    sparrow + camera + audio: conflict at /spi:dma: camera unset it, but audio sets 3
+    sparrow + audio: clean
+
+    """
+  with_tool(() => expect_conflicts(text, stdout))
+}
+
+test "unsetting `status` takes a node's pins, unless one above it is off" with scenarios {
+  text = """
+    board finch
+      allow no-bt gps modem
+      node /bluetooth
+        uses gpio14
+      node /uart
+        status = disabled
+        uses gpio14
+      node /usb
+        status = disabled
+      node /usb/modem
+        status = disabled
+        uses gpio14
+    overlay no-bt
+      patch /bluetooth
+        status = disabled
+    overlay gps
+      patch /uart
+        unset status
+    overlay modem
+      patch /usb/modem
+        unset status
+    """
+  stdout = """
+    finch: clean
+    finch + no-bt: clean
+    finch + no-bt + gps: clean
+    finch + no-bt + gps + modem: clean
+    finch + no-bt + modem: clean
+    finch + gps: conflict at /uart: the board took gpio14 for /bluetooth, but gps needs it
+    finch + gps + modem: conflict at /uart: the board took gpio14 for /bluetooth, but gps needs it
+    finch + modem: clean
+
+    """
+  with_tool(() => expect_conflicts(text, stdout))
+}
+
+test "unsetting what isn't there still counts, and may name a missing node's conflict"
+    with scenarios {
+  text = """
+    board sparrow
+      allow display audio
+      node /spi
+    board wren
+      allow display
+    overlay display
+      patch /spi
+        unset dma irq // neither is there
+        mode = 0
+    overlay audio
+      patch /spi
+        irq = 7
+        dma = 3
+    """
+  stdout = """
+    sparrow: clean
+    sparrow + display: clean
+    sparrow + display + audio: conflict at /spi:irq: display unset it, but audio sets 7
+    sparrow + audio: clean
+    wren: clean
+    wren + display: conflict at /spi:dma: the board has no /spi, but display needs it
+
+    """
+  with_tool(() => expect_conflicts(text, stdout))
+}
+
+test "deleting a node forgets what was unset beneath it" with scenarios {
+  text = """
+    board sparrow
+      allow display rewire audio
+      node /soc
+      node /soc/spi
+        dma = 1
+    overlay display
+      patch /soc/spi
+        unset dma
+    overlay rewire
+      delete /soc
+      add /soc
+      add /soc/spi
+    overlay audio
+      patch /soc/spi
+        dma = 3
+    """
+  stdout = """
+    sparrow: clean
+    sparrow + display: clean
+    sparrow + display + rewire: clean
+    sparrow + display + rewire + audio: clean
+    sparrow + display + audio: conflict at /soc/spi:dma: display unset it, but audio sets 3
+    sparrow + rewire: clean
+    sparrow + rewire + audio: clean
+    sparrow + audio: clean
+
+    """
+  with_tool(() => expect_conflicts(text, stdout))
+}
+
+test "unsetting leaves all else alone, and binds the overlay itself" with scenarios {
+  text = """
+    board sparrow
+      allow display storage
+      node /spi
+        dma = 1
+        mode = 0
+      node /spi/dma
+        dma = 2
+    board wren
+      allow torn
+      node /spi
+    overlay display
+      patch /spi
+        unset dma
+    overlay storage
+      patch /spi
+        mode = 3
+      patch /spi/dma
+        dma = 4
+      add /spi/eeprom@
+      add /spi/flash@
+    overlay torn
+      patch /spi
+        unset dma
+      patch /spi
+        dma = 5
+    """
+  stdout = """
+    sparrow: clean
+    sparrow + display: clean
+    sparrow + display + storage: clean
+    sparrow + storage: clean
+    wren: clean
+    wren + torn: conflict at /spi:dma: torn unset it, but torn sets 5
+
+    """
+  with_tool(() => expect_conflicts(text, stdout))
+}
+
+test "a value that an overlay set can't be unset, even with `needs` or by that overlay"
+    with scenarios {
+  text = """
+    board sparrow
+      allow audio display rework torn
+      max-overlays 2
+      node /spi
+        dma = 1
+    overlay audio
+      patch /spi
+        dma = 1
+    overlay display
+      patch /spi
+        unset dma
+    overlay rework
+      needs audio
+      patch /spi
+        unset dma
+    overlay torn
+      excludes audio display
+      patch /spi
+        dma = 5
+      patch /spi
+        unset dma
+    """
+  stdout = """
+    sparrow: clean
+    sparrow + audio: clean
+    sparrow + audio + display: conflict at /spi:dma: audio set 1, but display unsets it
+    sparrow + audio + rework: conflict at /spi:dma: audio set 1, but rework unsets it
+    sparrow + display: clean
+    sparrow + torn: conflict at /spi:dma: torn set 5, but torn unsets it
+
+    """
+  with_tool(() => expect_conflicts(text, stdout))
+}
+
 test "an overlay that no board allows gets a warning" with scenarios {
   text = """
     board wren
@@ -633,6 +842,18 @@ test "`uses` can't name a property" with scenarios {
   with_tool(() => {
     expect run_on("board wren\n  allow fan\noverlay fan\n  add /fan\n    uses = gpio4\n")
       == refused("in:5: `uses` is a keyword, so it can't name a property")
+  })
+}
+
+test "`unset` can't follow `node`, name a property twice or be a property" with scenarios {
+  with_tool(() => {
+    expect run_on("board sparrow\n  node /spi\n    mode = 0\n    unset dma\n")
+      == refused("in:4: `unset` has to follow `add` or `patch`")
+    expect run_on(
+      "board sparrow\n  allow display\n  node /spi\noverlay display\n  patch /spi\n    unset dma\n    dma = 3\n"
+    ) == refused("in:7: `dma` is both set and unset")
+    expect run_on("board sparrow\n  node /spi\n    unset = 1\n")
+      == refused("in:3: `unset` is a keyword, so it can't name a property")
   })
 }
 

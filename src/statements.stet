@@ -14,6 +14,7 @@ pub type Statement =
   | patch(NodePath)
   | delete(PathBelowRoot)
   | property(Property)
+  | unset(properties: List<Text>)
   | uses(resources: List<Text>)
 
 pub data BadLine { message: Text }
@@ -22,7 +23,7 @@ const name_punctuation = ascii_set("_-.,+@#?")
 
 const keywords: List<Text> = [
   "board", "allow", "max-overlays", "node", "overlay", "needs", "excludes", "add", "patch",
-  "delete", "uses",
+  "delete", "unset", "uses",
 ]
 
 // Returns none for a line that's blank, or only a comment.
@@ -45,6 +46,7 @@ pub fn parse(line: [u8]) -> Statement? {
     "add" => :add(path(only(operands, keyword)))
     "patch" => :patch(path(only(operands, keyword)))
     "delete" => :delete(path_below_root(only(operands, keyword)))
+    "unset" => :unset(property_names(operands, keyword))
     "uses" => :uses(names(operands, keyword))
     else => fail BadLine { message: "`{keyword}` isn't a keyword, and the line has no `=`" }
   }
@@ -80,9 +82,7 @@ fn is_line_break(char: Char) -> Bool {
 
 fn property(name: Str, value: Str) -> Property {
   // Otherwise a slip such as `excludes = radio` would silently change what's checked.
-  if keywords.has(name) {
-    fail BadLine { message: "`{name}` is a keyword, so it can't name a property" }
-  }
+  refuse_keyword(name)
 
   if value.is_empty() { fail BadLine { message: "expected a value after `=`" } }
 
@@ -92,6 +92,17 @@ fn property(name: Str, value: Str) -> Property {
   }
 
   Property { name: checked_name(name), value }
+}
+
+fn property_names(operands: [Str], keyword: Str) -> List<Text> {
+  for name in operands { refuse_keyword(name) }
+  names(operands, keyword)
+}
+
+fn refuse_keyword(name: Str) {
+  if keywords.has(name) {
+    fail BadLine { message: "`{name}` is a keyword, so it can't name a property" }
+  }
 }
 
 fn only(operands: [Str], keyword: Str) -> Text {

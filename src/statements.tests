@@ -11,6 +11,7 @@ test parse {
   "add /soc/i2c@7e80"          => :add(["soc", "i2c@7e80"])
   "patch /soc"                 => :patch(["soc"])
   "delete /soc"                => :delete(["soc"])
+  "unset dma #cells // why"    => :unset(["dma", "#cells"])
   "uses gpio4 irq#9 // why"    => :uses(["gpio4", "irq#9"])
   "#size-cells=<0>"            => :property(Property { name: "#size-cells", value: "<0>" })
   "board-id = a=b  c // why"   => :property(Property { name: "board-id", value: "a=b  c" })
@@ -29,6 +30,9 @@ test refusal {
   "board"                             => "expected one word after `board`"
   "patch /a /b"                       => "expected one word after `patch`"
   "allow"                             => "expected a name after `allow`"
+  "unset"                             => "expected a name after `unset`"
+  "unset dma /a"                      => "`/a` isn't a name: use ASCII letters, digits and _-.,+@#?"
+  "unset dma = 1"                     => "`unset dma` isn't a name: use ASCII letters, digits and _-.,+@#?"
   "uses"                              => "expected a name after `uses`"
   "uses gpio4 /a"                     => "`/a` isn't a name: use ASCII letters, digits and _-.,+@#?"
   "overlay a:b"                       => "`a:b` isn't a name: use ASCII letters, digits and _-.,+@#?"
@@ -56,14 +60,16 @@ test "a keyword can't name a property, but may be part of its name, or name a no
     "add",
     "patch",
     "delete",
+    "unset",
     "uses",
   )
-  for line in ["{word} = radio", "\t{word}=radio // why", "{word} ="] {
+  for line in ["{word} = radio", "\t{word}=radio // why", "{word} =", "unset dma {word}"] {
     expect refusal(line) == "`{word}` is a keyword, so it can't name a property"
   }
 
   for name in ["{word}s", "#{word}", word.upper_ascii()] {
     expect parse("{name} = {word}") == :property(Property { name, value: word })
+    expect parse("unset {name}") == :unset([name])
   }
 
   expect parse("add /{word}") == :add([word])

@@ -36,6 +36,12 @@ test "switching a bus on leaves its disabled devices off" {
   expect held_after("{bus}; patch /a; status = disabled; patch /a; status = okay") == "p, q, s"
 }
 
+test "unsetting `status` switches a node on, unless one above it is off" {
+  expect held_after("{bus}; patch /a/c; unset status") == "p, q, r, s"
+  expect held_after("{bus}; patch /a/c; unset state; patch /a; unset status") == "p, q, s"
+  expect held_after("{bus}; patch /a; status = disabled; patch /a/c; unset status") == "s"
+}
+
 test "a node that's added again has none of its names, and isn't disabled" {
   expect held_after("{bus}; delete /a; add /a; add /a/b; add /a/c") == "s"
   expect held_after(
