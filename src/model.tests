@@ -11,7 +11,7 @@ pub table Place | path: Str | parent: Str {
 }
 
 pub type Name = p | q
-pub type Value = on | off
+pub type Value = on | off | unset
 pub type Settings = none_set | one(Name, Value) | both(first: Name, Value, Value)
 
 // The nodes that may use resources. Only the two devices on /a compete for their address.
@@ -45,9 +45,10 @@ pub type Step =
   | add(Place, Settings)
   | patch(Place, Settings)
   | delete(Place)
-  | plug(Wiring)    // An `add`.
-  | rewire(Wiring)  // A `patch`.
-  | unplug(Spot)    // A `delete`, or nothing for the root.
+  | plug(Wiring)        // An `add`.
+  | rewire(Wiring)      // A `patch`.
+  | unset_status(Spot)  // A `patch`.
+  | unplug(Spot)        // A `delete`, or nothing for the root.
 
 pub type Steps = List<Step> where it.size <= 3
 pub type Number = Int where 0 <= it < 5
@@ -74,9 +75,10 @@ pub data Board {
 pub data World { board: Board, other_board: Board?, overlays: List<Overlay> }
   where overlays.size <= 5
 
-// A `node`, an `add` or a `patch`.
-data Block { path: Text, pairs: List<(Text, Text)>, pins: List<Pin> = [] }
+// A `node`, an `add` or a `patch`. A pair with no value is an `unset`.
+data Block { path: Text, pairs: List<(Text, Text?)>, pins: List<Pin> = [] }
 data Fact { path: Text, name: Text, value: Text, overlay: Text? }
+data Unset { path: Text, name: Text, overlay: Text }
 
 // A node and a resource, as it's printed. `bus` is the parent for an address, and empty for a name.
 data Use { path: Text, resource: Text, bus: Text }
@@ -84,6 +86,7 @@ data Use { path: Text, resource: Text, bus: Text }
 data Flat {
   nodes: List<Text> = [],
   facts: List<Fact> = [],
+  unsets: List<Unset> = [],
   pins: List<(Text, Pin)> = [],
   last_deleter: Map<Text, Text> = Map(),
   takers: Map<Use, Text> = Map(),
@@ -158,11 +161,12 @@ fn Settings.pairs(self) -> List<(Name, Value)> {
   }
 }
 
+fn Value.text(self) -> Text? {
+  if self is :unset { none } else { "{@name}" }
+}
+
 fn Settings.block(self, place: Place) -> Block {
-  Block {
-    path: place.path,
-    pairs: @pairs().map(((name, value)) => ("{name.name}", "{value.name}")),
-  }
+  Block { path: place.path, pairs: @pairs().map(((name, value)) => ("{name.name}", value.text())) }
 }
 
 fn Wiring.block(self) -> Block {
@@ -172,7 +176,12 @@ fn Wiring.block(self) -> Block {
 }
 
 fn Block.lines(self, keyword: Str) -> Text {
-  properties = @pairs.map(((name, value)) => "{name} = {value}\n")
+  properties = @pairs.map(((name, value)) => if value is some(text) {
+    "{name} = {text}\n"
+  } else {
+    "unset {name}\n"
+  })
+
   "{keyword} {@path}\n{@pins.map(pin => "uses {pin.text}\n").join("")}{properties.join("")}"
 }
 
@@ -186,6 +195,8 @@ fn Step.line(self) -> Line {
     :delete(place) => :delete(place.path)
     :plug(wiring) => :write("add", wiring.spot.parent, wiring.block())
     :rewire(wiring) => :write("patch", wiring.spot.path, wiring.block())
+    :unset_status(spot) =>
+      :write("patch", spot.path, Block { path: spot.path, pairs: [("status", none)] })
     :unplug(:root) => :nothing
     :unplug(spot) => :delete(spot.path)
   }
@@ -342,7 +353,11 @@ fn bare(blocks: [Block]) -> Flat {
   for block in blocks {
     path = block.path
     flat.nodes.push(path)
-    for (name, value) in block.pairs { flat.facts.push(Fact { path, name, value, overlay: none }) }
+    for (name, given) in block.pairs {
+      value = given else panic("a board unsets nothing")
+      flat.facts.push(Fact { path, name, value, overlay: none })
+    }
+
     for pin in block.pins { flat.pins.push_unique((path, pin)) }
   }
 
@@ -412,6 +427,7 @@ fn Flat.delete(edit self, top: Str, overlay: Str, needs: [Text]) {
 
   @nodes.retain(path => not is_within(path, top))
   @facts.retain(fact => not is_within(fact.path, top))
+  @unsets.retain(unset => not is_within(unset.path, top))
   @pins.retain(((path, _)) => not is_within(path, top))
 }
 
@@ -440,18 +456,43 @@ fn Flat.write(edit self, needed: Str, block: Block, overlay: Str) {
 
   @nodes.push_unique(path)
   for pin in block.pins { @pins.push_unique((path, pin)) }
-  for (name, value) in block.pairs {
-    rivals = @facts.filter(
-      fact => fact.path == path
-        and fact.name == name
-        and fact.value != value
-        and fact.overlay is not none
-    )
-    if rivals.first() is some(rival) {
-      earlier = "{rivals.filter_map(fact => fact.overlay).join(" and ")} set {rival.value}"
-      fail Clash { text: "{path}:{name}: {earlier}, but {overlay} sets {value}" }
+  for (name, given) in block.pairs {
+    if given is some(value) {
+      @set(path, name, value, overlay)
+    } else {
+      @unset(path, name, overlay)
     }
-
-    @facts.push_unique(Fact { path, name, value, overlay })
   }
+}
+
+// The values that overlays have given this property.
+fn Flat.overlays_facts(self, path: Str, name: Str) -> List<Fact> {
+  @facts.filter(fact => fact.path == path and fact.name == name and fact.overlay is not none)
+}
+
+fn Flat.set(edit self, path: Str, name: Str, value: Str, overlay: Str) {
+  unsets = @unsets.filter(unset => unset.path == path and unset.name == name)
+  if not unsets.is_empty() {
+    earlier = "{unsets.map(unset => unset.overlay).join(" and ")} unset it"
+    fail Clash { text: "{path}:{name}: {earlier}, but {overlay} sets {value}" }
+  }
+
+  rivals = @overlays_facts(path, name).filter(fact => fact.value != value)
+  if rivals.first() is some(rival) {
+    earlier = "{rivals.filter_map(fact => fact.overlay).join(" and ")} set {rival.value}"
+    fail Clash { text: "{path}:{name}: {earlier}, but {overlay} sets {value}" }
+  }
+
+  @facts.push_unique(Fact { path, name, value, overlay })
+}
+
+fn Flat.unset(edit self, path: Str, name: Str, overlay: Str) {
+  rivals = @overlays_facts(path, name)
+  if rivals.first() is some(rival) {
+    earlier = "{rivals.filter_map(fact => fact.overlay).join(" and ")} set {rival.value}"
+    fail Clash { text: "{path}:{name}: {earlier}, but {overlay} unsets it" }
+  }
+
+  @facts.retain(fact => not (fact.path == path and fact.name == name))
+  @unsets.push_unique(Unset { path, name, overlay })
 }
