@@ -4,19 +4,25 @@ part of steps
 
 spec fn Step.opens(self, path: [Text]) -> Bool { @action is :open(at, _, _) and at == path }
 
+// This step sets the property, or unsets it.
+spec fn Step.names(self, path: [Text], name: Str) -> Bool {
+  @action is :set(at, named, _) and at == path and named == name
+}
+
 // The value that this step gives the property, if it sets it.
 spec fn Step.value_for(self, path: [Text], name: Str) -> Text? {
   if @action is :set(at, named, value) and at == path and named == name { value } else { none }
 }
 
-// Step `at` sets this property, and no later step deletes it.
+// Step `at` sets or unsets this property, and no later step deletes it.
 spec fn stands(steps: [Step], at: Int, path: [Text], name: Str) -> Bool {
   0 <= at < steps.size
-    and steps[at].value_for(path, name) is not none
+    and steps[at].names(path, name)
     and every later in at + 1..steps.size { not steps[later].deletes(path) }
 }
 
-// If all is clean, each overlay has the value that it asked for, unless the node was then deleted.
+// If all is clean, each overlay has the value that it asked for, or none if it unset the property,
+// unless the node was then deleted.
 pub proof fn values_are_set(start: Tree, steps: [Step], path: [Text], name: Str) {
   require are_clean(start, steps)
 
@@ -63,6 +69,11 @@ pub proof fn deletion_lasts(start: Tree, steps: [Step], at: Int, path: [Text], n
   }
 
   claim if every step in steps[at + 1..] { step.value_for(path, name) is none } {
+    held(start, steps, path, name).value is none
+  }
+
+  // Even an `unset` is forgotten.
+  claim if every step in steps[at + 1..] { not step.names(path, name) } {
     held(start, steps, path, name) == Held {}
   }
 
@@ -76,7 +87,7 @@ pub proof fn all_else_stays(start: Tree, steps: [Step], path: [Text], name: Str)
   require every step in steps { not step.deletes(path) }
   claim (presence(start, steps, path) is :present)
     == (start.node(path) is not none or any step in steps { step.opens(path) })
-  claim if every step in steps { step.value_for(path, name) is none } {
+  claim if every step in steps { not step.names(path, name) } {
     held(start, steps, path, name) == held_in(start, path, name)
   }
 
@@ -112,6 +123,7 @@ spec fn was_never_there(start: Tree, steps: [Step], path: [Text]) -> Bool {
 spec fn is_real(start: Tree, earlier: [Step], step: Step, conflict: Conflict) -> Bool {
   step.overlay == conflict.overlay and match conflict.cause {
     :already_set(setting, wanted) => conflict.property is some(name)
+      and step.names(conflict.path, name)
       and step.value_for(conflict.path, name) == wanted
       and wanted != setting.value
       and not setting.set_by.is_empty()
@@ -131,6 +143,7 @@ spec fn is_real(start: Tree, earlier: [Step], step: Step, conflict: Conflict) ->
       and step.action is :delete(deleted, needs)
       and deleted == top
       and top.is_prefix_of(conflict.path)
+      and lost.value is not none
       and not lost.set_by.is_empty()
       and (every overlay in lost.set_by {
         is_set_by(earlier, overlay, conflict.path, name)
