@@ -61,6 +61,43 @@ pub proof fn no_value_is_lost(start: Tree, steps: [Step], path: NodePath, name: 
   if steps.size > 0 { no_value_is_lost(start, steps[..steps.size - 1], path, name) }
 }
 
+// If all is clean, a property that step `at` unset is absent at the end, unless its node was
+// deleted afterward.
+pub proof fn unset_stays_absent(
+  start: Tree,
+  steps: [Step],
+  end: Tree,
+  at: Int,
+  path: NodePath,
+  name: Text,
+) {
+  require give(start, steps, end)
+  require 0 <= at < steps.size and steps[at].action == :set(path, name, none)
+  claim held_in(end, path, name).value is none
+    or any later in at + 1..steps.size { steps[later].deletes(path) }
+
+  values_are_set(start, steps, path, name)
+}
+
+// Unsetting a property changes no other, and adds or removes no node.
+pub proof fn unset_changes_nothing_else(
+  start: Tree,
+  earlier: [Step],
+  step: Step,
+  path: NodePath,
+  name: Text,
+) {
+  require step.action == :set(path, name, none)
+  claim every node: NodePath {
+    presence(start, earlier + [step], node) == presence(start, earlier, node)
+  }
+
+  claim every node: NodePath, other: Text {
+    (node == path and other == name)
+      or held(start, earlier + [step], node, other) == held(start, earlier, node, other)
+  }
+}
+
 // Nothing from before a deletion is left beneath the node, even if the node is added again.
 pub proof fn deletion_lasts(start: Tree, steps: [Step], at: Int, path: [Text], name: Str) {
   require 0 <= at < steps.size and steps[at].deletes(path)
