@@ -58,8 +58,8 @@ nothing, and a word that begins with `//` starts a comment, unless it's in doubl
 Properties, as `NAME = VALUE`, follow a `node`, an `add` or a `patch`. Names are made of ASCII
 letters, digits and `_-.,+@#?`. Values are compared as text, so `0x10` and `16` differ. A
 property can't be named `board`, `allow`, `max-overlays`, `node`, `overlay`, `needs`, `excludes`,
-`add`, `patch`, `delete` or `uses`, since those are keywords. A node can, and `board-id` is fine for
-either.
+`add`, `patch`, `delete`, `unset` or `uses`, since those are keywords. A node can, and `board-id` is
+fine for either.
 
 An overlay may replace a value of the board's. It conflicts if an earlier overlay gave the property
 a different value, or if a node that it needs isn't there. A `delete` conflicts if the node, or one
@@ -70,6 +70,28 @@ beneath it, has a value that another overlay set:
 To replace another overlay's part on purpose, name that overlay in `needs`, delete the node and add
 it again. A value that several overlays set needs them all, and what they need in turn doesn't
 count.
+
+## Taking a property away
+
+`unset NAME...` removes those properties from a node, and leaves all else alone:
+
+    overlay display
+      patch /spi
+        unset dma
+
+It goes anywhere among the properties of an `add` or a `patch`, and applies in order with them. It's
+refused elsewhere, even under `node`, and so is a name that no property could have. One `add` or
+`patch` can't name a property twice, whether to set it or to unset it.
+
+Unsetting a property that isn't there is fine, and still counts. Several overlays may unset the same
+one, and a later line that sets it conflicts, even in the same overlay. An overlay may unset a value
+of the board's, but not one that an overlay set, even its own or that of one it `needs`:
+
+    sparrow + display + camera + audio: conflict at /spi:dma: display and camera unset it, but audio sets 3
+    wren + audio + display: conflict at /spi:dma: audio set 3, but display unsets it
+
+Deleting a node forgets that anything was unset on it or beneath it, and that's no conflict. A
+conflict over a missing node names the change's first property, whether set or unset.
 
 ## Pins and addresses
 
@@ -105,13 +127,16 @@ A node *uses* two kinds of resource:
   They add up, from the board and every overlay, and repeats are harmless. They go when the node is
   deleted, and adding it again brings none back. A name applies across the whole tree, and has
   nothing to do with the names of boards and overlays.
-- Its address, which is the text after the first `@` in its own name, if there's any. Addresses
-  compare as text, and only among nodes with the same parent. So `/i2c/thermometer@76` competes with
-  `/i2c/barometer@76`, but not with `/i2c/probe@0x76` or `/i2c2/probe@76`.
+- Its address, which is the text after the first `@` in its own name, if there's any, so `eeprom@`
+  has no address. Addresses compare as text, and only among nodes with the same parent. So
+  `/i2c/thermometer@76` competes with `/i2c/barometer@76`, but not with `/i2c/probe@0x76` or
+  `/i2c2/probe@76`.
 
 A node is off if its `status`, or that of any node above it, is exactly `disabled` or `"disabled"`.
-One that's off holds nothing, and any other *holds* all that it uses. If two nodes of a bare board
-hold one resource, the files are refused, at the line of the later `node`.
+One that's off holds nothing, and any other *holds* all that it uses. A node with no `status` is on,
+unless one above it is off, so unsetting the board's `status = disabled` can take pins and
+addresses. If two nodes of a bare board hold one resource, the files are refused, at the line of the
+later `node`.
 
 Resources are judged after each overlay's last line, if none of its lines conflicted. The overlay
 *took* what a path holds now and didn't before, and *freed* what a path held and no longer does.
@@ -165,10 +190,13 @@ Proved:
   overlay, or one that names it in `needs`, then deleted the node. A deletion removes the node and
   every property beneath it, and adding the node again brings none of them back. All else stays as
   it was.
-- A line's conflict is real. One over a value names all the overlays whose different value still
-  stands, and no others. One over a deletion gives the first value that may not go, and names just
-  those who set it, other than the deleting overlay and those that it needs. One over a missing node
-  names an overlay that deleted it, or none if it was never there.
+- If a combination is clean, a property that an overlay unset is absent at the end, unless its node
+  was deleted afterward. Unsetting it changes no other property, and removes no node. A deletion
+  forgets what was unset beneath it.
+- A line's conflict is real. One over a property names all the overlays whose different value or
+  `unset` still stands, and no others. One over a deletion gives the first value that may not go,
+  never an `unset`, and names just those who set it, other than the deleting overlay and those that
+  it needs. One over a missing node names an overlay that deleted it, or none if it was never there.
 - A batch records just the last overlay of each of its combinations, and an overlay that's in a
   permitted combination is the last in one. Of the overlays that a board allows, those that are
   picked for a warning are just those that weren't recorded.
@@ -194,12 +222,12 @@ Only tested:
 - That a run really starts from the trees that it has made, and forgets them as it goes.
 - That a batch finds a conflict once for all the combinations that share it, and that a run stays
   quick with hundreds of overlays that exclude each other, 100,000 changes to different nodes, or
-  deletions among 100,000 of another overlay's values.
+  deletions among 100,000 properties that another overlay set or unset.
 - That two million combinations take only seconds on a board with 600 devices that have addresses
   and pins, even if overlays switch 300 at a time.
 
 It slows down if one overlay patches the same node thousands of times, if a patched node has
-thousands of properties, or if a combination has thousands of overlays. So does a deletion above
-thousands of values that an earlier overlay set and then deleted itself, and so do a million
-deletions among a million of another overlay's values. Each board keeps its own index of all that
-its nodes and overlays use, which takes time and memory if there are thousands of large boards.
+thousands of properties, set or unset, or if a combination has thousands of overlays. So does a
+deletion above thousands of values that an earlier overlay set and then deleted itself, and so do a
+million deletions among a million of another overlay's values. Each board keeps its own index of all
+that its nodes and overlays use, which takes time and memory if there are thousands of large boards.
