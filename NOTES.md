@@ -32,9 +32,6 @@
   which conflict is first. An overlay can conflict with itself.
 - An overlay that sets a property to the board's own value has still set it, so a later overlay
   can't change or unset it, and has to name it in `needs` to delete it.
-- An `unset` counts even if the property isn't there, and any later line that sets it conflicts.
-  Deleting the node, or one above it, forgets the `unset`, and is no conflict.
-- Unsetting `status` switches a node on, unless one above it is off, so it can take resources.
 - A `delete` conflicts at its own line if it would remove a value that another overlay set, and the
   deleting overlay doesn't itself name that one in `needs`. The first such value is reported, by
   path and then by name. Paths compare part by part, and parts and names in ASCII order.
@@ -60,7 +57,6 @@
 - Boards and overlays share one set of names across all the files, and each is described once.
 - A board can't declare a node twice. One `node`, `add` or `patch` can't name a property twice,
   whether to set it or to unset it, so `unset dma dma` is refused too.
-- `unset` is refused anywhere but in an `add` or a `patch`.
 - A value can't be empty, or have an unclosed quote or a control character other than a tab.
   Inside double quotes, a backslash keeps the next character from closing them.
 - Lines end with LF or CR LF. A comment with any other line break in it, such as a lone CR, is
