@@ -167,55 +167,59 @@ These go to standard error, after the verdicts and before the count, and don't c
 
 ## What's proved, and what's tested
 
-The proofs start from the descriptions once they're read, and end at each batch's verdicts. They
-judge a verdict by src/steps.stet, which says what each line of an overlay does, and by
+The checker hands out the combinations in *batches*, and its workers share partly applied trees in a
+*table*. The proofs start from the descriptions once they're read, and end at each batch's verdicts.
+They judge a verdict by src/steps.stet, which says what each line of an overlay does, and by
 src/holding_rules.stet, which says what it may free and take. Neither calls the checker's code. They
 don't rule out a panic, or running out of memory.
 
-Proved:
-- The names are accepted exactly when each is described once, only overlays are allowed, needed or
-  excluded, none needs or excludes itself, and a board allows each once, after all that it needs.
-- A board then has just its declared nodes, properties and resources, and its overlays in its own
-  order. It permits just the sets that `needs`, `excludes` and `max-overlays` do.
-- The list of combinations is in strict order, skips none that a board permits, and has no others.
-  Each batch carries on where the previous one stopped.
-- Applying an overlay gives exactly the tree that its lines ask for, or else their first conflict.
-  If they have none, it conflicts just when it frees or takes what it may not. The conflict is then
-  the first such, and names the right resource, nodes and taker.
-- A bare board is refused just when two of its nodes hold one resource, and no two do at the end of
-  a clean combination.
-- In a clean combination, what an overlay took is still held by that node at the end, unless an
-  overlay that names it in `needs` freed it.
-- If a combination is clean, each value that an overlay set is there at the end, unless that
-  overlay, or one that names it in `needs`, then deleted the node. A deletion removes the node and
-  every property beneath it, and adding the node again brings none of them back. All else stays as
-  it was.
-- If a combination is clean, a property that an overlay unset is absent at the end, unless its node
-  was deleted afterward. Unsetting it changes no other property, and removes no node. A deletion
-  forgets what was unset beneath it.
-- A line's conflict is real. One over a property names all the overlays whose different value or
-  `unset` still stands, and no others. One over a deletion gives the first value that may not go,
-  never an `unset`, and names just those who set it, other than the deleting overlay and those that
-  it needs. One over a missing node names an overlay that deleted it, or none if it was never there.
-- A batch records just the last overlay of each of its combinations, and an overlay that's in a
-  permitted combination is the last in one. Of the overlays that a board allows, those that are
-  picked for a warning are just those that weren't recorded.
-- A batch has one verdict for each of its combinations, and counts them and their conflicts. If the
-  trees that it gets from the shared table are right, each verdict is that of applying the overlays
-  in order to the bare board. Each tree that it stores is then right too: its whole prefix applied,
-  and gave that tree and its record of who took what. Nothing else stores a tree.
-- The table starts with no wrong tree, and gives none unless one was stored. A tree never changes
-  while it's in the table. A search returns the longest prefix that the table offers, with the
-  table's own tree. Forgetting drops just the trees that the listing has passed.
+Proved, of what gets checked:
+- Names are refused just when they break one of these rules. Each is described once. Only overlays
+  are allowed, needed or excluded, and none needs or excludes itself. A board allows an overlay
+  once, and after all that it needs.
+- A board has just its declared nodes, properties and resources, and its overlays in its own order.
+- A bare board is refused just when two of its nodes hold one resource.
+- Each combination that `needs`, `excludes` and `max-overlays` permit is listed once, in order, and
+  no other is. The batches follow that list without a gap.
+- An overlay that a board allows is picked for the "no permitted combination has it" warning just
+  when it's in none of that board's combinations. Gathering those from all the batches is only
+  tested.
 
-The last two fit together: the table is right as long as the batches are, and they're right as long
-as it is. The prover can't follow the table through its lock, so joining the two is only tested.
+Proved, of verdicts:
+- Each combination in a batch gets one verdict: that of applying its overlays in order to the bare
+  board. This assumes that the table gives right trees, as explained below.
+- An overlay does exactly what its lines ask for, or else gives their first conflict. If they have
+  none, it conflicts just when it frees or takes what it may not. The verdict then has the first
+  such resource, with the right nodes and taker.
+- A deletion removes the node, and all that was set or unset on it or beneath it. Adding the node
+  again brings none of that back. All else stays as it was.
+- Unsetting a property changes no other property, and removes no node.
+- A conflict over a property names just the overlays whose different value or `unset` still stands.
+- A conflict over a deletion gives the first value that may not go, and never an `unset`. It names
+  just those who set that value, other than the deleting overlay and those that it needs.
+- A conflict over a missing node names an overlay that deleted it, or none if it was never there.
+
+Proved, of the end of a clean combination:
+- Each value that an overlay set is there, unless that overlay, or one that names it in `needs`,
+  then deleted the node.
+- A property that an overlay unset is absent, unless its node was deleted afterward.
+- No two nodes hold one resource.
+- What an overlay took is still held by that node, unless an overlay that names it in `needs` freed
+  it.
+
+Proved, of the table:
+- Only batches store trees. If a batch is given right trees, it stores only right ones, each after
+  all of its overlays have applied.
+- The table gives no wrong tree unless one was stored, and a tree never changes while it's there.
+- A worker that searches the table gets the tree that covers the most of its combination. The table
+  forgets only trees that no combination later in the list can start from.
+
+So the table is right as long as the batches are, and they're right as long as it is. The prover
+can't follow the table through its lock, so joining the two is only tested.
 
 Only tested:
-- Reading the descriptions, the words of the printed lines, and the exit codes. So are adding up
-  what the batches recorded, the other two warnings, the order of all three, and which line and
-  nodes a bare board's refusal names. These are compared with a plain model on generated boards, and
-  with written examples.
+- Reading the descriptions, and all that's printed: the verdicts' words, the warnings and their
+  order, the closing count, and which line and nodes a refusal names. So are the exit codes.
 - That the parts work together on several cores, so that each batch is printed once, in order, and
   a search of the table is one step. The tests vary the workers' order, and a script checks 262,144
   verdicts from real threads.
@@ -224,9 +228,11 @@ Only tested:
   quick with hundreds of overlays that exclude each other, 100,000 changes to different nodes, or
   deletions among 100,000 properties that another overlay set or unset.
 - That two million combinations take only seconds on a board with 600 devices that have addresses
-  and pins, even if overlays switch 300 at a time.
+  and pins. That's tested with overlays of a few lines, which switch 300 devices through their bus.
+  If an overlay late in `allow` patches 300 devices one by one, it takes a minute or more, which
+  REVIEWS.md lists as a bug.
 
-It slows down if one overlay patches the same node thousands of times, if a patched node has
+It also slows down if one overlay patches the same node thousands of times, if a patched node has
 thousands of properties, set or unset, or if a combination has thousands of overlays. So does a
 deletion above thousands of values that an earlier overlay set and then deleted itself, and so do a
 million deletions among a million of another overlay's values. Each board keeps its own index of all
