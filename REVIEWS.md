@@ -73,3 +73,72 @@ Each of these follows the rules as they're written. I saw each happen with no wa
   asks, but `x` then runs with DMA.
 - **May an overlay unset a value of one that it `needs`?** That's the open question in NOTES.md.
   It's a conflict now, so the only way is still to delete the node and write the rest out again.
+
+## 2027-01-07, of 3ef08b9
+
+This is a second review of the same code, so bugs 1 and 2 still stand. I found one more slow run,
+and no wrong verdict.
+
+### What I tried
+- A new model on larger runs: boards of up to 600 nodes and 140 overlays, two boards that share
+  overlays, one description in each file, and the files shuffled. All 480,000 verdicts of 158 such
+  runs agreed, on 1 and 4 cores.
+- The ticket's "keep their verdicts and their speed", against a build of 1a22861, on three large
+  inputs without `unset`. The output was the same, and the times were within 10%.
+- Signals in mid-run, a reader that waits 70 s, a writer that waits 65 s, a terminal, a non-blocking
+  pipe, both outputs in one pipe or file, and a limit on the output's size.
+- Odd command lines and file names, 10,000 files with only 64 open at once, Latin-1, UTF-16,
+  invisible characters, and lines of 10 MB.
+- Two million combinations with a large overlay that conflicts, with many properties or pins on a
+  node, and with many overlays whose `needs` aren't met. I also timed three of the slow cases that
+  README.md lists.
+
+### Bug 3: one conflict in a very large overlay turns a run of a second into minutes
+`big` comes first, and its last line wants a pin that the board holds:
+
+    awk 'BEGIN {
+      print "board x\nallow big\nnode /bus\nuses gpio0"
+      for (o = 0; o < 20; o++) print "allow o" o
+      for (o = 0; o < 20; o++) print "overlay o" o "\nadd /extra" o
+      print "overlay big"
+      for (i = 0; i < 100000; i++) print "add /bus/d" i "\nstatus = okay"
+      print "uses gpio0"
+    }' > in.txt
+    tmp/main in.txt > /dev/null
+
+It should take seconds. All 1,048,576 combinations with `big` have the same conflict, which takes
+0.2 s to find with `max-overlays 1`. With `gpio1` on the last line, all is clean and the whole run
+takes 1.4 s. README.md says that a run stays quick with "100,000 changes to different nodes", and
+none of the slow cases that it lists applies. Unlike in bug 1, the large overlay is first in
+`allow`, and is slow only if it conflicts.
+
+It gave the right count, but took 98 s on 4 cores, and 257 s with `--jobs 1`. It takes a very large
+overlay to hurt: with 20,000 nodes it took 21 s, with 5,000 it took 5 s, and with 600 just 1 s. A
+last line of `patch /nope` was as slow at those three sizes.
+
+### For the owner to decide
+The first three follow the rules as they're written, and each gave a clean verdict with no warning.
+- **Should a value with an invisible character be refused?** A no-break space, as in text that's
+  pasted from a web page, or a zero-width space is part of the value. With one after
+  `status = disabled`, the node stays on, though the line looks right in an editor. That hid the
+  conflict `x took address 76, but y frees it`. The same character in a name is refused.
+- **If two overlays add the same device, do both own it?** `x` and `y` each have `add /i2c/rtc@68`
+  and `uses gpio4`, with no values. `z` needs only `x`, and deletes that node. `x + y + z` is clean
+  and `y` has lost its device, since only `x` took the address and the pin. A value that both had
+  set would have needed both.
+- **Should a device that's added to a bus that's off get a warning?** If the board disables `/i2c`,
+  overlays that add `/i2c/t@76` and `/i2c/u@76` with `status = okay` are clean, alone and together,
+  though neither device can work. Forgetting to switch the bus on is an easy slip.
+- **Are these runs quick enough?** I didn't count them as bugs, since the slowest inputs are
+  unlikely or README.md lists them. Times are on 4 cores, and the first three have two million
+  combinations.
+  - After 21 small overlays, a board allows `lcd`, which excludes them all, and panels that need
+    `lcd` and exclude each other. The panels add only one combination each, but 500 took 11 s, 1,000
+    took 23 s and 3,000 took 72 s. With `lcd` and 1,000 panels first in `allow`, it took 0.7 s.
+    README.md doesn't list this.
+  - Each overlay adds a property to one node, such as `/aliases`. If that has 200 properties it took
+    6 s, with 600 it took 14 s, and with 3,000 it took 77 s. README.md lists only thousands.
+  - The last overlay switches between two buses of 300 devices. With 2 pins for each device it took
+    4 s, with 8 it took 9 s, and with 24 it took 18 s.
+  - 5,000 boards of 600 devices, with 505,000 combinations, took 9 s and 2.9 GB. README.md lists
+    this.
