@@ -857,6 +857,61 @@ test "`unset` can't follow `node`, name a property twice or be a property" with 
   })
 }
 
+test "a list with commas doesn't pass for a list of other names" with scenarios {
+  pins = """
+    board finch
+      allow gps led
+    overlay gps
+      add /gps
+        uses gpio14, gpio15
+    overlay led
+      add /led
+        uses gpio14
+    """
+  properties = """
+    board finch
+      allow display audio
+      node /spi
+    overlay display
+      patch /spi
+        unset dma, irq
+    overlay audio
+      patch /spi
+        dma = 3
+    """
+  with_tool(() => {
+    expect run_on(pins) == refused("in:5: `gpio14,` has a comma: names are separated by spaces")
+    expect run_on(properties)
+      == refused("in:6: `dma,` begins or ends with a comma: names are separated by spaces")
+  })
+}
+
+test "a comma is fine inside a property's name, in a value and in a node's name" with scenarios {
+  lines = [
+    "board finch",
+    "  allow display audio",
+    "  node /spi",
+    "    ti,dma = 1, 2",
+    "  node /spi/flash@0,1",
+    "\u{c}",
+    "overlay display",
+    "  patch /spi",
+    "    unset ti,dma irq // not dma, yet",
+    "overlay audio",
+    "  patch /spi",
+    "    dma = 3",
+    "    ti,dma = 3,",
+    "",
+  ]
+  with_tool(() => expect_conflicts(lines.join("\r\n"), """
+    finch: clean
+    finch + display: clean
+    finch + display + audio: conflict at /spi:ti,dma: display unset it, but audio sets 3,
+    finch + audio: clean
+
+    """))
+}
+
 test "a bare board in which two nodes hold one pin is refused" with scenarios {
   text = """
     board wren
