@@ -26,8 +26,24 @@ const keywords: List<Text> = [
   "delete", "unset", "uses",
 ]
 
+// No name has a comma that was meant to separate it from another, and so names something else.
+spec fn Statement.has_no_stray_comma(self) -> Bool {
+  match self {
+    :uses(resources) => every name in resources { not name.bytes.has(',') }
+    :unset(properties) => every name in properties { has_no_outer_comma(name) }
+    :property(property) => has_no_outer_comma(property.name)
+    else => true
+  }
+}
+
+spec fn has_no_outer_comma(name: Str) -> Bool {
+  name.bytes.first() != ',' and name.bytes.last() != ','
+}
+
 // Returns none for a line that's blank, or only a comment.
 pub fn parse(line: [u8]) -> Statement? {
+  claim if succeeds and result is some(statement) { statement.has_no_stray_comma() }
+
   whole = line.utf8() else fail BadLine { message: "the line isn't UTF-8" }
   text = without_comment(whole).trim()
   if text.cut('=') is (name, some(value)) { return :property(property(name.trim(), value.trim())) }

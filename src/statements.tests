@@ -74,3 +74,16 @@ test "a keyword can't name a property, but may be part of its name, or name a no
 
   expect parse("add /{word}") == :add([word])
 }
+
+test "a comma is refused in a resource's name, and at either end of a property's, and only there" {
+  name = "{each("", ",", "ti", "ti,")}{each("dma", ",")}{each("", ",", ",1")}"
+  list = each(name, "a {name}", "{name} a")
+  expect (refusal("uses {list}") is not none) == name.contains(",")
+  for line in ["unset {list}", "{name} = 1"] {
+    expect (refusal(line) is not none) == (name.starts_with(",") or name.ends_with(","))
+  }
+
+  for start in ["board ", "overlay ", "allow ", "needs ", "excludes ", "node /", "add /", "x = "] {
+    expect refusal("{start}{name}") is none
+  }
+}
