@@ -61,6 +61,10 @@ property can't be named `board`, `allow`, `max-overlays`, `node`, `overlay`, `ne
 `add`, `patch`, `delete`, `unset` or `uses`, since those are keywords. A node can, and `board-id` is
 fine for either.
 
+Names in a list are separated by spaces. So a name after `uses` can't have a comma, and a property's
+name can't begin or end with one. A property such as `ti,dma` is valid, which means that
+`unset dma,irq` isn't refused: it unsets one property, named `dma,irq`.
+
 An overlay may replace a value of the board's. It conflicts if an earlier overlay gave the property
 a different value, or if a node that it needs isn't there. A `delete` conflicts if the node, or one
 beneath it, has a value that another overlay set:

@@ -63,7 +63,7 @@ pub fn parse(line: [u8]) -> Statement? {
     "patch" => :patch(path(only(operands, keyword)))
     "delete" => :delete(path_below_root(only(operands, keyword)))
     "unset" => :unset(property_names(operands, keyword))
-    "uses" => :uses(names(operands, keyword))
+    "uses" => :uses(at_least_one(operands, keyword).map(resource_name))
     else => fail BadLine { message: "`{keyword}` isn't a keyword, and the line has no `=`" }
   }
 }
@@ -107,12 +107,33 @@ fn property(name: Str, value: Str) -> Property {
     fail BadLine { message: "the value has a control character" }
   }
 
-  Property { name: checked_name(name), value }
+  Property { name: property_name(name), value }
 }
 
 fn property_names(operands: [Str], keyword: Str) -> List<Text> {
   for name in operands { refuse_keyword(name) }
-  names(operands, keyword)
+  at_least_one(operands, keyword).map(property_name)
+}
+
+// A comma inside the name is fine, as in `ti,dma`.
+fn property_name(word: Str) -> Text {
+  claim if succeeds { has_no_outer_comma(result) }
+
+  if word.starts_with(",") or word.ends_with(",") {
+    fail BadLine { message: "`{word}` begins or ends with a comma: names are separated by spaces" }
+  }
+
+  checked_name(word)
+}
+
+fn resource_name(word: Str) -> Text {
+  claim if succeeds { not result.bytes.has(',') }
+
+  if word.has(',') {
+    fail BadLine { message: "`{word}` has a comma: names are separated by spaces" }
+  }
+
+  checked_name(word)
 }
 
 fn refuse_keyword(name: Str) {
@@ -126,12 +147,16 @@ fn only(operands: [Str], keyword: Str) -> Text {
   operand
 }
 
-fn names(operands: [Str], keyword: Str) -> List<Text> {
+fn at_least_one(operands: [Str], keyword: Str) -> [Str] {
   if operands.is_empty() {
     fail BadLine { message: "expected a name after `{keyword}`" }
   }
 
-  operands.map(checked_name)
+  operands
+}
+
+fn names(operands: [Str], keyword: Str) -> List<Text> {
+  at_least_one(operands, keyword).map(checked_name)
 }
 
 fn checked_name(word: Str) -> Text {
