@@ -912,6 +912,56 @@ test "a comma is fine inside a property's name, in a value and in a node's name"
     """))
 }
 
+test "a `status` that's nearly `disabled` doesn't leave the node on" with scenarios {
+  value = each(`"disabled";`, "disabled\u{a0}", "disabled\u{200b}")
+  complaint =
+    "`status` has to be exactly okay, ok, reserved, fail or disabled, bare or in double quotes"
+  overlays = "overlay x\n  add /i2c/t@76\noverlay y\n  patch /i2c\n    status = {value}\n"
+  with_tool(() => {
+    expect run_on("board finch\n  allow x y\n  node /i2c\n{overlays}")
+      == refused("in:8: {complaint}")
+    expect run_on("board finch\n  node /uart\n    status = {value}\n    uses gpio14\n")
+      == refused("in:3: {complaint}")
+  })
+}
+
+test "a node that's reserved or has failed still holds its pins" with scenarios {
+  text = """
+    board finch
+      allow gps modem off
+      node /secure
+        status = "reserved"
+        uses gpio14
+      node /broken
+        status = fail // still wired
+        uses gpio4
+      node /uart
+        status = "disabled"
+        old-status = Disabled;
+        uses gpio14
+      max-overlays 1
+    overlay gps
+      patch /uart
+        status = ok
+    overlay modem
+      add /modem
+        status = "okay"
+        uses gpio4
+    overlay off
+      patch /secure
+        status = disabled
+      patch /uart
+        unset status
+    """
+  with_tool(() => expect_conflicts(text, """
+    finch: clean
+    finch + gps: conflict at /uart: the board took gpio14 for /secure, but gps needs it
+    finch + modem: conflict at /modem: the board took gpio4 for /broken, but modem needs it
+    finch + off: clean
+
+    """))
+}
+
 test "a bare board in which two nodes hold one pin is refused" with scenarios {
   text = """
     board wren
