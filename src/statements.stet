@@ -40,9 +40,20 @@ spec fn has_no_outer_comma(name: Str) -> Bool {
   name.bytes.first() != ',' and name.bytes.last() != ','
 }
 
+// If it sets a `status`, there's no doubt whether that's meant to switch the node off.
+spec fn Statement.has_no_unknown_status(self) -> Bool {
+  :property(property) = self else return true
+  property.name != "status"
+    or property.value is some(
+      "okay" | "ok" | "reserved" | "fail" | "disabled" | `"okay"` | `"ok"` | `"reserved"` | `"fail"`
+        | `"disabled"`
+    )
+}
+
 // Returns none for a line that's blank, or only a comment.
 pub fn parse(line: [u8]) -> Statement? {
   claim if succeeds and result is some(statement) { statement.has_no_stray_comma() }
+  claim if succeeds and result is some(statement) { statement.has_no_unknown_status() }
 
   whole = line.utf8() else fail BadLine { message: "the line isn't UTF-8" }
   text = without_comment(whole).trim()

@@ -87,3 +87,29 @@ test "a comma is refused in a resource's name, and at either end of a property's
     expect refusal("{start}{name}") is none
   }
 }
+
+test "a `status` is one of five words, bare or quoted, and any slip in one is refused" {
+  word = each("okay", "ok", "reserved", "fail", "disabled")
+  value = each(word, "\"{word}\"")
+  expect parse("status = {value} // why") == :property(Property { name: "status", value })
+
+  var slips = [
+    value.upper_ascii(),
+    "'{word}'",
+    "\"{word} \"",
+    "\"\"{word}\"\"",
+    "{value} {value}",
+  ].map(slip => "{slip}")
+  for at in 0..=value.size {
+    for stray in [";", ",", "s", "\u{a0}", "\u{200b}", "\u{feff}"] {
+      slips.push("{value[..at]}{stray}{value[at..]}")
+    }
+
+    if at < value.size and value[at] != '"' { slips.push("{value[..at]}{value[at + 1..]}") }
+  }
+
+  for slip in slips {
+    expect refusal("status = {slip}") is not none
+    expect refusal("old-status = {slip}") is none
+  }
+}
