@@ -136,7 +136,10 @@ A node *uses* two kinds of resource:
   `/i2c/thermometer@76` competes with `/i2c/barometer@76`, but not with `/i2c/probe@0x76` or
   `/i2c2/probe@76`.
 
-A node is off if its `status`, or that of any node above it, is exactly `disabled` or `"disabled"`.
+A `status` has to be exactly `okay`, `ok`, `reserved`, `fail` or `disabled`, bare or in double
+quotes, and any other is refused. Like all values they compare as text, so `ok` and `okay` differ.
+
+A node is off if its `status`, or that of any node above it, is `disabled` or `"disabled"`.
 One that's off holds nothing, and any other *holds* all that it uses. A node with no `status` is on,
 unless one above it is off, so unsetting the board's `status = disabled` can take pins and
 addresses. If two nodes of a bare board hold one resource, the files are refused, at the line of the

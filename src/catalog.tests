@@ -9,7 +9,7 @@ test "a board's choices are in its own order, and an exclusion works in both dir
     board x
       allow a b c d
       node /soc
-        status = off
+        status = fail
     overlay b
     overlay d
       excludes c
@@ -21,7 +21,7 @@ test "a board's choices are in its own order, and an exclusion works in both dir
   ) == ["a [] []", "b [] [0]", "c [0] []", "d [] [2]"]
   expect board.max_overlays == 4
   expect board.bare.properties_at(["soc"]) is some(properties)
-    and properties.get("status") == Setting { value: "off" }
+    and properties.get("status") == Setting { value: "fail" }
 }
 
 fn refusal(text: Str) -> Text? {

@@ -7,26 +7,26 @@ test "statements go to the board or overlay above them" {
       allow radio
       max-overlays 1
       node /soc
-        status = off
+        status = fail
 
     overlay sensor
       needs radio
       excludes modem
       patch /soc
         // Comments don't end a block.
-        status = on
+        status = ok
       add /soc/sensor
-        status = on
+        status = ok
       delete /leds
     """
-  on: List<Property> = [Property { name: "status", value: "on" }]
+  ok: List<Property> = [Property { name: "status", value: "ok" }]
   [:board(board), :overlay(overlay)] = read("in", text) else panic("expected one of each")
   expect board == BoardDescription {
     title: at("sparrow", 1),
     allowed: [at("sensor", 2), at("radio", 3)],
     max_overlays: 1,
     nodes: Map.of_pairs([
-      (["soc"], Node { line: 5, properties: [Property { name: "status", value: "off" }] }),
+      (["soc"], Node { line: 5, properties: [Property { name: "status", value: "fail" }] }),
     ]),
   }
 
@@ -34,7 +34,7 @@ test "statements go to the board or overlay above them" {
     title: at("sensor", 8),
     needs: [at("radio", 9)],
     excludes: [at("modem", 10)],
-    changes: [:patch(["soc"], on, []), :add(["soc", "sensor"], on, []), :delete(["leds"])],
+    changes: [:patch(["soc"], ok, []), :add(["soc", "sensor"], ok, []), :delete(["leds"])],
   }
 }
 

@@ -118,10 +118,21 @@ fn property(name: Str, value: Str) -> Property {
     fail BadLine { message: "the value has a control character" }
   }
 
+  if name == "status" and unquoted(value) is not "okay" | "ok" | "reserved" | "fail" | "disabled" {
+    allowed = "okay, ok, reserved, fail or disabled"
+    fail BadLine { message: "`status` has to be exactly {allowed}, bare or in double quotes" }
+  }
+
   Property { name: property_name(name), value }
 }
 
+fn unquoted(value: Str) -> Str { value.strip_prefix(`"`)?.strip_suffix(`"`) else value }
+
 fn property_names(operands: [Str], keyword: Str) -> List<Text> {
+  claim if succeeds {
+    every name in result { has_no_outer_comma(name) }
+  }
+
   for name in operands { refuse_keyword(name) }
   at_least_one(operands, keyword).map(property_name)
 }

@@ -20,7 +20,8 @@ test "`uses` lines add up, beside the address" {
 
 test "only the two spellings of a `status` of disabled switch a node off" {
   expect held_after("add /a@1; uses p; status = {each("disabled", `"disabled"`)}") == ""
-  other = each("status = Disabled", "status = 'disabled'", "status = fail", "state = disabled")
+  word = each("okay", "ok", "reserved", "fail")
+  other = each("status = {word}", "status = \"{word}\"", "state = disabled")
   expect held_after("add /a@1; uses p; {other}") == "address 1, p"
 }
 
