@@ -1020,6 +1020,18 @@ test "a file whose lines end in CR isn't taken for one long comment" with scenar
   })
 }
 
+test "a lone CR or a form feed doesn't hide the next line" with scenarios {
+  ending = each("\r", "\u{c}")
+  complaint = "the line has a line break in it: end lines with LF or CR LF"
+  start = "board finch\nallow x y\nnode /s\noverlay x\npatch /s\nuses g1{ending}"
+  with_tool(() => {
+    expect run_on("{start}{each("unset dma", "excludes y")}\noverlay y\npatch /s\ndma = 3\n")
+      == refused("in:6: {complaint}")
+    expect run_on("board finch\r\nallow x{ending}y\r\noverlay x\r\noverlay y\r\n")
+      == refused("in:2: {complaint}")
+  })
+}
+
 test "boards come in the order of the files, which share one set of names" with scenarios {
   with_tool(() => {
     write_file("one", "board z\nboard a")
