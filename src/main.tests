@@ -1121,3 +1121,37 @@ test "a comment never hides the next line" (world: World, place: u8, ending: Lin
     }
   })
 }
+
+// A line of each kind, in an order that's valid.
+const every_statement: List<Text> = [
+  "board b", "allow x y z", "max-overlays 2", "node /a", "label = \"a b\" c", "uses p q",
+  "overlay x", "overlay y", "overlay z", "needs x", "excludes y", "add /a/b", "unset dma irq",
+  "patch /a", "mode = 1 // why", "// why not", "delete /a/b",
+]
+
+test "no line is read from both sides of a line break, wherever that is" with scenarios {
+  changed = each(0..every_statement.size)
+  line = every_statement[changed]
+  above = every_statement[..changed].map(earlier => "{earlier}\n").join("")
+  with_tool(() => {
+    for ending in LineEnding.all.filter(ending => ending is not :lf | :cr_lf) {
+      var split = every_statement.map(next => "{line}{ending.text}{next}")
+      split.push("\r{line} {ending.text}\t{ending.text} x\r")
+      for at in 1..line.size { split.push("{line[..at]}{ending.text}{line[at..]}") }
+      for text in split {
+        result = run_on("{above}{text}\n")
+        expect result.exit_code == 2 and result.stdout == ""
+        expect result.stderr.starts_with("overlay-check: in:{changed + 1}: ")
+      }
+    }
+  })
+}
+
+test "a CR or a form feed with only white space on one side changes nothing" with scenarios {
+  blank = each("\r", "\u{c}", " \r\t\u{c}\r ")
+  with_tool(() => {
+    plain = run_on(every_statement.join("\n"))
+    expect plain.exit_code == 0
+    expect run_on(every_statement.map(line => "{blank}{line}{blank}\n{blank}\n").join("")) == plain
+  })
+}
