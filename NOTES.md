@@ -23,6 +23,7 @@
 10. In a clean combination, a property that an overlay unset is absent at the end, unless its node
     was deleted afterward.
 11. Unsetting a property changes no other property, and removes no node.
+12. No statement is read from both sides of a line break.
 
 ## Other rules
 - Verdicts come board by board, in the order of the files. A board comes bare first, and each
@@ -59,8 +60,10 @@
   whether to set it or to unset it, so `unset dma dma` is refused too.
 - A value can't be empty, or have an unclosed quote or a control character other than a tab.
   Inside double quotes, a backslash keeps the next character from closing them.
-- Lines end with LF or CR LF. A comment with any other line break in it, such as a lone CR, is
-  refused, since it would hide the next line.
+- Lines end with LF or CR LF, and are counted by LF. The other line breaks are a lone CR, a form
+  feed, a vertical tab, U+0085, U+2028 and U+2029. A line with text on both sides of one is refused,
+  even if that text is a comment. With only white space before or after it, a CR or a form feed
+  counts as a space, and the rest are still refused.
 - One mistake in the descriptions is reported with its file and line, and no verdict is printed.
   Lines that can't be read come first, then names that are described twice, then the names that a
   board or an overlay refers to, though not always the earliest of those, and then a bare board's

@@ -1,4 +1,5 @@
 // Reads one line of a description. README.md describes the format.
+import unicode
 import ./overlays { PathBelowRoot, Property }
 import ./tree { NodePath }
 
@@ -57,6 +58,12 @@ pub fn parse(line: [u8]) -> Statement? {
 
   whole = line.utf8() else fail BadLine { message: "the line isn't UTF-8" }
   text = without_comment(whole).trim()
+
+  // An editor would show two lines, and the second would be read as more words of the first.
+  if unicode.trim(whole).chars.any(is_line_break) {
+    fail BadLine { message: "the line has a line break in it: end lines with LF or CR LF" }
+  }
+
   if text.cut('=') is (name, some(value)) { return :property(property(name.trim(), value.trim())) }
 
   words = text.words().list()

@@ -45,7 +45,8 @@ test refusal {
   "= 1"                               => "a name is missing"
   "status = // none"                  => "expected a value after `=`"
   "label = \"open"                    => "a quote isn't closed"
-  "label = a\rb"                      => "the value has a control character"
+  "label = a\u{1b}b"                  => "the value has a control character"
+  "label = a\rb"                      => "the line has a line break in it: end lines with LF or CR LF"
 }
 
 test "a keyword can't name a property, but may be part of its name, or name a node" {
