@@ -94,6 +94,29 @@ test "after a batch's first combination, each applies at most its own last overl
   }
 }
 
+type BatchSize = Int where 1 <= it <= 5
+
+test "once the earlier batches have finished, each combination applies at most its own last overlay" (
+  world: World,
+  batch_size: BatchSize,
+) {
+  described = descriptions.read("in", world.description())
+  boards = catalog.link(described)
+  with Prefixes = PrefixTable.new() {
+    for batch in all_combinations(boards).chunks(batch_size) {
+      last = batch[batch.size - 1]
+      var worker = Worker.new(last)
+      for combination in batch {
+        verdict = worker.check(with_traps(described, boards, combination), combination)
+        picks = combination.picks.map(pick => Int(pick))
+        expect verdict.line(boards) == world.line(combination.board, picks)
+      }
+
+      Prefixes.forget_passed(last)
+    }
+  }
+}
+
 type Turns = List<u8> where it.size <= 6
 
 test "workers that check combinations in any order get the model's verdicts" (
