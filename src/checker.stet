@@ -43,8 +43,8 @@ fn check_batches(boards: [Board], batch_size: Size) -> Totals {
 }
 
 fn check_batch(boards: [Board], batch: [Combination]) -> BatchReport {
-  claim before Prefixes.publish(prefix, state) {
-    if answers_were_right(boards) { Stage { prefix, state }.is_right(boards) }
+  claim before Prefixes.publish(prefix, ending) {
+    if answers_were_right(boards) { Stage { prefix, ending }.is_right(boards) }
   }
 
   // The report is one line for each combination, in order, each from the right verdict.

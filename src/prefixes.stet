@@ -1,19 +1,25 @@
-// The partly applied trees that the workers share, each with the ledger of its resources.
+// What the workers share: for each prefix, its partly applied tree with the ledger of its
+// resources, or else its conflict.
 import ./combinations { Board, Combination }
+import ./holding_rules
+import ./overlays { Conflict }
 import ./states { State }
 
 pub locked port Prefixes = PrefixTable { get, publish, forget_passed }
 
-// Each key is a combination that applied cleanly, and its value is the tree that it gave.
-pub type PrefixTable { states: Map<Combination, State> = Map() }
-  // A tree never changes while it's in the table.
+// How applying a prefix ended. One that conflicts leaves no tree, and all the combinations that
+// begin with it share its conflict.
+pub type Ending = clean(State) | conflict(Conflict)
+
+pub type PrefixTable { endings: Map<Combination, Ending> = Map() }
+  // A tree or a conflict never changes while it's in the table.
   claim every method {
-    every prefix, state in old @states {
-      if @states.get(prefix) is some(now) { identical(now, state) }
+    every prefix, ending in old @endings {
+      if @endings.get(prefix) is some(now) { identical(now, ending) }
     }
   }
 
-  // Only publishing a wrong tree could put one in the table.
+  // Only publishing a wrong ending could put one in the table.
   claim every method except [publish] {
     every boards: List<Board> {
       if (old self).is_right(boards) { @is_right(boards) }
@@ -21,15 +27,15 @@ pub type PrefixTable { states: Map<Combination, State> = Map() }
   }
 
 spec fn PrefixTable.is_right(self, boards: [Board]) -> Bool {
-  every prefix, state in @states { Stage { prefix, state }.is_right(boards) }
+  every prefix, ending in @endings { Stage { prefix, ending }.is_right(boards) }
 }
 
 // What a worker relies on. A proof can't follow the table through its port, so it's a condition of
-// the workers' claims. It holds, since the table starts right, gives only right trees while it is,
-// and stays so as long as the trees that are published are right, which those claims then show.
+// the workers' claims. It holds, since the table starts right, gives only right answers while it
+// is, and stays so as long as all that's published is right, which those claims then show.
 pub spec fn answers_were_right(boards: [Board]) -> Bool {
   every Prefixes.get(prefix) returned found {
-    if found is some(state) { Stage { prefix, state }.is_right(boards) }
+    if found is some(ending) { Stage { prefix, ending }.is_right(boards) }
   }
 }
 
@@ -39,32 +45,32 @@ pub fn PrefixTable.new() -> PrefixTable {
   PrefixTable {}
 }
 
-fn PrefixTable.get(self, prefix: Combination) -> State? {
+fn PrefixTable.get(self, prefix: Combination) -> Ending? {
   claim every boards: List<Board> {
-    if @is_right(boards) and result is some(state) { Stage { prefix, state }.is_right(boards) }
+    if @is_right(boards) and result is some(ending) { Stage { prefix, ending }.is_right(boards) }
   }
 
-  @states.get(prefix)
+  @endings.get(prefix)
 }
 
-// Two workers may finish the same prefix, and then the first one's tree stays.
-fn PrefixTable.publish(edit self, take prefix: Combination, take state: State) {
-  claim identical(@get(prefix), some((old self).get(prefix) else old state))
+// Two workers may finish the same prefix, and then the first one's ending stays.
+fn PrefixTable.publish(edit self, take prefix: Combination, take ending: Ending) {
+  claim identical(@get(prefix), some((old self).get(prefix) else old ending))
   claim every other: Combination {
     other == prefix or identical(@get(other), (old self).get(other))
   }
 
   claim every boards: List<Board> {
     if (old self).is_right(boards)
-        and Stage { prefix: old prefix, state: old state }.is_right(boards) {
+        and Stage { prefix: old prefix, ending: old ending }.is_right(boards) {
       @is_right(boards)
     }
   }
 
-  if not @states.has(prefix) { @states[prefix] = state }
+  if not @endings.has(prefix) { @endings[prefix] = ending }
 }
 
-// Drops the trees that are no use from `next` on, so that the table doesn't grow with the run.
+// Drops the prefixes that are no use from `next` on, so that the table doesn't grow with the run.
 fn PrefixTable.forget_passed(edit self, next: Combination) {
   claim every prefix: Combination {
     if prefix.is_passed_at(next) {
@@ -74,15 +80,18 @@ fn PrefixTable.forget_passed(edit self, next: Combination) {
     }
   }
 
-  @states.retain((prefix, _) => not prefix.is_passed_at(next))
+  @endings.retain((prefix, _) => not prefix.is_passed_at(next))
 }
 
-// A prefix that applied cleanly, and the tree that it gave.
-pub data Stage { prefix: Combination, state: State }
+pub data Stage { prefix: Combination, ending: Ending }
 
-// The whole prefix applies cleanly to its bare board, and gives this tree and ledger.
+// The whole prefix applies cleanly to its bare board and gives this tree and ledger, or else this
+// is its first conflict.
 pub spec fn Stage.is_right(self, boards: [Board]) -> Bool {
-  boards.get(@prefix.board) is some(board) and @state.is_right(board, @prefix.picks)
+  boards.get(@prefix.board) is some(board) and match @ending {
+    :clean(state) => state.is_right(board, @prefix.picks)
+    :conflict(conflict) => holding_rules.stop_at(board, @prefix.picks, conflict)
+  }
 }
 
 // Returns the longest prefix of `combination` that's in the table. It holds the table throughout,
@@ -90,10 +99,10 @@ pub spec fn Stage.is_right(self, boards: [Board]) -> Bool {
 pub fn longest(combination: Combination) -> Stage? {
   claim if result is some(stage) { combination.begins_with(stage.prefix) }
 
-  // The tree is the table's own for that prefix.
+  // The ending is the table's own for that prefix.
   claim if result is some(stage) {
     any Prefixes.get(prefix) returned found {
-      prefix == stage.prefix and identical(found, some(stage.state))
+      prefix == stage.prefix and identical(found, some(stage.ending))
     }
   }
 
@@ -106,7 +115,7 @@ pub fn longest(combination: Combination) -> Stage? {
   atomic Prefixes {
     for size in reverse 1..combination.picks.size + 1 {
       prefix = combination.prefix(size)
-      if Prefixes.get(prefix) is some(state) { return Stage { prefix, state } }
+      if Prefixes.get(prefix) is some(ending) { return Stage { prefix, ending } }
     }
   }
 

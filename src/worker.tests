@@ -23,13 +23,14 @@ fn all_combinations(boards: [Board]) -> List<Combination> {
   all
 }
 
-test "a prefix that conflicts isn't stored, in whole or in part" {
+test "a prefix that conflicts leaves its conflict in the table, and no part of its tree" {
   boards = linked(rivals)
   with Prefixes = PrefixTable.new() {
-    expect check_alone(boards, picking([0, 2, 3])).conflict is not none
-    expect prefixes.longest(picking([0, 2, 3])) is some(start)
-      and start.prefix == picking([0])
-      and start.state.tree.find(["half"]) is :absent
+    found = check_alone(boards, picking([0, 2, 3])).conflict else panic("expected a conflict")
+    expect prefixes.longest(picking([0, 2, 3]))
+      == Stage { prefix: picking([0, 2]), ending: :conflict(found) }
+    expect Prefixes.get(picking([0])) is some(:clean(state))
+      and state.tree.find(["half"]) is :absent
   }
 }
 
@@ -37,7 +38,7 @@ test "a stored prefix is used, and isn't applied again" {
   boards = linked(rivals)
   with Prefixes = PrefixTable.new() {
     // This isn't the tree that a gives, so the verdict shows where the check began.
-    Prefixes.publish(picking([0]), State.bare(boards[0]))
+    Prefixes.publish(picking([0]), :clean(State.bare(boards[0])))
     expect check_alone(boards, picking([0, 2])).conflict is none
   }
 }
