@@ -21,3 +21,15 @@ for last in 'uses gpio0' 'patch /nope'; do
     print last
   }' | expect_prompt "a large overlay that ends with $last" '2,097,152 combinations, 1,048,576 conflicts'
 done
+
+# Of 21 overlays, the last two each switch 300 of a board's 600 devices on, one by one.
+awk 'BEGIN {
+  print "board x\nnode /bus"
+  for (i = 0; i < 600; i++) print "node /bus/d@" i "\nuses gpio" i "\nstatus = disabled"
+  for (o = 0; o < 21; o++) print "allow o" o
+  for (o = 0; o < 21; o++) {
+    print "overlay o" o
+    if (o < 19) print "add /extra" o
+    else for (i = 0; i < 300; i++) print "patch /bus/d@" (o % 2 * 300 + i) "\nunset status"
+  }
+}' | expect_prompt 'two large overlays, late in `allow`' '2,097,152 combinations, 0 conflicts'
