@@ -2,6 +2,7 @@
 import cores
 import io
 import ./combinations { Allowance, Board, Combination, Cursor }
+import ./layers { LayerTable, Layers }
 import ./prefixes { PrefixTable, Prefixes, Stage, answers_were_right }
 import ./verdicts { Verdict }
 import ./worker { Worker }
@@ -19,10 +20,10 @@ pub fn check_all(boards: [Board], batch_size: Size = usual_batch_size) -> Totals
   require batch_size > 0
   claim never uses Prefixes.publish except [check_batch]
 
-  with Prefixes = PrefixTable.new() { check_batches(boards, batch_size) }
+  with Prefixes = PrefixTable.new(), Layers = LayerTable.new() { check_batches(boards, batch_size) }
 }
 
-// All the batches share the caller's table.
+// All the batches share the caller's tables.
 fn check_batches(boards: [Board], batch_size: Size) -> Totals {
   (totals, _) = cores.fold_stream(
     Cursor.new(boards),
@@ -36,6 +37,7 @@ fn check_batches(boards: [Board], batch_size: Size) -> Totals {
       sum.conflicts += report.totals.conflicts
       sum.checked.add_all(report.totals.checked)
       Prefixes.forget_passed(report.last)
+      Layers.forget_passed(report.last.board)
     },
   )
 

@@ -3,6 +3,8 @@ import system { FakeStdout }
 import ./model { Pin, Spot, Status, Step, Wiring, World }
 import ./samples { linked, rivals }
 
+with Layers = LayerTable.new()
+
 type BatchSize = Int where 1 <= it <= 5
 
 // Small batches make workers meet in the table, and forget trees while others are at work.
@@ -137,8 +139,78 @@ test "overlays that compete for a few resources get the model's report" {
   }
 }
 
+// Returns the world's boards, with overlays that are long and late enough to have stretches. Each
+// adds a node that's off, again and again, around its own lines. Four spare overlays come before
+// them, of which only the first is ever permitted.
+fn with_stretches(world: World) -> List<Board> {
+  var text = "overlay spare\n"
+  for number in 1..4 {
+    text.add("overlay spare{number}\nneeds spare\nexcludes spare\n")
+  }
+
+  var padding = ""
+  for line in world.description().lines() {
+    if line.starts_with("overlay ") {
+      text.add(padding)
+      padding = "add /pad@{line.trim_prefix("overlay ")}\nstatus = disabled\n".repeat(8)
+    }
+
+    text.add("{line}\n")
+    if line.starts_with("overlay ") { text.add(padding) }
+    if line.starts_with("board ") { text.add("allow spare spare1 spare2 spare3\n") }
+  }
+
+  linked(text + padding)
+}
+
+fn expect_report_with_stretches(world: World, batch_size: Size) {
+  with Stdout = FakeStdout.new() {
+    _ = check_all(with_stretches(world), batch_size)
+    lines = Stdout.out.utf8_lossy().lines().map(line => "{line}\n")
+    expect lines.filter(line => not line.contains("spare")).join("") == world.report()
+  }
+}
+
+test "overlays whose stretches are shared get the model's report" (
+  world: World,
+  batch_size: BatchSize,
+) {
+  expect_report_with_stretches(world, batch_size)
+}
+
+test "overlays whose stretches are shared, and that often meet, get the model's report" {
+  var rng = random.new(each(0..4))
+  for _ in 0..25 {
+    var world = wired_world(edit rng)
+    for edit overlay in world.overlays {
+      step = steps_that_meet[rng.below(steps_that_meet.size)]
+      if overlay.steps.size < 3 { overlay.steps.push(step) }
+    }
+
+    expect_report_with_stretches(world, batch_size: 3)
+  }
+}
+
+// Each of two boards ends with a long overlay, and only b bears on it.
+fn late_boards() -> List<Board> {
+  board = "allow a b c d long\nnode /n"
+  long = "{"patch /n\n".repeat(8)}clock = 2"
+  small = "overlay a\noverlay b\npatch /n\nclock = 1\noverlay c\noverlay d"
+  linked("board x\n{board}\nboard y\n{board}\n{small}\noverlay long\n{long}")
+}
+
+test "a run applies a stretch once for each set of its rivals, and forgets it with its board"
+    with Stdout = FakeStdout.new(), Prefixes = PrefixTable.new() {
+  cores.at_most(1)
+  expect check_batches(late_boards(), batch_size: each(1, 5)).conflicts == 2 * 8
+  published = Layers.publish.calls.map(call => call.args.occasion)
+  expect published.map(occasion => "{occasion.board} {occasion.rivals}")
+    == ["0 [1]", "0 []", "1 [1]", "1 []"]
+  expect published.all(occasion => (Layers.get(occasion) is none) == (occasion.board == 0))
+}
+
 test "in any order of the workers, the report is that of one worker alone" {
-  boards = linked(rivals)
+  boards = if each(false, true) { late_boards() } else { linked(rivals) }
   var alone = FakeStdout.new()
   with Stdout = edit alone { _ = check_all(boards, batch_size: 16) }
   with Stdout = FakeStdout.new() {

@@ -3,6 +3,7 @@ import bitset { BitSet }
 import ./descriptions { Node }
 import ./inventory { Inventory }
 import ./overlays { Overlay }
+import ./stretches { Stretch }
 import ./tree { NodePath, Tree }
 import ./usage
 
@@ -12,6 +13,7 @@ pub type Board {
   pub readonly choices: List<Choice>,
   pub readonly max_overlays: Size,
   pub readonly inventory: Inventory,
+  pub readonly stretches: List<List<Stretch>>,
 }
   claim @inventory.starts_as(@bare.value)
   claim @inventory.edits.size == @choices.size and every at, choice in @choices {
@@ -33,7 +35,14 @@ pub fn Board.new(
   claim result.inventory.declares_just(nodes)
 
   overlays = choices.map(choice => choice.overlay)
-  Board { inventory: Inventory.new(nodes, bare.value, overlays), name, bare, choices, max_overlays }
+  Board {
+    inventory: Inventory.new(nodes, bare.value, overlays),
+    stretches: stretches.find_all(choices, max_overlays),
+    name,
+    bare,
+    choices,
+    max_overlays,
+  }
 }
 
 // An overlay that a board allows. `needs` and `excludes` are positions of earlier choices. Since a

@@ -6,13 +6,13 @@ import ./overlays { Overlay }
 import ./resources { Holding, HoldingIndex }
 import ./steps
 import ./tree { NodePath, Tree }
-import ./usage { Edit, Usage }
+import ./usage { Edit, Update, Usage }
 
 // `bare` has what the board holds before any overlay, and `edits` has a list for each overlay.
 pub type Inventory {
   pub readonly index: HoldingIndex,
   pub readonly bare: Frozen<Ledger>,
-  pub readonly edits: List<List<Edit>>,
+  pub readonly edits: List<List<Update>>,
 }
 
 // A `node` of the bare board uses this.

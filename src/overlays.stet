@@ -2,7 +2,7 @@
 import ./path_index { PathIndex }
 import ./resources { Holding, Resource }
 import ./steps
-import ./tree { NodePath, Properties, Setter, Setting, Tree }
+import ./tree { Layer, NodePath, Properties, Setter, Setting, Tree }
 
 // `setter` has each node where it sets a value, so that a later deletion needn't search for them.
 pub type Overlay {
@@ -75,38 +75,48 @@ spec fn Change.deletes(self, path: [Text]) -> Bool {
   self is :delete(top) and top.is_prefix_of(path)
 }
 
-// Returns `below` with the whole overlay applied, or else the overlay's first conflict.
-pub fn Overlay.applied_to(self, below: Frozen<Tree>) -> Outcome {
+// Returns `below` with the changes from `start` up to `end` applied, or else their first conflict.
+// `below` already has those before `start`.
+pub fn Overlay.applied_to(self, below: Frozen<Tree>, start: Size, end: Size) -> Outcome {
+  require start <= end <= @changes.size
+
+  spec lines = steps.of_changes(@name, @needs, @changes[start..end])
   claim match result {
-    :applied(after) => steps.give(below.value, steps.of_overlay(self), after.value)
-    :conflict(conflict) => steps.stop_at(below.value, steps.of_overlay(self), conflict)
+    :applied(after) => steps.give(below.value, lines, after.value)
+    :conflict(conflict) => steps.stop_at(below.value, lines, conflict)
   }
 
   // An overlay that applies cleanly overwrites no earlier overlay's value, short of deleting it.
   claim if result is :applied(after) {
     every path: NodePath, name: Text {
-      @changes.any(change => change.deletes(path))
+      @changes[start..end].any(change => change.deletes(path))
         or is_respected(below.value, after.value, path, name)
     }
   }
 
-  var next = Tree.above(below, @setter)
-  for done, change in @changes {
+  var next = Tree.above(below, @setter, continues: start > 0)
+  changes = @changes[start..end]
+  for done, change in changes {
     invariant next.author == @name and identical(next.own, @setter)
-    invariant steps.give(below.value, steps.of_changes(@name, @needs, @changes[..done]), next)
+    invariant steps.give(below.value, steps.of_changes(@name, @needs, changes[..done]), next)
 
-    spec earlier = steps.of_changes(@name, @needs, @changes[..done])
+    spec earlier = steps.of_changes(@name, @needs, changes[..done])
     spec taken = steps.of_change(@name, @needs, change)
     proof steps.carry_on(below.value, earlier, next, taken)
     apply(edit next, change, @needs) catch conflict {
-      spec later = steps.of_changes(@name, @needs, @changes[done + 1..])
+      spec later = steps.of_changes(@name, @needs, changes[done + 1..])
       proof steps.conflict_stands(below.value, earlier + taken, later, conflict)
-      prove earlier + taken + later == steps.of_overlay(self)
+      prove earlier + taken + later == lines
       return :conflict(conflict)
     }
   }
 
   :applied(Frozen.of(next))
+}
+
+// Returns `below` with `layer` on top, which holds what some changes from `start` on once wrote.
+pub fn Overlay.laid_on(self, take below: Frozen<Tree>, start: Size, take layer: Layer) -> Tree {
+  Tree.with_layer(below, @setter, start > 0, layer)
 }
 
 fn apply(edit next: Tree, change: Change, needs: [Text]) {

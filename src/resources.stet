@@ -1,4 +1,5 @@
 // The pins, interrupts and addresses that nodes use, and an index that gives each use a number.
+import bitset { BitSet }
 import ./holding_rules
 import ./tree { NodePath }
 
@@ -34,13 +35,19 @@ pub fn used_by(path: [Text], names: [Text]) -> List<Holding> {
 // A holding's number is its position in `holdings`, which is sorted and has no repeats.
 //
 // `groups` has the numbers of the holdings of each resource, and `group_of` each holding's group.
+// `contested` has those whose resource another node could hold too.
 pub type HoldingIndex {
   pub readonly holdings: List<Holding>,
+  pub readonly contested: BitSet,
   groups: List<List<Size>>,
   group_of: List<Size>,
 }
   claim are_rising(@holdings)
   claim are_groups_of(@groups, @group_of, @holdings)
+  claim every number, holding in @holdings {
+    @contested.has(number)
+      or every other, rival in @holdings { other == number or rival.resource != holding.resource }
+  }
 
 spec fn are_rising(holdings: [Holding]) -> Bool {
   every at in 1..holdings.size { holdings[at - 1] < holdings[at] }
@@ -95,7 +102,12 @@ pub fn HoldingIndex.new(take all: List<Holding>) -> HoldingIndex {
     group_of.push(groups.position(holding.resource) else panic("the group was just added"))
   }
 
-  HoldingIndex { holdings, groups: groups.values(), group_of }
+  var contested = BitSet.new()
+  for number, group in group_of {
+    if groups.value_at(group).size > 1 { contested.add(number) }
+  }
+
+  HoldingIndex { holdings, contested, groups: groups.values(), group_of }
 }
 
 // The prover can't follow the order of records through `dedup`.

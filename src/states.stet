@@ -1,8 +1,9 @@
 // A board with some of its overlays applied.
 part states_proof
 
-import ./combinations { Board }
+import ./combinations { Board, Combination }
 import ./holding_rules
+import ./layers
 import ./ledger { Ledger }
 import ./overlays { Cause, Conflict }
 import ./resources { Holding }
@@ -28,27 +29,20 @@ pub fn State.bare(board: Board) -> State {
   State { tree: board.bare }
 }
 
-// Applies the last of `picks` to the state that the others gave, or fails with its first conflict.
-// Its resources are judged only if none of its lines conflicted.
-pub fn State.after(self, board: Board, picks: [Size]) -> State {
-  spec earlier = holding_rules.earlier(picks)
-  claim if @is_right(board, earlier) and succeeds { result.is_right(board, picks) }
-  claim if @is_right(board, earlier) and fails conflict {
-    holding_rules.stop_at(board, picks, conflict)
+// Applies the prefix's last pick to the state that the others gave, or fails with its first
+// conflict. Its resources are judged only if none of its lines conflicted.
+pub fn State.after(self, boards: [Board], prefix: Combination) -> State {
+  spec earlier = holding_rules.earlier(prefix.picks)
+  claim if boards.get(prefix.board) is some(own) and @is_right(own, earlier) {
+    (if succeeds { result.is_right(own, prefix.picks) })
+      and if fails conflict { holding_rules.stop_at(own, prefix.picks, conflict) }
   }
 
+  board = boards[prefix.board]
+  picks = prefix.picks
   pick = picks[picks.size - 1]
   overlay = board.choices[pick].overlay
-  spec lines = steps.of_overlay(overlay.value)
-  prove steps.of_picks(board, picks) == steps.of_picks(board, earlier) + lines
-  proof if @is_right(board, earlier) {
-    steps.carry_on(board.bare.value, steps.of_picks(board, earlier), @tree.value, lines)
-  }
-
-  tree = match overlay.applied_to(@tree) {
-    :applied(next) => next
-    :conflict(conflict) => fail conflict
-  }
+  tree = layers.apply_last(boards, prefix, @tree)
 
   edits = board.inventory.edits[pick]
   below = if @ledger is some(own) { own } else { board.inventory.bare }

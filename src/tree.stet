@@ -1,7 +1,7 @@
 // A hardware description: nodes, named by their paths, each with properties.
 //
-// A tree is a stack of layers, with the board at the bottom and a layer for each overlay. Only the
-// top one can be edited, so starting from a stored tree copies nothing, and can't change it.
+// A tree is a stack of layers, with the board at the bottom and one or more for each overlay. Only
+// the top one can be edited, so starting from a stored tree copies nothing, and can't change it.
 import ./path_index { PathIndex }
 
 // The names on the way from the root to a node. The root's path is empty.
@@ -18,12 +18,17 @@ pub type Properties = Map<Text, Setting>
 //
 // `own` has the nodes where the author may set values, and `earlier` those of the overlays below.
 // That's none, and is read from the layers below, until this one deletes some of those nodes.
+//
+// A layer that `continues` the overlay of the one below has the same `own`. `laid` has nodes that
+// were written for another tree, and count as this layer's too.
 pub type Tree {
   pub readonly author: Text,
   pub readonly own: Frozen<Setter>,
   earlier: List<Frozen<Setter>>? = none,
+  continues: Bool = false,
   below: Frozen<Tree>?,
   nodes: Map<NodePath, Written> = Map(),
+  laid: Layer? = none,
   deleted: Map<NodePath, Size> = Map(),
   deletions: Size = 0,
 }
@@ -40,6 +45,9 @@ pub type Tree {
 
 data Written { properties: Properties, deletions_before: Size }
 
+// The nodes that one layer wrote, without the tree below it, so that many trees can share them.
+pub type Layer { nodes: Frozen<Map<NodePath, Written>> }
+
 // An overlay, and the nodes where it sets values, less any that later overlays have deleted.
 pub data Setter { name: Text, valued: PathIndex }
 
@@ -53,7 +61,7 @@ spec fn Tree.lists_earlier(self, overlay: Str, path: [Text]) -> Bool {
   }
 
   below = @below else return false
-  below.own.lists(overlay, path) or below.lists_earlier(overlay, path)
+  (not @continues and below.own.lists(overlay, path)) or below.lists_earlier(overlay, path)
 }
 
 // A node that's `absent` has never been there.
@@ -61,7 +69,7 @@ pub type Lookup = present(read Properties) | deleted(by: Str) | absent
 
 // What the layers add up to: the properties of the node at `path`, if there's one.
 pub spec fn Tree.node(self, path: [Text]) -> Properties? {
-  if @nodes.get(path) is some(written) {
+  if @written_at(path) is some(written) {
     return if @hides(path, written.deletions_before) { none } else { written.properties }
   }
 
@@ -86,7 +94,7 @@ pub spec fn Tree.deleter(self, path: [Text]) -> Text? {
   claim result is none or @node(path) is none
 
   if @node(path) is not none { return none }
-  if @nodes.has(path) { return @author }
+  if @written_at(path) is not none { return @author }
   below = try @below
   if below.node(path) is not none { @author } else { below.deleter(path) }
 }
@@ -110,11 +118,36 @@ pub fn Tree.new(author: Str) -> Tree {
 }
 
 // Returns a tree with the same contents as `below`, for the overlay `own` to change.
-pub fn Tree.above(take below: Frozen<Tree>, take own: Frozen<Setter>) -> Tree {
+pub fn Tree.above(
+  take below: Frozen<Tree>,
+  take own: Frozen<Setter>,
+  continues: Bool = false,
+) -> Tree {
   claim result.author == (old own).name and identical(result.own, old own)
   claim every path: NodePath { result.agrees_at((old below).value, path) }
 
-  Tree { author: own.name, own, below }
+  Tree { author: own.name, own, continues, below }
+}
+
+pub fn Tree.into_layer(take self) -> Layer {
+  require @deletions == 0
+
+  Layer { nodes: Frozen.of(take @nodes) }
+}
+
+// Returns a tree that has the nodes of `layer`, and is otherwise the same as `below`.
+pub fn Tree.with_layer(
+  take below: Frozen<Tree>,
+  take own: Frozen<Setter>,
+  continues: Bool,
+  take layer: Layer,
+) -> Tree {
+  Tree { author: own.name, own, continues, below, laid: layer }
+}
+
+fn Tree.written_at(self, path: [Text]) -> read Written? {
+  if @nodes.get(path) is some(written) { return written }
+  if @laid is some(layer) { layer.nodes.get(path) } else { none }
 }
 
 pub fn Tree.find(self, path: [Text]) -> Lookup {
@@ -122,7 +155,7 @@ pub fn Tree.find(self, path: [Text]) -> Lookup {
   claim if result is :present(properties) { identical(@node(path), some(properties)) }
   claim if result is :deleted(by) { @deleter(path) == by } else { @deleter(path) is none }
 
-  if @nodes.get(path) is some(written) {
+  if @written_at(path) is some(written) {
     if @is_deleted(path, written.deletions_before) { return :deleted(@author) }
     return :present(written.properties)
   }
@@ -212,7 +245,7 @@ fn Tree.earlier_setters(self) -> List<read Frozen<Setter>> {
     for setter in setters { found.push(setter) }
   } else if @below is some(below) {
     found = below.earlier_setters()
-    found.push(below.own)
+    if not @continues { found.push(below.own) }
   }
 
   found

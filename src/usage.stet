@@ -16,6 +16,13 @@ pub data Edit { span: Span, depth: Size, action: Action }
 // `is_disabled` is none if the node's `status` is neither set nor unset.
 pub type Action = write(used: List<Size>, is_disabled: Bool?) | delete
 
+// Many writes in a row, as what they add up to. Applying them changes a few words, and visits none
+// of their nodes. `added` is what they'd make of an empty usage, and `switched[depth]` has the
+// holdings at or beneath a node of that depth whose `status` they set or unset.
+pub type Writes { added: Usage = Usage {}, switched: List<BitSet> = [] }
+
+pub type Update = one(Edit) | many(Writes)
+
 // `off[depth]` has the holdings that are at or beneath a disabled node of that depth. Each depth
 // has its own set, so that switching a bus on leaves its disabled devices off.
 pub type Usage { used: BitSet = BitSet.new(), off: List<BitSet> = [] }
@@ -33,18 +40,35 @@ pub spec fn Usage.holds(self, number: Int) -> Bool {
 pub fn disables(status: Text?) -> Bool { status == "disabled" or status == `"disabled"` }
 
 // Leaves out the changes that can't affect any resource.
-pub fn edits_for(index: HoldingIndex, changes: [Change]) -> List<Edit> {
+pub fn edits_for(index: HoldingIndex, changes: [Change]) -> List<Update> {
   claim act_as(result, index, changes)
 
-  var edits = List<Edit>()
+  // Up to this many writes take less time and memory than the sets that would stand for them.
+  max_streak = 4 + index.holdings.size / 256
+  var edits = List<Update>(), streak = 0
   for done, change in changes {
     invariant act_as(edits, index, changes[..done])
 
     next = edit_for(index, change)
-    if next.span.start < next.span.end { edits.push(next) }
+    if next.span.start >= next.span.end { continue }
+    if next.action is :delete { streak = 0 } else { streak += 1 }
+    if streak == max_streak { edits.push(:many(Writes {})) }
+    if next.action is :write(_, _) and edit edits.last() is some(:many(writes)) {
+      writes.add(next)
+    } else {
+      edits.push(:one(next))
+    }
   }
 
   edits
+}
+
+fn Writes.add(edit self, next: Edit) {
+  @added.apply(next)
+  if next.action is :write(_, some(_)) {
+    @switched.grow_to(next.depth + 1, BitSet.new())
+    _ = @switched[next.depth].add_range(next.span.start, next.span.end)
+  }
 }
 
 fn edit_for(index: HoldingIndex, change: Change) -> Edit {
@@ -113,6 +137,23 @@ pub fn Usage.apply(edit self, next: Edit) {
       for depth in next.depth..@off.size { remove_span(edit @off[depth], next.span) }
     }
   }
+}
+
+pub fn Usage.update(edit self, next: Update) {
+  match next {
+    :one(single) => @apply(single)
+    :many(writes) => @apply_writes(writes)
+  }
+}
+
+fn Usage.apply_writes(edit self, writes: Writes) {
+  @used.add_all(writes.added.used)
+  for depth in 0..min(@off.size, writes.switched.size) {
+    @off[depth].remove_all(writes.switched[depth])
+  }
+
+  @off.grow_to(writes.added.off.size, BitSet.new())
+  for depth, numbers in writes.added.off { @off[depth].add_all(numbers) }
 }
 
 // Returns all that's used by nodes that aren't off.

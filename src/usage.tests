@@ -10,7 +10,7 @@ fn held_after(lines: Str) -> Text {
   }))
 
   var usage = Usage.new()
-  for next in edits_for(index, overlay.changes) { usage.apply(next) }
+  for next in edits_for(index, overlay.changes) { usage.update(next) }
   usage.held().list().map(number => index.holdings[number].resource.label()).join(", ")
 }
 
@@ -52,6 +52,22 @@ test "a node that's added again has none of its names, and isn't disabled" {
 
 test "a node that's added again beneath a disabled one is still off" {
   expect held_after("{bus}; patch /a; status = disabled; delete /a/b; add /a/b; uses q") == "s"
+}
+
+test "many writes in a row, taken together, do what they would one by one" {
+  lines = [
+    "patch /a; status = disabled",
+    "patch /a; status = okay",
+    "patch /a/b; status = disabled",
+    "patch /a/c; unset status",
+    "patch /a/c; uses t",
+    "delete /a/c",
+  ]
+
+  // A deletion ends a row of writes, so what follows it starts from what came before.
+  start = "{bus}; add /gone@1; {lines[each(0..6)]}; delete /gone@1"
+  end = "{lines[each(0..6)]}; {lines[each(0..6)]}"
+  expect held_after("{start}; {"patch /ab; ".repeat(8)}{end}") == held_after("{start}; {end}")
 }
 
 test "removing a span, short or long, takes just its numbers" {

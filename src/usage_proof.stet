@@ -21,18 +21,37 @@ pub spec fn Edit.off_after(self, was: Bool, depth: Int, number: Int) -> Bool {
   }
 }
 
-pub spec fn used_after(was: Bool, edits: [Edit], number: Size) -> Bool {
+pub spec fn Writes.is_switched(self, depth: Int, number: Int) -> Bool {
+  @switched.get(depth) is some(numbers) and numbers.has(number)
+}
+
+pub spec fn Update.used_after(self, was: Bool, number: Size) -> Bool {
+  match self {
+    :one(single) => single.used_after(was, number)
+    :many(writes) => was or writes.added.is_used(number)
+  }
+}
+
+pub spec fn Update.off_after(self, was: Bool, depth: Int, number: Int) -> Bool {
+  match self {
+    :one(single) => single.off_after(was, depth, number)
+    :many(writes) =>
+      writes.added.is_off(depth, number) or (was and not writes.is_switched(depth, number))
+  }
+}
+
+pub spec fn used_after(was: Bool, edits: [Update], number: Size) -> Bool {
   last = edits.last() else return was
   last.used_after(used_after(was, edits[..edits.size - 1], number), number)
 }
 
-pub spec fn off_after(was: Bool, edits: [Edit], depth: Int, number: Int) -> Bool {
+pub spec fn off_after(was: Bool, edits: [Update], depth: Int, number: Int) -> Bool {
   last = edits.last() else return was
   last.off_after(off_after(was, edits[..edits.size - 1], depth, number), depth, number)
 }
 
 // This is what the edits make of `before`.
-pub spec fn Usage.follows(self, before: Usage, edits: [Edit]) -> Bool {
+pub spec fn Usage.follows(self, before: Usage, edits: [Update]) -> Bool {
   (every number: Size {
     @is_used(number) == used_after(before.is_used(number), edits, number)
   })
@@ -94,14 +113,14 @@ spec fn Edit.acts_as(self, index: HoldingIndex, change: Change) -> Bool {
 }
 
 // The edits do to each number what the changes do to its holding, and the changes use no others.
-pub spec fn act_as(edits: [Edit], index: HoldingIndex, changes: [Change]) -> Bool {
+pub spec fn act_as(edits: [Update], index: HoldingIndex, changes: [Change]) -> Bool {
   (every number, holding in index.holdings { act_on(edits, number, changes, holding) })
     and every holding: Holding {
       if holding_rules.uses_after(false, changes, holding) { index.holdings.has(holding) }
     }
 }
 
-pub spec fn act_on(edits: [Edit], number: Size, changes: [Change], holding: Holding) -> Bool {
+pub spec fn act_on(edits: [Update], number: Size, changes: [Change], holding: Holding) -> Bool {
   (every was: Bool {
     used_after(was, edits, number) == holding_rules.uses_after(was, changes, holding)
   })

@@ -62,7 +62,7 @@ fn next_stage(boards: [Board], state: State, take prefix: Combination) -> Stage 
     result.is_right(boards)
   }
 
-  next = state.after(boards[prefix.board], prefix.picks) catch conflict {
+  next = state.after(boards, prefix) catch conflict {
     return Stage { prefix, ending: :conflict(conflict) }
   }
 

@@ -1,9 +1,12 @@
 import cores
 import ./catalog
 import ./descriptions { Description }
+import ./layers { LayerTable, Layers }
 import ./model { World }
 import ./prefixes { PrefixTable }
 import ./samples { linked, rivals }
+
+with Layers = LayerTable.new()
 
 fn picking(take picks: List<Size>) -> Combination { Combination { board: 0, picks } }
 
