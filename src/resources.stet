@@ -102,12 +102,22 @@ pub fn HoldingIndex.new(take all: List<Holding>) -> HoldingIndex {
     group_of.push(groups.position(holding.resource) else panic("the group was just added"))
   }
 
-  var contested = BitSet.new()
-  for number, group in group_of {
-    if groups.value_at(group).size > 1 { contested.add(number) }
+  listed = groups.values()
+  HoldingIndex { holdings, contested: in_company(listed, group_of), groups: listed, group_of }
+}
+
+// Returns the numbers whose group has another.
+fn in_company(groups: [List<Size>], group_of: [Size]) -> BitSet {
+  claim every number, group in group_of {
+    result.has(number) or (group < groups.size and groups[group] == [number])
   }
 
-  HoldingIndex { holdings, contested, groups: groups.values(), group_of }
+  var found = BitSet.new()
+  for number, group in group_of {
+    if groups[group] != [number] { found.add(number) }
+  }
+
+  found
 }
 
 // The prover can't follow the order of records through `dedup`.

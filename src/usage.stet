@@ -29,8 +29,10 @@ pub type Usage { used: BitSet = BitSet.new(), off: List<BitSet> = [] }
 
 pub spec fn Usage.is_used(self, number: Int) -> Bool { @used.has(number) }
 
-pub spec fn Usage.is_off(self, depth: Int, number: Int) -> Bool {
-  @off.get(depth) is some(numbers) and numbers.has(number)
+pub spec fn Usage.is_off(self, depth: Int, number: Int) -> Bool { has_at(@off, depth, number) }
+
+spec fn has_at(sets: [BitSet], depth: Int, number: Int) -> Bool {
+  sets.get(depth) is some(numbers) and numbers.has(number)
 }
 
 pub spec fn Usage.holds(self, number: Int) -> Bool {
@@ -52,23 +54,46 @@ pub fn edits_for(index: HoldingIndex, changes: [Change]) -> List<Update> {
     next = edit_for(index, change)
     if next.span.start >= next.span.end { continue }
     if next.action is :delete { streak = 0 } else { streak += 1 }
-    if streak == max_streak { edits.push(:many(Writes {})) }
-    if next.action is :write(_, _) and edit edits.last() is some(:many(writes)) {
-      writes.add(next)
-    } else {
-      edits.push(:one(next))
-    }
+    append(edit edits, next, starts_many: streak == max_streak)
   }
 
   edits
 }
 
-fn Writes.add(edit self, next: Edit) {
-  @added.apply(next)
-  if next.action is :write(_, some(_)) {
-    @switched.grow_to(next.depth + 1, BitSet.new())
-    _ = @switched[next.depth].add_range(next.span.start, next.span.end)
+// A write joins the `many` that the edits end with, if there's one.
+fn append(edit edits: List<Update>, take next: Edit, starts_many: Bool) {
+  claim every was: Bool, number: Size {
+    used_after(was, edits, number)
+      == (old next).used_after(used_after(was, old edits, number), number)
   }
+
+  claim every was: Bool, depth: Size, number: Size {
+    off_after(was, edits, depth, number)
+      == (old next).off_after(off_after(was, old edits, depth, number), depth, number)
+  }
+
+  if starts_many { edits.push(:many(Writes {})) }
+  if next.action is :write(_, _) and edit edits.last() is some(:many(writes)) {
+    writes.add(next)
+  } else {
+    edits.push(:one(next))
+  }
+}
+
+fn Writes.add(edit self, next: Edit) {
+  proved require next.action is :write(_, _)
+
+  claim every was: Bool, number: Size {
+    @used_after(was, number) == next.used_after((old self).used_after(was, number), number)
+  }
+
+  claim every was: Bool, depth: Size, number: Size {
+    @off_after(was, depth, number)
+      == next.off_after((old self).off_after(was, depth, number), depth, number)
+  }
+
+  @added.apply(next)
+  if next.action is :write(_, some(_)) { add_span(edit @switched, next.depth, next.span) }
 }
 
 fn edit_for(index: HoldingIndex, change: Change) -> Edit {
@@ -126,8 +151,7 @@ pub fn Usage.apply(edit self, next: Edit) {
       }
 
       if is_disabled == true {
-        @off.grow_to(next.depth + 1, BitSet.new())
-        _ = @off[next.depth].add_range(next.span.start, next.span.end)
+        add_span(edit @off, next.depth, next.span)
       } else if is_disabled == false and next.depth < @off.size {
         remove_span(edit @off[next.depth], next.span)
       }
@@ -140,6 +164,14 @@ pub fn Usage.apply(edit self, next: Edit) {
 }
 
 pub fn Usage.update(edit self, next: Update) {
+  claim every number: Size {
+    @is_used(number) == next.used_after((old self).is_used(number), number)
+  }
+
+  claim every depth: Size, number: Size {
+    @is_off(depth, number) == next.off_after((old self).is_off(depth, number), depth, number)
+  }
+
   match next {
     :one(single) => @apply(single)
     :many(writes) => @apply_writes(writes)
@@ -147,6 +179,14 @@ pub fn Usage.update(edit self, next: Update) {
 }
 
 fn Usage.apply_writes(edit self, writes: Writes) {
+  claim every number: Size {
+    @is_used(number) == writes.used_after((old self).is_used(number), number)
+  }
+
+  claim every depth: Size, number: Size {
+    @is_off(depth, number) == writes.off_after((old self).is_off(depth, number), depth, number)
+  }
+
   @used.add_all(writes.added.used)
   for depth in 0..min(@off.size, writes.switched.size) {
     @off[depth].remove_all(writes.switched[depth])
@@ -163,6 +203,16 @@ pub fn Usage.held(self) -> BitSet {
   var held = copy @used
   for numbers in @off { held.remove_all(numbers) }
   held
+}
+
+fn add_span(edit sets: List<BitSet>, depth: Size, span: Span) {
+  claim every other: Size, number: Size {
+    has_at(sets, other, number)
+      == (has_at(old sets, other, number) or (other == depth and span.has(number)))
+  }
+
+  sets.grow_to(depth + 1, BitSet.new())
+  _ = sets[depth].add_range(span.start, span.end)
 }
 
 // A set that has the span takes a word for each 64 numbers up to its end. So on a very large board,

@@ -21,22 +21,23 @@ pub spec fn Edit.off_after(self, was: Bool, depth: Int, number: Int) -> Bool {
   }
 }
 
-pub spec fn Writes.is_switched(self, depth: Int, number: Int) -> Bool {
-  @switched.get(depth) is some(numbers) and numbers.has(number)
+spec fn Writes.used_after(self, was: Bool, number: Size) -> Bool { was or @added.is_used(number) }
+
+spec fn Writes.off_after(self, was: Bool, depth: Int, number: Int) -> Bool {
+  @added.is_off(depth, number) or (was and not has_at(@switched, depth, number))
 }
 
 pub spec fn Update.used_after(self, was: Bool, number: Size) -> Bool {
   match self {
     :one(single) => single.used_after(was, number)
-    :many(writes) => was or writes.added.is_used(number)
+    :many(writes) => writes.used_after(was, number)
   }
 }
 
 pub spec fn Update.off_after(self, was: Bool, depth: Int, number: Int) -> Bool {
   match self {
     :one(single) => single.off_after(was, depth, number)
-    :many(writes) =>
-      writes.added.is_off(depth, number) or (was and not writes.is_switched(depth, number))
+    :many(writes) => writes.off_after(was, depth, number)
   }
 }
 
