@@ -19,6 +19,7 @@ data BatchReport { lines: Text = "", totals: Totals = Totals {}, last: Combinati
 pub fn check_all(boards: [Board], batch_size: Size = usual_batch_size) -> Totals {
   require batch_size > 0
   claim never uses Prefixes.publish except [check_batch]
+  claim never uses Layers.publish except [check_batch]
 
   with Prefixes = PrefixTable.new(), Layers = LayerTable.new() { check_batches(boards, batch_size) }
 }
@@ -47,6 +48,10 @@ fn check_batches(boards: [Board], batch_size: Size) -> Totals {
 fn check_batch(boards: [Board], batch: [Combination]) -> BatchReport {
   claim before Prefixes.publish(prefix, ending) {
     if answers_were_right(boards) { Stage { prefix, ending }.is_right(boards) }
+  }
+
+  claim before Layers.publish(occasion, effect) {
+    if answers_were_right(boards) { effect.is_right(boards, occasion) }
   }
 
   // The report is one line for each combination, in order, each from the right verdict.

@@ -15,6 +15,8 @@ pub type Board {
   pub readonly inventory: Inventory,
   pub readonly stretches: List<List<Stretch>>,
 }
+  claim @bare.is_indexed()
+  claim stretches.are_right(@stretches, @choices)
   claim @inventory.starts_as(@bare.value)
   claim @inventory.edits.size == @choices.size and every at, choice in @choices {
     usage.act_as(@inventory.edits[at], @inventory.index, choice.overlay.changes)
@@ -28,6 +30,7 @@ pub fn Board.new(
   take choices: List<Choice>,
   max_overlays: Size,
 ) -> Board {
+  proved require bare.is_indexed()
   proved require every path: NodePath {
     nodes.has(path) or not inventory.is_disabled_in(bare.value, path)
   }

@@ -1,26 +1,71 @@
 // Applies an overlay's lines to a tree. The workers share what each of its stretches does, so one
 // that's late in `allow` isn't applied again for every combination of the overlays before it.
+part layers_proof
+
 import ./combinations { Board, Combination }
-import ./overlays { Conflict, Overlay }
+import ./holding_rules
+import ./likeness
+import ./overlays { Change, Conflict, Overlay }
+import ./steps { Step }
 import ./stretches { Stretch }
-import ./tree { Layer, Tree }
+import ./tree { Layer, NodePath, Tree }
 
 pub locked port Layers = LayerTable { get, publish, forget_passed }
 
-// The stretch of a board's choice that begins at `start`, after just these of its rivals.
-pub data Occasion { board: Size, pick: Size, start: Size, rivals: List<Size> }
+// The stretch with this number in a board's choice, after just these of its rivals.
+pub data Occasion { board: Size, pick: Size, number: Size, rivals: List<Size> }
 
 // What a stretch did on one occasion, and so does whenever that comes again.
 pub type Effect = written(Layer) | conflict(Conflict)
 
 // `board` is the first one that the run may still need.
 pub type LayerTable { effects: Map<Occasion, Effect> = Map(), board: Size = 0 }
+  // A layer never changes while it's in the table.
+  claim every method {
+    every occasion, effect in old @effects {
+      if @effects.get(occasion) is some(now) { identical(now, effect) }
+    }
+  }
 
-pub fn LayerTable.new() -> LayerTable { LayerTable {} }
+  // Only publishing a wrong effect could put one in the table.
+  claim every method except [publish] {
+    every boards: List<Board> {
+      if (old self).is_right(boards) { @is_right(boards) }
+    }
+  }
 
-fn LayerTable.get(self, occasion: Occasion) -> Effect? { @effects.get(occasion) }
+spec fn LayerTable.is_right(self, boards: [Board]) -> Bool {
+  every occasion, effect in @effects { effect.is_right(boards, occasion) }
+}
+
+// What a worker relies on, for the same reasons as with the table of prefixes.
+pub spec fn answers_were_right(boards: [Board]) -> Bool {
+  every Layers.get(occasion) returned found {
+    if found is some(effect) { effect.is_right(boards, occasion) }
+  }
+}
+
+pub fn LayerTable.new() -> LayerTable {
+  claim every boards: List<Board> { result.is_right(boards) }
+
+  LayerTable {}
+}
+
+fn LayerTable.get(self, occasion: Occasion) -> Effect? {
+  claim every boards: List<Board> {
+    if @is_right(boards) and result is some(effect) { effect.is_right(boards, occasion) }
+  }
+
+  @effects.get(occasion)
+}
 
 fn LayerTable.publish(edit self, take occasion: Occasion, take effect: Effect) {
+  claim every boards: List<Board> {
+    if (old self).is_right(boards) and (old effect).is_right(boards, old occasion) {
+      @is_right(boards)
+    }
+  }
+
   if not @effects.has(occasion) { @effects[occasion] = effect }
 }
 
@@ -33,42 +78,140 @@ fn LayerTable.forget_passed(edit self, board: Size) {
 
 // Applies the prefix's last pick to the tree that the others gave, or fails with the first conflict
 // of its lines.
-pub fn apply_last(boards: [Board], prefix: Combination, take below: Frozen<Tree>) -> Frozen<Tree> {
+pub fn apply_last(boards: [Board], prefix: Combination, below: Frozen<Tree>) -> Frozen<Tree> {
+  require prefix.board < boards.size
+
+  spec bare = boards[prefix.board].bare.value
+  spec lines = steps.of_picks(boards[prefix.board], prefix.picks)
+  spec is_given = has_reached(below.value, boards[prefix.board], prefix.picks, 0)
+  claim if is_given and answers_were_right(boards) and succeeds {
+    steps.give(bare, lines, result.value) and result.is_indexed()
+  }
+
+  claim if is_given and answers_were_right(boards) and fails conflict {
+    steps.stop_at(bare, lines, conflict)
+  }
+
+  claim before Layers.publish(occasion, effect) {
+    if is_given and answers_were_right(boards) { effect.is_right(boards, occasion) }
+  }
+
   board = boards[prefix.board]
-  pick = prefix.picks[prefix.picks.size - 1]
-  earlier = prefix.picks[..prefix.picks.size - 1]
-  overlay = board.choices[pick].overlay
+  picks = prefix.picks
+  pick = picks[picks.size - 1]
   var tree = below, done = 0
-  for stretch in board.stretches[pick] {
-    rivals = earlier.filter(other => other >= pick or stretch.rivals.has(other))
-    tree = apply_afresh(overlay.value, done, stretch.start, tree)
-    occasion = Occasion { board: prefix.board, pick, start: stretch.start, rivals }
-    match Layers.get(occasion) else share(occasion, overlay.value, stretch, tree) {
-      :written(layer) => tree = Frozen.of(overlay.laid_on(tree, stretch.start, layer))
-      :conflict(conflict) => fail conflict
+  for number, stretch in board.stretches[pick] {
+    invariant if is_given and answers_were_right(boards) {
+      has_reached(tree.value, board, picks, done)
     }
 
+    tree = apply_afresh(board, picks, done, stretch.start, tree)
+    tree = apply_shared(boards, prefix, number, tree)
     done = stretch.end
   }
 
-  apply_afresh(overlay.value, done, overlay.changes.size, tree)
+  apply_afresh(board, picks, done, board.choices[pick].overlay.changes.size, tree)
 }
 
-fn apply_afresh(overlay: Overlay, start: Size, end: Size, below: Frozen<Tree>) -> Frozen<Tree> {
+// Applies the last pick's changes from `start` up to `end`, line by line.
+fn apply_afresh(
+  board: Board,
+  picks: [Size],
+  start: Size,
+  end: Size,
+  below: Frozen<Tree>,
+) -> Frozen<Tree> {
+  spec is_given = has_reached(below.value, board, picks, start)
+  claim if is_given and succeeds { has_reached(result.value, board, picks, end) }
+  claim if is_given and fails conflict {
+    steps.stop_at(board.bare.value, steps.of_picks(board, picks), conflict)
+  }
+
   if start == end { return below }
-  match overlay.applied_to(below, start, end) {
+  outcome = board.choices[picks[picks.size - 1]].overlay.applied_to(below, start, end)
+  proof if is_given { carry_on(below.value, board, picks, start, end) }
+  match take outcome {
     :applied(next) => next
     :conflict(conflict) => fail conflict
   }
 }
 
-// Applies a stretch line by line, and leaves its effect for the other workers.
-fn share(occasion: Occasion, overlay: Overlay, stretch: Stretch, below: Frozen<Tree>) -> Effect {
-  effect: Effect = match take overlay.applied_to(below, stretch.start, stretch.end) {
+// Applies the last pick's stretch with this number, as the table says it went before.
+fn apply_shared(
+  boards: [Board],
+  prefix: Combination,
+  number: Size,
+  below: Frozen<Tree>,
+) -> Frozen<Tree> {
+  require prefix.board < boards.size
+
+  spec own = boards[prefix.board]
+  spec given = stretch_of(own, prefix.picks.last() else 0, number)
+  spec is_given = given is some(it) and has_reached(below.value, own, prefix.picks, it.start)
+  claim if is_given and answers_were_right(boards) and succeeds {
+    given is some(it) and has_reached(result.value, own, prefix.picks, it.end)
+  }
+
+  claim if is_given and answers_were_right(boards) and fails conflict {
+    steps.stop_at(own.bare.value, steps.of_picks(own, prefix.picks), conflict)
+  }
+
+  claim before Layers.publish(occasion, effect) {
+    if is_given { effect.is_right(boards, occasion) }
+  }
+
+  board = boards[prefix.board]
+  picks = prefix.picks
+  pick = picks[picks.size - 1]
+  overlay = board.choices[pick].overlay
+  stretch = board.stretches[pick][number]
+  rivals = picks[..picks.size - 1].filter(other => other >= pick or stretch.rivals.has(other))
+  occasion = Occasion { board: prefix.board, pick, number, rivals }
+  proof if is_given {
+    occasion_has_come(below.value, board, picks, stretch)
+    carry_on(below.value, board, picks, stretch.start, stretch.end)
+  }
+
+  effect = Layers.get(occasion) else {
+    found = effect_of(overlay.value, stretch, below)
+    proof if is_given {
+      fits_all_alike(found, below.value, board, occasion.rivals, overlay.value, stretch)
+    }
+
+    Layers.publish(occasion, found)
+    found
+  }
+
+  prove if is_given and answers_were_right(boards) {
+    effect.fits(below.value, overlay.value, stretch)
+  }
+
+  match take effect {
+    :written(layer) => Frozen.of(lay(overlay.value, stretch, layer, below))
+    :conflict(conflict) => fail conflict
+  }
+}
+
+fn effect_of(overlay: Overlay, stretch: Stretch, below: Frozen<Tree>) -> Effect {
+  claim if stretch.is_in(overlay) and overlay.may_go_on(below.value, stretch.start) {
+    result.fits(below.value, overlay, stretch)
+  }
+
+  match take overlay.applied_to(below, stretch.start, stretch.end) {
     :applied(next) => :written(next.into_owned().into_layer())
     :conflict(conflict) => :conflict(conflict)
   }
+}
 
-  Layers.publish(occasion, effect)
-  effect
+fn lay(overlay: Overlay, stretch: Stretch, layer: Layer, below: Frozen<Tree>) -> Tree {
+  spec is_given = stretch.is_in(overlay)
+    and overlay.may_go_on(below.value, stretch.start)
+    and Effect.written(layer).fits(below.value, overlay, stretch)
+  claim if is_given {
+    steps.give(below.value, lines_of(overlay, stretch.start, stretch.end), result)
+      and overlay.may_go_on(result, stretch.end)
+  }
+
+  proof if is_given { layer_can_be_laid(layer, below.value, overlay, stretch) }
+  overlay.laid_on(below, stretch.start, layer)
 }

@@ -75,15 +75,39 @@ spec fn Change.deletes(self, path: [Text]) -> Bool {
   self is :delete(top) and top.is_prefix_of(path)
 }
 
+// This is an `add` or a `patch` of the node at `path`.
+pub spec fn Change.writes(self, path: [Text]) -> Bool {
+  self is :add(at, _, _) | :patch(at, _, _) and at == path
+}
+
+pub spec fn Overlay.has_value_at(self, path: [Text]) -> Bool {
+  any change in @changes { change.valued_path() == path }
+}
+
+// The changes from `start` on may be applied to this tree.
+pub spec fn Overlay.may_go_on(self, below: Tree, start: Int) -> Bool {
+  below.is_ready_for(@setter, start > 0)
+}
+
 // Returns `below` with the changes from `start` up to `end` applied, or else their first conflict.
 // `below` already has those before `start`.
 pub fn Overlay.applied_to(self, below: Frozen<Tree>, start: Size, end: Size) -> Outcome {
   require start <= end <= @changes.size
 
   spec lines = steps.of_changes(@name, @needs, @changes[start..end])
-  claim match result {
-    :applied(after) => steps.give(below.value, lines, after.value)
-    :conflict(conflict) => steps.stop_at(below.value, lines, conflict)
+  claim if @may_go_on(below.value, start) {
+    match result {
+      :applied(after) =>
+        steps.give(below.value, lines, after.value) and @may_go_on(after.value, end)
+      :conflict(conflict) => steps.stop_at(below.value, lines, conflict)
+    }
+  }
+
+  claim if result is :applied(after)
+      and every change in @changes[start..end] { change is not :delete(_) } {
+    every path: NodePath {
+      after.has_written(path) == any change in @changes[start..end] { change.writes(path) }
+    }
   }
 
   // An overlay that applies cleanly overwrites no earlier overlay's value, short of deleting it.
@@ -98,14 +122,26 @@ pub fn Overlay.applied_to(self, below: Frozen<Tree>, start: Size, end: Size) -> 
   changes = @changes[start..end]
   for done, change in changes {
     invariant next.author == @name and identical(next.own, @setter)
-    invariant steps.give(below.value, steps.of_changes(@name, @needs, changes[..done]), next)
+    invariant if @may_go_on(below.value, start) {
+      steps.give(below.value, steps.of_changes(@name, @needs, changes[..done]), next)
+        and next.is_indexed()
+    }
+
+    invariant if every seen in changes[..done] { seen is not :delete(_) } {
+      every path: NodePath {
+        next.has_written(path) == any seen in changes[..done] { seen.writes(path) }
+      }
+    }
 
     spec earlier = steps.of_changes(@name, @needs, changes[..done])
     spec taken = steps.of_change(@name, @needs, change)
-    proof steps.carry_on(below.value, earlier, next, taken)
+    proof if @may_go_on(below.value, start) { steps.carry_on(below.value, earlier, next, taken) }
     apply(edit next, change, @needs) catch conflict {
       spec later = steps.of_changes(@name, @needs, changes[done + 1..])
-      proof steps.conflict_stands(below.value, earlier + taken, later, conflict)
+      proof if @may_go_on(below.value, start) {
+        steps.conflict_stands(below.value, earlier + taken, later, conflict)
+      }
+
       prove earlier + taken + later == lines
       return :conflict(conflict)
     }
@@ -114,8 +150,29 @@ pub fn Overlay.applied_to(self, below: Frozen<Tree>, start: Size, end: Size) -> 
   :applied(Frozen.of(next))
 }
 
+// Each value in the layer is this overlay's, or is in `below` too.
+pub spec fn Overlay.accounts_for(self, layer: Layer, below: Tree) -> Bool {
+  every overlay: Text, path: NodePath, name: Text {
+    if layer.is_set_by(overlay, path, name) {
+      (overlay == @name and @has_value_at(path)) or below.is_set_by(overlay, path, name)
+    }
+  }
+}
+
 // Returns `below` with `layer` on top, which holds what some changes from `start` on once wrote.
 pub fn Overlay.laid_on(self, take below: Frozen<Tree>, start: Size, take layer: Layer) -> Tree {
+  claim every path: NodePath {
+    if (old layer).node(path) is none {
+      result.agrees_at((old below).value, path)
+    } else {
+      identical(result.node(path), (old layer).node(path))
+    }
+  }
+
+  claim if @may_go_on((old below).value, start) and @accounts_for(old layer, (old below).value) {
+    every end: Int { @may_go_on(result, end) }
+  }
+
   Tree.with_layer(below, @setter, start > 0, layer)
 }
 
@@ -123,8 +180,16 @@ fn apply(edit next: Tree, change: Change, needs: [Text]) {
   proved require if change.valued_path() is some(path) { next.own.valued.has(path) }
 
   spec taken = steps.of_change((old next).author, needs, change)
-  claim if succeeds { steps.give(old next, taken, next) }
-  claim if fails conflict { steps.stop_at(old next, taken, conflict) }
+  claim if (old next).is_indexed() and succeeds {
+    steps.give(old next, taken, next) and next.is_indexed()
+  }
+
+  claim if (old next).is_indexed() and fails conflict { steps.stop_at(old next, taken, conflict) }
+  claim if change is not :delete(_) and succeeds {
+    every path: NodePath {
+      next.has_written(path) == (change.writes(path) or (old next).has_written(path))
+    }
+  }
 
   // A deletion that applies removes every property beneath the node, and no other.
   claim if change is :delete(_) and succeeds {
@@ -155,8 +220,10 @@ fn apply(edit next: Tree, change: Change, needs: [Text]) {
 // Returns the conflict over the first value that the tree's author may not delete with `top`.
 fn deletion_conflict(next: Tree, top: [Text], needs: [Text]) -> Conflict? {
   spec step = steps.Step { overlay: next.author, action: :delete(top, needs) }
-  claim (result is none) == steps.can_follow(next, [], step)
-  claim if result is some(conflict) { steps.reports(next, [], step, conflict) }
+  claim if next.is_indexed() { (result is none) == steps.can_follow(next, [], step) }
+  claim if next.is_indexed() and result is some(conflict) {
+    steps.reports(next, [], step, conflict)
+  }
 
   prove every at: NodePath, name: Text {
     if steps.wrongly_deletes(next, [], step, at, name) { next.has_strangers_value(at, needs) }
@@ -185,6 +252,13 @@ fn write(edit next: Tree, path: [Text], properties: [Property], needed: [Text]) 
   claim if succeeds { steps.give(old next, taken, next) }
   claim if fails conflict { steps.stop_at(old next, taken, conflict) }
   claim every other: NodePath, name: Text { is_respected(old next, next, other, name) }
+  claim if (old next).is_indexed() { next.is_indexed() }
+  claim if succeeds {
+    every other: NodePath {
+      next.has_written(other) == (other == path or (old next).has_written(other))
+    }
+  }
+
   claim if succeeds {
     every property in properties {
       setting_at(next, path, property.name) is some(now)

@@ -2,6 +2,7 @@
 // resources, or else its conflict.
 import ./combinations { Board, Combination }
 import ./holding_rules
+import ./layers
 import ./overlays { Conflict }
 import ./states { State }
 
@@ -34,9 +35,10 @@ spec fn PrefixTable.is_right(self, boards: [Board]) -> Bool {
 // the workers' claims. It holds, since the table starts right, gives only right answers while it
 // is, and stays so as long as all that's published is right, which those claims then show.
 pub spec fn answers_were_right(boards: [Board]) -> Bool {
-  every Prefixes.get(prefix) returned found {
-    if found is some(ending) { Stage { prefix, ending }.is_right(boards) }
-  }
+  layers.answers_were_right(boards)
+    and every Prefixes.get(prefix) returned found {
+      if found is some(ending) { Stage { prefix, ending }.is_right(boards) }
+    }
 }
 
 pub fn PrefixTable.new() -> PrefixTable {

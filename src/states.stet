@@ -3,7 +3,7 @@ part states_proof
 
 import ./combinations { Board, Combination }
 import ./holding_rules
-import ./layers
+import ./layers { Layers }
 import ./ledger { Ledger }
 import ./overlays { Cause, Conflict }
 import ./resources { Holding }
@@ -19,6 +19,7 @@ pub data State { tree: Frozen<Tree>, ledger: Frozen<Ledger>? = none }
 pub spec fn State.is_right(self, board: Board, picks: [Size]) -> Bool {
   holding_rules.are_clean(board, picks)
     and steps.give(board.bare.value, steps.of_picks(board, picks), @tree.value)
+    and @tree.is_indexed()
     and is_ledger_for((@ledger else board.inventory.bare).value, board, picks)
 }
 
@@ -32,10 +33,20 @@ pub fn State.bare(board: Board) -> State {
 // Applies the prefix's last pick to the state that the others gave, or fails with its first
 // conflict. Its resources are judged only if none of its lines conflicted.
 pub fn State.after(self, boards: [Board], prefix: Combination) -> State {
-  spec earlier = holding_rules.earlier(prefix.picks)
-  claim if boards.get(prefix.board) is some(own) and @is_right(own, earlier) {
-    (if succeeds { result.is_right(own, prefix.picks) })
-      and if fails conflict { holding_rules.stop_at(own, prefix.picks, conflict) }
+  require prefix.board < boards.size
+
+  spec own = boards[prefix.board]
+  spec is_given = @is_right(own, holding_rules.earlier(prefix.picks))
+  claim if is_given and layers.answers_were_right(boards) and succeeds {
+    result.is_right(own, prefix.picks)
+  }
+
+  claim if is_given and layers.answers_were_right(boards) and fails conflict {
+    holding_rules.stop_at(own, prefix.picks, conflict)
+  }
+
+  claim before Layers.publish(occasion, effect) {
+    if is_given and layers.answers_were_right(boards) { effect.is_right(boards, occasion) }
   }
 
   board = boards[prefix.board]
@@ -47,12 +58,12 @@ pub fn State.after(self, boards: [Board], prefix: Combination) -> State {
   edits = board.inventory.edits[pick]
   below = if @ledger is some(own) { own } else { board.inventory.bare }
   if edits.is_empty() {
-    proof if @is_right(board, earlier) { nothing_changes(below.value, board, picks) }
+    proof if is_given { nothing_changes(below.value, board, picks) }
     return State { tree, ledger: @ledger }
   }
 
   ledger = Ledger.above(below, overlay.name, edits)
-  proof if @is_right(board, earlier) { ledger_follows(below.value, ledger, board, picks) }
+  proof if is_given { ledger_follows(below.value, ledger, board, picks) }
   if resource_conflict(below.value, ledger, board, picks) is some(conflict) { fail conflict }
   State { tree, ledger: Frozen.of(ledger) }
 }

@@ -1,8 +1,8 @@
 // Finds the long stretches of an overlay's changes that few of a board's earlier overlays bear on.
 // Such a stretch does the same in all the combinations that agree on those few.
 import ./combinations { Choice }
-import ./overlays { Change }
-import ./tree
+import ./overlays { Change, Overlay }
+import ./tree { NodePath }
 
 // A shorter stretch is as quick to apply as to look up.
 const min_changes = 8
@@ -17,21 +17,70 @@ const max_rivals = 3
 // the earlier overlays that bear on any of them.
 pub data Stretch { start: Size, end: Size, rivals: List<Size> }
 
+// What `change` does, or whether it conflicts, may depend on whether `other` came before it. An
+// `add` only needs its parent to be there, which a `patch` of that can't alter.
+pub spec fn bears_on(other: Change, change: Change) -> Bool {
+  (:add(path, _, _) | :patch(path, _, _)) = change else return true
+  match other {
+    :add(at, _, _) =>
+      at == path or (change is :add(_, _, _) and at == path[..max(path.size - 1, 0)])
+    :patch(at, _, _) => at == path
+    :delete(top) => top.is_prefix_of(path)
+  }
+}
+
+// It's no deletion, and of the first `count` choices, only `rivals` bear on it.
+pub spec fn has_only(rivals: [Size], change: Change, choices: [Choice], count: Int) -> Bool {
+  change is not :delete(_) and every position, choice in choices {
+    position >= count
+      or rivals.has(position)
+      or every other in choice.overlay.changes { not bears_on(other, change) }
+  }
+}
+
+pub spec fn Stretch.is_in(self, overlay: Overlay) -> Bool {
+  @start <= @end <= overlay.changes.size
+    and every change in overlay.changes[@start..@end] { change is not :delete(_) }
+}
+
+pub spec fn Stretch.is_right(self, choices: [Choice], position: Int) -> Bool {
+  choices.get(position) is some(choice)
+    and @start <= @end <= choice.overlay.changes.size
+    and every at in @start..@end {
+      has_only(@rivals, choice.overlay.changes[at], choices, position)
+    }
+}
+
+pub spec fn are_right(found: [List<Stretch>], choices: [Choice]) -> Bool {
+  every position, own in found {
+    every stretch in own { stretch.is_right(choices, position) }
+  }
+}
+
 fn Stretch.size(self) -> Int { @end - @start }
 
 // Returns the stretches of each of a board's choices.
 pub fn find_all(choices: [Choice], max_overlays: Size) -> List<List<Stretch>> {
+  claim are_right(result, choices)
+
   var found = List<List<Stretch>>(), authors = Authors {}, noted = 0
   for position, recurs in recurring(choices, max_overlays) {
-    changes = choices[position].overlay.changes
-    if not recurs or changes.size < min_changes {
+    invariant found.size == position and are_right(found, choices)
+    invariant 0 <= noted <= position and authors.cover(choices, noted)
+
+    if not recurs or choices[position].overlay.changes.size < min_changes {
       found.push([])
       continue
     }
 
-    for earlier in noted..position { authors.note(earlier, choices[earlier].overlay.changes) }
+    for earlier in noted..position {
+      invariant authors.cover(choices, earlier)
+
+      authors.note(earlier, choices[earlier].overlay.changes)
+    }
+
     noted = position
-    found.push(find(changes, authors))
+    found.push(find(choices, position, authors))
   }
 
   found
@@ -50,9 +99,18 @@ fn recurring(choices: [Choice], max_overlays: Size) -> List<Bool> {
   recurs
 }
 
-fn find(changes: [Change], authors: Authors) -> List<Stretch> {
+fn find(choices: [Choice], position: Size, authors: Authors) -> List<Stretch> {
+  claim if authors.cover(choices, position) {
+    every stretch in result { stretch.is_right(choices, position) }
+  }
+
+  changes = choices[position].overlay.changes
   var found = List<Stretch>(), start = 0
   while start < changes.size {
+    invariant if authors.cover(choices, position) {
+      every seen in found { seen.is_right(choices, position) }
+    }
+
     stretch = longest_from(start, changes, authors)
     start = max(stretch.end, start + 1)
     if stretch.size() >= min_changes { found.push(stretch) }
@@ -67,8 +125,18 @@ fn find(changes: [Change], authors: Authors) -> List<Stretch> {
 }
 
 fn longest_from(start: Size, changes: [Change], authors: Authors) -> Stretch {
+  proved require start <= changes.size
+
+  claim result.start <= result.end <= changes.size
+  claim every at in result.start..result.end { authors.name_only(result.rivals, changes[at]) }
+
   var stretch = Stretch { start, end: start, rivals: [] }
   while stretch.end < changes.size {
+    invariant stretch.start <= stretch.end <= changes.size
+    invariant every at in stretch.start..stretch.end {
+      authors.name_only(stretch.rivals, changes[at])
+    }
+
     stretch.rivals = authors.with_rivals_of(changes[stretch.end], stretch.rivals) else break
     stretch.end += 1
   }
@@ -83,8 +151,38 @@ type Authors {
   deleting: Map<[Text], List<Size>> = Map(),
 }
 
+spec fn is_listed(authors: Map<[Text], List<Size>>, path: [Text], position: Int) -> Bool {
+  authors.get(path) is some(positions) and positions.has(position)
+}
+
+spec fn Authors.have(self, position: Int, change: Change) -> Bool {
+  match change {
+    :add(path, _, _) => is_listed(@adding, path, position)
+    :patch(path, _, _) => is_listed(@patching, path, position)
+    :delete(top) => is_listed(@deleting, top, position)
+  }
+}
+
+// They have every change of the first `count` choices.
+spec fn Authors.cover(self, choices: [Choice], count: Int) -> Bool {
+  every position, choice in choices {
+    position >= count or every change in choice.overlay.changes { @have(position, change) }
+  }
+}
+
+// It's no deletion, and of these authors, only `rivals` bear on it.
+spec fn Authors.name_only(self, rivals: [Size], change: Change) -> Bool {
+  change is not :delete(_) and every position: Size, other: Change {
+    if @have(position, other) and bears_on(other, change) { rivals.has(position) }
+  }
+}
+
 fn Authors.note(edit self, position: Size, changes: [Change]) {
   from changes
+  claim every change in changes { @have(position, change) }
+  claim every author: Size, change: Change {
+    if (old self).have(author, change) { @have(author, change) }
+  }
 
   for change in changes {
     edit positions = match change {
@@ -99,12 +197,25 @@ fn Authors.note(edit self, position: Size, changes: [Change]) {
 
 // Returns `known` with the overlays that bear on this change, or none if it can't be in a stretch.
 fn Authors.with_rivals_of(self, change: Change, known: [Size]) -> List<Size>? {
+  claim if result is some(all) {
+    @name_only(all, change) and every rival in known { all.has(rival) }
+  }
+
   var rivals = copy known
   (:add(path, _, _) | :patch(path, _, _)) = change else return none
   if not (join(edit rivals, @adding, path) and join(edit rivals, @patching, path)) { return none }
   if change is :add(_, _, _) and not join(edit rivals, @adding, tree.parent(path)) { return none }
   if @deleting.is_empty() { return rivals }
+
+  spec writers = rivals
   for size in 0..path.size + 1 {
+    invariant every writer in writers { rivals.has(writer) }
+    invariant every position: Size, top: NodePath {
+      if top.size < size and top.is_prefix_of(path) and is_listed(@deleting, top, position) {
+        rivals.has(position)
+      }
+    }
+
     if not join(edit rivals, @deleting, path[..size]) { return none }
   }
 
@@ -113,8 +224,18 @@ fn Authors.with_rivals_of(self, change: Change, known: [Size]) -> List<Size>? {
 
 // Adds the authors at `path` to `rivals`, and returns false as soon as there are too many.
 fn join(edit rivals: List<Size>, authors: Map<[Text], List<Size>>, path: [Text]) -> Bool {
+  claim every position: Size {
+    if (old rivals).has(position) or (result and is_listed(authors, path, position)) {
+      rivals.has(position)
+    }
+  }
+
   positions = authors.get(path) else return true
-  for position in positions {
+  for done, position in positions {
+    invariant every other: Size {
+      if (old rivals).has(other) or positions[..done].has(other) { rivals.has(other) }
+    }
+
     rivals.push_unique(position)
     if rivals.size > max_rivals { return false }
   }

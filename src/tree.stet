@@ -34,19 +34,34 @@ pub type Tree {
 }
   claim every _, written in @nodes { written.deletions_before <= @deletions }
   claim every _, number in @deleted { number <= @deletions }
+  claim @own.name == @author
 
-  // So a deletion can find every value that an overlay has set.
-  claim every overlay: Text, path: NodePath, name: Text {
+// A deletion can find every value that an overlay has set. That's so of a tree with a shared layer
+// only if the layer was written for one like it, so this can't be a claim on the type.
+pub spec fn Tree.is_indexed(self) -> Bool {
+  every overlay: Text, path: NodePath, name: Text {
     if @is_set_by(overlay, path, name) {
       @own.lists(overlay, path) or @lists_earlier(overlay, path)
     }
   }
-  claim @own.name == @author
+}
+
+// A layer of the overlay `own` may go on this tree.
+pub spec fn Tree.is_ready_for(self, own: Frozen<Setter>, continues: Bool) -> Bool {
+  @is_indexed() and (not continues or identical(@own, own))
+}
 
 data Written { properties: Properties, deletions_before: Size }
 
 // The nodes that one layer wrote, without the tree below it, so that many trees can share them.
 pub type Layer { nodes: Frozen<Map<NodePath, Written>> }
+  claim every _, written in @nodes.value { written.deletions_before == 0 }
+
+pub spec fn Layer.node(self, path: [Text]) -> Properties? { @nodes.get(path)?.properties }
+
+pub spec fn Layer.is_set_by(self, overlay: Str, path: [Text], name: Str) -> Bool {
+  has_value_of(@node(path), overlay, name)
+}
 
 // An overlay, and the nodes where it sets values, less any that later overlays have deleted.
 pub data Setter { name: Text, valued: PathIndex }
@@ -67,6 +82,14 @@ spec fn Tree.lists_earlier(self, overlay: Str, path: [Text]) -> Bool {
 // A node that's `absent` has never been there.
 pub type Lookup = present(read Properties) | deleted(by: Str) | absent
 
+spec fn Tree.written_at(self, path: [Text]) -> Written? {
+  if @nodes.has(path) { return @nodes.get(path) }
+  if @laid is some(layer) { layer.nodes.get(path) } else { none }
+}
+
+// The top layer has written the node at `path`.
+pub spec fn Tree.has_written(self, path: [Text]) -> Bool { @written_at(path) is not none }
+
 // What the layers add up to: the properties of the node at `path`, if there's one.
 pub spec fn Tree.node(self, path: [Text]) -> Properties? {
   if @written_at(path) is some(written) {
@@ -78,7 +101,11 @@ pub spec fn Tree.node(self, path: [Text]) -> Properties? {
 }
 
 pub spec fn Tree.is_set_by(self, overlay: Str, path: [Text], name: Str) -> Bool {
-  @node(path) is some(properties)
+  has_value_of(@node(path), overlay, name)
+}
+
+spec fn has_value_of(node: Properties?, overlay: Str, name: Str) -> Bool {
+  node is some(properties)
     and properties.get(name) is some(setting)
     and setting.value is not none
     and setting.set_by.has(overlay)
@@ -94,7 +121,7 @@ pub spec fn Tree.deleter(self, path: [Text]) -> Text? {
   claim result is none or @node(path) is none
 
   if @node(path) is not none { return none }
-  if @written_at(path) is not none { return @author }
+  if @has_written(path) { return @author }
   below = try @below
   if below.node(path) is not none { @author } else { below.deleter(path) }
 }
@@ -107,6 +134,7 @@ pub spec fn Tree.agrees_at(self, other: Tree, path: [Text]) -> Bool {
 // Returns a tree that has only a root.
 pub fn Tree.new(author: Str) -> Tree {
   claim result.node([]) is some(properties) and properties.is_empty()
+  claim result.is_indexed()
   claim every path: NodePath {
     path.is_empty() or (result.node(path) is none and result.deleter(path) is none)
   }
@@ -124,13 +152,21 @@ pub fn Tree.above(
   continues: Bool = false,
 ) -> Tree {
   claim result.author == (old own).name and identical(result.own, old own)
-  claim every path: NodePath { result.agrees_at((old below).value, path) }
+  claim every path: NodePath {
+    result.agrees_at((old below).value, path) and not result.has_written(path)
+  }
+
+  claim if (old below).is_ready_for(old own, continues) { result.is_indexed() }
 
   Tree { author: own.name, own, continues, below }
 }
 
 pub fn Tree.into_layer(take self) -> Layer {
-  require @deletions == 0
+  require @deletions == 0 and @laid is none
+  claim every path: NodePath {
+    (result.node(path) is not none) == (old self).has_written(path)
+      and (result.node(path) is none or identical(result.node(path), (old self).node(path)))
+  }
 
   Layer { nodes: Frozen.of(take @nodes) }
 }
@@ -142,10 +178,30 @@ pub fn Tree.with_layer(
   continues: Bool,
   take layer: Layer,
 ) -> Tree {
+  claim identical(result.own, old own)
+  claim every path: NodePath {
+    if (old layer).node(path) is none {
+      result.agrees_at((old below).value, path)
+    } else {
+      identical(result.node(path), (old layer).node(path))
+    }
+  }
+
+  spec has_known_values = every overlay: Text, path: NodePath, name: Text {
+    if (old layer).is_set_by(overlay, path, name) {
+      (old own).lists(overlay, path) or (old below).is_set_by(overlay, path, name)
+    }
+  }
+
+  claim if (old below).is_ready_for(old own, continues) and has_known_values { result.is_indexed() }
+
   Tree { author: own.name, own, continues, below, laid: layer }
 }
 
-fn Tree.written_at(self, path: [Text]) -> read Written? {
+fn Tree.find_written(self, path: [Text]) -> read Written? {
+  claim (result is none) == (@written_at(path) is none)
+  claim if result is some(written) { identical(@written_at(path), some(written)) }
+
   if @nodes.get(path) is some(written) { return written }
   if @laid is some(layer) { layer.nodes.get(path) } else { none }
 }
@@ -155,7 +211,7 @@ pub fn Tree.find(self, path: [Text]) -> Lookup {
   claim if result is :present(properties) { identical(@node(path), some(properties)) }
   claim if result is :deleted(by) { @deleter(path) == by } else { @deleter(path) is none }
 
-  if @written_at(path) is some(written) {
+  if @find_written(path) is some(written) {
     if @is_deleted(path, written.deletions_before) { return :deleted(@author) }
     return :present(written.properties)
   }
@@ -204,7 +260,7 @@ pub fn Tree.first_with_strangers_value(self, top: [Text], needs: [Text]) -> [Tex
   }
 
   claim every path: NodePath {
-    if top.is_prefix_of(path) and @has_strangers_value(path, needs) {
+    if @is_indexed() and top.is_prefix_of(path) and @has_strangers_value(path, needs) {
       result is some(first) and first <= path
     }
   }
@@ -261,6 +317,11 @@ pub fn Tree.put(edit self, path: [Text], take properties: Properties) {
 
   claim identical(@node(path), some(old properties))
   claim every other: NodePath { other == path or @agrees_at(old self, other) }
+  claim every other: NodePath {
+    @has_written(other) == (other == path or (old self).has_written(other))
+  }
+
+  claim if (old self).is_indexed() { @is_indexed() }
 
   @nodes[path] = Written { properties, deletions_before: @deletions }
 }
@@ -275,6 +336,8 @@ pub fn Tree.remove(edit self, top: [Text]) {
     }
   }
 
+  claim if (old self).is_indexed() { @is_indexed() }
+
   @deletions += 1
   @deleted[top] = @deletions
 }
@@ -287,6 +350,7 @@ pub fn Tree.forget_values(edit self, top: [Text]) {
   }
 
   claim every path: NodePath { @agrees_at(old self, path) }
+  claim if (old self).is_indexed() { @is_indexed() }
 
   if not @earlier_setters().any(setter => setter.valued.has_any_within(top)) { return }
   var setters = @earlier.take() else @earlier_setters().map(setter => copy setter)

@@ -1,6 +1,7 @@
 // Finds the verdicts for one batch of combinations, reusing the trees of their prefixes.
 import ./combinations { Board, Combination }
 import ./holding_rules
+import ./layers { Layers }
 import ./prefixes { Prefixes, Stage, answers_were_right }
 import ./states { State }
 import ./verdicts { Verdict }
@@ -25,6 +26,12 @@ pub fn Worker.check(edit self, boards: [Board], combination: Combination) -> Ver
   claim before Prefixes.publish(prefix, ending) {
     if (old self).is_right(boards) and answers_were_right(boards) {
       Stage { prefix, ending }.is_right(boards)
+    }
+  }
+
+  claim before Layers.publish(occasion, effect) {
+    if (old self).is_right(boards) and answers_were_right(boards) {
+      effect.is_right(boards, occasion)
     }
   }
 
@@ -56,10 +63,12 @@ pub fn Worker.check(edit self, boards: [Board], combination: Combination) -> Ver
 
 // Applies the last pick of `prefix` to the state that the others gave.
 fn next_stage(boards: [Board], state: State, take prefix: Combination) -> Stage {
+  spec is_given = boards.get((old prefix).board) is some(board)
+    and state.is_right(board, holding_rules.earlier((old prefix).picks))
   claim result.prefix == old prefix
-  claim if boards.get(result.prefix.board) is some(board)
-      and state.is_right(board, holding_rules.earlier(result.prefix.picks)) {
-    result.is_right(boards)
+  claim if is_given and layers.answers_were_right(boards) { result.is_right(boards) }
+  claim before Layers.publish(occasion, effect) {
+    if is_given and layers.answers_were_right(boards) { effect.is_right(boards, occasion) }
   }
 
   next = state.after(boards, prefix) catch conflict {

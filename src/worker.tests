@@ -1,7 +1,7 @@
 import cores
 import ./catalog
 import ./descriptions { Description }
-import ./layers { LayerTable, Layers }
+import ./layers { LayerTable }
 import ./model { World }
 import ./prefixes { PrefixTable }
 import ./samples { linked, rivals }

@@ -1,0 +1,182 @@
+// What it means for a shared effect to be right, and how the proofs get from one tree to another.
+part of layers
+
+spec fn changes_of(overlay: Overlay, start: Int, end: Int) -> [Change] {
+  if 0 <= start <= end <= overlay.changes.size { overlay.changes[start..end] } else { [] }
+}
+
+spec fn lines_of(overlay: Overlay, start: Int, end: Int) -> [Step] {
+  steps.of_changes(overlay.name, overlay.needs, changes_of(overlay, start, end))
+}
+
+spec fn stretch_of(board: Board, pick: Int, number: Int) -> Stretch? {
+  all = try board.stretches.get(pick)
+  all.get(number)
+}
+
+// `tree` has all of `picks` but the last, and that one's first `done` changes.
+pub spec fn has_reached(tree: Tree, board: Board, picks: [Size], done: Int) -> Bool {
+  pick = picks.last() else return false
+  choice = board.choices.get(pick) else return false
+  earlier = steps.of_picks(board, holding_rules.earlier(picks))
+  0 <= done <= choice.overlay.changes.size
+    and steps.give(board.bare.value, earlier + lines_of(choice.overlay.value, 0, done), tree)
+    and choice.overlay.may_go_on(tree, done)
+}
+
+// This is what the stretch's lines do to `below`.
+spec fn Effect.fits(self, below: Tree, overlay: Overlay, stretch: Stretch) -> Bool {
+  changes = changes_of(overlay, stretch.start, stretch.end)
+  lines = lines_of(overlay, stretch.start, stretch.end)
+  match self {
+    :written(layer) => steps.are_clean(below, lines)
+      and (every path: NodePath {
+        (layer.node(path) is not none) == likeness.write(changes, path)
+          and (layer.node(path) is none or steps.presence(below, lines, path) is :present)
+      })
+      and every path: NodePath, name: Text {
+        if layer.node(path) is some(properties) {
+          steps.held_as(properties.get(name)) == steps.held(below, lines, path, name)
+        }
+      }
+    :conflict(conflict) => steps.stop_at(below, lines, conflict)
+  }
+}
+
+// The stretch can't tell `tree` from the one that it would meet after just `rivals`.
+spec fn is_as_after(
+  tree: Tree,
+  board: Board,
+  rivals: [Size],
+  overlay: Overlay,
+  stretch: Stretch,
+) -> Bool {
+  earlier = steps.of_picks(board, rivals) + lines_of(overlay, 0, stretch.start)
+  changes = changes_of(overlay, stretch.start, stretch.end)
+  likeness.are_alike(tree, [], board.bare.value, earlier, changes)
+}
+
+// It fits every tree that the stretch could meet on this occasion.
+pub spec fn Effect.is_right(self, boards: [Board], occasion: Occasion) -> Bool {
+  board = boards.get(occasion.board) else return false
+  choice = board.choices.get(occasion.pick) else return false
+  stretch = stretch_of(board, occasion.pick, occasion.number) else return false
+  every below: Tree {
+    if is_as_after(below, board, occasion.rivals, choice.overlay.value, stretch) {
+      @fits(below, choice.overlay.value, stretch)
+    }
+  }
+}
+
+// What some more of the last pick's changes do to `below` is what they do to the combination.
+proof fn carry_on(below: Tree, board: Board, picks: [Size], start: Int, end: Int) {
+  require has_reached(below, board, picks, start)
+
+  spec overlay = board.choices[picks[picks.size - 1]].overlay.value
+
+  require start <= end <= overlay.changes.size
+
+  spec earlier = steps.of_picks(board, holding_rules.earlier(picks))
+  spec taken = earlier + lines_of(overlay, 0, start)
+  spec more = lines_of(overlay, start, end)
+  spec later = lines_of(overlay, end, overlay.changes.size)
+  claim every next: Tree {
+    if steps.give(below, more, next) and overlay.may_go_on(next, end) {
+      has_reached(next, board, picks, end)
+    }
+  }
+
+  claim every conflict: Conflict {
+    if steps.stop_at(below, more, conflict) {
+      steps.stop_at(board.bare.value, steps.of_picks(board, picks), conflict)
+    }
+  } by {
+    if steps.stop_at(below, more, conflict) {
+      steps.conflict_stands(board.bare.value, taken + more, later, conflict)
+    }
+  }
+
+  prove taken + more == earlier + lines_of(overlay, 0, end)
+  prove steps.of_picks(board, picks) == earlier + steps.of_overlay(overlay)
+  prove overlay.changes == overlay.changes[..end] + overlay.changes[end..]
+  prove steps.of_overlay(overlay) == lines_of(overlay, 0, end) + later
+  prove taken + more + later == steps.of_picks(board, picks)
+  steps.carry_on(board.bare.value, taken, below, more)
+}
+
+proof fn occasion_has_come(below: Tree, board: Board, picks: [Size], stretch: Stretch) {
+  require has_reached(below, board, picks, stretch.start)
+
+  spec pick = picks[picks.size - 1]
+
+  require stretch.is_right(board.choices, pick)
+
+  spec overlay = board.choices[pick].overlay.value
+  spec rivals = likeness.rivals_among(picks[..picks.size - 1], stretch.rivals, pick)
+  claim is_as_after(below, board, rivals, overlay, stretch)
+
+  bare = board.bare.value
+  earlier = steps.of_picks(board, picks[..picks.size - 1])
+  own = lines_of(overlay, 0, stretch.start)
+  changes = changes_of(overlay, stretch.start, stretch.end)
+  likeness.begin_clean(bare, earlier, own)
+  likeness.only_rivals_matter(board, picks[..picks.size - 1], stretch.rivals, pick, changes)
+  likeness.stay_alike(bare, earlier, steps.of_picks(board, rivals), own, changes)
+}
+
+proof fn fits_all_alike(
+  effect: Effect,
+  below: Tree,
+  board: Board,
+  rivals: [Size],
+  overlay: Overlay,
+  stretch: Stretch,
+) {
+  require stretch.is_in(overlay) and effect.fits(below, overlay, stretch)
+  require is_as_after(below, board, rivals, overlay, stretch)
+
+  spec changes = changes_of(overlay, stretch.start, stretch.end)
+  claim every other: Tree {
+    if is_as_after(other, board, rivals, overlay, stretch) { effect.fits(other, overlay, stretch) }
+  } by {
+    if is_as_after(other, board, rivals, overlay, stretch) {
+      likeness.outcome_is_same(below, other, lines_of(overlay, stretch.start, stretch.end), changes)
+    }
+  }
+
+  likeness.own_lines_stay_within(overlay.name, overlay.needs, changes)
+}
+
+proof fn layer_can_be_laid(layer: Layer, below: Tree, overlay: Overlay, stretch: Stretch) {
+  require stretch.is_in(overlay) and Effect.written(layer).fits(below, overlay, stretch)
+
+  spec lines = lines_of(overlay, stretch.start, stretch.end)
+  claim overlay.accounts_for(layer, below)
+  claim every path: NodePath {
+    if layer.node(path) is none {
+      steps.presence(below, lines, path) == steps.presence_in(below, path)
+    }
+  }
+
+  claim every path: NodePath, name: Text {
+    if layer.node(path) is none {
+      steps.held(below, lines, path, name) == steps.held_in(below, path, name)
+    }
+  }
+
+  changes = changes_of(overlay, stretch.start, stretch.end)
+  likeness.own_lines_stay_within(overlay.name, overlay.needs, changes)
+  likeness.other_nodes_stay(below, lines, changes)
+  prove every step in lines {
+    step.overlay == overlay.name
+      and if step.action is :set(path, _, some(_)) { overlay.has_value_at(path) }
+  }
+
+  prove every setter: Text, path: NodePath, name: Text {
+    if layer.is_set_by(setter, path, name) {
+      (setter == overlay.name and overlay.has_value_at(path)) or below.is_set_by(setter, path, name)
+    }
+  } by {
+    likeness.values_have_a_source(below, lines, setter, path, name)
+  }
+}
