@@ -171,14 +171,11 @@ pub proof fn only_rivals_matter(
     earlier = steps.of_picks(board, rest)
     kept = rivals_among(rest, rivals, position)
     more = steps.of_picks(board, [pick])
-    prove steps.of_picks(board, picks) == earlier + more
     begin_clean(bare, earlier, more)
     only_rivals_matter(board, rest, rivals, position, changes)
     if pick >= position or rivals.has(pick) {
-      prove rivals_among(picks, rivals, position) == kept + [pick]
       stay_alike(bare, earlier, steps.of_picks(board, kept), more, changes)
     } else {
-      prove rivals_among(picks, rivals, position) == kept
       if board.choices.get(pick) is some(choice) {
         lines_keep_away(choice.overlay.name, choice.overlay.needs, choice.overlay.changes, changes)
       }

@@ -238,6 +238,7 @@ fn deletion_conflict(next: Tree, top: [Text], needs: [Text]) -> Conflict? {
   }
 
   prove every other, _ in kept { name <= other }
+  prove steps.wrongly_deletes(next, [], step, path, name)
   setting = properties[name]
   set_by = setting.set_by.filter(overlay => next.is_stranger(overlay, needs))
   cause = Cause.deletes_value(Setting { value: setting.value, set_by }, top)

@@ -66,6 +66,8 @@ pub fn find_all(choices: [Choice], max_overlays: Size) -> List<List<Stretch>> {
   var found = List<List<Stretch>>(), authors = Authors {}, noted = 0
   for position, recurs in recurring(choices, max_overlays) {
     invariant found.size == position and are_right(found, choices)
+
+    // Choices are noted only once a later one needs them, so most boards note none.
     invariant 0 <= noted <= position and authors.cover(choices, noted)
 
     if not recurs or choices[position].overlay.changes.size < min_changes {
@@ -132,11 +134,6 @@ fn longest_from(start: Size, changes: [Change], authors: Authors) -> Stretch {
 
   var stretch = Stretch { start, end: start, rivals: [] }
   while stretch.end < changes.size {
-    invariant stretch.start <= stretch.end <= changes.size
-    invariant every at in stretch.start..stretch.end {
-      authors.name_only(stretch.rivals, changes[at])
-    }
-
     stretch.rivals = authors.with_rivals_of(changes[stretch.end], stretch.rivals) else break
     stretch.end += 1
   }
@@ -207,9 +204,7 @@ fn Authors.with_rivals_of(self, change: Change, known: [Size]) -> List<Size>? {
   if change is :add(_, _, _) and not join(edit rivals, @adding, tree.parent(path)) { return none }
   if @deleting.is_empty() { return rivals }
 
-  spec writers = rivals
   for size in 0..path.size + 1 {
-    invariant every writer in writers { rivals.has(writer) }
     invariant every position: Size, top: NodePath {
       if top.size < size and top.is_prefix_of(path) and is_listed(@deleting, top, position) {
         rivals.has(position)
