@@ -21,6 +21,7 @@ pub type Statement =
 pub data BadLine { message: Text }
 
 const name_punctuation = ascii_set("_-.,+@#?")
+const ascii_breaks = ascii_set_where(byte => is_line_break(Char(byte)))
 
 const keywords: List<Text> = [
   "board", "allow", "max-overlays", "node", "overlay", "needs", "excludes", "add", "patch",
@@ -60,7 +61,7 @@ pub fn parse(line: [u8]) -> Statement? {
   text = without_comment(whole).trim()
 
   // An editor would show two lines, and the second would be read as more words of the first.
-  if unicode.trim(whole).chars.any(is_line_break) {
+  if has_inner_break(whole.trim()) {
     fail BadLine { message: "the line has a line break in it: end lines with LF or CR LF" }
   }
 
@@ -108,6 +109,12 @@ fn without_comment(line: Str) -> Str {
 
   if is_quoted { fail BadLine { message: "a quote isn't closed" } }
   line
+}
+
+// Returns whether there's text on both sides of a line break. Most lines needn't be decoded for it.
+fn has_inner_break(line: Str) -> Bool {
+  if line.is_ascii() and line.find_in(ascii_breaks) is none { return false }
+  unicode.trim(line).chars.any(is_line_break)
 }
 
 fn is_line_break(char: Char) -> Bool {
