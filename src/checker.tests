@@ -187,6 +187,7 @@ test "overlays whose stretches are shared, and that often meet, get the model's 
       if overlay.steps.size < 3 { overlay.steps.push(step) }
     }
 
+    expect with_stretches(world)[0].stretches.any(own => not own.is_empty())
     expect_report_with_stretches(world, batch_size: 3)
   }
 }
