@@ -1,10 +1,7 @@
 # Notes
 
 ## Open questions
-- May an overlay unset a value that an overlay set? The ticket doesn't say, and rule 6 lets such a
-  value go only with its node. So I made it a conflict, even if the value is the overlay's own or
-  that of one it `needs`: `conflict at /spi:dma: audio set 3, but display unsets it`. Allowing
-  either would mean changing rule 6.
+None.
 
 ## Rules that must always hold
 1. Each verdict is the one that I'd get by applying the combination's overlays in order to the bare

@@ -174,13 +174,19 @@ These go to standard error, after the verdicts and before the count, and don't c
 
 ## What's proved, and what's tested
 
-The checker hands out the combinations in *batches*, and its workers share partly applied trees in a
-*table*. The proofs start from the descriptions once they're read, and end at each batch's verdicts.
-They judge a verdict by src/steps.stet, which says what each line of an overlay does, and by
-src/holding_rules.stet, which says what it may free and take. Neither calls the checker's code. They
-don't rule out a panic, or running out of memory.
+The checker hands out the combinations in *batches*, and its workers share two *tables*. One has the
+partly applied tree, or the conflict, of each prefix. The other has what each *stretch* does. That's
+a row of at least 8 `add`s and `patch`es in one overlay, whose nodes depend on at most three earlier
+overlays, its *rivals*.
+
+Apart from the first rule below, the proofs start from the descriptions once they're read, and end
+at each batch's verdicts. They judge a verdict by src/steps.stet, which says what each line of an
+overlay does, and by src/holding_rules.stet, which says what it may free and take. Neither calls the
+checker's code. They don't rule out a panic, or running out of memory.
 
 Proved, of what gets checked:
+- No line is accepted with a comma in a name after `uses`, a comma at either end of a property's
+  name, or a `status` other than the five. That the rest are accepted is only tested.
 - Names are refused just when they break one of these rules. Each is described once. Only overlays
   are allowed, needed or excluded, and none needs or excludes itself. A board allows an overlay
   once, and after all that it needs.
@@ -194,7 +200,7 @@ Proved, of what gets checked:
 
 Proved, of verdicts:
 - Each combination in a batch gets one verdict: that of applying its overlays in order to the bare
-  board. This assumes that the table gives right trees, as explained below.
+  board. This assumes that the tables give right answers, as explained below.
 - An overlay does exactly what its lines ask for, or else gives their first conflict. If they have
   none, it conflicts just when it frees or takes what it may not. The verdict then has the first
   such resource, with the right nodes and taker.
@@ -214,33 +220,55 @@ Proved, of the end of a clean combination:
 - What an overlay took is still held by that node, unless an overlay that names it in `needs` freed
   it.
 
-Proved, of the table:
-- Only batches store trees. If a batch is given right trees, it stores only right ones, each after
-  all of its overlays have applied.
-- The table gives no wrong tree unless one was stored, and a tree never changes while it's there.
-- A worker that searches the table gets the tree that covers the most of its combination. The table
-  forgets only trees that no combination later in the list can start from.
+Proved, of the tables:
+- Only batches store anything. If a batch is given right answers, it stores only right ones, and a
+  tree only after all of its overlays have applied.
+- What's stored for a stretch is what its lines would do in any combination with the same rivals.
+- A table gives no wrong answer unless one was stored, and nothing changes while it's there.
+- A worker that searches for a prefix gets the one that covers the most of its combination. That
+  table forgets only prefixes that no combination later in the list can start from.
 
-So the table is right as long as the batches are, and they're right as long as it is. The prover
-can't follow the table through its lock, so joining the two is only tested.
+So the tables are right as long as the batches are, and they're right as long as the tables are. The
+prover can't follow a table through its lock, so joining the two is only tested.
 
 Only tested:
-- Reading the descriptions, and all that's printed: the verdicts' words, the warnings and their
-  order, the closing count, and which line and nodes a refusal names. So are the exit codes.
+- The rest of reading the descriptions, such as that no statement is read from both sides of a line
+  break.
+- All that's printed: the verdicts' words, the warnings and their order, the closing count, and
+  which line and nodes a refusal names. So are the exit codes.
 - That the parts work together on several cores, so that each batch is printed once, in order, and
-  a search of the table is one step. The tests vary the workers' order, and a script checks 262,144
+  a search for a prefix is one step. The tests vary the workers' order, and a script checks 262,144
   verdicts from real threads.
-- That a run really starts from the trees that it has made, and forgets them as it goes.
-- That a batch finds a conflict once for all the combinations that share it, and that a run stays
-  quick with hundreds of overlays that exclude each other, 100,000 changes to different nodes, or
-  deletions among 100,000 properties that another overlay set or unset.
+- That a run really starts from the trees that it has made, and forgets them as it goes. So is that
+  it finds a conflict once for all the combinations that share it, and applies a stretch once for
+  each set of its rivals. Workers that get there at the same moment may each do that work.
+- That a run stays quick with hundreds of overlays that exclude each other, 100,000 changes to
+  different nodes, or deletions among 100,000 properties that another overlay set or unset.
 - That two million combinations take only seconds on a board with 600 devices that have addresses
-  and pins. That's tested with overlays of a few lines, which switch 300 devices through their bus.
-  If an overlay late in `allow` patches 300 devices one by one, it takes a minute or more, which
-  REVIEWS.md lists as a bug.
+  and pins. That's tested with overlays late in `allow` that switch 300 devices, through their bus
+  or one by one, and with a first overlay of 100,000 nodes that conflicts at its end.
 
-It also slows down if one overlay patches the same node thousands of times, if a patched node has
-thousands of properties, set or unset, or if a combination has thousands of overlays. So does a
-deletion above thousands of values that an earlier overlay set and then deleted itself, and so do a
-million deletions among a million of another overlay's values. Each board keeps its own index of all
-that its nodes and overlays use, which takes time and memory if there are thousands of large boards.
+## What's still slow
+
+Some lines are applied again in every combination that ends with their overlay. If an overlay late
+in `allow` has hundreds of these, two million combinations can take a minute or more:
+- Deletions, and rows of fewer than 8 changes between them.
+- Changes to nodes that more than three earlier overlays also add, patch or delete, and additions
+  under a parent that more than three of them add or delete. An example is 21 overlays that each
+  patch the same 300 devices.
+- All but the 16 longest of an overlay's stretches, or all of its lines if those 16 aren't at least
+  half of it.
+
+It also slows down in these cases:
+- Hundreds of overlays come late in `allow` and seldom have their `needs` met. After two million
+  combinations, 1,000 such overlays add about 20 s.
+- An overlay late in `allow` takes thousands of pins or addresses that other nodes could hold too.
+- One overlay patches the same node thousands of times, many overlays patch a node that has hundreds
+  of properties, set or unset, or a combination has thousands of overlays.
+- A deletion is above thousands of values that an earlier overlay set and then deleted itself, or a
+  million deletions are among a million of another overlay's values.
+- There are thousands of large boards. Each keeps its own index of all that its nodes and overlays
+  use, which takes memory too.
+
+While a board is being checked, up to eight copies of what each stretch writes are kept. With a
+stretch of 100,000 nodes, that run took about 500 MB.

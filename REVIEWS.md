@@ -1,5 +1,8 @@
 # Reviews
 
+Bugs 1 to 3 have since been fixed, and the owner has answered the questions below. Lists with commas
+and a `status` that's nearly right are now refused, and all else stays as it was.
+
 ## 2027-01-07, of 5ecb60e
 
 I found two bugs: a slow run, and a hidden line. Once the descriptions were read rightly, no verdict

@@ -19,7 +19,7 @@ for last in 'uses gpio0' 'patch /nope'; do
     print "overlay big"
     for (i = 0; i < 100000; i++) print "add /bus/d" i "\nstatus = okay"
     print last
-  }' | expect_prompt "a large overlay that ends with $last" '2,097,152 combinations, 1,048,576 conflicts'
+  }' | expect_prompt "ending with $last" '2,097,152 combinations, 1,048,576 conflicts'
 done
 
 # Of 21 overlays, the last two each switch 300 of a board's 600 devices on, one by one.
