@@ -55,11 +55,15 @@ nothing, and a word that begins with `//` starts a comment, unless it's in doubl
 | `patch PATH` | Changes a node, which has to be there. |
 | `delete PATH` | Removes the node and all that's beneath it. |
 
+Boards and overlays share one set of names across all the files, and each is described once. The
+names after `allow`, `needs` and `excludes` have to be overlays. A board can't allow an overlay
+twice, and an overlay can't need or exclude itself.
+
 Properties, as `NAME = VALUE`, follow a `node`, an `add` or a `patch`. Names are made of ASCII
 letters, digits and `_-.,+@#?`. Values are compared as text, so `0x10` and `16` differ. A
 property can't be named `board`, `allow`, `max-overlays`, `node`, `overlay`, `needs`, `excludes`,
-`add`, `patch`, `delete`, `unset` or `uses`, since those are keywords. A node can, and `board-id` is
-fine for either.
+`add`, `patch`, `delete`, `unset` or `uses`, since those are keywords. A node can, and `Board` and
+`board-id` are fine for either.
 
 Names in a list are separated by spaces. So a name after `uses` can't have a comma, and a property's
 name can't begin or end with one. A property such as `ti,dma` is valid, which means that
@@ -171,6 +175,20 @@ These go to standard error, after the verdicts and before the count, and don't c
 | `no board allows camera` | The overlay is never checked. |
 | `wren allows gps, but no permitted combination has it` | `needs`, `excludes` and `max-overlays` leave it out of all that board's combinations. |
 | `display deletes /sip, but nothing has that node` | No `node` or `add` in any file has that path, so it's probably misspelled. Deleting a missing node does nothing. |
+
+## What it doesn't catch
+
+Each of these is accepted without a warning:
+- `#` starts no comment, so `uses g1 # LED` uses three names. Write `//` for a comment.
+- A misspelled `unset`, such as `unset dam`, leaves the property that you meant in place.
+- A device on a bus that's off holds nothing, so it's clean even though it can't work.
+- Switching off a bus is clean if the board took its devices' resources, even if an overlay set
+  their `status`.
+- Addresses compare as text, so `t@4a` and `u@4A` don't clash.
+- If two overlays add one device, only the first takes its resources. An overlay that `needs` just
+  the first may then free them.
+- Any overlay may undo an `unset` by replacing the node, which means deleting it and adding it again
+  with the property.
 
 ## What's proved, and what's tested
 
