@@ -135,3 +135,12 @@ test "names are looked up only once every line is read, and each name is unique"
     expect run_on(start) == refused("in:2: `ghost` isn't an overlay in these files")
   })
 }
+
+test "an overlay can't have a board's name, and overlays alone aren't enough" with scenarios {
+  with_tool(() => {
+    write_file("a.txt", "board wren\n  allow radio\n")
+    write_file("b.txt", "overlay radio\n\noverlay wren\n")
+    expect run_command("a.txt b.txt") == refused("b.txt:3: `wren` is already described at a.txt:1")
+    expect run_on("overlay radio\n  add /radio\n") == refused("these files describe no board")
+  })
+}

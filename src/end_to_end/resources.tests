@@ -324,3 +324,28 @@ test "a bare board is refused just when the plain model's is" (board: model.Boar
     }
   })
 }
+
+test "switching the root off frees all that's held" with scenarios {
+  text = """
+    board b
+      allow led halt
+      node /
+        uses gpio0
+    overlay led
+      add /led
+        uses gpio1
+    overlay halt
+      patch /
+        status = disabled
+      add /fan
+        uses gpio0
+    """
+  stdout = """
+    b: clean
+    b + led: clean
+    b + led + halt: conflict at /led: led took gpio1, but halt frees it
+    b + halt: clean
+
+    """
+  with_tool(() => expect_conflicts(text, stdout))
+}
