@@ -1,4 +1,4 @@
-fn linked(text: Str) -> List<Board> { link(descriptions.read("in", text)) }
+import ./samples { linked }
 
 test "a board's choices are in its own order, and an exclusion works in both directions" {
   [board] = linked("""

@@ -1,11 +1,9 @@
 import random
 import system { FakeStdout }
 import ./model { Pin, Spot, Status, Step, Wiring, World }
-import ./samples { linked, rivals }
+import ./samples { BatchSize, linked, rivals }
 
 with Layers = LayerTable.new()
-
-type BatchSize = Int where 1 <= it <= 5
 
 // Small batches make workers meet in the table, and forget trees while others are at work.
 test "however the batches overlap, the report is the model's" (world: World, batch_size: BatchSize)

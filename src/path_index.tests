@@ -1,4 +1,4 @@
-fn split(path: Str) -> NodePath { path.split('/').map(part => "{part}") }
+import ./samples { split }
 
 fn sample() -> PathIndex {
   paths = ["bus/a-b", "bus2", "bus/a/z", "bus/a", "bu", "bus/a9", "bus/a10", "bus/Z", "bus/_"]

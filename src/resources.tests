@@ -1,4 +1,4 @@
-fn split(path: Str) -> NodePath { path.split('/').map(part => "{part}") }
+import ./samples { split }
 
 fn address_of(path: Str) -> Text? { used_by(split(path), []).first()?.resource.label() }
 

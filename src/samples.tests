@@ -1,7 +1,12 @@
-// Boards for the tests of several modules.
+// Boards, paths and sizes for the tests of several modules.
 import ./catalog
 import ./combinations { Board }
 import ./descriptions
+import ./tree { NodePath }
+
+pub type BatchSize = Int where 1 <= it <= 5
+
+pub fn split(path: Str) -> NodePath { path.split('/').map(part => "{part}") }
 
 pub fn linked(text: Str) -> List<Board> { catalog.link(descriptions.read("in", text)) }
 

@@ -4,7 +4,7 @@ import ./descriptions { Description }
 import ./layers { LayerTable }
 import ./model { World }
 import ./prefixes { PrefixTable }
-import ./samples { linked, rivals }
+import ./samples { BatchSize, linked, rivals }
 
 with Layers = LayerTable.new()
 
@@ -76,12 +76,27 @@ fn with_traps(
   catalog.link(described)
 }
 
+fn expect_models_verdict(world: World, boards: [Board], verdict: Verdict) {
+  picks = verdict.combination.picks.map(pick => Int(pick))
+  expect verdict.line(boards) == world.line(verdict.combination.board, picks)
+}
+
+// Has the worker check each of `batch`, with traps in all but that combination's last overlay.
+fn expect_no_trap_springs(edit worker: Worker, world: World, batch: [Combination]) {
+  described = descriptions.read("in", world.description())
+  boards = catalog.link(described)
+  for combination in batch {
+    verdict = worker.check(with_traps(described, boards, combination), combination)
+    expect verdict.combination == combination
+    expect_models_verdict(world, boards, verdict)
+  }
+}
+
 test "after a batch's first combination, each applies at most its own last overlay" (
   world: World,
   start: u8,
 ) {
-  described = descriptions.read("in", world.description())
-  boards = catalog.link(described)
+  boards = linked(world.description())
   all = all_combinations(boards)
   first = start % all.size
   with Prefixes = PrefixTable.new() {
@@ -90,32 +105,19 @@ test "after a batch's first combination, each applies at most its own last overl
 
     var worker = Worker.new(all[all.size - 1])
     _ = worker.check(boards, all[first])
-    for combination in all[first + 1..] {
-      verdict = worker.check(with_traps(described, boards, combination), combination)
-      picks = combination.picks.map(pick => Int(pick))
-      expect verdict.line(boards) == world.line(combination.board, picks)
-    }
+    expect_no_trap_springs(edit worker, world, all[first + 1..])
   }
 }
-
-type BatchSize = Int where 1 <= it <= 5
 
 test "once the earlier batches have finished, each combination applies at most its own last overlay" (
   world: World,
   batch_size: BatchSize,
 ) {
-  described = descriptions.read("in", world.description())
-  boards = catalog.link(described)
   with Prefixes = PrefixTable.new() {
-    for batch in all_combinations(boards).chunks(batch_size) {
+    for batch in all_combinations(linked(world.description())).chunks(batch_size) {
       last = batch[batch.size - 1]
       var worker = Worker.new(last)
-      for combination in batch {
-        verdict = worker.check(with_traps(described, boards, combination), combination)
-        picks = combination.picks.map(pick => Int(pick))
-        expect verdict.line(boards) == world.line(combination.board, picks)
-      }
-
+      expect_no_trap_springs(edit worker, world, batch)
       Prefixes.forget_passed(last)
     }
   }
@@ -134,10 +136,7 @@ test "workers that check combinations in any order get the model's verdicts" (
   with Prefixes = PrefixTable.new() {
     results =
       cores.map([a, b, c], turns => turns.map(turn => check_alone(boards, all[turn % all.size])))
-    for verdict in results.flatten() {
-      picks = verdict.combination.picks.map(pick => Int(pick))
-      expect verdict.line(boards) == world.line(verdict.combination.board, picks)
-    }
+    for verdict in results.flatten() { expect_models_verdict(world, boards, verdict) }
   }
 }
 
