@@ -1,16 +1,8 @@
 #!/bin/sh
-# Runs the built program, $PROGRAM, on large boards whose nodes have addresses and pins. Each takes
-# a few seconds, and far longer if a combination goes through the board's nodes one by one. It runs
-# in an empty folder.
-set -eu
-
-# Checks the file that it reads, and expects this count in good time. The verdicts go to $3.
-expect_prompt() {
-  cat > in
-  timeout 60 "$PROGRAM" in > "${3:-/dev/null}" 2> err || test $? = 1 ||
-    { echo "$1: no end"; exit 1; }
-  test "$(cat err)" = "overlay-check: $2" || { echo "$1: expected $2: $(tail -n 3 err)"; exit 1; }
-}
+# Large boards whose nodes have addresses and pins stay quick. Each run takes a few seconds, and far
+# longer if a combination goes through the board's nodes one by one.
+. "$(dirname "$0")/helpers.sh"
+seconds=60
 
 # Prints a board with 600 devices. Those on /b are off, and want the pins of those on /a. Each of
 # its first $1 overlays adds a device, and then come `one` and `two`, whose lines are $2 and $3.

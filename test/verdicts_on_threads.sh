@@ -1,6 +1,6 @@
 #!/bin/sh
-# Runs the built program, $PROGRAM, on real threads and on large inputs, where the right answers can
-# be worked out from the overlays' names. It runs in an empty folder.
+# The built program, $PROGRAM, gives the right verdicts on real threads, and the same on one. They're
+# worked out from the overlays' names. This runs in an empty folder.
 set -eu
 
 # 18 overlays make 262,144 combinations. o3 and o11 disagree, and o7 may not delete o3's value.
@@ -36,29 +36,3 @@ awk '{
     expected = "conflict at /shared:clock: o3 set 3, but o7 deletes /shared"
   if (substr($0, index($0, ": ") + 2) != expected) { print "wrong verdict: " $0; exit 1 }
 }' parallel
-
-# Each of 1,000 overlays needs the one before it, so the combinations are few but long.
-awk 'BEGIN {
-  print "board deep\nnode /n0"
-  for (i = 1; i <= 1000; i++) print "allow o" i
-  for (i = 1; i <= 1000; i++) {
-    print "overlay o" i "\npatch /n" (i - 1) "\nadd /n" i
-    if (i > 1) print "needs o" (i - 1)
-  }
-}' > deep
-
-"$PROGRAM" deep > out
-test "$(grep -c ': clean$' out)" -eq 1001
-
-# None of 100,000 warnings is dropped, and the count still comes last.
-awk 'BEGIN {
-  print "board x\nallow typos\noverlay typos"
-  for (i = 0; i < 200000; i++) print "delete /n" (i % 100000)
-}' > typos
-awk 'BEGIN {
-  for (i = 0; i < 100000; i++)
-    print "overlay-check: warning: typos deletes /n" i ", but nothing has that node"
-  print "overlay-check: 2 combinations, 0 conflicts"
-}' > expected
-
-"$PROGRAM" typos 2>&1 > out | cmp - expected

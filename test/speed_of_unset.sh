@@ -1,14 +1,7 @@
 #!/bin/sh
-# Runs the built program, $PROGRAM, on overlays that unset 100,000 properties. Each takes a second
-# or two, and far longer if a deletion goes through what was unset. It runs in an empty folder.
-set -eu
-
-# Checks the file that it reads, and expects this count in good time. The verdicts go to `out`.
-expect_prompt() {
-  cat > in
-  timeout 30 "$PROGRAM" in > out 2> err || test $? = 1 || { echo "$1: no end"; exit 1; }
-  test "$(cat err)" = "overlay-check: $2" || { echo "$1: expected $2: $(tail -n 3 err)"; exit 1; }
-}
+# Overlays that unset 100,000 properties stay quick. Each run takes a second or two, and far longer
+# if a deletion goes through what was unset.
+. "$(dirname "$0")/helpers.sh"
 
 # `strip` switches 100,000 devices on. After it come any of 14 small overlays, and then `cut`, which
 # deletes the devices. It has to name `strip` in `needs` to free their addresses, if they have any.
@@ -35,5 +28,5 @@ awk 'BEGIN {
   printf "overlay strip\npatch /a\nunset"
   for (i = 0; i < 100000; i++) printf " p%d", i
   print "\noverlay late\npatch /a\np99999 = 2"
-}' | expect_prompt 'one long line' '4 combinations, 1 conflict'
+}' | expect_prompt 'one long line' '4 combinations, 1 conflict' out
 grep -qxF 'x + strip + late: conflict at /a:p99999: strip unset it, but late sets 2' out
