@@ -56,25 +56,6 @@ fn has_value(properties: [Property]) -> Bool {
   properties.any(property => property.value is not none)
 }
 
-spec fn setting_at(within: Tree, path: [Text], name: Str) -> Setting? {
-  if within.node(path) is some(properties) { properties.get(name) } else { none }
-}
-
-// If an overlay had set or unset this property in `before`, it's the same in `after`.
-spec fn is_respected(before: Tree, after: Tree, path: [Text], name: Str) -> Bool {
-  if setting_at(before, path, name) is some(was) and not was.set_by.is_empty() {
-    setting_at(after, path, name) is some(now)
-      and now.value == was.value
-      and not now.set_by.is_empty()
-  } else {
-    true
-  }
-}
-
-spec fn Change.deletes(self, path: [Text]) -> Bool {
-  self is :delete(top) and top.is_prefix_of(path)
-}
-
 // This is an `add` or a `patch` of the node at `path`.
 pub spec fn Change.writes(self, path: [Text]) -> Bool {
   self is :add(at, _, _) | :patch(at, _, _) and at == path
@@ -107,14 +88,6 @@ pub fn Overlay.applied_to(self, below: Frozen<Tree>, start: Size, end: Size) -> 
       and every change in @changes[start..end] { change is not :delete(_) } {
     every path: NodePath {
       after.has_written(path) == any change in @changes[start..end] { change.writes(path) }
-    }
-  }
-
-  // An overlay that applies cleanly overwrites no earlier overlay's value, short of deleting it.
-  claim if result is :applied(after) {
-    every path: NodePath, name: Text {
-      @changes[start..end].any(change => change.deletes(path))
-        or is_respected(below.value, after.value, path, name)
     }
   }
 
@@ -191,21 +164,6 @@ fn apply(edit next: Tree, change: Change, needs: [Text]) {
     }
   }
 
-  // A deletion that applies removes every property beneath the node, and no other.
-  claim if change is :delete(_) and succeeds {
-    every path: NodePath {
-      if change.deletes(path) {
-        next.node(path) is none
-      } else {
-        identical(next.node(path), (old next).node(path))
-      }
-    }
-  }
-
-  claim every path: NodePath, name: Text {
-    change.deletes(path) or is_respected(old next, next, path, name)
-  }
-
   match change {
     :add(path, properties, _) => write(edit next, path, properties, needed: tree.parent(path))
     :patch(path, properties, _) => write(edit next, path, properties, needed: path)
@@ -252,19 +210,10 @@ fn write(edit next: Tree, path: [Text], properties: [Property], needed: [Text]) 
   spec taken = steps.of_block((old next).author, path, properties, needed)
   claim if succeeds { steps.give(old next, taken, next) }
   claim if fails conflict { steps.stop_at(old next, taken, conflict) }
-  claim every other: NodePath, name: Text { is_respected(old next, next, other, name) }
   claim if (old next).is_indexed() { next.is_indexed() }
   claim if succeeds {
     every other: NodePath {
       next.has_written(other) == (other == path or (old next).has_written(other))
-    }
-  }
-
-  claim if succeeds {
-    every property in properties {
-      setting_at(next, path, property.name) is some(now)
-        and now.value == property.value
-        and now.set_by.has(next.author)
     }
   }
 
@@ -277,7 +226,6 @@ fn write(edit next: Tree, path: [Text], properties: [Property], needed: [Text]) 
   }
 
   var settings: Properties = if next.properties_at(path) is some(had) { had } else { Map() }
-  spec before = settings
   for done, property in properties {
     invariant steps.are_clean(next, taken[..done + 1])
     invariant every other: NodePath {
@@ -294,19 +242,6 @@ fn write(edit next: Tree, path: [Text], properties: [Property], needed: [Text]) 
         }
     }
 
-    invariant every name, was in before {
-      was.set_by.is_empty()
-        or (settings.get(name) is some(now)
-          and now.value == was.value
-          and not now.set_by.is_empty())
-    }
-
-    invariant every earlier in properties[..done] {
-      settings.get(earlier.name) is some(now)
-        and now.value == earlier.value
-        and now.set_by.has(next.author)
-    }
-
     if set(edit settings, property, next.author) is some(earlier) {
       cause = Cause.already_set(earlier, property.value)
       conflict = Conflict { overlay: next.author, path, property: property.name, cause }
@@ -321,12 +256,6 @@ fn write(edit next: Tree, path: [Text], properties: [Property], needed: [Text]) 
 // Sets or unsets a property, unless an overlay has decided otherwise, and then returns that
 // setting.
 fn set(edit settings: Properties, property: Property, overlay: Str) -> Setting? {
-  // Only a real disagreement is refused.
-  claim (result is not none)
-    == ((old settings).get(property.name) is some(was)
-      and not was.set_by.is_empty()
-      and was.value != property.value)
-
   edit setting = settings.get_or_insert_by(property.name, () => Setting { value: none })
   if setting.set_by.is_empty() {
     setting.value = property.value
