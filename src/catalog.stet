@@ -5,7 +5,7 @@ import ./combinations { Board, Choice }
 import ./descriptions { BoardDescription, Description, Mention, Mistake, OverlayDescription }
 import ./overlays { Overlay, Property }
 import ./steps
-import ./tree { NodePath, Setting, Tree }
+import ./tree { NodePath, PropertyState, Tree }
 
 data Entry { overlay: Frozen<Overlay>, needs: List<Mention>, excludes: List<Mention> }
 
@@ -160,9 +160,11 @@ fn bare_tree(board: BoardDescription) -> Tree {
         }
     }
 
-    settings =
-      Map.of(node.properties, property => (property.name, Setting { value: property.value }))
-    bare.put(path, settings)
+    states = Map.of(
+      node.properties,
+      property => (property.name, PropertyState { decision: property.decision }),
+    )
+    bare.put(path, states)
   }
 
   bare

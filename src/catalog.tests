@@ -21,7 +21,7 @@ test "a board's choices are in its own order, and an exclusion works in both dir
   ) == ["a [] []", "b [] [0]", "c [0] []", "d [] [2]"]
   expect board.max_overlays == 4
   expect board.bare.properties_at(["soc"]) is some(properties)
-    and properties.get("status") == Setting { value: "fail" }
+    and properties.get("status") == PropertyState { decision: :set("fail") }
 }
 
 fn refusal(text: Str) -> Text? {

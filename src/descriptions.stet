@@ -46,9 +46,9 @@ pub fn read(file: Str, contents: [u8]) -> List<Description> {
 
 fn Reader.read_line(edit self, line: [u8], at: Location) {
   statement = statements.parse(line) else return
-  if statement is :property(property) {
+  if statement is :set(property, _) {
     edit names = @block_names else fail bad("a property has to follow `node`, `add` or `patch`")
-    name_once(edit names, property.name, :set)
+    name_once(edit names, property, :set)
   } else if statement is :unset(properties) {
     if edit @block_names is some(names) and @descriptions.last() is some(:overlay(_)) {
       for name in properties { name_once(edit names, name, :unset) }
@@ -97,7 +97,8 @@ fn BoardDescription.add(edit self, statement: Statement, at: Location) {
 
       @nodes[path] = Node { line: at.line }
     }
-    :property(property) => @nodes.value_at(@nodes.size - 1).properties.push(property)
+    :set(name, value) =>
+      @nodes.value_at(@nodes.size - 1).properties.push(Property { name, decision: :set(value) })
     :uses(names) => @nodes.value_at(@nodes.size - 1).uses.extend(names)
     else => fail bad("a board takes `allow`, `max-overlays` and `node`")
   }
@@ -110,8 +111,8 @@ fn OverlayDescription.add(edit self, statement: Statement, at: Location) {
     :add(path) => @changes.push(:add(path, [], []))
     :patch(path) => @changes.push(:patch(path, [], []))
     :delete(path) => @changes.push(:delete(path))
-    :property(property) => @add_property(property)
-    :unset(names) => for name in names { @add_property(Property { name, value: none }) }
+    :set(name, value) => @add_property(Property { name, decision: :set(value) })
+    :unset(names) => for name in names { @add_property(Property { name, decision: :unset }) }
     :uses(names) => match edit @changes[@changes.size - 1] {
       :add(_, _, uses) | :patch(_, _, uses) => uses.extend(names)
       :delete(_) => panic("a deletion opens no block of properties")

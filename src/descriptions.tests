@@ -19,14 +19,17 @@ test "statements go to the board or overlay above them" {
         status = ok
       delete /leds
     """
-  ok: List<Property> = [Property { name: "status", value: "ok" }]
+  ok: List<Property> = [Property { name: "status", decision: :set("ok") }]
   [:board(board), :overlay(overlay)] = read("in", text) else panic("expected one of each")
   expect board == BoardDescription {
     title: at("sparrow", 1),
     allowed: [at("sensor", 2), at("radio", 3)],
     max_overlays: 1,
     nodes: Map.of_pairs([
-      (["soc"], Node { line: 5, properties: [Property { name: "status", value: "fail" }] }),
+      (
+        ["soc"],
+        Node { line: 5, properties: [Property { name: "status", decision: :set("fail") }] },
+      ),
     ]),
   }
 
@@ -42,8 +45,8 @@ test "`uses` lines go anywhere among a block's properties, and add up" {
   block = "uses a b\nx = 1\nuses a\ny = 2\nuses c"
   text = "board one\nnode /n\n{block}\noverlay two\nadd /n\n{block}\npatch /n\n{block}"
   properties: List<Property> = [
-    Property { name: "x", value: "1" },
-    Property { name: "y", value: "2" },
+    Property { name: "x", decision: :set("1") },
+    Property { name: "y", decision: :set("2") },
   ]
   uses: List<Text> = ["a", "b", "a", "c"]
   [:board(board), :overlay(overlay)] = read("in", text) else panic("expected one of each")
@@ -68,10 +71,10 @@ test "`uses` is refused outside a block" {
 test "`unset` lines go anywhere among a change's properties, and keep their order" {
   block = "unset b a\nx = 1\nuses a\nunset c"
   properties: List<Property> = [
-    Property { name: "b", value: none },
-    Property { name: "a", value: none },
-    Property { name: "x", value: "1" },
-    Property { name: "c", value: none },
+    Property { name: "b", decision: :unset },
+    Property { name: "a", decision: :unset },
+    Property { name: "x", decision: :set("1") },
+    Property { name: "c", decision: :unset },
   ]
   [:overlay(overlay)] =
     read("in", "overlay o\nadd /n\n{block}\npatch /n\n{block}") else panic("expected one overlay")

@@ -5,35 +5,39 @@ part of steps
 spec fn Step.opens(self, path: [Text]) -> Bool { @action is :open(at, _, _) and at == path }
 
 // This step sets the property, or unsets it.
-spec fn Step.names(self, path: [Text], name: Str) -> Bool {
-  @action is :set(at, named, _) and at == path and named == name
+spec fn Step.decides(self, path: [Text], name: Str) -> Bool {
+  @action is :decide(at, named, _) and at == path and named == name
 }
 
 // The value that this step gives the property, if it sets it.
 spec fn Step.value_for(self, path: [Text], name: Str) -> Text? {
-  if @action is :set(at, named, value) and at == path and named == name { value } else { none }
+  if @action is :decide(at, named, :set(value)) and at == path and named == name {
+    value
+  } else {
+    none
+  }
 }
 
 // Step `at` sets or unsets this property, and no later step deletes it.
 spec fn stands(steps: [Step], at: Int, path: [Text], name: Str) -> Bool {
   0 <= at < steps.size
-    and steps[at].names(path, name)
+    and steps[at].decides(path, name)
     and every later in at + 1..steps.size { not steps[later].deletes(path) }
 }
 
 // If all is clean, each overlay has the value that it asked for, or none if it unset the property,
 // unless the node was then deleted.
-pub proof fn values_are_set(start: Tree, steps: [Step], path: [Text], name: Str) {
+pub proof fn decisions_stand(start: Tree, steps: [Step], path: [Text], name: Str) {
   require are_clean(start, steps)
 
   spec now = held(start, steps, path, name)
   claim every at in 0..steps.size {
     if stands(steps, at, path, name) {
-      now.value == steps[at].value_for(path, name) and now.set_by.has(steps[at].overlay)
+      now.value == steps[at].value_for(path, name) and now.decided_by.has(steps[at].overlay)
     }
   }
 
-  if steps.size > 0 { values_are_set(start, steps[..steps.size - 1], path, name) }
+  if steps.size > 0 { decisions_stand(start, steps[..steps.size - 1], path, name) }
 }
 
 // After step `at`, its own overlay deletes the node, or one that names that overlay in `needs`
@@ -54,7 +58,7 @@ pub proof fn no_value_is_lost(start: Tree, steps: [Step], path: NodePath, name: 
   claim every at in 0..steps.size {
     if steps[at].value_for(path, name) is some(value)
         and not is_deleted_on_purpose(steps, at, path) {
-      now.value == value and now.set_by.has(steps[at].overlay)
+      now.value == value and now.decided_by.has(steps[at].overlay)
     }
   }
 
@@ -72,11 +76,11 @@ pub proof fn unset_stays_absent(
   name: Text,
 ) {
   require give(start, steps, end)
-  require 0 <= at < steps.size and steps[at].action == :set(path, name, none)
+  require 0 <= at < steps.size and steps[at].action == :decide(path, name, :unset)
   claim held_in(end, path, name).value is none
     or any later in at + 1..steps.size { steps[later].deletes(path) }
 
-  values_are_set(start, steps, path, name)
+  decisions_stand(start, steps, path, name)
 }
 
 // Unsetting a property changes no other, and adds or removes no node.
@@ -87,7 +91,7 @@ pub proof fn unset_changes_nothing_else(
   path: NodePath,
   name: Text,
 ) {
-  require step.action == :set(path, name, none)
+  require step.action == :decide(path, name, :unset)
   claim every node: NodePath {
     presence(start, earlier + [step], node) == presence(start, earlier, node)
   }
@@ -110,7 +114,7 @@ pub proof fn deletion_lasts(start: Tree, steps: [Step], at: Int, path: [Text], n
   }
 
   // Even an `unset` is forgotten.
-  claim if every step in steps[at + 1..] { not step.names(path, name) } {
+  claim if every step in steps[at + 1..] { not step.decides(path, name) } {
     held(start, steps, path, name) == Held {}
   }
 
@@ -124,21 +128,22 @@ pub proof fn all_else_stays(start: Tree, steps: [Step], path: [Text], name: Str)
   require every step in steps { not step.deletes(path) }
   claim (presence(start, steps, path) is :present)
     == (start.node(path) is not none or any step in steps { step.opens(path) })
-  claim if every step in steps { not step.names(path, name) } {
+  claim if every step in steps { not step.decides(path, name) } {
     held(start, steps, path, name) == held_in(start, path, name)
   }
 
   if steps.size > 0 { all_else_stays(start, steps[..steps.size - 1], path, name) }
 }
 
-// A board's tree before any overlay: nothing has been set by one, or deleted.
+// A board's tree before any overlay: nothing has been set, unset or deleted by one.
 pub spec fn is_bare(tree: Tree) -> Bool {
   every path: NodePath, name: Text {
-    tree.deleter(path) is none and held_in(tree, path, name).set_by.is_empty()
+    tree.deleter(path) is none and held_in(tree, path, name).decided_by.is_empty()
   }
 }
 
-spec fn is_set_by(steps: [Step], overlay: Str, path: [Text], name: Str) -> Bool {
+// The overlay set or unset this property, and no later step deletes it.
+spec fn is_decided_by(steps: [Step], overlay: Str, path: [Text], name: Str) -> Bool {
   any at in 0..steps.size {
     stands(steps, at, path, name) and steps[at].overlay == overlay
   }
@@ -159,16 +164,18 @@ spec fn was_never_there(start: Tree, steps: [Step], path: [Text]) -> Bool {
 // All that `conflict` says of `step`, and of the steps before it, is true.
 spec fn is_real(start: Tree, earlier: [Step], step: Step, conflict: Conflict) -> Bool {
   step.overlay == conflict.overlay and match conflict.cause {
-    :already_set(setting, wanted) => conflict.property is some(name)
-      and step.names(conflict.path, name)
-      and step.value_for(conflict.path, name) == wanted
-      and wanted != setting.value
-      and not setting.set_by.is_empty()
-      and (every overlay in setting.set_by { is_set_by(earlier, overlay, conflict.path, name) })
+    :already_decided(state, wanted) => conflict.property is some(name)
+      and step.decides(conflict.path, name)
+      and step.value_for(conflict.path, name) == value_of(wanted)
+      and wanted != state.decision
+      and not state.decided_by.is_empty()
+      and (every overlay in state.decided_by {
+        is_decided_by(earlier, overlay, conflict.path, name)
+      })
       and every at in 0..earlier.size {
         if stands(earlier, at, conflict.path, name) {
-          setting.set_by.has(earlier[at].overlay)
-            and earlier[at].value_for(conflict.path, name) == setting.value
+          state.decided_by.has(earlier[at].overlay)
+            and earlier[at].value_for(conflict.path, name) == value_of(state.decision)
         }
       }
     :missing_node(needed, deleter) => step.action == :open(conflict.path, needed, conflict.property)
@@ -176,22 +183,21 @@ spec fn is_real(start: Tree, earlier: [Step], step: Step, conflict: Conflict) ->
         some(overlay) => was_deleted_by(earlier, overlay, needed)
         none => was_never_there(start, earlier, needed)
       }
-    :deletes_value(lost, top) => conflict.property is some(name)
+    :deletes_value(value, set_by, top) => conflict.property is some(name)
       and step.action is :delete(deleted, needs)
       and deleted == top
       and top.is_prefix_of(conflict.path)
-      and lost.value is not none
-      and not lost.set_by.is_empty()
-      and (every overlay in lost.set_by {
-        is_set_by(earlier, overlay, conflict.path, name)
+      and not set_by.is_empty()
+      and (every overlay in set_by {
+        is_decided_by(earlier, overlay, conflict.path, name)
           and overlay != step.overlay
           and not needs.has(overlay)
       })
       and every at in 0..earlier.size {
         setter = earlier[at].overlay
         if stands(earlier, at, conflict.path, name) {
-          (lost.set_by.has(setter) or setter == step.overlay or needs.has(setter))
-            and earlier[at].value_for(conflict.path, name) == lost.value
+          (set_by.has(setter) or setter == step.overlay or needs.has(setter))
+            and earlier[at].value_for(conflict.path, name) == value
         }
       }
     :frees(_, _) | :already_held(_, _) => false  // No single line causes these.
@@ -220,18 +226,20 @@ proof fn report_is_real(start: Tree, earlier: [Step], step: Step, conflict: Conf
 
   if step.action is :open(_, needed, _) { deleter_deleted_it(start, earlier, needed) }
   if conflict.property is some(name) {
-    values_are_set(start, earlier, conflict.path, name)
-    setters_set_it(start, earlier, conflict.path, name)
+    decisions_stand(start, earlier, conflict.path, name)
+    deciders_decided_it(start, earlier, conflict.path, name)
   }
 }
 
-proof fn setters_set_it(start: Tree, steps: [Step], path: NodePath, name: Text) {
+proof fn deciders_decided_it(start: Tree, steps: [Step], path: NodePath, name: Text) {
   require is_bare(start)
-  claim every overlay in held(start, steps, path, name).set_by {
-    is_set_by(steps, overlay, path, name)
+  claim every overlay in held(start, steps, path, name).decided_by {
+    is_decided_by(steps, overlay, path, name)
   }
 
-  if steps.size > 0 { setters_set_it(start, steps[..steps.size - 1], path, name) }
+  if steps.size > 0 {
+    deciders_decided_it(start, steps[..steps.size - 1], path, name)
+  }
 }
 
 proof fn deleter_deleted_it(start: Tree, steps: [Step], path: NodePath) {

@@ -118,7 +118,7 @@ fn bare_usage(index: HoldingIndex, nodes: Map<NodePath, Node>, tree: Tree) -> Us
     node = nodes.value_at(done)
     is_disabled = tree.properties_at(path) is some(properties)
       and properties.get("status") is some(status)
-      and usage.disables(status.value)
+      and usage.disables(status.decision)
     bare.apply(Edit.write(index, path, node.uses, if is_disabled { true } else { none }))
   }
 

@@ -169,7 +169,7 @@ proof fn layer_can_be_laid(layer: Layer, below: Tree, overlay: Overlay, stretch:
   likeness.other_nodes_stay(below, lines, changes)
   prove every step in lines {
     step.overlay == overlay.name
-      and if step.action is :set(path, _, some(_)) { overlay.has_value_at(path) }
+      and if step.action is :decide(path, _, :set(_)) { overlay.has_value_at(path) }
   }
 
   prove every setter: Text, path: NodePath, name: Text {

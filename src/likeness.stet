@@ -30,7 +30,7 @@ pub spec fn are_alike(a: Tree, these: [Step], b: Tree, those: [Step], changes: [
 spec fn stays_within(step: Step, changes: [Change]) -> Bool {
   match step.action {
     :open(path, needed, _) => write(changes, path) and look_at(changes, needed)
-    :set(path, _, _) => write(changes, path)
+    :decide(path, _, _) => write(changes, path)
     :delete(_, _) => false
   }
 }
@@ -78,9 +78,9 @@ pub proof fn values_have_a_source(
   require are_clean(start, lines)
 
   spec now = held(start, lines, path, name)
-  claim if now.value is not none and now.set_by.has(overlay) {
+  claim if now.value is not none and now.decided_by.has(overlay) {
     start.is_set_by(overlay, path, name) or any step in lines {
-      step.overlay == overlay and step.action is :set(at, _, some(_)) and at == path
+      step.overlay == overlay and step.action is :decide(at, _, :set(_)) and at == path
     }
   }
 
@@ -114,7 +114,7 @@ pub proof fn begin_clean(start: Tree, lines: [Step], more: [Step]) {
 spec fn keeps_away(step: Step, changes: [Change]) -> Bool {
   match step.action {
     :open(path, needed, _) => path == needed or not look_at(changes, path)
-    :set(path, _, _) => not write(changes, path)
+    :decide(path, _, _) => not write(changes, path)
     :delete(top, _) => every path: NodePath {
       not (look_at(changes, path) and top.is_prefix_of(path))
     }

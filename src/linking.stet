@@ -95,9 +95,10 @@ spec fn is_picked(board: BoardDescription, picks: [Size], name: Str) -> Bool {
 spec fn has_declared(bare: Tree, path: [Text], declared: [Property]) -> Bool {
   bare.node(path) is some(properties)
     and (every property in declared { properties.has(property.name) })
-    and every name, setting in properties {
-      setting.set_by.is_empty()
-        and any property in declared { property.name == name and property.value == setting.value }
+    and every name, state in properties {
+      state.decided_by.is_empty() and any property in declared {
+        property.name == name and property.decision == state.decision
+      }
     }
 }
 

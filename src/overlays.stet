@@ -2,7 +2,7 @@
 import ./path_index { PathIndex }
 import ./resources { Holding, Resource }
 import ./steps
-import ./tree { Layer, NodePath, Properties, Setter, Setting, Tree }
+import ./tree { Decision, Layer, NodePath, Properties, PropertyState, Setter, Tree }
 
 // `setter` has each node where it sets a value, so that a later deletion needn't search for them.
 pub type Overlay {
@@ -24,17 +24,16 @@ pub type Change =
 
 pub type PathBelowRoot = NodePath where not it.is_empty()
 
-// `value` is none for a property that an overlay unsets.
-pub data Property { name: Text, value: Text? }
+pub data Property { name: Text, decision: Decision }
 
 // The first thing that `overlay` couldn't do. `property` is none for a change that names none,
 // and for a conflict over a resource.
 pub data Conflict { overlay: Text, path: NodePath, property: Text?, cause: Cause }
 
 pub type Cause =
-  | already_set(earlier: Setting, wanted: Text?)  // Either of them may be an `unset`.
+  | already_decided(earlier: PropertyState, wanted: Decision)
   | missing_node(needed: NodePath, deleted_by: Text?)
-  | deletes_value(lost: Setting, top: NodePath)  // `lost` names only the overlays that object.
+  | deletes_value(value: Text, set_by: List<Text>, top: NodePath)  // Only those that object.
   | frees(resource: Resource, taken_by: Text)
   | already_held(holder: Holding, taken_by: Text?)  // `taken_by` is none for the board.
 
@@ -53,7 +52,7 @@ fn Change.valued_path(self) -> NodePath? {
 }
 
 fn has_value(properties: [Property]) -> Bool {
-  properties.any(property => property.value is not none)
+  properties.any(property => property.decision is :set(_))
 }
 
 // This is an `add` or a `patch` of the node at `path`.
@@ -189,7 +188,7 @@ fn deletion_conflict(next: Tree, top: [Text], needs: [Text]) -> Conflict? {
 
   path = try next.first_with_strangers_value(top, needs)
   properties = next.properties_at(path) else panic("a node that has a value is there")
-  kept = properties.filter((_, setting) => next.is_set_by_stranger(setting, needs))
+  kept = properties.filter((_, state) => next.is_set_by_stranger(state, needs))
   name = kept.keys().min() else panic("a stranger set one of this node's values")
   prove every other: Text {
     if steps.wrongly_deletes(next, [], step, path, other) { kept.has(other) }
@@ -197,9 +196,10 @@ fn deletion_conflict(next: Tree, top: [Text], needs: [Text]) -> Conflict? {
 
   prove every other, _ in kept { name <= other }
   prove steps.wrongly_deletes(next, [], step, path, name)
-  setting = properties[name]
-  set_by = setting.set_by.filter(overlay => next.is_stranger(overlay, needs))
-  cause = Cause.deletes_value(Setting { value: setting.value, set_by }, top)
+  state = properties[name]
+  :set(value) = state.decision else panic("only a value stands in the way of a deletion")
+  set_by = state.decided_by.filter(overlay => next.is_stranger(overlay, needs))
+  cause = Cause.deletes_value(value, set_by, top)
   Conflict { overlay: next.author, path, property: name, cause }
 }
 
@@ -225,7 +225,7 @@ fn write(edit next: Tree, path: [Text], properties: [Property], needed: [Text]) 
     fail conflict
   }
 
-  var settings: Properties = if next.properties_at(path) is some(had) { had } else { Map() }
+  var states: Properties = if next.properties_at(path) is some(had) { had } else { Map() }
   for done, property in properties {
     invariant steps.are_clean(next, taken[..done + 1])
     invariant every other: NodePath {
@@ -236,33 +236,32 @@ fn write(edit next: Tree, path: [Text], properties: [Property], needed: [Text]) 
     invariant every other: NodePath, name: Text {
       steps.held(next, taken[..done + 1], other, name)
         == if other == path {
-          steps.held_as(settings.get(name))
+          steps.held_as(states.get(name))
         } else {
           steps.held_in(next, other, name)
         }
     }
 
-    if set(edit settings, property, next.author) is some(earlier) {
-      cause = Cause.already_set(earlier, property.value)
+    if decide(edit states, property, next.author) is some(earlier) {
+      cause = Cause.already_decided(earlier, property.decision)
       conflict = Conflict { overlay: next.author, path, property: property.name, cause }
       proof steps.conflict_stands(next, taken[..done + 2], taken[done + 2..], conflict)
       fail conflict
     }
   }
 
-  next.put(path, settings)
+  next.put(path, states)
 }
 
-// Sets or unsets a property, unless an overlay has decided otherwise, and then returns that
-// setting.
-fn set(edit settings: Properties, property: Property, overlay: Str) -> Setting? {
-  edit setting = settings.get_or_insert_by(property.name, () => Setting { value: none })
-  if setting.set_by.is_empty() {
-    setting.value = property.value
-  } else if setting.value != property.value {
-    return setting
+// Sets or unsets a property, unless an overlay has decided otherwise, and then returns what stands.
+fn decide(edit states: Properties, property: Property, overlay: Str) -> PropertyState? {
+  decision = property.decision
+  edit state = states.get_or_insert_by(property.name, () => PropertyState { decision })
+  if state.decision != decision {
+    if not state.decided_by.is_empty() { return state }
+    state.decision = decision
   }
 
-  setting.set_by.push_unique(overlay)
+  state.decided_by.push_unique(overlay)
   none
 }

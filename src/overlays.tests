@@ -4,12 +4,14 @@ const chip: NodePath = ["bus", "chip"]
 // A board with /bus, whose clock is "slow", and /bus/chip.
 fn board() -> Tree {
   var tree = Tree.new("board")
-  tree.put(bus, Map.of_pairs([("clock", Setting { value: "slow" })]))
-  tree.put(chip, Map.of_pairs([("address", Setting { value: "7" })]))
+  tree.put(bus, Map.of_pairs([("clock", PropertyState { decision: :set("slow") })]))
+  tree.put(chip, Map.of_pairs([("address", PropertyState { decision: :set("7") })]))
   tree
 }
 
-fn clock(value: Text?) -> List<Property> { [Property { name: "clock", value }] }
+fn clock(value: Str) -> List<Property> { [Property { name: "clock", decision: :set(value) }] }
+
+const no_clock: List<Property> = [Property { name: "clock", decision: :unset }]
 
 // Applies each change as an overlay of its own. They're named o0, o1 and so on, and each one needs
 // those in `needs`.
@@ -26,14 +28,14 @@ fn applying(changes: [Change], needs: List<Text> = []) -> Tree {
   current
 }
 
-fn Tree.clock_at(self, path: [Text]) -> Setting? {
+fn Tree.clock_at(self, path: [Text]) -> PropertyState? {
   properties = try @properties_at(path)
   properties.get("clock")
 }
 
 test "an overlay may replace the board's value, and another may agree with it" {
   expect applying([:patch(bus, clock("fast"), []), :add(bus, clock("fast"), [])]).clock_at(bus)
-    == Setting { value: "fast", set_by: ["o0", "o1"] }
+    == PropertyState { decision: :set("fast"), decided_by: ["o0", "o1"] }
 }
 
 test "a different value conflicts with every overlay that set the first, even to the board's" {
@@ -46,7 +48,7 @@ test "a different value conflicts with every overlay that set the first, even to
     overlay: "o2",
     path: ["bus"],
     property: some("clock"),
-    cause: :already_set(Setting { set_by: ["o0", "o1"], .. }, some("off")),
+    cause: :already_decided(PropertyState { decided_by: ["o0", "o1"], .. }, :set("off")),
   }
 }
 
@@ -63,7 +65,7 @@ test "a deletion conflicts with just the setters that it doesn't need, even of t
     overlay: "o3",
     path: ["bus"],
     property: some("clock"),
-    cause: :deletes_value(Setting { set_by: ["o0", "o2"], .. }, ["bus"]),
+    cause: :deletes_value(_, ["o0", "o2"], ["bus"]),
   }
 
   expect applying([set, set, :delete(bus)], needs: ["o1", "o0"]) succeeds
@@ -101,40 +103,41 @@ test "a node that was never there is blamed on no overlay" {
 }
 
 test "unsetting takes just that property, and counts even if it isn't there" {
-  result = applying([:patch(bus, clock(none), []), :add(chip, clock(none), [])])
-  expect result.clock_at(bus) == Setting { value: none, set_by: ["o0"] }
-  expect result.clock_at(chip) == Setting { value: none, set_by: ["o1"] }
-  expect result.properties_at(chip) is some(properties) and properties["address"].value == "7"
+  result = applying([:patch(bus, no_clock, []), :add(chip, no_clock, [])])
+  expect result.clock_at(bus) == PropertyState { decision: :unset, decided_by: ["o0"] }
+  expect result.clock_at(chip) == PropertyState { decision: :unset, decided_by: ["o1"] }
+  expect result.properties_at(chip) is some(properties)
+    and properties["address"].decision == :set("7")
 }
 
 test "a value conflicts with every overlay that unset the property, even if it's the board's" {
-  unset = Change.patch(bus, clock(none), [])
+  unset = Change.patch(bus, no_clock, [])
   expect applying([unset, unset, :patch(bus, clock(each("fast", "slow")), [])]) fails Conflict {
     overlay: "o2",
     property: some("clock"),
-    cause: :already_set(Setting { value: none, set_by: ["o0", "o1"] }, some(_)),
+    cause: :already_decided(PropertyState { decision: :unset, decided_by: ["o0", "o1"] }, :set(_)),
     ..,
   }
 }
 
 test "an overlay's value can't be unset, even by one that needs it" {
   set = Change.patch(bus, clock(each("fast", "slow")), [])
-  expect applying([set, :patch(bus, clock(none), [])], needs: ["o0"]) fails Conflict {
+  expect applying([set, :patch(bus, no_clock, [])], needs: ["o0"]) fails Conflict {
     overlay: "o1",
     property: some("clock"),
-    cause: :already_set(Setting { value: some(_), set_by: ["o0"] }, none),
+    cause: :already_decided(PropertyState { decision: :set(_), decided_by: ["o0"] }, :unset),
     ..,
   }
 }
 
 test "a deletion forgets what was unset, and conflicts only with a value beside it" {
-  result = applying([:patch(bus, clock(none), []), :delete(bus), :add(bus, clock("fast"), [])])
-  expect result.clock_at(bus) == Setting { value: "fast", set_by: ["o2"] }
+  result = applying([:patch(bus, no_clock, []), :delete(bus), :add(bus, clock("fast"), [])])
+  expect result.clock_at(bus) == PropertyState { decision: :set("fast"), decided_by: ["o2"] }
 
-  both = clock(none) + [Property { name: "mode", value: "3" }]
+  both = no_clock + [Property { name: "mode", decision: :set("3") }]
   expect applying([:patch(chip, both, []), :delete(bus)]) fails Conflict {
     property: some("mode"),
-    cause: :deletes_value(_, _),
+    cause: :deletes_value(_, _, _),
     ..,
   }
 }

@@ -1,6 +1,6 @@
 // Reads one line of a description. README.md describes the format.
 import unicode
-import ./overlays { PathBelowRoot, Property }
+import ./overlays { PathBelowRoot }
 import ./tree { NodePath }
 
 pub type Statement =
@@ -14,7 +14,7 @@ pub type Statement =
   | add(NodePath)
   | patch(NodePath)
   | delete(PathBelowRoot)
-  | property(Property)
+  | set(property: Text, value: Text)
   | unset(properties: List<Text>)
   | uses(resources: List<Text>)
 
@@ -33,7 +33,7 @@ spec fn Statement.has_no_stray_comma(self) -> Bool {
   match self {
     :uses(resources) => every name in resources { not name.bytes.has(',') }
     :unset(properties) => every name in properties { has_no_outer_comma(name) }
-    :property(property) => has_no_outer_comma(property.name)
+    :set(property, _) => has_no_outer_comma(property)
     else => true
   }
 }
@@ -44,12 +44,10 @@ spec fn has_no_outer_comma(name: Str) -> Bool {
 
 // If it sets a `status`, there's no doubt whether that's meant to switch the node off.
 spec fn Statement.has_no_unknown_status(self) -> Bool {
-  :property(property) = self else return true
-  property.name != "status"
-    or property.value is some(
-      "okay" | "ok" | "reserved" | "fail" | "disabled" | `"okay"` | `"ok"` | `"reserved"` | `"fail"`
-        | `"disabled"`
-    )
+  :set(property, value) = self else return true
+  property != "status"
+    or value is ("okay" | "ok" | "reserved" | "fail" | "disabled" | `"okay"` | `"ok"` | `"reserved"`
+      | `"fail"` | `"disabled"`)
 }
 
 // Returns none for a line that's blank, or only a comment.
@@ -65,7 +63,7 @@ pub fn parse(line: [u8]) -> Statement? {
     fail BadLine { message: "the line has a line break in it: end lines with LF or CR LF" }
   }
 
-  if text.cut('=') is (name, some(value)) { return :property(property(name.trim(), value.trim())) }
+  if text.cut('=') is (name, some(value)) { return set_statement(name.trim(), value.trim()) }
 
   words = text.words().list()
   keyword = try words.first()
@@ -121,7 +119,7 @@ fn is_line_break(char: Char) -> Bool {
   char is '\r' | '\u{b}' | '\u{c}' | '\u{85}' | '\u{2028}' | '\u{2029}'
 }
 
-fn property(name: Str, value: Str) -> Property {
+fn set_statement(name: Str, value: Str) -> Statement {
   // Otherwise a slip such as `excludes = radio` would silently change what's checked.
   refuse_keyword(name)
 
@@ -137,7 +135,7 @@ fn property(name: Str, value: Str) -> Property {
     fail BadLine { message: "`status` has to be exactly {allowed}, bare or in double quotes" }
   }
 
-  Property { name: property_name(name), value }
+  :set(property_name(name), value)
 }
 
 fn unquoted(value: Str) -> Str { value.strip_prefix(`"`)?.strip_suffix(`"`) else value }

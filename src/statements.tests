@@ -13,10 +13,10 @@ test parse {
   "delete /soc"                => :delete(["soc"])
   "unset dma #cells // why"    => :unset(["dma", "#cells"])
   "uses gpio4 irq#9 // why"    => :uses(["gpio4", "irq#9"])
-  "#size-cells=<0>"            => :property(Property { name: "#size-cells", value: "<0>" })
-  "board-id = a=b  c // why"   => :property(Property { name: "board-id", value: "a=b  c" })
-  "url = tftp://boot"          => :property(Property { name: "url", value: "tftp://boot" })
-  `label = "é \" // b" // c`   => :property(Property { name: "label", value: `"é \" // b"` })
+  "#size-cells=<0>"            => :set("#size-cells", "<0>")
+  "board-id = a=b  c // why"   => :set("board-id", "a=b  c")
+  "url = tftp://boot"          => :set("url", "tftp://boot")
+  `label = "é \" // b" // c`   => :set("label", `"é \" // b"`)
 }
 
 fn refusal(line: [u8]) -> Text? {
@@ -69,7 +69,7 @@ test "a keyword can't name a property, but may be part of its name, or name a no
   }
 
   for name in ["{word}s", "#{word}", word.upper_ascii()] {
-    expect parse("{name} = {word}") == :property(Property { name, value: word })
+    expect parse("{name} = {word}") == :set(name, word)
     expect parse("unset {name}") == :unset([name])
   }
 
@@ -92,7 +92,7 @@ test "a comma is refused in a resource's name, and at either end of a property's
 test "a `status` is one of five words, bare or quoted, and any slip in one is refused" {
   word = each("okay", "ok", "reserved", "fail", "disabled")
   value = each(word, "\"{word}\"")
-  expect parse("status = {value} // why") == :property(Property { name: "status", value })
+  expect parse("status = {value} // why") == :set("status", value)
 
   var slips = [
     value.upper_ascii(),

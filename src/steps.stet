@@ -6,15 +6,14 @@ part guarantees
 
 import ./combinations { Board }
 import ./overlays { Change, Conflict, Overlay, Property }
-import ./tree { NodePath, Setting, Tree }
+import ./tree { Decision, NodePath, PropertyState, Tree }
 
 pub data Step { overlay: Text, action: Action }
 
-// An `add` or a `patch` opens a node, and then sets each of its properties. To unset one is to
-// set it to none.
+// An `add` or a `patch` opens a node, and then sets or unsets each of its properties.
 pub type Action =
   | open(path: NodePath, needed: NodePath, first_property: Text?)
-  | set(path: NodePath, name: Text, value: Text?)
+  | decide(path: NodePath, name: Text, decision: Decision)
   | delete(top: NodePath, needs: List<Text>)  // `needs` is the deleting overlay's.
 
 pub spec fn of_picks(board: Board, picks: [Size]) -> [Step] {
@@ -45,7 +44,7 @@ pub spec fn of_block(overlay: Str, path: [Text], properties: [Property], needed:
   [Step { overlay, action: :open(path, needed, properties.first()?.name) }]
     + properties.map(property => Step {
       overlay,
-      action: :set(path, property.name, property.value),
+      action: :decide(path, property.name, property.decision),
     })
 }
 
@@ -73,10 +72,19 @@ pub spec fn presence(start: Tree, steps: [Step], path: [Text]) -> Presence {
 }
 
 // A property's value, if it has one, and the overlays that set it, or else that unset it.
-pub spec data Held { value: Text? = none, set_by: List<Text> = [] }
+pub spec data Held { value: Text? = none, decided_by: List<Text> = [] }
 
-pub spec fn held_as(setting: Setting?) -> Held {
-  if setting is some(it) { Held { value: it.value, set_by: it.set_by } } else { Held {} }
+// The value that a property is left with.
+pub spec fn value_of(decision: Decision) -> Text? {
+  if decision is :set(value) { value } else { none }
+}
+
+pub spec fn held_as(state: PropertyState?) -> Held {
+  if state is some(it) {
+    Held { value: value_of(it.decision), decided_by: it.decided_by }
+  } else {
+    Held {}
+  }
 }
 
 pub spec fn held_in(tree: Tree, path: [Text], name: Str) -> Held {
@@ -86,9 +94,9 @@ pub spec fn held_in(tree: Tree, path: [Text], name: Str) -> Held {
 pub spec fn held(start: Tree, steps: [Step], path: [Text], name: Str) -> Held {
   last = steps.last() else return held_in(start, path, name)
   before = held(start, steps[..steps.size - 1], path, name)
-  if last.action is :set(at, named, value) and at == path and named == name {
-    added: [Text] = if before.set_by.has(last.overlay) { [] } else { [last.overlay] }
-    return Held { value, set_by: before.set_by + added }
+  if last.action is :decide(at, named, decision) and at == path and named == name {
+    added: [Text] = if before.decided_by.has(last.overlay) { [] } else { [last.overlay] }
+    return Held { value: value_of(decision), decided_by: before.decided_by + added }
   }
 
   if last.deletes(path) { Held {} } else { before }
@@ -104,7 +112,9 @@ pub spec fn wrongly_deletes(
 ) -> Bool {
   step.deletes(path)
     and held(start, earlier, path, name).value is not none
-    and any setter in held(start, earlier, path, name).set_by { not step.may_delete_from(setter) }
+    and any setter in held(start, earlier, path, name).decided_by {
+      not step.may_delete_from(setter)
+    }
 }
 
 spec fn is_first_wrongly_deleted(
@@ -125,9 +135,9 @@ spec fn is_first_wrongly_deleted(
 pub spec fn can_follow(start: Tree, earlier: [Step], step: Step) -> Bool {
   match step.action {
     :open(_, needed, _) => presence(start, earlier, needed) is :present
-    :set(path, name, value) => {
+    :decide(path, name, decision) => {
       before = held(start, earlier, path, name)
-      before.set_by.is_empty() or before.value == value
+      before.decided_by.is_empty() or before.value == value_of(decision)
     }
     :delete(_, _) => every path: NodePath, name: Text {
       not wrongly_deletes(start, earlier, step, path, name)
@@ -143,15 +153,15 @@ pub spec fn reports(start: Tree, earlier: [Step], step: Step, conflict: Conflict
       and missing == needed
       and presence(start, earlier, needed)
         == if deleter is some(by) { :deleted(by) } else { :absent }
-    (:set(path, name, value), :already_set(setting, wanted)) => conflict.path == path
+    (:decide(path, name, decision), :already_decided(state, wanted)) => conflict.path == path
       and conflict.property == name
-      and wanted == value
-      and held(start, earlier, path, name) == held_as(setting)
-    (:delete(top, _), :deletes_value(lost, deleted)) => conflict.property is some(name)
+      and wanted == decision
+      and held(start, earlier, path, name) == held_as(state)
+    (:delete(top, _), :deletes_value(value, set_by, deleted)) => conflict.property is some(name)
       and deleted == top
       and is_first_wrongly_deleted(start, earlier, step, conflict.path, name)
-      and held(start, earlier, conflict.path, name).value == lost.value
-      and lost.set_by == held(start, earlier, conflict.path, name).set_by
+      and held(start, earlier, conflict.path, name).value == value
+      and set_by == held(start, earlier, conflict.path, name).decided_by
         .filter(setter => not step.may_delete_from(setter))
     else => false
   }

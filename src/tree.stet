@@ -7,11 +7,14 @@ import ./path_index { PathIndex }
 // The names on the way from the root to a node. The root's path is empty.
 pub type NodePath = List<Text>
 
-// A property's value, and the overlays that set it to that. There are none if it's the board's own.
-// If `value` is none, the property is absent, and they're the overlays that unset it.
-pub data Setting { value: Text?, set_by: List<Text> = [] }
+// What a line says of a property: `NAME = VALUE`, or `unset NAME`.
+pub type Decision = set(value: Text) | unset
 
-pub type Properties = Map<Text, Setting>
+// What stands for a property, and the overlays that decided so. There are none for the board's own
+// value.
+pub data PropertyState { decision: Decision, decided_by: List<Text> = [] }
+
+pub type Properties = Map<Text, PropertyState>
 
 // `nodes` has each node that this layer wrote. Its deletions are numbered from 1, and `deleted` has
 // the latest for each path. One hides all that was written before it, at that path and beneath it.
@@ -100,15 +103,16 @@ pub spec fn Tree.node(self, path: [Text]) -> Properties? {
   if @below is some(below) { below.node(path) } else { none }
 }
 
+// The property has a value, which this overlay set. An `unset` doesn't count.
 pub spec fn Tree.is_set_by(self, overlay: Str, path: [Text], name: Str) -> Bool {
   has_value_of(@node(path), overlay, name)
 }
 
 spec fn has_value_of(node: Properties?, overlay: Str, name: Str) -> Bool {
   node is some(properties)
-    and properties.get(name) is some(setting)
-    and setting.value is not none
-    and setting.set_by.has(overlay)
+    and properties.get(name) is some(state)
+    and state.decision is :set(_)
+    and state.decided_by.has(overlay)
 }
 
 // One of this layer's deletions, other than the first `skipped`, is of `path` or a node above it.
@@ -243,13 +247,13 @@ pub fn Tree.is_stranger(self, overlay: Str, needs: [Text]) -> Bool {
   overlay != @author and not needs.has(overlay)
 }
 
-pub fn Tree.is_set_by_stranger(self, setting: Setting, needs: [Text]) -> Bool {
-  setting.value is not none and setting.set_by.any(overlay => @is_stranger(overlay, needs))
+pub fn Tree.is_set_by_stranger(self, state: PropertyState, needs: [Text]) -> Bool {
+  state.decision is :set(_) and state.decided_by.any(overlay => @is_stranger(overlay, needs))
 }
 
 pub fn Tree.has_strangers_value(self, path: [Text], needs: [Text]) -> Bool {
   @properties_at(path) is some(properties)
-    and properties.any((_, setting) => @is_set_by_stranger(setting, needs))
+    and properties.any((_, state) => @is_set_by_stranger(state, needs))
 }
 
 // Returns the first node, at `top` or beneath it, that has a value that a stranger set. It looks
@@ -309,8 +313,8 @@ fn Tree.earlier_setters(self) -> List<read Frozen<Setter>> {
 
 // Gives the node at `path` these properties in place of its own, and creates it if it's missing.
 pub fn Tree.put(edit self, path: [Text], take properties: Properties) {
-  proved require every name, setting in properties {
-    setting.value is none or every overlay in setting.set_by {
+  proved require every name, state in properties {
+    state.decision is :unset or every overlay in state.decided_by {
       @own.lists(overlay, path) or @is_set_by(overlay, path, name)
     }
   }

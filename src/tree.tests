@@ -1,4 +1,6 @@
-fn status(value: Str) -> Properties { Map.of_pairs([("status", Setting { value })]) }
+fn status(value: Str) -> Properties {
+  Map.of_pairs([("status", PropertyState { decision: :set(value) })])
+}
 
 fn board() -> Tree {
   var tree = Tree.new("board")
@@ -18,7 +20,9 @@ fn sample() -> Tree {
   if each(true, false) { board() } else { layer_on(Frozen.of(board())) }
 }
 
-fn Tree.status_at(self, path: [Text]) -> Text? { (try @properties_at(path))["status"].value }
+fn Tree.status_at(self, path: [Text]) -> Text? {
+  if (try @properties_at(path))["status"].decision is :set(value) { value } else { none }
+}
 
 test "new properties leave a node's children in place" {
   var tree = sample()

@@ -7,7 +7,7 @@ import ./holding_rules
 import ./overlays { Change, Overlay, Property }
 import ./resources { Holding, HoldingIndex, Span }
 import ./steps { Step }
-import ./tree { NodePath, Tree }
+import ./tree { Decision, NodePath, Tree }
 
 // What one `node`, `add`, `patch` or `delete` does, with its names already looked up. `span` has
 // the holdings of its node and of those beneath it, and `depth` is the size of the node's path.
@@ -39,7 +39,7 @@ pub spec fn Usage.holds(self, number: Int) -> Bool {
   @is_used(number) and every depth: Size { not @is_off(depth, number) }
 }
 
-pub fn disables(status: Text?) -> Bool { status == "disabled" or status == `"disabled"` }
+pub fn disables(status: Decision) -> Bool { status is :set("disabled" | `"disabled"`) }
 
 // Leaves out the changes that can't affect any resource.
 pub fn edits_for(index: HoldingIndex, changes: [Change]) -> List<Update> {
@@ -115,7 +115,7 @@ fn is_disabled_by(properties: [Property]) -> Bool? {
   for done, property in properties {
     invariant is_disabled == switch_in(properties[..done])
 
-    if property.name == "status" { is_disabled = disables(property.value) }
+    if property.name == "status" { is_disabled = disables(property.decision) }
   }
 
   is_disabled

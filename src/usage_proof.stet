@@ -63,7 +63,10 @@ pub spec fn Usage.follows(self, before: Usage, edits: [Update]) -> Bool {
 
 spec fn switch_in(properties: [Property]) -> Bool? {
   last = properties.last() else return none
-  if last.name == "status" { return holding_rules.is_disabling(last.value) }
+  if last.name == "status" {
+    return holding_rules.is_disabling(steps.value_of(last.decision))
+  }
+
   switch_in(properties[..properties.size - 1])
 }
 

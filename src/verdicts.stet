@@ -2,7 +2,7 @@
 import ./combinations { Board, Combination }
 import ./holding_rules
 import ./overlays { Conflict }
-import ./tree { Setting, path_text }
+import ./tree { PropertyState, path_text }
 
 // `conflict` is none if the combination is clean.
 pub data Verdict { combination: Combination, conflict: Conflict? }
@@ -28,14 +28,16 @@ fn describe(conflict: Conflict) -> Text {
   var place = path_text(conflict.path)
   if conflict.property is some(name) { place.add(":{name}") }
   reason = match conflict.cause {
-    :already_set(earlier, some(wanted)) =>
-      "{who_set(earlier)}, but {conflict.overlay} sets {wanted}"
-    :already_set(earlier, none) => "{who_set(earlier)}, but {conflict.overlay} unsets it"
+    :already_decided(earlier, wanted) => {
+      wish = if wanted is :set(value) { "sets {value}" } else { "unsets it" }
+      "{who_decided(earlier)}, but {conflict.overlay} {wish}"
+    }
     :missing_node(needed, some(deleter)) =>
       "{deleter} deleted {path_text(needed)}, but {conflict.overlay} needs it"
     :missing_node(needed, none) =>
       "the board has no {path_text(needed)}, but {conflict.overlay} needs it"
-    :deletes_value(lost, top) => "{who_set(lost)}, but {conflict.overlay} deletes {path_text(top)}"
+    :deletes_value(value, set_by, top) =>
+      "{who_set(set_by, value)}, but {conflict.overlay} deletes {path_text(top)}"
     :frees(resource, taker) => "{taker} took {resource.label()}, but {conflict.overlay} frees it"
     :already_held(holder, taker) => {
       taking = "{holder.resource.label()} for {path_text(holder.path)}"
@@ -46,7 +48,11 @@ fn describe(conflict: Conflict) -> Text {
   "conflict at {place}: {reason}"
 }
 
-fn who_set(setting: Setting) -> Text {
-  who = setting.set_by.join(" and ")
-  if setting.value is some(value) { "{who} set {value}" } else { "{who} unset it" }
+fn who_decided(state: PropertyState) -> Text {
+  match state.decision {
+    :set(value) => who_set(state.decided_by, value)
+    :unset => "{state.decided_by.join(" and ")} unset it"
+  }
 }
+
+fn who_set(overlays: [Text], value: Str) -> Text { "{overlays.join(" and ")} set {value}" }
