@@ -1,7 +1,7 @@
 // Reads a file's statements into boards and overlays, whose names aren't looked up yet.
 import ./overlays { Change, Property }
 import ./statements { BadLine, Statement }
-import ./tree { NodePath }
+import ./tree { Decision, NodePath }
 
 pub data Location { file: Text, line: Int }
 pub data Mistake { at: Location, message: Text }
@@ -29,107 +29,133 @@ pub data OverlayDescription {
   changes: List<Change> = [],
 }
 
-// `block_names` has the properties of the open `node`, `add` or `patch`, or is none outside one.
-type Reader { descriptions: List<Description> = [], block_names: Map<Text, Verb>? = none }
-type Verb = set | unset
+// The lines that follow a `node`, an `add` or a `patch`.
+data Block { properties: List<Property>, uses: List<Text> }
+
+// `rest` is what follows line number `line`, and is none at the end. `put_back` is that line's
+// statement, if it ended a block and so is still to be read.
+type Reader { file: Str, rest: [u8]?, line: Int = 0, put_back: Statement? = none }
 
 pub fn read(file: Str, contents: [u8]) -> List<Description> {
-  var reader = Reader {}, line_number = 0
-  for line in (contents.strip_prefix("\u{feff}") else contents).split('\n') {
-    line_number += 1
-    at = Location { file, line: line_number }
-    reader.read_line(line, at) catch BadLine(bad) { fail Mistake { at, message: bad.message } }
+  var reader = Reader { file, rest: contents.strip_prefix("\u{feff}") else contents }
+  reader.read_all() catch BadLine(bad) {
+    fail Mistake { at: reader.location(), message: bad.message }
   }
-
-  reader.descriptions
 }
 
-fn Reader.read_line(edit self, line: [u8], at: Location) {
-  statement = statements.parse(line) else return
-  if statement is :set(property, _) {
-    edit names = @block_names else fail bad("a property has to follow `node`, `add` or `patch`")
-    name_once(edit names, property, :set)
-  } else if statement is :unset(properties) {
-    if edit @block_names is some(names) and @descriptions.last() is some(:overlay(_)) {
-      for name in properties { name_once(edit names, name, :unset) }
-    } else {
-      fail bad("`unset` has to follow `add` or `patch`")
+fn Reader.read_all(edit self) -> List<Description> {
+  var all = List<Description>()
+  while @next() is some(statement) {
+    match take statement {
+      :board(name) => all.push(:board(BoardDescription { title: @mention(name) }))
+      :allow(names) => open_board(edit all).allowed.append(@mentions(names))
+      :max_overlays(limit) => open_board(edit all).limit_overlays(limit)
+      :node(path) => @read_node(edit open_board(edit all), path)
+      :overlay(name) => all.push(:overlay(OverlayDescription { title: @mention(name) }))
+      :needs(names) => open_overlay(edit all).needs.append(@mentions(names))
+      :excludes(names) => open_overlay(edit all).excludes.append(@mentions(names))
+      :add(path) => {
+        edit overlay = open_overlay(edit all)
+        Block { properties, uses } = @read_block(may_unset: true)
+        overlay.changes.push(:add(path, properties, uses))
+      }
+      :patch(path) => {
+        edit overlay = open_overlay(edit all)
+        Block { properties, uses } = @read_block(may_unset: true)
+        overlay.changes.push(:patch(path, properties, uses))
+      }
+      :delete(path) => open_overlay(edit all).changes.push(:delete(path))
+
+      // A block would have read these, if they belonged in one.
+      :set(_, _) => fail bad("a property has to follow `node`, `add` or `patch`")
+      :unset(_) => fail bad("`unset` has to follow `add` or `patch`")
+      :uses(_) => fail bad("`uses` has to follow `node`, `add` or `patch`")
     }
-  } else if statement is :uses(_) {
-    if @block_names is none { fail bad("`uses` has to follow `node`, `add` or `patch`") }
-  } else {
-    @block_names = if statement is :node(_) | :add(_) | :patch(_) { Map() } else { none }
   }
 
-  match statement {
-    :board(name) => @descriptions.push(:board(BoardDescription { title: Mention { name, at } }))
-    :overlay(name) =>
-      @descriptions.push(:overlay(OverlayDescription { title: Mention { name, at } }))
-    else => {
-      edit current = @descriptions.last() else fail bad("expected `board` or `overlay` first")
-      match edit current {
-        :board(board) => board.add(statement, at)
-        :overlay(overlay) => overlay.add(statement, at)
+  all
+}
+
+fn Reader.read_node(edit self, edit board: BoardDescription, take path: NodePath) {
+  if board.nodes.has(path) { fail bad("{tree.path_text(path)} is declared twice") }
+  parent = tree.parent(path)
+  if not parent.is_empty() and not board.nodes.has(parent) {
+    fail bad("{tree.path_text(parent)} has to be declared first")
+  }
+
+  line = @line
+  Block { properties, uses } = @read_block(may_unset: false)
+  board.nodes[path] = Node { line, properties, uses }
+}
+
+// Reads up to the first statement that doesn't belong in the block.
+fn Reader.read_block(edit self, may_unset: Bool) -> Block {
+  var decisions = Map<Text, Decision>(), uses = List<Text>()
+  while @next() is some(statement) {
+    match statement {
+      :set(name, value) => decide_once(edit decisions, name, :set(value))
+      :unset(names) if may_unset => for name in names { decide_once(edit decisions, name, :unset) }
+      :uses(names) => uses.extend(names)
+      else => {
+        @put_back = statement
+        break
       }
     }
   }
+
+  Block { properties: decisions.map((name, decision) => Property { name, decision }), uses }
 }
 
-fn name_once(edit names: Map<Text, Verb>, name: Str, verb: Verb) {
-  earlier = names.put(name, verb) else return
-  if earlier == verb { fail bad("`{name}` is {verb.name} twice") }
-  fail bad("`{name}` is both set and unset")
+fn decide_once(edit decisions: Map<Text, Decision>, name: Str, take decision: Decision) {
+  earlier = decisions.put(name, decision) else return
+  fail bad(match (earlier, decisions[name]) {
+    (:set(_), :set(_)) => "`{name}` is set twice"
+    (:unset, :unset) => "`{name}` is unset twice"
+    else => "`{name}` is both set and unset"
+  })
 }
 
-fn BoardDescription.add(edit self, statement: Statement, at: Location) {
-  match statement {
-    :allow(names) => @allowed.append(mentions(names, at))
-    :max_overlays(limit) => {
-      if @max_overlays is not none { fail bad("`max-overlays` is given twice") }
-      @max_overlays = limit
-    }
-    :node(path) => {
-      if @nodes.has(path) { fail bad("{tree.path_text(path)} is declared twice") }
-      parent = tree.parent(path)
-      if not parent.is_empty() and not @nodes.has(parent) {
-        fail bad("{tree.path_text(parent)} has to be declared first")
-      }
+fn Reader.next(edit self) -> Statement? {
+  if @put_back is not none { return @put_back.take() }
+  while @rest is some(text) {
+    (line, rest) = text.cut('\n')
+    @rest = rest
+    @line += 1
+    statement = statements.parse(line)
+    if statement is not none { return statement }
+  }
 
-      @nodes[path] = Node { line: at.line }
-    }
-    :set(name, value) =>
-      @nodes.value_at(@nodes.size - 1).properties.push(Property { name, decision: :set(value) })
-    :uses(names) => @nodes.value_at(@nodes.size - 1).uses.extend(names)
-    else => fail bad("a board takes `allow`, `max-overlays` and `node`")
+  none
+}
+
+// A statement goes to the latest description, which has to be of the right kind.
+fn open_board(edit all: List<Description>) -> edit BoardDescription fails BadLine {
+  match edit latest(edit all) {
+    :board(board) => board
+    :overlay(_) => fail bad("an overlay takes `needs`, `excludes`, `add`, `patch` and `delete`")
   }
 }
 
-fn OverlayDescription.add(edit self, statement: Statement, at: Location) {
-  match statement {
-    :needs(names) => @needs.append(mentions(names, at))
-    :excludes(names) => @excludes.append(mentions(names, at))
-    :add(path) => @changes.push(:add(path, [], []))
-    :patch(path) => @changes.push(:patch(path, [], []))
-    :delete(path) => @changes.push(:delete(path))
-    :set(name, value) => @add_property(Property { name, decision: :set(value) })
-    :unset(names) => for name in names { @add_property(Property { name, decision: :unset }) }
-    :uses(names) => match edit @changes[@changes.size - 1] {
-      :add(_, _, uses) | :patch(_, _, uses) => uses.extend(names)
-      :delete(_) => panic("a deletion opens no block of properties")
-    }
-    else => fail bad("an overlay takes `needs`, `excludes`, `add`, `patch` and `delete`")
+fn open_overlay(edit all: List<Description>) -> edit OverlayDescription fails BadLine {
+  match edit latest(edit all) {
+    :board(_) => fail bad("a board takes `allow`, `max-overlays` and `node`")
+    :overlay(overlay) => overlay
   }
 }
 
-fn OverlayDescription.add_property(edit self, take property: Property) {
-  match edit @changes[@changes.size - 1] {
-    :add(_, properties, _) | :patch(_, properties, _) => properties.push(property)
-    :delete(_) => panic("a deletion opens no block of properties")
-  }
+fn latest(edit all: List<Description>) -> edit Description fails BadLine {
+  all.last() else fail bad("expected `board` or `overlay` first")
 }
 
-fn mentions(names: [Text], at: Location) -> List<Mention> {
-  names.map(name => Mention { name, at })
+fn BoardDescription.limit_overlays(edit self, limit: Size) {
+  if @max_overlays is not none { fail bad("`max-overlays` is given twice") }
+  @max_overlays = limit
 }
+
+fn Reader.location(self) -> Location { Location { file: @file, line: @line } }
+
+fn Reader.mention(self, name: Str) -> Mention { Mention { name, at: @location() } }
+
+fn Reader.mentions(self, names: [Text]) -> List<Mention> { names.map(name => @mention(name)) }
 
 fn bad(message: Str) -> BadLine { BadLine { message } }

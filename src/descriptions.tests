@@ -125,3 +125,12 @@ test mistake {
   "board a\npatch /a"                       => "2: a board takes `allow`, `max-overlays` and `node`"
   "overlay a\nnode /a"                      => "2: an overlay takes `needs`, `excludes`, `add`, `patch` and `delete`"
 }
+
+test "of two mistakes, the earlier line's is reported, and then the one about where it stands" {
+  expect mistake("board a\nnode /a/b\nnonsense") == "2: /a has to be declared first"
+  expect mistake("board a\nadd /a\nnonsense")
+    == "2: a board takes `allow`, `max-overlays` and `node`"
+  expect mistake("add /a\nx = 1\nx = 1") == "1: expected `board` or `overlay` first"
+  expect mistake("board a\nnode /a\nx = 1\nunset x") == "4: `unset` has to follow `add` or `patch`"
+  expect mistake("board a\nnode /a\n\n// why\nnode /a\n\n") == "5: /a is declared twice"
+}

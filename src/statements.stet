@@ -56,13 +56,9 @@ pub fn parse(line: [u8]) -> Statement? {
   claim if succeeds and result is some(statement) { statement.has_no_unknown_status() }
 
   whole = line.utf8() else fail BadLine { message: "the line isn't UTF-8" }
-  text = without_comment(whole).trim()
-
-  // An editor would show two lines, and the second would be read as more words of the first.
-  if has_inner_break(whole.trim()) {
-    fail BadLine { message: "the line has a line break in it: end lines with LF or CR LF" }
-  }
-
+  comment_at = comment_start(whole)
+  refuse_line_breaks(whole, comment: whole[comment_at..])
+  text = whole[..comment_at].trim()
   if text.cut('=') is (name, some(value)) { return set_statement(name.trim(), value.trim()) }
 
   words = text.words().list()
@@ -85,8 +81,9 @@ pub fn parse(line: [u8]) -> Statement? {
   }
 }
 
-// A comment begins with `//` at the start of a word, outside double quotes.
-fn without_comment(line: Str) -> Str {
+// A comment begins with `//` at the start of a word, outside double quotes. If there's none, this
+// returns the end of the line.
+fn comment_start(line: Str) -> Size {
   var is_quoted = false, is_escaped = false
   for at, byte in line.bytes {
     if is_escaped {
@@ -96,23 +93,28 @@ fn without_comment(line: Str) -> Str {
     } else if is_quoted {
       is_escaped = byte == '\\'
     } else if line.bytes[at..].starts_with("//") and (at == 0 or line[at - 1].is_space()) {
-      // An editor would show what follows the break as a statement, so it mustn't be skipped.
-      if line[at..].trim().chars.any(is_line_break) {
-        fail BadLine { message: "the comment has a line break in it: end lines with LF or CR LF" }
-      }
-
-      return line[..at]
+      return at
     }
   }
 
   if is_quoted { fail BadLine { message: "a quote isn't closed" } }
-  line
+  line.size
 }
 
-// Returns whether there's text on both sides of a line break. Most lines needn't be decoded for it.
-fn has_inner_break(line: Str) -> Bool {
-  if line.is_ascii() and line.find_in(ascii_breaks) is none { return false }
-  unicode.trim(line).chars.any(is_line_break)
+// An editor would show what follows a break as a line of its own. Here it would be skipped with the
+// comment, or read as more words of the statement.
+fn refuse_line_breaks(line: Str, comment: Str) {
+  // Most lines needn't be decoded for this.
+  if line.is_ascii() and line.trim().find_in(ascii_breaks) is none { return }
+
+  advice = "end lines with LF or CR LF"
+  if comment.trim().chars.any(is_line_break) {
+    fail BadLine { message: "the comment has a line break in it: {advice}" }
+  }
+
+  if unicode.trim(line).chars.any(is_line_break) {
+    fail BadLine { message: "the line has a line break in it: {advice}" }
+  }
 }
 
 fn is_line_break(char: Char) -> Bool {

@@ -49,6 +49,14 @@ test refusal {
   "label = a\rb"                      => "the line has a line break in it: end lines with LF or CR LF"
 }
 
+test "a line break in a comment is reported first, then an open quote, and then any other break" {
+  advice = "has a line break in it: end lines with LF or CR LF"
+  expect refusal("uses a\rb // c\rd") == "the comment {advice}"
+  expect refusal("uses a // c\u{85}") == "the comment {advice}"
+  expect refusal("label = \"a\rb // c\rd") == "a quote isn't closed"
+  expect refusal("nonsense\r// c") == "the line {advice}"
+}
+
 test "a keyword can't name a property, but may be part of its name, or name a node" {
   word = each(
     "board",
