@@ -6,13 +6,13 @@ import ./overlays { Overlay }
 import ./resources { Holding, HoldingIndex }
 import ./steps
 import ./tree { NodePath, Tree }
-import ./usage { Edit, Update, Usage }
+import ./usage { Edit, Usage }
 
 // `bare` has what the board holds before any overlay, and `edits` has a list for each overlay.
 pub type Inventory {
   pub readonly index: HoldingIndex,
   pub readonly bare: Frozen<Ledger>,
-  pub readonly edits: List<List<Update>>,
+  pub readonly edits: List<List<Edit>>,
 }
 
 // A `node` of the bare board uses this.
@@ -119,7 +119,7 @@ fn bare_usage(index: HoldingIndex, nodes: Map<NodePath, Node>, tree: Tree) -> Us
     is_disabled = tree.properties_at(path) is some(properties)
       and properties.get("status") is some(status)
       and usage.disables(status.decision)
-    bare.apply(Edit.write(index, path, node.uses, if is_disabled { true } else { none }))
+    bare.apply(usage.edit_for_write(index, path, node.uses, if is_disabled { true } else { none }))
   }
 
   bare

@@ -1,7 +1,7 @@
 // Who took each resource that a node holds, and which ones an overlay may not free or take.
 import bitset { BitSet }
 import ./resources { HoldingIndex }
-import ./usage { Update, Usage }
+import ./usage { Edit, Usage }
 
 // The sets have numbers in a board's HoldingIndex. Like a tree, a ledger is a stack, with the bare
 // board at the bottom, where `turn` is none.
@@ -44,7 +44,7 @@ pub spec fn Ledger.is_clash(
 }
 
 // This is what an overlay's edits make of `below`.
-pub spec fn Ledger.is_above(self, below: Ledger, overlay: Str, edits: [Update]) -> Bool {
+pub spec fn Ledger.is_above(self, below: Ledger, overlay: Str, edits: [Edit]) -> Bool {
   @usage.follows(below.usage, edits) and every number: Size {
     if @holds(number) and not below.holds(number) {
       @taker(number) == overlay
@@ -56,11 +56,11 @@ pub spec fn Ledger.is_above(self, below: Ledger, overlay: Str, edits: [Update]) 
 
 pub fn Ledger.bare(take usage: Usage) -> Ledger { Ledger { held: usage.held(), usage, turn: none } }
 
-pub fn Ledger.above(take below: Frozen<Ledger>, overlay: Str, edits: [Update]) -> Ledger {
+pub fn Ledger.above(take below: Frozen<Ledger>, overlay: Str, edits: [Edit]) -> Ledger {
   claim result.is_above((old below).value, overlay, edits)
 
   var usage = copy below.usage
-  for next in edits { usage.update(next) }
+  for next in edits { usage.apply(next) }
   Ledger { held: usage.held(), usage, turn: Turn { overlay, below } }
 }
 

@@ -9,19 +9,19 @@ import ./resources { Holding, HoldingIndex, Span }
 import ./steps { Step }
 import ./tree { Decision, NodePath, Tree }
 
-// What one `node`, `add`, `patch` or `delete` does, with its names already looked up. `span` has
-// the holdings of its node and of those beneath it, and `depth` is the size of the node's path.
-pub data Edit { span: Span, depth: Size, action: Action }
+// A change to a usage, with its names already looked up.
+//
+// A `write` is one `node`, `add` or `patch`, and `is_disabled` is none if it neither sets nor
+// unsets `status`. A `merged` edit stands for many, and visits none of their nodes. Its `added` is
+// what they'd make of an empty usage. `switched[depth]` has the holdings at or beneath a node of
+// that depth whose `status` they set or unset, and `deleted[depth]` those of one that they delete.
+pub type Edit =
+  | write(node: Subtree, used: List<Size>, is_disabled: Bool?)
+  | delete(node: Subtree)
+  | merged(added: Usage, switched: List<BitSet>, deleted: List<BitSet>)
 
-// `is_disabled` is none if the node's `status` is neither set nor unset.
-pub type Action = write(used: List<Size>, is_disabled: Bool?) | delete
-
-// Many writes in a row, as what they add up to. Applying them changes a few words, and visits none
-// of their nodes. `added` is what they'd make of an empty usage, and `switched[depth]` has the
-// holdings at or beneath a node of that depth whose `status` they set or unset.
-pub type Writes { added: Usage = Usage {}, switched: List<BitSet> = [] }
-
-pub type Update = one(Edit) | many(Writes)
+// `span` has the holdings of a node and of those beneath it, and `depth` is the size of its path.
+pub data Subtree { span: Span, depth: Size }
 
 // `off[depth]` has the holdings that are at or beneath a disabled node of that depth. Each depth
 // has its own set, so that switching a bus on leaves its disabled devices off.
@@ -42,68 +42,50 @@ pub spec fn Usage.holds(self, number: Int) -> Bool {
 pub fn disables(status: Decision) -> Bool { status is :set("disabled" | `"disabled"`) }
 
 // Leaves out the changes that can't affect any resource.
-pub fn edits_for(index: HoldingIndex, changes: [Change]) -> List<Update> {
+pub fn edits_for(index: HoldingIndex, changes: [Change]) -> List<Edit> {
   claim act_as(result, index, changes)
 
-  // Up to this many writes take less time and memory than the sets that would stand for them.
-  max_streak = 4 + index.holdings.size / 256
-  var edits = List<Update>(), streak = 0
+  var edits = List<Edit>()
   for done, change in changes {
     invariant act_as(edits, index, changes[..done])
 
     next = edit_for(index, change)
-    if next.span.start >= next.span.end { continue }
-    if next.action is :delete { streak = 0 } else { streak += 1 }
-    append(edit edits, next, starts_many: streak == max_streak)
+    if next is :write(node, _, _) | :delete(node) and node.span.start >= node.span.end { continue }
+    edits.push(next)
   }
 
-  edits
+  // A few edits take less time and memory than the sets that would stand for them.
+  if edits.size < 4 + index.holdings.size / 256 { return edits }
+  merged = merge(edits)
+  proof acts_the_same(merged, edits, index, changes)
+  [merged]
 }
 
-// A write joins the `many` that the edits end with, if there's one.
-fn append(edit edits: List<Update>, take next: Edit, starts_many: Bool) {
-  claim every was: Bool, number: Size {
-    used_after(was, edits, number)
-      == (old next).used_after(used_after(was, old edits, number), number)
+// Returns one edit that does what all of these would, one after another.
+fn merge(edits: [Edit]) -> Edit {
+  proved require every next in edits { next is not :merged(_, _, _) }
+
+  claim result.stands_for(edits)
+
+  var added = Usage.new(), switched = List<BitSet>(), deleted = List<BitSet>()
+  for done, next in edits {
+    invariant Edit.merged(added, switched, deleted).stands_for(edits[..done])
+
+    added.apply(next)
+    if next is :write(node, _, some(_)) { add_subtree(edit switched, node) }
+    if next is :delete(node) { add_subtree(edit deleted, node) }
   }
 
-  claim every was: Bool, depth: Size, number: Size {
-    off_after(was, edits, depth, number)
-      == (old next).off_after(off_after(was, old edits, depth, number), depth, number)
-  }
-
-  if starts_many { edits.push(:many(Writes {})) }
-  if next.action is :write(_, _) and edit edits.last() is some(:many(writes)) {
-    writes.add(next)
-  } else {
-    edits.push(:one(next))
-  }
-}
-
-fn Writes.add(edit self, next: Edit) {
-  proved require next.action is :write(_, _)
-
-  claim every was: Bool, number: Size {
-    @used_after(was, number) == next.used_after((old self).used_after(was, number), number)
-  }
-
-  claim every was: Bool, depth: Size, number: Size {
-    @off_after(was, depth, number)
-      == next.off_after((old self).off_after(was, depth, number), depth, number)
-  }
-
-  @added.apply(next)
-  if next.action is :write(_, some(_)) { add_span(edit @switched, next.depth, next.span) }
+  :merged(added, switched, deleted)
 }
 
 fn edit_for(index: HoldingIndex, change: Change) -> Edit {
   claim result.acts_as(index, change)
 
   match change {
-    :add(path, properties, uses) | :patch(path, properties, uses) => {
-      Edit.write(index, path, uses, is_disabled_by(properties))
-    }
-    :delete(top) => Edit { span: index.within(top), depth: top.size, action: :delete }
+    :add(path, properties, uses) | :patch(path, properties, uses) =>
+      edit_for_write(index, path, uses, is_disabled_by(properties))
+    :delete(top) => :delete(subtree_at(index, top))
   }
 }
 
@@ -121,12 +103,16 @@ fn is_disabled_by(properties: [Property]) -> Bool? {
   is_disabled
 }
 
-pub fn Edit.write(index: HoldingIndex, path: [Text], uses: [Text], is_disabled: Bool?) -> Edit {
+pub fn edit_for_write(index: HoldingIndex, path: [Text], uses: [Text], is_disabled: Bool?) -> Edit {
   claim result.writes(index, path, uses, is_disabled)
 
   used = resources.used_by(path, uses).map(holding => index.number_of(holding))
   proof resources.are_distinct(index)
-  Edit { span: index.within(path), depth: path.size, action: :write(used, is_disabled) }
+  :write(subtree_at(index, path), used, is_disabled)
+}
+
+fn subtree_at(index: HoldingIndex, path: [Text]) -> Subtree {
+  Subtree { span: index.within(path), depth: path.size }
 }
 
 pub fn Usage.new() -> Usage { Usage {} }
@@ -140,8 +126,8 @@ pub fn Usage.apply(edit self, next: Edit) {
     @is_off(depth, number) == next.off_after((old self).is_off(depth, number), depth, number)
   }
 
-  match next.action {
-    :write(used, is_disabled) => {
+  match next {
+    :write(node, used, is_disabled) => {
       for done, number in used {
         invariant every other: Size {
           @used.has(other) == ((old self).is_used(other) or used[..done].has(other))
@@ -151,49 +137,65 @@ pub fn Usage.apply(edit self, next: Edit) {
       }
 
       if is_disabled == true {
-        add_span(edit @off, next.depth, next.span)
-      } else if is_disabled == false and next.depth < @off.size {
-        remove_span(edit @off[next.depth], next.span)
+        add_subtree(edit @off, node)
+      } else if is_disabled == false and node.depth < @off.size {
+        remove_span(edit @off[node.depth], node.span)
       }
     }
-    :delete => {
-      remove_span(edit @used, next.span)
-      for depth in next.depth..@off.size { remove_span(edit @off[depth], next.span) }
+    :delete(node) => {
+      remove_span(edit @used, node.span)
+      for depth in node.depth..@off.size { remove_span(edit @off[depth], node.span) }
+    }
+    :merged(added, switched, deleted) => {
+      @remove_deleted(deleted)
+      for depth in 0..min(@off.size, switched.size) { @off[depth].remove_all(switched[depth]) }
+      @add_all(added)
     }
   }
 }
 
-pub fn Usage.update(edit self, next: Update) {
+// The nodes above a deleted one stay as they are, so only its own depth and those below are
+// cleared.
+fn Usage.remove_deleted(edit self, deleted: [BitSet]) {
   claim every number: Size {
-    @is_used(number) == next.used_after((old self).is_used(number), number)
+    @is_used(number)
+      == ((old self).is_used(number) and not has_up_to(deleted, deleted.size, number))
   }
 
   claim every depth: Size, number: Size {
-    @is_off(depth, number) == next.off_after((old self).is_off(depth, number), depth, number)
+    @is_off(depth, number)
+      == ((old self).is_off(depth, number) and not has_up_to(deleted, depth, number))
   }
 
-  match next {
-    :one(single) => @apply(single)
-    :many(writes) => @apply_writes(writes)
+  for top, numbers in deleted {
+    invariant every number: Size {
+      @is_used(number) == ((old self).is_used(number) and not has_up_to(deleted, top - 1, number))
+    }
+
+    invariant every depth: Size, number: Size {
+      @is_off(depth, number)
+        == ((old self).is_off(depth, number)
+          and not has_up_to(deleted, min(depth, top - 1), number))
+    }
+
+    if numbers.is_empty() { continue }
+    @used.remove_all(numbers)
+    for depth in top..@off.size { @off[depth].remove_all(numbers) }
   }
 }
 
-fn Usage.apply_writes(edit self, writes: Writes) {
+fn Usage.add_all(edit self, other: Usage) {
   claim every number: Size {
-    @is_used(number) == writes.used_after((old self).is_used(number), number)
+    @is_used(number) == ((old self).is_used(number) or other.is_used(number))
   }
 
   claim every depth: Size, number: Size {
-    @is_off(depth, number) == writes.off_after((old self).is_off(depth, number), depth, number)
+    @is_off(depth, number) == ((old self).is_off(depth, number) or other.is_off(depth, number))
   }
 
-  @used.add_all(writes.added.used)
-  for depth in 0..min(@off.size, writes.switched.size) {
-    @off[depth].remove_all(writes.switched[depth])
-  }
-
-  @off.grow_to(writes.added.off.size, BitSet.new())
-  for depth, numbers in writes.added.off { @off[depth].add_all(numbers) }
+  @used.add_all(other.used)
+  @off.grow_to(other.off.size, BitSet.new())
+  for depth, numbers in other.off { @off[depth].add_all(numbers) }
 }
 
 // Returns all that's used by nodes that aren't off.
@@ -205,14 +207,14 @@ pub fn Usage.held(self) -> BitSet {
   held
 }
 
-fn add_span(edit sets: List<BitSet>, depth: Size, span: Span) {
-  claim every other: Size, number: Size {
-    has_at(sets, other, number)
-      == (has_at(old sets, other, number) or (other == depth and span.has(number)))
+fn add_subtree(edit sets: List<BitSet>, node: Subtree) {
+  claim every depth: Size, number: Size {
+    has_at(sets, depth, number)
+      == (has_at(old sets, depth, number) or (depth == node.depth and node.span.has(number)))
   }
 
-  sets.grow_to(depth + 1, BitSet.new())
-  _ = sets[depth].add_range(span.start, span.end)
+  sets.grow_to(node.depth + 1, BitSet.new())
+  _ = sets[node.depth].add_range(node.span.start, node.span.end)
 }
 
 // A set that has the span takes a word for each 64 numbers up to its end. So on a very large board,

@@ -1,17 +1,25 @@
 import ./descriptions
 
-// Returns what's held after these lines of an overlay, starting from nothing.
+// Returns what's held after these lines of an overlay, starting from nothing. A | starts another.
 fn held_after(lines: Str) -> Text {
-  [:overlay(overlay)] = descriptions.read("in", "overlay o\n{lines.replace("; ", "\n")}")
-    else panic("expected one overlay")
-  index = HoldingIndex.new(overlay.changes.flat_map(change => match change {
+  overlays = lines.split('|').map(changes_in)
+  index = HoldingIndex.new(overlays.flatten().flat_map(change => match change {
     :add(path, _, uses) | :patch(path, _, uses) => resources.used_by(path, uses)
     :delete(_) => []
   }))
 
   var usage = Usage.new()
-  for next in edits_for(index, overlay.changes) { usage.update(next) }
+  for changes in overlays {
+    for next in edits_for(index, changes) { usage.apply(next) }
+  }
+
   usage.held().list().map(number => index.holdings[number].resource.label()).join(", ")
+}
+
+fn changes_in(lines: Str) -> List<Change> {
+  [:overlay(overlay)] = descriptions.read("in", "overlay o\n{lines.replace("; ", "\n")}")
+    else panic("expected one overlay")
+  overlay.changes
 }
 
 test "`uses` lines add up, beside the address" {
@@ -54,7 +62,7 @@ test "a node that's added again beneath a disabled one is still off" {
   expect held_after("{bus}; patch /a; status = disabled; delete /a/b; add /a/b; uses q") == "s"
 }
 
-test "many writes in a row, taken together, do what they would one by one" {
+test "many edits, merged into one, do what they would one by one" {
   lines = [
     "patch /a; status = disabled",
     "patch /a; status = okay",
@@ -62,12 +70,14 @@ test "many writes in a row, taken together, do what they would one by one" {
     "patch /a/c; unset status",
     "patch /a/c; uses t",
     "delete /a/c",
+    "delete /a",
+    "add /a/c; uses r",
   ]
 
-  // A deletion ends a row of writes, so what follows it starts from what came before.
-  start = "{bus}; add /gone@1; {lines[each(0..6)]}; delete /gone@1"
-  end = "{lines[each(0..6)]}; {lines[each(0..6)]}"
-  expect held_after("{start}; {"patch /ab; ".repeat(8)}{end}") == held_after("{start}; {end}")
+  // The second overlay starts from what the first left, and is merged only if it's padded.
+  start = "{bus}; {lines[each(0..8)]}"
+  end = "{lines[each(0..8)]}; {lines[each(0..8)]}"
+  expect held_after("{start} | {"patch /ab; ".repeat(8)}{end}") == held_after("{start} | {end}")
 }
 
 test "removing a span, short or long, takes just its numbers" {

@@ -3,56 +3,52 @@ part of usage
 
 // Whether a holding is used after this edit, given whether it `was` before.
 pub spec fn Edit.used_after(self, was: Bool, number: Size) -> Bool {
-  match @action {
-    :write(used, _) => was or used.has(number)
-    :delete => was and not @span.has(number)
+  match self {
+    :write(_, used, _) => was or used.has(number)
+    :delete(node) => was and not node.span.has(number)
+    :merged(added, _, deleted) =>
+      added.is_used(number) or (was and not has_up_to(deleted, deleted.size, number))
   }
 }
 
 // The same, for whether the node at `depth` on the way to the holding is disabled.
 pub spec fn Edit.off_after(self, was: Bool, depth: Int, number: Int) -> Bool {
-  match @action {
-    :write(_, is_disabled) => if depth == @depth and @span.has(number) {
+  match self {
+    :write(node, _, is_disabled) => if depth == node.depth and node.span.has(number) {
       is_disabled else was
     } else {
       was
     }
-    :delete => was and not (depth >= @depth and @span.has(number))
+    :delete(node) => was and not (depth >= node.depth and node.span.has(number))
+    :merged(added, switched, deleted) => added.is_off(depth, number)
+      or (was and not has_at(switched, depth, number) and not has_up_to(deleted, depth, number))
   }
 }
 
-spec fn Writes.used_after(self, was: Bool, number: Size) -> Bool { was or @added.is_used(number) }
-
-spec fn Writes.off_after(self, was: Bool, depth: Int, number: Int) -> Bool {
-  @added.is_off(depth, number) or (was and not has_at(@switched, depth, number))
+spec fn has_up_to(sets: [BitSet], deepest: Int, number: Int) -> Bool {
+  any depth in 0..deepest + 1 { has_at(sets, depth, number) }
 }
 
-pub spec fn Update.used_after(self, was: Bool, number: Size) -> Bool {
-  match self {
-    :one(single) => single.used_after(was, number)
-    :many(writes) => writes.used_after(was, number)
-  }
+// It does what these edits would, one after another.
+spec fn Edit.stands_for(self, edits: [Edit]) -> Bool {
+  (every was: Bool, number: Size { @used_after(was, number) == used_after(was, edits, number) })
+    and every was: Bool, depth: Size, number: Size {
+      @off_after(was, depth, number) == off_after(was, edits, depth, number)
+    }
 }
 
-pub spec fn Update.off_after(self, was: Bool, depth: Int, number: Int) -> Bool {
-  match self {
-    :one(single) => single.off_after(was, depth, number)
-    :many(writes) => writes.off_after(was, depth, number)
-  }
-}
-
-pub spec fn used_after(was: Bool, edits: [Update], number: Size) -> Bool {
+pub spec fn used_after(was: Bool, edits: [Edit], number: Size) -> Bool {
   last = edits.last() else return was
   last.used_after(used_after(was, edits[..edits.size - 1], number), number)
 }
 
-pub spec fn off_after(was: Bool, edits: [Update], depth: Int, number: Int) -> Bool {
+pub spec fn off_after(was: Bool, edits: [Edit], depth: Int, number: Int) -> Bool {
   last = edits.last() else return was
   last.off_after(off_after(was, edits[..edits.size - 1], depth, number), depth, number)
 }
 
 // This is what the edits make of `before`.
-pub spec fn Usage.follows(self, before: Usage, edits: [Update]) -> Bool {
+pub spec fn Usage.follows(self, before: Usage, edits: [Edit]) -> Bool {
   (every number: Size {
     @is_used(number) == used_after(before.is_used(number), edits, number)
   })
@@ -84,7 +80,7 @@ pub spec fn disabled_after(was: Bool, changes: [Change], path: [Text]) -> Bool {
   }
 }
 
-pub spec fn Edit.is_at(self, index: HoldingIndex, path: [Text]) -> Bool {
+spec fn Subtree.is_at(self, index: HoldingIndex, path: [Text]) -> Bool {
   @depth == path.size and every number, holding in index.holdings {
     @span.has(number) == path.is_prefix_of(holding.path)
   }
@@ -97,8 +93,8 @@ pub spec fn Edit.writes(
   names: [Text],
   switch: Bool?,
 ) -> Bool {
-  @is_at(index, path)
-    and @action is :write(used, is_disabled)
+  self is :write(node, used, is_disabled)
+    and node.is_at(index, path)
     and is_disabled == switch
     and (every number, holding in index.holdings {
       used.has(number) == holding_rules.is_listed(holding, path, names)
@@ -112,19 +108,19 @@ spec fn Edit.acts_as(self, index: HoldingIndex, change: Change) -> Bool {
   match change {
     :add(path, properties, names) | :patch(path, properties, names) =>
       @writes(index, path, names, switch_in(properties))
-    :delete(top) => @is_at(index, top) and @action is :delete
+    :delete(top) => self is :delete(node) and node.is_at(index, top)
   }
 }
 
 // The edits do to each number what the changes do to its holding, and the changes use no others.
-pub spec fn act_as(edits: [Update], index: HoldingIndex, changes: [Change]) -> Bool {
+pub spec fn act_as(edits: [Edit], index: HoldingIndex, changes: [Change]) -> Bool {
   (every number, holding in index.holdings { act_on(edits, number, changes, holding) })
     and every holding: Holding {
       if holding_rules.uses_after(false, changes, holding) { index.holdings.has(holding) }
     }
 }
 
-pub spec fn act_on(edits: [Update], number: Size, changes: [Change], holding: Holding) -> Bool {
+pub spec fn act_on(edits: [Edit], number: Size, changes: [Change], holding: Holding) -> Bool {
   (every was: Bool {
     used_after(was, edits, number) == holding_rules.uses_after(was, changes, holding)
   })
@@ -135,6 +131,15 @@ pub spec fn act_on(edits: [Update], number: Size, changes: [Change], holding: Ho
         not off_after(false, edits, depth, number)
       }
     }
+}
+
+proof fn acts_the_same(merged: Edit, edits: [Edit], index: HoldingIndex, changes: [Change]) {
+  require merged.stands_for(edits) and act_as(edits, index, changes)
+  claim act_as([merged], index, changes)
+
+  prove every was: Bool, depth: Size, number: Size {
+    off_after(was, [merged], depth, number) == off_after(was, edits, depth, number)
+  }
 }
 
 pub spec fn is_disabled_after(start: Tree, taken: [Step], path: [Text]) -> Bool {
