@@ -2,8 +2,8 @@
 import cores
 import io
 import ./combinations { Allowance, Board, Combination, Cursor }
-import ./layers { LayerTable, Layers }
 import ./prefixes { PrefixTable, Prefixes, Stage, answers_were_right }
+import ./shared_stretches { StretchTable, Stretches }
 import ./verdicts { Verdict }
 import ./worker { Worker }
 
@@ -19,9 +19,11 @@ data BatchReport { lines: Text = "", totals: Totals = Totals {}, last: Combinati
 pub fn check_all(boards: [Board], batch_size: Size = usual_batch_size) -> Totals {
   require batch_size > 0
   claim never uses Prefixes.publish except [check_batch]
-  claim never uses Layers.publish except [check_batch]
+  claim never uses Stretches.publish except [check_batch]
 
-  with Prefixes = PrefixTable.new(), Layers = LayerTable.new() { check_batches(boards, batch_size) }
+  with Prefixes = PrefixTable.new(), Stretches = StretchTable.new() {
+    check_batches(boards, batch_size)
+  }
 }
 
 // All the batches share the caller's tables.
@@ -38,7 +40,7 @@ fn check_batches(boards: [Board], batch_size: Size) -> Totals {
       sum.conflicts += report.totals.conflicts
       sum.checked.add_all(report.totals.checked)
       Prefixes.forget_passed(report.last)
-      Layers.forget_passed(report.last.board)
+      Stretches.forget_passed(report.last.board)
     },
   )
 
@@ -50,7 +52,7 @@ fn check_batch(boards: [Board], batch: [Combination]) -> BatchReport {
     if answers_were_right(boards) { Stage { prefix, ending }.is_right(boards) }
   }
 
-  claim before Layers.publish(occasion, effect) {
+  claim before Stretches.publish(occasion, effect) {
     if answers_were_right(boards) { effect.is_right(boards, occasion) }
   }
 

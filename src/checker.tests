@@ -1,9 +1,9 @@
 import random
 import system { FakeStdout }
 import ./model { Pin, Spot, Status, Step, Wiring, World }
-import ./samples { BatchSize, linked, rivals }
+import ./samples { BatchSize, clashing, linked }
 
-with Layers = LayerTable.new()
+with Stretches = StretchTable.new()
 
 // Small batches make workers meet in the table, and forget trees while others are at work.
 test "however the batches overlap, the report is the model's" (world: World, batch_size: BatchSize)
@@ -198,18 +198,18 @@ fn late_boards() -> List<Board> {
   linked("board x\n{board}\nboard y\n{board}\n{small}\noverlay long\n{long}")
 }
 
-test "a run applies a stretch once for each set of its rivals, and forgets it with its board"
+test "a run applies a stretch once for each set of its influences, and forgets it with its board"
     with Stdout = FakeStdout.new(), Prefixes = PrefixTable.new() {
   cores.at_most(1)
   expect check_batches(late_boards(), batch_size: each(1, 5)).conflicts == 2 * 8
-  published = Layers.publish.calls.map(call => call.args.occasion)
-  expect published.map(occasion => "{occasion.board} {occasion.rivals}")
+  published = Stretches.publish.calls.map(call => call.args.occasion)
+  expect published.map(occasion => "{occasion.board} {occasion.influences}")
     == ["0 [1]", "0 []", "1 [1]", "1 []"]
-  expect published.all(occasion => (Layers.get(occasion) is none) == (occasion.board == 0))
+  expect published.all(occasion => (Stretches.get(occasion) is none) == (occasion.board == 0))
 }
 
 test "in any order of the workers, the report is that of one worker alone" {
-  boards = if each(false, true) { late_boards() } else { linked(rivals) }
+  boards = if each(false, true) { late_boards() } else { linked(clashing) }
   var alone = FakeStdout.new()
   with Stdout = edit alone { _ = check_all(boards, batch_size: 16) }
   with Stdout = FakeStdout.new() {

@@ -141,39 +141,41 @@ proof fn lines_keep_away(overlay: Text, needs: [Text], others: [Change], changes
 }
 
 // A pick that isn't before `position` counts too, though no permitted combination has one.
-pub spec fn rivals_among(picks: [Size], rivals: [Size], position: Int) -> [Size] {
-  picks.filter(pick => pick >= position or rivals.has(pick))
+pub spec fn influences_among(picks: [Size], influences: [Size], position: Int) -> [Size] {
+  picks.filter(pick => pick >= position or influences.has(pick))
 }
 
-// Leaving out the overlays that aren't rivals makes no difference to the stretch.
-pub proof fn only_rivals_matter(
+// Leaving out the overlays that aren't influences makes no difference to the stretch.
+pub proof fn only_influences_matter(
   board: Board,
   picks: [Size],
-  rivals: [Size],
+  influences: [Size],
   position: Size,
   changes: [Change],
 ) {
   spec bare = board.bare.value
 
   require are_clean(bare, steps.of_picks(board, picks))
-  require every change in changes { stretches.has_only(rivals, change, board.choices, position) }
+  require every change in changes {
+    stretches.has_only(influences, change, board.choices, position)
+  }
 
   claim are_alike(
     bare,
     steps.of_picks(board, picks),
     bare,
-    steps.of_picks(board, rivals_among(picks, rivals, position)),
+    steps.of_picks(board, influences_among(picks, influences, position)),
     changes,
   )
 
   if picks.last() is some(pick) {
     rest = picks[..picks.size - 1]
     earlier = steps.of_picks(board, rest)
-    kept = rivals_among(rest, rivals, position)
+    kept = influences_among(rest, influences, position)
     more = steps.of_picks(board, [pick])
     begin_clean(bare, earlier, more)
-    only_rivals_matter(board, rest, rivals, position, changes)
-    if pick >= position or rivals.has(pick) {
+    only_influences_matter(board, rest, influences, position, changes)
+    if pick >= position or influences.has(pick) {
       stay_alike(bare, earlier, steps.of_picks(board, kept), more, changes)
     } else {
       if board.choices.get(pick) is some(choice) {

@@ -2,8 +2,8 @@
 // resources, or else its conflict.
 import ./combinations { Board, Combination }
 import ./holding_rules
-import ./layers
 import ./overlays { Conflict }
+import ./shared_stretches
 import ./states { State }
 
 pub locked port Prefixes = PrefixTable { get, publish, forget_passed }
@@ -35,7 +35,7 @@ spec fn PrefixTable.is_right(self, boards: [Board]) -> Bool {
 // the workers' claims. It holds, since the table starts right, gives only right answers while it
 // is, and stays so as long as all that's published is right, which those claims then show.
 pub spec fn answers_were_right(boards: [Board]) -> Bool {
-  layers.answers_were_right(boards)
+  shared_stretches.answers_were_right(boards)
     and every Prefixes.get(prefix) returned found {
       if found is some(ending) { Stage { prefix, ending }.is_right(boards) }
     }

@@ -11,7 +11,7 @@ pub fn split(path: Str) -> NodePath { path.split('/').map(part => "{part}") }
 pub fn linked(text: Str) -> List<Board> { catalog.link(descriptions.read("in", text)) }
 
 // Overlay b changes something before it conflicts with a. With c between them, it doesn't conflict.
-pub const rivals = """
+pub const clashing = """
   board x
     allow a c b d
   overlay a

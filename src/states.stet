@@ -3,10 +3,10 @@ part states_proof
 
 import ./combinations { Board, Combination }
 import ./holding_rules
-import ./layers { Layers }
 import ./ledger { Ledger }
 import ./overlays { Cause, Conflict }
 import ./resources { Holding }
+import ./shared_stretches { Stretches }
 import ./steps
 import ./tree { Tree }
 import ./usage
@@ -37,23 +37,25 @@ pub fn State.after(self, boards: [Board], prefix: Combination) -> State {
 
   spec own = boards[prefix.board]
   spec is_given = @is_right(own, holding_rules.earlier(prefix.picks))
-  claim if is_given and layers.answers_were_right(boards) and succeeds {
+  claim if is_given and shared_stretches.answers_were_right(boards) and succeeds {
     result.is_right(own, prefix.picks)
   }
 
-  claim if is_given and layers.answers_were_right(boards) and fails conflict {
+  claim if is_given and shared_stretches.answers_were_right(boards) and fails conflict {
     holding_rules.stop_at(own, prefix.picks, conflict)
   }
 
-  claim before Layers.publish(occasion, effect) {
-    if is_given and layers.answers_were_right(boards) { effect.is_right(boards, occasion) }
+  claim before Stretches.publish(occasion, effect) {
+    if is_given and shared_stretches.answers_were_right(boards) {
+      effect.is_right(boards, occasion)
+    }
   }
 
   board = boards[prefix.board]
   picks = prefix.picks
   pick = picks[picks.size - 1]
   overlay = board.choices[pick].overlay
-  tree = layers.apply_last(boards, prefix, @tree)
+  tree = shared_stretches.apply_last(boards, prefix, @tree)
 
   edits = board.inventory.edits[pick]
   below = if @ledger is some(own) { own } else { board.inventory.bare }

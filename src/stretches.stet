@@ -10,12 +10,12 @@ const min_changes = 8
 // Each stretch adds to the layers that a search for a node goes through.
 const max_stretches = 16
 
-// The table keeps what a stretch does for each set of its rivals, so for eight at most.
-const max_rivals = 3
+// The table keeps what a stretch does for each set of its influences, so for eight at most.
+const max_influences = 3
 
-// The changes from `start` up to `end`, none of which is a deletion. `rivals` has the positions of
-// the earlier overlays that bear on any of them.
-pub data Stretch { start: Size, end: Size, rivals: List<Size> }
+// The changes from `start` up to `end`, none of which is a deletion. `influences` has the positions
+// of the earlier overlays that bear on any of them.
+pub data Stretch { start: Size, end: Size, influences: List<Size> }
 
 // What `change` does, or whether it conflicts, may depend on whether `other` came before it. An
 // `add` only needs its parent to be there, which a `patch` of that can't alter.
@@ -29,11 +29,11 @@ pub spec fn bears_on(other: Change, change: Change) -> Bool {
   }
 }
 
-// It's no deletion, and of the first `count` choices, only `rivals` bear on it.
-pub spec fn has_only(rivals: [Size], change: Change, choices: [Choice], count: Int) -> Bool {
+// It's no deletion, and of the first `count` choices, only `influences` bear on it.
+pub spec fn has_only(influences: [Size], change: Change, choices: [Choice], count: Int) -> Bool {
   change is not :delete(_) and every position, choice in choices {
     position >= count
-      or rivals.has(position)
+      or influences.has(position)
       or every other in choice.overlay.changes { not bears_on(other, change) }
   }
 }
@@ -47,7 +47,7 @@ pub spec fn Stretch.is_right(self, choices: [Choice], position: Int) -> Bool {
   choices.get(position) is some(choice)
     and @start <= @end <= choice.overlay.changes.size
     and every at in @start..@end {
-      has_only(@rivals, choice.overlay.changes[at], choices, position)
+      has_only(@influences, choice.overlay.changes[at], choices, position)
     }
 }
 
@@ -55,6 +55,13 @@ pub spec fn are_right(found: [List<Stretch>], choices: [Choice]) -> Bool {
   every position, own in found {
     every stretch in own { stretch.is_right(choices, position) }
   }
+}
+
+// Returns those of the `earlier` picks that the stretch, which is in the choice at `position`, may
+// depend on. Its influences were only sought among the choices before that one, so any other pick
+// has to count too. No permitted combination has one, but this way the proofs needn't know that.
+pub fn Stretch.influences_among(self, earlier: [Size], position: Size) -> List<Size> {
+  earlier.filter(pick => pick >= position or @influences.has(pick))
 }
 
 fn Stretch.size(self) -> Int { @end - @start }
@@ -95,7 +102,7 @@ fn recurring(choices: [Choice], max_overlays: Size) -> List<Bool> {
     longest_chain = choice.needs.map(needed => chains[needed] + 1).max() else 0
     optional = position - longest_chain - choice.excludes.count()
     chains.push(longest_chain)
-    recurs.push(optional > max_rivals and longest_chain + 1 < max_overlays)
+    recurs.push(optional > max_influences and longest_chain + 1 < max_overlays)
   }
 
   recurs
@@ -130,11 +137,12 @@ fn longest_from(start: Size, changes: [Change], authors: Authors) -> Stretch {
   proved require start <= changes.size
 
   claim result.start <= result.end <= changes.size
-  claim every at in result.start..result.end { authors.name_only(result.rivals, changes[at]) }
+  claim every at in result.start..result.end { authors.name_only(result.influences, changes[at]) }
 
-  var stretch = Stretch { start, end: start, rivals: [] }
+  var stretch = Stretch { start, end: start, influences: [] }
   while stretch.end < changes.size {
-    stretch.rivals = authors.with_rivals_of(changes[stretch.end], stretch.rivals) else break
+    stretch.influences =
+      authors.with_influences_on(changes[stretch.end], stretch.influences) else break
     stretch.end += 1
   }
 
@@ -167,10 +175,10 @@ spec fn Authors.cover(self, choices: [Choice], count: Int) -> Bool {
   }
 }
 
-// It's no deletion, and of these authors, only `rivals` bear on it.
-spec fn Authors.name_only(self, rivals: [Size], change: Change) -> Bool {
+// It's no deletion, and of these authors, only `influences` bear on it.
+spec fn Authors.name_only(self, influences: [Size], change: Change) -> Bool {
   change is not :delete(_) and every position: Size, other: Change {
-    if @have(position, other) and bears_on(other, change) { rivals.has(position) }
+    if @have(position, other) and bears_on(other, change) { influences.has(position) }
   }
 }
 
@@ -193,46 +201,52 @@ fn Authors.note(edit self, position: Size, changes: [Change]) {
 }
 
 // Returns `known` with the overlays that bear on this change, or none if it can't be in a stretch.
-fn Authors.with_rivals_of(self, change: Change, known: [Size]) -> List<Size>? {
+fn Authors.with_influences_on(self, change: Change, known: [Size]) -> List<Size>? {
   claim if result is some(all) {
-    @name_only(all, change) and every rival in known { all.has(rival) }
+    @name_only(all, change) and every influence in known { all.has(influence) }
   }
 
-  var rivals = copy known
+  var influences = copy known
   (:add(path, _, _) | :patch(path, _, _)) = change else return none
-  if not (join(edit rivals, @adding, path) and join(edit rivals, @patching, path)) { return none }
-  if change is :add(_, _, _) and not join(edit rivals, @adding, tree.parent(path)) { return none }
-  if @deleting.is_empty() { return rivals }
+  if not (join(edit influences, @adding, path) and join(edit influences, @patching, path)) {
+    return none
+  }
+
+  if change is :add(_, _, _) and not join(edit influences, @adding, tree.parent(path)) {
+    return none
+  }
+
+  if @deleting.is_empty() { return influences }
 
   for size in 0..path.size + 1 {
     invariant every position: Size, top: NodePath {
       if top.size < size and top.is_prefix_of(path) and is_listed(@deleting, top, position) {
-        rivals.has(position)
+        influences.has(position)
       }
     }
 
-    if not join(edit rivals, @deleting, path[..size]) { return none }
+    if not join(edit influences, @deleting, path[..size]) { return none }
   }
 
-  rivals
+  influences
 }
 
-// Adds the authors at `path` to `rivals`, and returns false as soon as there are too many.
-fn join(edit rivals: List<Size>, authors: Map<[Text], List<Size>>, path: [Text]) -> Bool {
+// Adds the authors at `path` to `influences`, and returns false as soon as there are too many.
+fn join(edit influences: List<Size>, authors: Map<[Text], List<Size>>, path: [Text]) -> Bool {
   claim every position: Size {
-    if (old rivals).has(position) or (result and is_listed(authors, path, position)) {
-      rivals.has(position)
+    if (old influences).has(position) or (result and is_listed(authors, path, position)) {
+      influences.has(position)
     }
   }
 
   positions = authors.get(path) else return true
   for done, position in positions {
     invariant every other: Size {
-      if (old rivals).has(other) or positions[..done].has(other) { rivals.has(other) }
+      if (old influences).has(other) or positions[..done].has(other) { influences.has(other) }
     }
 
-    rivals.push_unique(position)
-    if rivals.size > max_rivals { return false }
+    influences.push_unique(position)
+    if influences.size > max_influences { return false }
   }
 
   true

@@ -5,23 +5,23 @@ fn numbered(line: Str, count: Size) -> Text {
   List.filled_by(count, number => line.replace("#", "{number}")).join("; ")
 }
 
-// Returns the stretches of the last of these overlays, as `start..end [rivals]`.
+// Returns the stretches of the last of these overlays, as `start..end [influences]`.
 fn stretches_of_last(overlays: [Text], board: Str = "") -> Text {
   var text = "board x\n{board}\nallow {numbered("o#", overlays.size).replace(";", "")}\n"
   for number, lines in overlays { text.add("overlay o{number}\n{lines}\n") }
   found = linked(text.replace("; ", "\n"))[0].stretches[overlays.size - 1]
-  found.map(stretch => "{stretch.start}..{stretch.end} {stretch.rivals.sorted()}").join(", ")
+  found.map(stretch => "{stretch.start}..{stretch.end} {stretch.influences.sorted()}").join(", ")
 }
 
 fn ten_patches() -> Text { numbered("patch /bus/d#", 10) }
 
-test "a rival writes one of the stretch's nodes, or deletes it" {
-  rival = each("add /bus/d3", "patch /bus/d9", "delete /bus/d0", "delete /bus")
+test "an overlay is an influence if it writes one of the stretch's nodes, or deletes it" {
+  influence = each("add /bus/d3", "patch /bus/d9", "delete /bus/d0", "delete /bus")
   others = each("patch /bus", "add /bus", "add /bus/d3/port", "delete /bus/d3/port", "delete /b")
-  expect stretches_of_last([others, rival, others, others, ten_patches()]) == "0..10 [1]"
+  expect stretches_of_last([others, influence, others, others, ten_patches()]) == "0..10 [1]"
 }
 
-test "adding the parent of an added node makes a rival, and patching it doesn't" {
+test "adding the parent of an added node makes an influence, and patching it doesn't" {
   adds = numbered("add /bus/d#", 10)
   expect stretches_of_last(["patch /bus", "add /bus", "delete /bus", "add /", adds])
     == "0..10 [1, 2]"
@@ -33,7 +33,7 @@ test "a stretch leaves out a deletion, and a change that too many bear on" {
   expect stretches_of_last([common, common, common, common, last]) == "0..10 [], 11..21 []"
 }
 
-test "a stretch ends before it has too many rivals" {
+test "a stretch ends before it has too many influences" {
   earlier = [0, 5, 9, 12].map(number => "patch /d{number}")
   expect stretches_of_last(earlier + [numbered("patch /d#", 20)]) == "0..12 [0, 1, 2], 12..20 [3]"
 }

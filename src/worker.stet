@@ -1,8 +1,8 @@
 // Finds the verdicts for one batch of combinations, reusing the trees of their prefixes.
 import ./combinations { Board, Combination }
 import ./holding_rules
-import ./layers { Layers }
 import ./prefixes { Prefixes, Stage, answers_were_right }
+import ./shared_stretches { Stretches }
 import ./states { State }
 import ./verdicts { Verdict }
 
@@ -29,7 +29,7 @@ pub fn Worker.check(edit self, boards: [Board], combination: Combination) -> Ver
     }
   }
 
-  claim before Layers.publish(occasion, effect) {
+  claim before Stretches.publish(occasion, effect) {
     if (old self).is_right(boards) and answers_were_right(boards) {
       effect.is_right(boards, occasion)
     }
@@ -66,9 +66,11 @@ fn next_stage(boards: [Board], state: State, take prefix: Combination) -> Stage 
   spec is_given = boards.get((old prefix).board) is some(board)
     and state.is_right(board, holding_rules.earlier((old prefix).picks))
   claim result.prefix == old prefix
-  claim if is_given and layers.answers_were_right(boards) { result.is_right(boards) }
-  claim before Layers.publish(occasion, effect) {
-    if is_given and layers.answers_were_right(boards) { effect.is_right(boards, occasion) }
+  claim if is_given and shared_stretches.answers_were_right(boards) { result.is_right(boards) }
+  claim before Stretches.publish(occasion, effect) {
+    if is_given and shared_stretches.answers_were_right(boards) {
+      effect.is_right(boards, occasion)
+    }
   }
 
   next = state.after(boards, prefix) catch conflict {

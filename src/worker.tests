@@ -1,12 +1,12 @@
 import cores
 import ./catalog
 import ./descriptions { Description }
-import ./layers { LayerTable }
 import ./model { World }
 import ./prefixes { PrefixTable }
-import ./samples { BatchSize, linked, rivals }
+import ./samples { BatchSize, clashing, linked }
+import ./shared_stretches { StretchTable }
 
-with Layers = LayerTable.new()
+with Stretches = StretchTable.new()
 
 fn picking(take picks: List<Size>) -> Combination { Combination { board: 0, picks } }
 
@@ -27,7 +27,7 @@ fn all_combinations(boards: [Board]) -> List<Combination> {
 }
 
 test "a prefix that conflicts leaves its conflict in the table, and no part of its tree" {
-  boards = linked(rivals)
+  boards = linked(clashing)
   with Prefixes = PrefixTable.new() {
     found = check_alone(boards, picking([0, 2, 3])).conflict else panic("expected a conflict")
     expect prefixes.longest(picking([0, 2, 3]))
@@ -38,7 +38,7 @@ test "a prefix that conflicts leaves its conflict in the table, and no part of i
 }
 
 test "a stored prefix is used, and isn't applied again" {
-  boards = linked(rivals)
+  boards = linked(clashing)
   with Prefixes = PrefixTable.new() {
     // This isn't the tree that a gives, so the verdict shows where the check began.
     Prefixes.publish(picking([0]), :clean(State.bare(boards[0])))
@@ -49,11 +49,11 @@ test "a stored prefix is used, and isn't applied again" {
 test "an overlay that conflicted isn't applied again for a longer combination" {
   with Prefixes = PrefixTable.new() {
     var worker = Worker.new(picking([0, 2, 3]))
-    found = worker.check(linked(rivals), picking([0, 2])).conflict
+    found = worker.check(linked(clashing), picking([0, 2])).conflict
     expect found is not none
 
     // Here b agrees with a, so the verdict shows whether it was applied again.
-    agreeing = linked(rivals.replace("clock = 2", "clock = 1"))
+    agreeing = linked(clashing.replace("clock = 2", "clock = 1"))
     expect worker.check(agreeing, picking([0, 2, 3])).conflict == found
   }
 }
@@ -141,7 +141,7 @@ test "workers that check combinations in any order get the model's verdicts" (
 }
 
 test "a batch leaves the next one the prefixes of its last combination, and no others" {
-  boards = linked(rivals)
+  boards = linked(clashing)
   with Prefixes = PrefixTable.new() {
     var worker = Worker.new(picking([0, 2]))
     for picks in [picking([0]), picking([0, 1]), picking([0, 1, 2]), picking([0, 2])] {

@@ -1,5 +1,5 @@
 // What it means for a shared effect to be right, and how the proofs get from one tree to another.
-part of layers
+part of shared_stretches
 
 spec fn changes_of(overlay: Overlay, start: Int, end: Int) -> [Change] {
   if 0 <= start <= end <= overlay.changes.size { overlay.changes[start..end] } else { [] }
@@ -43,15 +43,15 @@ spec fn Effect.fits(self, below: Tree, overlay: Overlay, stretch: Stretch) -> Bo
   }
 }
 
-// The stretch can't tell `tree` from the one that it would meet after just `rivals`.
+// The stretch can't tell `tree` from the one that it would meet after just `influences`.
 spec fn is_as_after(
   tree: Tree,
   board: Board,
-  rivals: [Size],
+  influences: [Size],
   overlay: Overlay,
   stretch: Stretch,
 ) -> Bool {
-  earlier = steps.of_picks(board, rivals) + lines_of(overlay, 0, stretch.start)
+  earlier = steps.of_picks(board, influences) + lines_of(overlay, 0, stretch.start)
   changes = changes_of(overlay, stretch.start, stretch.end)
   likeness.are_alike(tree, [], board.bare.value, earlier, changes)
 }
@@ -62,7 +62,7 @@ pub spec fn Effect.is_right(self, boards: [Board], occasion: Occasion) -> Bool {
   choice = board.choices.get(occasion.pick) else return false
   stretch = stretch_of(board, occasion.pick, occasion.number) else return false
   every below: Tree {
-    if is_as_after(below, board, occasion.rivals, choice.overlay.value, stretch) {
+    if is_as_after(below, board, occasion.influences, choice.overlay.value, stretch) {
       @fits(below, choice.overlay.value, stretch)
     }
   }
@@ -112,34 +112,36 @@ proof fn occasion_has_come(below: Tree, board: Board, picks: [Size], stretch: St
   require stretch.is_right(board.choices, pick)
 
   spec overlay = board.choices[pick].overlay.value
-  spec rivals = likeness.rivals_among(picks[..picks.size - 1], stretch.rivals, pick)
-  claim is_as_after(below, board, rivals, overlay, stretch)
+  spec influences = likeness.influences_among(picks[..picks.size - 1], stretch.influences, pick)
+  claim is_as_after(below, board, influences, overlay, stretch)
 
   bare = board.bare.value
   earlier = steps.of_picks(board, picks[..picks.size - 1])
   own = lines_of(overlay, 0, stretch.start)
   changes = changes_of(overlay, stretch.start, stretch.end)
   likeness.begin_clean(bare, earlier, own)
-  likeness.only_rivals_matter(board, picks[..picks.size - 1], stretch.rivals, pick, changes)
-  likeness.stay_alike(bare, earlier, steps.of_picks(board, rivals), own, changes)
+  likeness.only_influences_matter(board, picks[..picks.size - 1], stretch.influences, pick, changes)
+  likeness.stay_alike(bare, earlier, steps.of_picks(board, influences), own, changes)
 }
 
 proof fn fits_all_alike(
   effect: Effect,
   below: Tree,
   board: Board,
-  rivals: [Size],
+  influences: [Size],
   overlay: Overlay,
   stretch: Stretch,
 ) {
   require stretch.is_in(overlay) and effect.fits(below, overlay, stretch)
-  require is_as_after(below, board, rivals, overlay, stretch)
+  require is_as_after(below, board, influences, overlay, stretch)
 
   spec changes = changes_of(overlay, stretch.start, stretch.end)
   claim every other: Tree {
-    if is_as_after(other, board, rivals, overlay, stretch) { effect.fits(other, overlay, stretch) }
+    if is_as_after(other, board, influences, overlay, stretch) {
+      effect.fits(other, overlay, stretch)
+    }
   } by {
-    if is_as_after(other, board, rivals, overlay, stretch) {
+    if is_as_after(other, board, influences, overlay, stretch) {
       likeness.outcome_is_same(below, other, lines_of(overlay, stretch.start, stretch.end), changes)
     }
   }

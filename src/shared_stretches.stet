@@ -1,6 +1,6 @@
 // Applies an overlay's lines to a tree. The workers share what each of its stretches does, so one
 // that's late in `allow` isn't applied again for every combination of the overlays before it.
-part layers_proof
+part shared_stretches_proof
 
 import ./combinations { Board, Combination }
 import ./holding_rules
@@ -10,17 +10,17 @@ import ./steps { Step }
 import ./stretches { Stretch }
 import ./tree { Layer, NodePath, Tree }
 
-pub locked port Layers = LayerTable { get, publish, forget_passed }
+pub locked port Stretches = StretchTable { get, publish, forget_passed }
 
-// The stretch with this number in a board's choice, after just these of its rivals.
-pub data Occasion { board: Size, pick: Size, number: Size, rivals: List<Size> }
+// The stretch with this number in a board's choice, after just these of its influences.
+pub data Occasion { board: Size, pick: Size, number: Size, influences: List<Size> }
 
 // What a stretch did on one occasion, and so does whenever that comes again.
 pub type Effect = written(Layer) | conflict(Conflict)
 
 // `board` is the first one that the run may still need.
-pub type LayerTable { effects: Map<Occasion, Effect> = Map(), board: Size = 0 }
-  // A layer never changes while it's in the table.
+pub type StretchTable { effects: Map<Occasion, Effect> = Map(), board: Size = 0 }
+  // An effect never changes while it's in the table.
   claim every method {
     every occasion, effect in old @effects {
       if @effects.get(occasion) is some(now) { identical(now, effect) }
@@ -34,24 +34,24 @@ pub type LayerTable { effects: Map<Occasion, Effect> = Map(), board: Size = 0 }
     }
   }
 
-spec fn LayerTable.is_right(self, boards: [Board]) -> Bool {
+spec fn StretchTable.is_right(self, boards: [Board]) -> Bool {
   every occasion, effect in @effects { effect.is_right(boards, occasion) }
 }
 
 // What a worker relies on, for the same reasons as with the table of prefixes.
 pub spec fn answers_were_right(boards: [Board]) -> Bool {
-  every Layers.get(occasion) returned found {
+  every Stretches.get(occasion) returned found {
     if found is some(effect) { effect.is_right(boards, occasion) }
   }
 }
 
-pub fn LayerTable.new() -> LayerTable {
+pub fn StretchTable.new() -> StretchTable {
   claim every boards: List<Board> { result.is_right(boards) }
 
-  LayerTable {}
+  StretchTable {}
 }
 
-fn LayerTable.get(self, occasion: Occasion) -> Effect? {
+fn StretchTable.get(self, occasion: Occasion) -> Effect? {
   claim every boards: List<Board> {
     if @is_right(boards) and result is some(effect) { effect.is_right(boards, occasion) }
   }
@@ -59,7 +59,7 @@ fn LayerTable.get(self, occasion: Occasion) -> Effect? {
   @effects.get(occasion)
 }
 
-fn LayerTable.publish(edit self, take occasion: Occasion, take effect: Effect) {
+fn StretchTable.publish(edit self, take occasion: Occasion, take effect: Effect) {
   claim every boards: List<Board> {
     if (old self).is_right(boards) and (old effect).is_right(boards, old occasion) {
       @is_right(boards)
@@ -70,7 +70,7 @@ fn LayerTable.publish(edit self, take occasion: Occasion, take effect: Effect) {
 }
 
 // Drops all that belongs to the boards before `board`.
-fn LayerTable.forget_passed(edit self, board: Size) {
+fn StretchTable.forget_passed(edit self, board: Size) {
   if board == @board { return }
   @board = board
   @effects.retain((occasion, _) => occasion.board >= board)
@@ -92,7 +92,7 @@ pub fn apply_last(boards: [Board], prefix: Combination, below: Frozen<Tree>) -> 
     steps.stop_at(bare, lines, conflict)
   }
 
-  claim before Layers.publish(occasion, effect) {
+  claim before Stretches.publish(occasion, effect) {
     if is_given and answers_were_right(boards) { effect.is_right(boards, occasion) }
   }
 
@@ -156,7 +156,7 @@ fn apply_shared(
     steps.stop_at(own.bare.value, steps.of_picks(own, prefix.picks), conflict)
   }
 
-  claim before Layers.publish(occasion, effect) {
+  claim before Stretches.publish(occasion, effect) {
     if is_given { effect.is_right(boards, occasion) }
   }
 
@@ -165,20 +165,20 @@ fn apply_shared(
   pick = picks[picks.size - 1]
   overlay = board.choices[pick].overlay
   stretch = board.stretches[pick][number]
-  rivals = picks[..picks.size - 1].filter(other => other >= pick or stretch.rivals.has(other))
-  occasion = Occasion { board: prefix.board, pick, number, rivals }
+  influences = stretch.influences_among(picks[..picks.size - 1], pick)
+  occasion = Occasion { board: prefix.board, pick, number, influences }
   proof if is_given {
     occasion_has_come(below.value, board, picks, stretch)
     carry_on(below.value, board, picks, stretch.start, stretch.end)
   }
 
-  effect = Layers.get(occasion) else {
+  effect = Stretches.get(occasion) else {
     found = effect_of(overlay.value, stretch, below)
     proof if is_given {
-      fits_all_alike(found, below.value, board, occasion.rivals, overlay.value, stretch)
+      fits_all_alike(found, below.value, board, occasion.influences, overlay.value, stretch)
     }
 
-    Layers.publish(occasion, found)
+    Stretches.publish(occasion, found)
     found
   }
 
