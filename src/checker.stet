@@ -48,12 +48,12 @@ fn check_batches(boards: [Board], batch_size: Size) -> Totals {
 }
 
 fn check_batch(boards: [Board], batch: [Combination]) -> BatchReport {
-  claim before Prefixes.publish(prefix, ending) {
-    if answers_were_right(boards) { Stage { prefix, ending }.is_right(boards) }
+  claim before Prefixes.publish(prefix, outcome) {
+    if answers_were_right(boards) { Stage { prefix, outcome }.is_right(boards) }
   }
 
-  claim before Stretches.publish(occasion, effect) {
-    if answers_were_right(boards) { effect.is_right(boards, occasion) }
+  claim before Stretches.publish(occasion, outcome) {
+    if answers_were_right(boards) { shared_stretches.is_right(outcome, boards, occasion) }
   }
 
   // The report is one line for each combination, in order, each from the right verdict.

@@ -37,8 +37,6 @@ pub type Cause =
   | frees(resource: Resource, taken_by: Text)
   | already_held(holder: Holding, taken_by: Text?)  // `taken_by` is none for the board.
 
-pub type Outcome = applied(Frozen<Tree>) | conflict(Conflict)
-
 pub fn Overlay.new(name: Str, take needs: List<Text>, take changes: List<Change>) -> Overlay {
   valued = PathIndex.new(changes.filter_map(change => change.valued_path()))
   Overlay { name, needs, changes, setter: Frozen.of(Setter { name, valued }) }
@@ -69,24 +67,23 @@ pub spec fn Overlay.may_go_on(self, below: Tree, start: Int) -> Bool {
   below.is_ready_for(@setter, start > 0)
 }
 
-// Returns `below` with the changes from `start` up to `end` applied, or else their first conflict.
-// `below` already has those before `start`.
-pub fn Overlay.applied_to(self, below: Frozen<Tree>, start: Size, end: Size) -> Outcome {
+// Returns `below` with the changes from `start` up to `end` applied, or fails with their first
+// conflict. `below` already has those before `start`.
+pub fn Overlay.applied_to(self, below: Frozen<Tree>, start: Size, end: Size) -> Tree {
   require start <= end <= @changes.size
 
   spec lines = steps.of_changes(@name, @needs, @changes[start..end])
-  claim if @may_go_on(below.value, start) {
-    match result {
-      :applied(after) =>
-        steps.give(below.value, lines, after.value) and @may_go_on(after.value, end)
-      :conflict(conflict) => steps.stop_at(below.value, lines, conflict)
-    }
+  claim if @may_go_on(below.value, start) and succeeds {
+    steps.give(below.value, lines, result) and @may_go_on(result, end)
   }
 
-  claim if result is :applied(after)
-      and every change in @changes[start..end] { change is not :delete(_) } {
+  claim if @may_go_on(below.value, start) and fails conflict {
+    steps.stop_at(below.value, lines, conflict)
+  }
+
+  claim if succeeds and every change in @changes[start..end] { change is not :delete(_) } {
     every path: NodePath {
-      after.has_written(path) == any change in @changes[start..end] { change.writes(path) }
+      result.has_written(path) == any change in @changes[start..end] { change.writes(path) }
     }
   }
 
@@ -115,11 +112,11 @@ pub fn Overlay.applied_to(self, below: Frozen<Tree>, start: Size, end: Size) -> 
       }
 
       prove earlier + taken + later == lines
-      return :conflict(conflict)
+      fail conflict
     }
   }
 
-  :applied(Frozen.of(next))
+  next
 }
 
 // Each value in the layer is this overlay's, or is in `below` too.

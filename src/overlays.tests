@@ -19,10 +19,7 @@ fn applying(changes: [Change], needs: List<Text> = []) -> Tree {
   var current = board()
   for index, change in changes {
     overlay = Overlay.new("o{index}", needs, [change])
-    match overlay.applied_to(Frozen.of(current), 0, 1) {
-      :applied(next) => current = next.value
-      :conflict(conflict) => fail conflict
-    }
+    current = overlay.applied_to(Frozen.of(current), 0, 1)
   }
 
   current

@@ -2,25 +2,23 @@
 // resources, or else its conflict.
 import ./combinations { Board, Combination }
 import ./holding_rules
-import ./overlays { Conflict }
+import ./outcomes { Outcome }
 import ./shared_stretches
 import ./states { State }
 
 pub locked port Prefixes = PrefixTable { get, publish, forget_passed }
 
-// How applying a prefix ended. One that conflicts leaves no tree, and all the combinations that
-// begin with it share its conflict.
-pub type Ending = clean(State) | conflict(Conflict)
-
-pub type PrefixTable { endings: Map<Combination, Ending> = Map() }
+// A prefix that conflicts leaves no tree, and all the combinations that begin with it share its
+// conflict.
+pub type PrefixTable { known: Map<Combination, Outcome<State>> = Map() }
   // A tree or a conflict never changes while it's in the table.
   claim every method {
-    every prefix, ending in old @endings {
-      if @endings.get(prefix) is some(now) { identical(now, ending) }
+    every prefix, outcome in old @known {
+      if @known.get(prefix) is some(now) { identical(now, outcome) }
     }
   }
 
-  // Only publishing a wrong ending could put one in the table.
+  // Only publishing a wrong outcome could put one in the table.
   claim every method except [publish] {
     every boards: List<Board> {
       if (old self).is_right(boards) { @is_right(boards) }
@@ -28,7 +26,7 @@ pub type PrefixTable { endings: Map<Combination, Ending> = Map() }
   }
 
 spec fn PrefixTable.is_right(self, boards: [Board]) -> Bool {
-  every prefix, ending in @endings { Stage { prefix, ending }.is_right(boards) }
+  every prefix, outcome in @known { Stage { prefix, outcome }.is_right(boards) }
 }
 
 // What a worker relies on. A proof can't follow the table through its port, so it's a condition of
@@ -37,7 +35,7 @@ spec fn PrefixTable.is_right(self, boards: [Board]) -> Bool {
 pub spec fn answers_were_right(boards: [Board]) -> Bool {
   shared_stretches.answers_were_right(boards)
     and every Prefixes.get(prefix) returned found {
-      if found is some(ending) { Stage { prefix, ending }.is_right(boards) }
+      if found is some(outcome) { Stage { prefix, outcome }.is_right(boards) }
     }
 }
 
@@ -47,29 +45,29 @@ pub fn PrefixTable.new() -> PrefixTable {
   PrefixTable {}
 }
 
-fn PrefixTable.get(self, prefix: Combination) -> Ending? {
+fn PrefixTable.get(self, prefix: Combination) -> Outcome<State>? {
   claim every boards: List<Board> {
-    if @is_right(boards) and result is some(ending) { Stage { prefix, ending }.is_right(boards) }
+    if @is_right(boards) and result is some(outcome) { Stage { prefix, outcome }.is_right(boards) }
   }
 
-  @endings.get(prefix)
+  @known.get(prefix)
 }
 
-// Two workers may finish the same prefix, and then the first one's ending stays.
-fn PrefixTable.publish(edit self, take prefix: Combination, take ending: Ending) {
-  claim identical(@get(prefix), some((old self).get(prefix) else old ending))
+// Two workers may finish the same prefix, and then the first one's outcome stays.
+fn PrefixTable.publish(edit self, take prefix: Combination, take outcome: Outcome<State>) {
+  claim identical(@get(prefix), some((old self).get(prefix) else old outcome))
   claim every other: Combination {
     other == prefix or identical(@get(other), (old self).get(other))
   }
 
   claim every boards: List<Board> {
     if (old self).is_right(boards)
-        and Stage { prefix: old prefix, ending: old ending }.is_right(boards) {
+        and Stage { prefix: old prefix, outcome: old outcome }.is_right(boards) {
       @is_right(boards)
     }
   }
 
-  if not @endings.has(prefix) { @endings[prefix] = ending }
+  if not @known.has(prefix) { @known[prefix] = outcome }
 }
 
 // Drops the prefixes that are no use from `next` on, so that the table doesn't grow with the run.
@@ -82,15 +80,15 @@ fn PrefixTable.forget_passed(edit self, next: Combination) {
     }
   }
 
-  @endings.retain((prefix, _) => not prefix.is_passed_at(next))
+  @known.retain((prefix, _) => not prefix.is_passed_at(next))
 }
 
-pub data Stage { prefix: Combination, ending: Ending }
+pub data Stage { prefix: Combination, outcome: Outcome<State> }
 
 // The whole prefix applies cleanly to its bare board and gives this tree and ledger, or else this
 // is its first conflict.
 pub spec fn Stage.is_right(self, boards: [Board]) -> Bool {
-  boards.get(@prefix.board) is some(board) and match @ending {
+  boards.get(@prefix.board) is some(board) and match @outcome {
     :clean(state) => state.is_right(board, @prefix.picks)
     :conflict(conflict) => holding_rules.stop_at(board, @prefix.picks, conflict)
   }
@@ -101,10 +99,10 @@ pub spec fn Stage.is_right(self, boards: [Board]) -> Bool {
 pub fn longest(combination: Combination) -> Stage? {
   claim if result is some(stage) { combination.begins_with(stage.prefix) }
 
-  // The ending is the table's own for that prefix.
+  // The outcome is the table's own for that prefix.
   claim if result is some(stage) {
     any Prefixes.get(prefix) returned found {
-      prefix == stage.prefix and identical(found, some(stage.ending))
+      prefix == stage.prefix and identical(found, some(stage.outcome))
     }
   }
 
@@ -117,7 +115,7 @@ pub fn longest(combination: Combination) -> Stage? {
   atomic Prefixes {
     for size in reverse 1..combination.picks.size + 1 {
       prefix = combination.prefix(size)
-      if Prefixes.get(prefix) is some(ending) { return Stage { prefix, ending } }
+      if Prefixes.get(prefix) is some(outcome) { return Stage { prefix, outcome } }
     }
   }
 

@@ -14,7 +14,7 @@ table Chain | board: Size | picks: [Size] {
 fn Chain.combination(self) -> Combination { Combination { board: @board, picks: @picks } }
 
 // A tree that can be told from others by its mark.
-fn marked(mark: Int) -> Ending { :clean(State { tree: Frozen.of(Tree.new("{mark}")) }) }
+fn marked(mark: Int) -> Outcome<State> { :clean(State { tree: Frozen.of(Tree.new("{mark}")) }) }
 
 test "the longest prefix is found, across a gap, and only on its own board" {
   with Prefixes = PrefixTable.new() {
@@ -22,9 +22,9 @@ test "the longest prefix is found, across a gap, and only on its own board" {
     Prefixes.publish(Chain.short.combination(), marked(1))
     Prefixes.publish(Chain.long.combination(), marked(3))
     expect longest(Combination { board: 0, picks: [0, 1, 2, 3] })
-      == Stage { prefix: Chain.long.combination(), ending: marked(3) }
+      == Stage { prefix: Chain.long.combination(), outcome: marked(3) }
     expect longest(Chain.middle.combination())
-      == Stage { prefix: Chain.short.combination(), ending: marked(1) }
+      == Stage { prefix: Chain.short.combination(), outcome: marked(1) }
     expect longest(Chain.elsewhere.combination()) is none
   }
 }
@@ -36,7 +36,7 @@ test "a tree is forgotten only once no later combination can begin with it" {
   expect Chain.all.filter(chain => table.get(chain.combination()) is not none)
     == [:short, :fork, :elsewhere]
   table.forget_passed(Combination { board: 1, picks: [] })
-  expect table.endings.keys() == [Chain.elsewhere.combination()]
+  expect table.known.keys() == [Chain.elsewhere.combination()]
 }
 
 type Request = find(Chain) | publish(Chain, mark: u8)
@@ -63,7 +63,7 @@ fn fits(edit published: List<(Chain, u8)>, call: Call<Request, Answer>) -> Bool 
       best = usable.max_by(((other, _)) => other.picks.size)
       call.result == :found(best.map(((other, mark)) => Stage {
         prefix: other.combination(),
-        ending: marked(mark),
+        outcome: marked(mark),
       }))
     }
     :publish(chain, mark) => {

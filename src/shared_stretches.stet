@@ -5,6 +5,7 @@ part shared_stretches_proof
 import ./combinations { Board, Combination }
 import ./holding_rules
 import ./likeness
+import ./outcomes { Outcome }
 import ./overlays { Change, Conflict, Overlay }
 import ./steps { Step }
 import ./stretches { Stretch }
@@ -15,19 +16,17 @@ pub locked port Stretches = StretchTable { get, publish, forget_passed }
 // The stretch with this number in a board's choice, after just these of its influences.
 pub data Occasion { board: Size, pick: Size, number: Size, influences: List<Size> }
 
-// What a stretch did on one occasion, and so does whenever that comes again.
-pub type Effect = written(Layer) | conflict(Conflict)
-
-// `board` is the first one that the run may still need.
-pub type StretchTable { effects: Map<Occasion, Effect> = Map(), board: Size = 0 }
-  // An effect never changes while it's in the table.
+// What a stretch did on an occasion, and so does whenever that comes again. `board` is the first
+// one that the run may still need.
+pub type StretchTable { known: Map<Occasion, Outcome<Layer>> = Map(), board: Size = 0 }
+  // An outcome never changes while it's in the table.
   claim every method {
-    every occasion, effect in old @effects {
-      if @effects.get(occasion) is some(now) { identical(now, effect) }
+    every occasion, outcome in old @known {
+      if @known.get(occasion) is some(now) { identical(now, outcome) }
     }
   }
 
-  // Only publishing a wrong effect could put one in the table.
+  // Only publishing a wrong outcome could put one in the table.
   claim every method except [publish] {
     every boards: List<Board> {
       if (old self).is_right(boards) { @is_right(boards) }
@@ -35,13 +34,13 @@ pub type StretchTable { effects: Map<Occasion, Effect> = Map(), board: Size = 0 
   }
 
 spec fn StretchTable.is_right(self, boards: [Board]) -> Bool {
-  every occasion, effect in @effects { effect.is_right(boards, occasion) }
+  every occasion, outcome in @known { is_right(outcome, boards, occasion) }
 }
 
 // What a worker relies on, for the same reasons as with the table of prefixes.
 pub spec fn answers_were_right(boards: [Board]) -> Bool {
   every Stretches.get(occasion) returned found {
-    if found is some(effect) { effect.is_right(boards, occasion) }
+    if found is some(outcome) { is_right(outcome, boards, occasion) }
   }
 }
 
@@ -51,29 +50,29 @@ pub fn StretchTable.new() -> StretchTable {
   StretchTable {}
 }
 
-fn StretchTable.get(self, occasion: Occasion) -> Effect? {
+fn StretchTable.get(self, occasion: Occasion) -> Outcome<Layer>? {
   claim every boards: List<Board> {
-    if @is_right(boards) and result is some(effect) { effect.is_right(boards, occasion) }
+    if @is_right(boards) and result is some(outcome) { is_right(outcome, boards, occasion) }
   }
 
-  @effects.get(occasion)
+  @known.get(occasion)
 }
 
-fn StretchTable.publish(edit self, take occasion: Occasion, take effect: Effect) {
+fn StretchTable.publish(edit self, take occasion: Occasion, take outcome: Outcome<Layer>) {
   claim every boards: List<Board> {
-    if (old self).is_right(boards) and (old effect).is_right(boards, old occasion) {
+    if (old self).is_right(boards) and is_right(old outcome, boards, old occasion) {
       @is_right(boards)
     }
   }
 
-  if not @effects.has(occasion) { @effects[occasion] = effect }
+  if not @known.has(occasion) { @known[occasion] = outcome }
 }
 
 // Drops all that belongs to the boards before `board`.
 fn StretchTable.forget_passed(edit self, board: Size) {
   if board == @board { return }
   @board = board
-  @effects.retain((occasion, _) => occasion.board >= board)
+  @known.retain((occasion, _) => occasion.board >= board)
 }
 
 // Applies the prefix's last pick to the tree that the others gave, or fails with the first conflict
@@ -92,8 +91,8 @@ pub fn apply_last(boards: [Board], prefix: Combination, below: Frozen<Tree>) -> 
     steps.stop_at(bare, lines, conflict)
   }
 
-  claim before Stretches.publish(occasion, effect) {
-    if is_given and answers_were_right(boards) { effect.is_right(boards, occasion) }
+  claim before Stretches.publish(occasion, outcome) {
+    if is_given and answers_were_right(boards) { is_right(outcome, boards, occasion) }
   }
 
   board = boards[prefix.board]
@@ -128,12 +127,12 @@ fn apply_afresh(
   }
 
   if start == end { return below }
-  outcome = board.choices[picks[picks.size - 1]].overlay.applied_to(below, start, end)
-  proof if is_given { carry_on(below.value, board, picks, start, end) }
-  match take outcome {
-    :applied(next) => next
-    :conflict(conflict) => fail conflict
+  overlay = board.choices[picks[picks.size - 1]].overlay
+  proof if is_given and start <= end <= overlay.changes.size {
+    carry_on(below.value, board, picks, start, end)
   }
+
+  Frozen.of(overlay.applied_to(below, start, end))
 }
 
 // Applies the last pick's stretch with this number, as the table says it went before.
@@ -156,8 +155,8 @@ fn apply_shared(
     steps.stop_at(own.bare.value, steps.of_picks(own, prefix.picks), conflict)
   }
 
-  claim before Stretches.publish(occasion, effect) {
-    if is_given { effect.is_right(boards, occasion) }
+  claim before Stretches.publish(occasion, outcome) {
+    if is_given { is_right(outcome, boards, occasion) }
   }
 
   board = boards[prefix.board]
@@ -172,8 +171,8 @@ fn apply_shared(
     carry_on(below.value, board, picks, stretch.start, stretch.end)
   }
 
-  effect = Stretches.get(occasion) else {
-    found = effect_of(overlay.value, stretch, below)
+  outcome = Stretches.get(occasion) else {
+    found = outcome_of(overlay.value, stretch, below)
     proof if is_given {
       fits_all_alike(found, below.value, board, occasion.influences, overlay.value, stretch)
     }
@@ -183,30 +182,24 @@ fn apply_shared(
   }
 
   prove if is_given and answers_were_right(boards) {
-    effect.fits(below.value, overlay.value, stretch)
+    fits(outcome, below.value, overlay.value, stretch)
   }
 
-  match take effect {
-    :written(layer) => Frozen.of(lay(overlay.value, stretch, layer, below))
-    :conflict(conflict) => fail conflict
-  }
+  Frozen.of(lay(overlay.value, stretch, outcome.or_fail(), below))
 }
 
-fn effect_of(overlay: Overlay, stretch: Stretch, below: Frozen<Tree>) -> Effect {
+fn outcome_of(overlay: Overlay, stretch: Stretch, below: Frozen<Tree>) -> Outcome<Layer> {
   claim if stretch.is_in(overlay) and overlay.may_go_on(below.value, stretch.start) {
-    result.fits(below.value, overlay, stretch)
+    fits(result, below.value, overlay, stretch)
   }
 
-  match take overlay.applied_to(below, stretch.start, stretch.end) {
-    :applied(next) => :written(next.into_owned().into_layer())
-    :conflict(conflict) => :conflict(conflict)
-  }
+  outcomes.of(() => overlay.applied_to(below, stretch.start, stretch.end).into_layer())
 }
 
 fn lay(overlay: Overlay, stretch: Stretch, layer: Layer, below: Frozen<Tree>) -> Tree {
   spec is_given = stretch.is_in(overlay)
     and overlay.may_go_on(below.value, stretch.start)
-    and Effect.written(layer).fits(below.value, overlay, stretch)
+    and fits(:clean(layer), below.value, overlay, stretch)
   claim if is_given {
     steps.give(below.value, lines_of(overlay, stretch.start, stretch.end), result)
       and overlay.may_go_on(result, stretch.end)

@@ -1,4 +1,4 @@
-// What it means for a shared effect to be right, and how the proofs get from one tree to another.
+// What it means for a shared outcome to be right, and how the proofs get from one tree to another.
 part of shared_stretches
 
 spec fn changes_of(overlay: Overlay, start: Int, end: Int) -> [Change] {
@@ -25,11 +25,11 @@ pub spec fn has_reached(tree: Tree, board: Board, picks: [Size], done: Int) -> B
 }
 
 // This is what the stretch's lines do to `below`.
-spec fn Effect.fits(self, below: Tree, overlay: Overlay, stretch: Stretch) -> Bool {
+spec fn fits(outcome: Outcome<Layer>, below: Tree, overlay: Overlay, stretch: Stretch) -> Bool {
   changes = changes_of(overlay, stretch.start, stretch.end)
   lines = lines_of(overlay, stretch.start, stretch.end)
-  match self {
-    :written(layer) => steps.are_clean(below, lines)
+  match outcome {
+    :clean(layer) => steps.are_clean(below, lines)
       and (every path: NodePath {
         (layer.node(path) is not none) == likeness.write(changes, path)
           and (layer.node(path) is none or steps.presence(below, lines, path) is :present)
@@ -57,13 +57,13 @@ spec fn is_as_after(
 }
 
 // It fits every tree that the stretch could meet on this occasion.
-pub spec fn Effect.is_right(self, boards: [Board], occasion: Occasion) -> Bool {
+pub spec fn is_right(outcome: Outcome<Layer>, boards: [Board], occasion: Occasion) -> Bool {
   board = boards.get(occasion.board) else return false
   choice = board.choices.get(occasion.pick) else return false
   stretch = stretch_of(board, occasion.pick, occasion.number) else return false
   every below: Tree {
     if is_as_after(below, board, occasion.influences, choice.overlay.value, stretch) {
-      @fits(below, choice.overlay.value, stretch)
+      fits(outcome, below, choice.overlay.value, stretch)
     }
   }
 }
@@ -125,20 +125,20 @@ proof fn occasion_has_come(below: Tree, board: Board, picks: [Size], stretch: St
 }
 
 proof fn fits_all_alike(
-  effect: Effect,
+  outcome: Outcome<Layer>,
   below: Tree,
   board: Board,
   influences: [Size],
   overlay: Overlay,
   stretch: Stretch,
 ) {
-  require stretch.is_in(overlay) and effect.fits(below, overlay, stretch)
+  require stretch.is_in(overlay) and fits(outcome, below, overlay, stretch)
   require is_as_after(below, board, influences, overlay, stretch)
 
   spec changes = changes_of(overlay, stretch.start, stretch.end)
   claim every other: Tree {
     if is_as_after(other, board, influences, overlay, stretch) {
-      effect.fits(other, overlay, stretch)
+      fits(outcome, other, overlay, stretch)
     }
   } by {
     if is_as_after(other, board, influences, overlay, stretch) {
@@ -150,7 +150,7 @@ proof fn fits_all_alike(
 }
 
 proof fn layer_can_be_laid(layer: Layer, below: Tree, overlay: Overlay, stretch: Stretch) {
-  require stretch.is_in(overlay) and Effect.written(layer).fits(below, overlay, stretch)
+  require stretch.is_in(overlay) and fits(:clean(layer), below, overlay, stretch)
 
   spec lines = lines_of(overlay, stretch.start, stretch.end)
   claim overlay.accounts_for(layer, below)

@@ -45,9 +45,9 @@ pub fn State.after(self, boards: [Board], prefix: Combination) -> State {
     holding_rules.stop_at(own, prefix.picks, conflict)
   }
 
-  claim before Stretches.publish(occasion, effect) {
+  claim before Stretches.publish(occasion, outcome) {
     if is_given and shared_stretches.answers_were_right(boards) {
-      effect.is_right(boards, occasion)
+      shared_stretches.is_right(outcome, boards, occasion)
     }
   }
 

@@ -1,6 +1,7 @@
 // Finds the verdicts for one batch of combinations, reusing the trees of their prefixes.
 import ./combinations { Board, Combination }
 import ./holding_rules
+import ./outcomes
 import ./prefixes { Prefixes, Stage, answers_were_right }
 import ./shared_stretches { Stretches }
 import ./states { State }
@@ -23,15 +24,15 @@ pub fn Worker.check(edit self, boards: [Board], combination: Combination) -> Ver
     @is_right(boards) and result.is_right(boards)
   }
 
-  claim before Prefixes.publish(prefix, ending) {
+  claim before Prefixes.publish(prefix, outcome) {
     if (old self).is_right(boards) and answers_were_right(boards) {
-      Stage { prefix, ending }.is_right(boards)
+      Stage { prefix, outcome }.is_right(boards)
     }
   }
 
-  claim before Stretches.publish(occasion, effect) {
+  claim before Stretches.publish(occasion, outcome) {
     if (old self).is_right(boards) and answers_were_right(boards) {
-      effect.is_right(boards, occasion)
+      shared_stretches.is_right(outcome, boards, occasion)
     }
   }
 
@@ -42,7 +43,7 @@ pub fn Worker.check(edit self, boards: [Board], combination: Combination) -> Ver
 
     stage = @trail[@trail.size - 1]
     done = stage.prefix.picks.size
-    match stage.ending {
+    match stage.outcome {
       :conflict(conflict) => {
         proof if stage.is_right(boards) {
           holding_rules.conflict_stands(
@@ -67,17 +68,14 @@ fn next_stage(boards: [Board], state: State, take prefix: Combination) -> Stage 
     and state.is_right(board, holding_rules.earlier((old prefix).picks))
   claim result.prefix == old prefix
   claim if is_given and shared_stretches.answers_were_right(boards) { result.is_right(boards) }
-  claim before Stretches.publish(occasion, effect) {
+  claim before Stretches.publish(occasion, outcome) {
     if is_given and shared_stretches.answers_were_right(boards) {
-      effect.is_right(boards, occasion)
+      shared_stretches.is_right(outcome, boards, occasion)
     }
   }
 
-  next = state.after(boards, prefix) catch conflict {
-    return Stage { prefix, ending: :conflict(conflict) }
-  }
-
-  Stage { prefix, ending: :clean(next) }
+  outcome = outcomes.of(() => state.after(boards, prefix))
+  Stage { prefix, outcome }
 }
 
 // Leaves the longest finished prefix of `combination` at the end of the trail. In a batch, each
@@ -94,13 +92,13 @@ fn Worker.back_up_to(edit self, boards: [Board], combination: Combination) {
 
   stage = prefixes.longest(combination) else Stage {
     prefix: combination.prefix(0),
-    ending: :clean(State.bare(boards[combination.board])),
+    outcome: :clean(State.bare(boards[combination.board])),
   }
 
   @trail.push(stage)
 }
 
 fn Worker.keep(edit self, take stage: Stage) {
-  if @last.begins_with(stage.prefix) { Prefixes.publish(stage.prefix, stage.ending) }
+  if @last.begins_with(stage.prefix) { Prefixes.publish(stage.prefix, stage.outcome) }
   @trail.push(stage)
 }

@@ -31,7 +31,7 @@ test "a prefix that conflicts leaves its conflict in the table, and no part of i
   with Prefixes = PrefixTable.new() {
     found = check_alone(boards, picking([0, 2, 3])).conflict else panic("expected a conflict")
     expect prefixes.longest(picking([0, 2, 3]))
-      == Stage { prefix: picking([0, 2]), ending: :conflict(found) }
+      == Stage { prefix: picking([0, 2]), outcome: :conflict(found) }
     expect Prefixes.get(picking([0])) is some(:clean(state))
       and state.tree.find(["half"]) is :absent
   }
