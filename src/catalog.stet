@@ -144,11 +144,10 @@ fn add_exclusions(edit choices: Map<Text, Choice>, allowed: [Mention], entries: 
 
 fn bare_tree(board: BoardDescription) -> Tree {
   claim has_nodes(result, board)
-  claim steps.is_bare(result) and result.is_indexed()
+  claim steps.is_bare(result)
 
   var bare = Tree.new(board.title.name)
   for path, node in board.nodes {
-    invariant bare.is_indexed()
     invariant every other: NodePath {
       bare.deleter(other) is none
         and if board.nodes.get(other) is some(declared) and not _rest.has(other) {

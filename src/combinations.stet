@@ -3,6 +3,7 @@ import bitset { BitSet }
 import ./descriptions { Node }
 import ./inventory { Inventory }
 import ./overlays { Overlay }
+import ./steps
 import ./stretches { Stretch }
 import ./tree { NodePath, Tree }
 import ./usage
@@ -15,7 +16,7 @@ pub type Board {
   pub readonly inventory: Inventory,
   pub readonly stretches: List<List<Stretch>>,
 }
-  claim @bare.is_indexed()
+  claim steps.is_bare(@bare.value)
   claim stretches.are_right(@stretches, @choices)
   claim @inventory.starts_as(@bare.value)
   claim @inventory.edits.size == @choices.size and every at, choice in @choices {
@@ -30,7 +31,7 @@ pub fn Board.new(
   take choices: List<Choice>,
   max_overlays: Size,
 ) -> Board {
-  proved require bare.is_indexed()
+  proved require steps.is_bare(bare.value)
   proved require every path: NodePath {
     nodes.has(path) or not inventory.is_disabled_in(bare.value, path)
   }

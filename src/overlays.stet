@@ -1,15 +1,16 @@
 // What an overlay does to a tree, and when it conflicts with the ones before it.
 import ./path_index { PathIndex }
 import ./resources { Holding, Resource }
+import ./setters { Deleter, Setter, Setters }
 import ./steps
-import ./tree { Decision, Layer, NodePath, Properties, PropertyState, Setter, Tree }
+import ./tree { Decision, NodePath, Properties, PropertyState, Tree }
 
 // `setter` has each node where it sets a value, so that a later deletion needn't search for them.
 pub type Overlay {
   pub readonly name: Text,
   pub readonly needs: List<Text>,
   pub readonly changes: List<Change>,
-  setter: Frozen<Setter>,
+  pub readonly setter: Frozen<Setter>,
 }
   claim @setter.name == @name
   claim every change in @changes {
@@ -58,56 +59,41 @@ pub spec fn Change.writes(self, path: [Text]) -> Bool {
   self is :add(at, _, _) | :patch(at, _, _) and at == path
 }
 
-pub spec fn Overlay.has_value_at(self, path: [Text]) -> Bool {
-  any change in @changes { change.valued_path() == path }
-}
-
-// The changes from `start` on may be applied to this tree.
-pub spec fn Overlay.may_go_on(self, below: Tree, start: Int) -> Bool {
-  below.is_ready_for(@setter, start > 0)
-}
-
 // Returns `below` with the changes from `start` up to `end` applied, or fails with their first
-// conflict. `below` already has those before `start`.
-pub fn Overlay.applied_to(self, below: Frozen<Tree>, start: Size, end: Size) -> Tree {
+// conflict. `setters` is the index of the earlier overlays' values.
+pub fn Overlay.applied_to(
+  self,
+  below: Frozen<Tree>,
+  edit setters: Setters,
+  start: Size,
+  end: Size,
+) -> Tree {
   require start <= end <= @changes.size
 
   spec lines = steps.of_changes(@name, @needs, @changes[start..end])
-  claim if @may_go_on(below.value, start) and succeeds {
-    steps.give(below.value, lines, result) and @may_go_on(result, end)
+  spec is_given = (old setters).cover_with(@setter.value, below.value)
+  claim if is_given and succeeds {
+    steps.give(below.value, lines, result) and setters.cover_with(@setter.value, result)
   }
 
-  claim if @may_go_on(below.value, start) and fails conflict {
-    steps.stop_at(below.value, lines, conflict)
-  }
+  claim if is_given and fails conflict { steps.stop_at(below.value, lines, conflict) }
+  claim if succeeds { has_written_just(result, @changes[start..end]) }
 
-  claim if succeeds and every change in @changes[start..end] { change is not :delete(_) } {
-    every path: NodePath {
-      result.has_written(path) == any change in @changes[start..end] { change.writes(path) }
-    }
-  }
-
-  var next = Tree.above(below, @setter, continues: start > 0)
+  var next = Tree.above(below, @name)
   changes = @changes[start..end]
   for done, change in changes {
-    invariant next.author == @name and identical(next.own, @setter)
-    invariant if @may_go_on(below.value, start) {
-      steps.give(below.value, steps.of_changes(@name, @needs, changes[..done]), next)
-        and next.is_indexed()
-    }
-
-    invariant if every seen in changes[..done] { seen is not :delete(_) } {
-      every path: NodePath {
-        next.has_written(path) == any seen in changes[..done] { seen.writes(path) }
-      }
-    }
-
     spec earlier = steps.of_changes(@name, @needs, changes[..done])
+
+    invariant next.author == @name and has_written_just(next, changes[..done])
+    invariant if is_given {
+      steps.give(below.value, earlier, next) and setters.cover_with(@setter.value, next)
+    }
+
     spec taken = steps.of_change(@name, @needs, change)
-    proof if @may_go_on(below.value, start) { steps.carry_on(below.value, earlier, next, taken) }
-    apply(edit next, change, @needs) catch conflict {
+    proof if is_given { steps.carry_on(below.value, earlier, next, taken) }
+    @apply(change, edit next, edit setters) catch conflict {
       spec later = steps.of_changes(@name, @needs, changes[done + 1..])
-      proof if @may_go_on(below.value, start) {
+      proof if is_given {
         steps.conflict_stands(below.value, earlier + taken, later, conflict)
       }
 
@@ -119,41 +105,27 @@ pub fn Overlay.applied_to(self, below: Frozen<Tree>, start: Size, end: Size) -> 
   next
 }
 
-// Each value in the layer is this overlay's, or is in `below` too.
-pub spec fn Overlay.accounts_for(self, layer: Layer, below: Tree) -> Bool {
-  every overlay: Text, path: NodePath, name: Text {
-    if layer.is_set_by(overlay, path, name) {
-      (overlay == @name and @has_value_at(path)) or below.is_set_by(overlay, path, name)
+// Unless one of the changes is a deletion, the top layer has just the nodes that they write.
+spec fn has_written_just(tree: Tree, changes: [Change]) -> Bool {
+  if every change in changes { change is not :delete(_) } {
+    every path: NodePath {
+      tree.has_written(path) == any change in changes { change.writes(path) }
     }
+  } else {
+    true
   }
 }
 
-// Returns `below` with `layer` on top, which holds what some changes from `start` on once wrote.
-pub fn Overlay.laid_on(self, take below: Frozen<Tree>, start: Size, take layer: Layer) -> Tree {
-  claim every path: NodePath {
-    if (old layer).node(path) is none {
-      result.agrees_at((old below).value, path)
-    } else {
-      identical(result.node(path), (old layer).node(path))
-    }
+fn Overlay.apply(self, change: Change, edit next: Tree, edit setters: Setters) {
+  proved require next.author == @name and @changes.has(change)
+
+  spec taken = steps.of_change(@name, @needs, change)
+  spec is_given = (old setters).cover_with(@setter.value, old next)
+  claim if is_given and succeeds {
+    steps.give(old next, taken, next) and setters.cover_with(@setter.value, next)
   }
 
-  claim if @may_go_on((old below).value, start) and @accounts_for(old layer, (old below).value) {
-    every end: Int { @may_go_on(result, end) }
-  }
-
-  Tree.with_layer(below, @setter, start > 0, layer)
-}
-
-fn apply(edit next: Tree, change: Change, needs: [Text]) {
-  proved require if change.valued_path() is some(path) { next.own.valued.has(path) }
-
-  spec taken = steps.of_change((old next).author, needs, change)
-  claim if (old next).is_indexed() and succeeds {
-    steps.give(old next, taken, next) and next.is_indexed()
-  }
-
-  claim if (old next).is_indexed() and fails conflict { steps.stop_at(old next, taken, conflict) }
+  claim if is_given and fails conflict { steps.stop_at(old next, taken, conflict) }
   claim if change is not :delete(_) and succeeds {
     every path: NodePath {
       next.has_written(path) == (change.writes(path) or (old next).has_written(path))
@@ -164,28 +136,28 @@ fn apply(edit next: Tree, change: Change, needs: [Text]) {
     :add(path, properties, _) => write(edit next, path, properties, needed: tree.parent(path))
     :patch(path, properties, _) => write(edit next, path, properties, needed: path)
     :delete(top) => {
-      if deletion_conflict(next, top, needs) is some(conflict) { fail conflict }
+      if @deletion_conflict(top, next, setters) is some(conflict) { fail conflict }
       next.remove(top)
-      if not needs.is_empty() { next.forget_values(top) }  // Otherwise it took no overlay's values.
+      if not @needs.is_empty() { setters.forget(top) }  // Otherwise it took no overlay's values.
     }
   }
 }
 
-// Returns the conflict over the first value that the tree's author may not delete with `top`.
-fn deletion_conflict(next: Tree, top: [Text], needs: [Text]) -> Conflict? {
-  spec step = steps.Step { overlay: next.author, action: :delete(top, needs) }
-  claim if next.is_indexed() { (result is none) == steps.can_follow(next, [], step) }
-  claim if next.is_indexed() and result is some(conflict) {
-    steps.reports(next, [], step, conflict)
-  }
+// Returns the conflict over the first value that this overlay may not delete with `top`.
+fn Overlay.deletion_conflict(self, top: [Text], next: Tree, setters: Setters) -> Conflict? {
+  spec step = steps.Step { overlay: @name, action: :delete(top, @needs) }
+  spec is_given = setters.cover_with(@setter.value, next)
+  claim if is_given { (result is none) == steps.can_follow(next, [], step) }
+  claim if is_given and result is some(conflict) { steps.reports(next, [], step, conflict) }
 
+  deleter = Deleter { name: @name, needs: @needs }
   prove every at: NodePath, name: Text {
-    if steps.wrongly_deletes(next, [], step, at, name) { next.has_strangers_value(at, needs) }
+    if steps.wrongly_deletes(next, [], step, at, name) { deleter.is_blocked_at(next, at) }
   }
 
-  path = try next.first_with_strangers_value(top, needs)
+  path = try setters.first_blocking(deleter, next, top)
   properties = next.properties_at(path) else panic("a node that has a value is there")
-  kept = properties.filter((_, state) => next.is_set_by_stranger(state, needs))
+  kept = properties.filter((_, state) => deleter.is_blocked_by(state))
   name = kept.keys().min() else panic("a stranger set one of this node's values")
   prove every other: Text {
     if steps.wrongly_deletes(next, [], step, path, other) { kept.has(other) }
@@ -195,19 +167,21 @@ fn deletion_conflict(next: Tree, top: [Text], needs: [Text]) -> Conflict? {
   prove steps.wrongly_deletes(next, [], step, path, name)
   state = properties[name]
   :set(value) = state.decision else panic("only a value stands in the way of a deletion")
-  set_by = state.decided_by.filter(overlay => next.is_stranger(overlay, needs))
-  cause = Cause.deletes_value(value, set_by, top)
-  Conflict { overlay: next.author, path, property: name, cause }
+  set_by = state.decided_by.filter(overlay => deleter.is_stranger(overlay))
+  Conflict { overlay: @name, path, property: name, cause: :deletes_value(value, set_by, top) }
 }
 
 // Sets or unsets the properties of the node at `path`, as long as there's a node at `needed`.
 fn write(edit next: Tree, path: [Text], properties: [Property], needed: [Text]) {
-  proved require not has_value(properties) or next.own.valued.has(path)
-
   spec taken = steps.of_block((old next).author, path, properties, needed)
   claim if succeeds { steps.give(old next, taken, next) }
   claim if fails conflict { steps.stop_at(old next, taken, conflict) }
-  claim if (old next).is_indexed() { next.is_indexed() }
+  claim every overlay: Text, other: NodePath, name: Text {
+    if next.is_set_by(overlay, other, name) and not (old next).is_set_by(overlay, other, name) {
+      overlay == next.author and other == path and has_value(properties)
+    }
+  }
+
   claim if succeeds {
     every other: NodePath {
       next.has_written(other) == (other == path or (old next).has_written(other))

@@ -16,10 +16,11 @@ const no_clock: List<Property> = [Property { name: "clock", decision: :unset }]
 // Applies each change as an overlay of its own. They're named o0, o1 and so on, and each one needs
 // those in `needs`.
 fn applying(changes: [Change], needs: List<Text> = []) -> Tree {
-  var current = board()
+  var current = board(), setters = Setters.new()
   for index, change in changes {
     overlay = Overlay.new("o{index}", needs, [change])
-    current = overlay.applied_to(Frozen.of(current), 0, 1)
+    current = overlay.applied_to(Frozen.of(current), edit setters, 0, 1)
+    setters.add(overlay.setter)
   }
 
   current

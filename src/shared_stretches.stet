@@ -7,6 +7,7 @@ import ./holding_rules
 import ./likeness
 import ./outcomes { Outcome }
 import ./overlays { Change, Conflict, Overlay }
+import ./setters { Setters }
 import ./steps { Step }
 import ./stretches { Stretch }
 import ./tree { Layer, NodePath, Tree }
@@ -77,18 +78,25 @@ fn StretchTable.forget_passed(edit self, board: Size) {
 
 // Applies the prefix's last pick to the tree that the others gave, or fails with the first conflict
 // of its lines.
-pub fn apply_last(boards: [Board], prefix: Combination, below: Frozen<Tree>) -> Frozen<Tree> {
+pub fn apply_last(
+  boards: [Board],
+  prefix: Combination,
+  below: Frozen<Tree>,
+  edit setters: Setters,
+) -> Frozen<Tree> {
   require prefix.board < boards.size
 
-  spec bare = boards[prefix.board].bare.value
-  spec lines = steps.of_picks(boards[prefix.board], prefix.picks)
-  spec is_given = has_reached(below.value, boards[prefix.board], prefix.picks, 0)
+  spec own = boards[prefix.board]
+  spec lines = steps.of_picks(own, prefix.picks)
+  spec is_given = has_reached(below.value, old setters, own, prefix.picks, 0)
   claim if is_given and answers_were_right(boards) and succeeds {
-    steps.give(bare, lines, result.value) and result.is_indexed()
+    steps.give(own.bare.value, lines, result.value)
+      and own.choices.get(prefix.picks.last() else 0) is some(choice)
+      and setters.cover_with(choice.overlay.setter.value, result.value)
   }
 
   claim if is_given and answers_were_right(boards) and fails conflict {
-    steps.stop_at(bare, lines, conflict)
+    steps.stop_at(own.bare.value, lines, conflict)
   }
 
   claim before Stretches.publish(occasion, outcome) {
@@ -101,15 +109,15 @@ pub fn apply_last(boards: [Board], prefix: Combination, below: Frozen<Tree>) -> 
   var tree = below, done = 0
   for number, stretch in board.stretches[pick] {
     invariant if is_given and answers_were_right(boards) {
-      has_reached(tree.value, board, picks, done)
+      has_reached(tree.value, setters, board, picks, done)
     }
 
-    tree = apply_afresh(board, picks, done, stretch.start, tree)
-    tree = apply_shared(boards, prefix, number, tree)
+    tree = apply_afresh(board, picks, done, stretch.start, tree, edit setters)
+    tree = apply_shared(boards, prefix, number, tree, setters)
     done = stretch.end
   }
 
-  apply_afresh(board, picks, done, board.choices[pick].overlay.changes.size, tree)
+  apply_afresh(board, picks, done, board.choices[pick].overlay.changes.size, tree, edit setters)
 }
 
 // Applies the last pick's changes from `start` up to `end`, line by line.
@@ -119,9 +127,10 @@ fn apply_afresh(
   start: Size,
   end: Size,
   below: Frozen<Tree>,
+  edit setters: Setters,
 ) -> Frozen<Tree> {
-  spec is_given = has_reached(below.value, board, picks, start)
-  claim if is_given and succeeds { has_reached(result.value, board, picks, end) }
+  spec is_given = has_reached(below.value, old setters, board, picks, start)
+  claim if is_given and succeeds { has_reached(result.value, setters, board, picks, end) }
   claim if is_given and fails conflict {
     steps.stop_at(board.bare.value, steps.of_picks(board, picks), conflict)
   }
@@ -129,10 +138,10 @@ fn apply_afresh(
   if start == end { return below }
   overlay = board.choices[picks[picks.size - 1]].overlay
   proof if is_given and start <= end <= overlay.changes.size {
-    carry_on(below.value, board, picks, start, end)
+    carry_on(below.value, setters, board, picks, start, end)
   }
 
-  Frozen.of(overlay.applied_to(below, start, end))
+  Frozen.of(overlay.applied_to(below, edit setters, start, end))
 }
 
 // Applies the last pick's stretch with this number, as the table says it went before.
@@ -141,14 +150,16 @@ fn apply_shared(
   prefix: Combination,
   number: Size,
   below: Frozen<Tree>,
+  setters: Setters,
 ) -> Frozen<Tree> {
   require prefix.board < boards.size
 
   spec own = boards[prefix.board]
   spec given = stretch_of(own, prefix.picks.last() else 0, number)
-  spec is_given = given is some(it) and has_reached(below.value, own, prefix.picks, it.start)
+  spec is_given =
+    given is some(it) and has_reached(below.value, setters, own, prefix.picks, it.start)
   claim if is_given and answers_were_right(boards) and succeeds {
-    given is some(it) and has_reached(result.value, own, prefix.picks, it.end)
+    given is some(it) and has_reached(result.value, setters, own, prefix.picks, it.end)
   }
 
   claim if is_given and answers_were_right(boards) and fails conflict {
@@ -167,12 +178,12 @@ fn apply_shared(
   influences = stretch.influences_among(picks[..picks.size - 1], pick)
   occasion = Occasion { board: prefix.board, pick, number, influences }
   proof if is_given {
-    occasion_has_come(below.value, board, picks, stretch)
-    carry_on(below.value, board, picks, stretch.start, stretch.end)
+    occasion_has_come(below.value, setters, board, picks, stretch)
+    carry_on(below.value, setters, board, picks, stretch.start, stretch.end)
   }
 
   outcome = Stretches.get(occasion) else {
-    found = outcome_of(overlay.value, stretch, below)
+    found = outcome_of(overlay.value, stretch, below, setters)
     proof if is_given {
       fits_all_alike(found, below.value, board, occasion.influences, overlay.value, stretch)
     }
@@ -188,23 +199,32 @@ fn apply_shared(
   Frozen.of(lay(overlay.value, stretch, outcome.or_fail(), below))
 }
 
-fn outcome_of(overlay: Overlay, stretch: Stretch, below: Frozen<Tree>) -> Outcome<Layer> {
-  claim if stretch.is_in(overlay) and overlay.may_go_on(below.value, stretch.start) {
+fn outcome_of(
+  overlay: Overlay,
+  stretch: Stretch,
+  below: Frozen<Tree>,
+  take setters: Setters,
+) -> Outcome<Layer> {
+  claim if stretch.is_in(overlay) and (old setters).cover_with(overlay.setter.value, below.value) {
     fits(result, below.value, overlay, stretch)
   }
 
-  outcomes.of(() => overlay.applied_to(below, stretch.start, stretch.end).into_layer())
+  outcomes.of(
+    () => overlay.applied_to(below, edit setters, stretch.start, stretch.end).into_layer()
+  )
 }
 
 fn lay(overlay: Overlay, stretch: Stretch, layer: Layer, below: Frozen<Tree>) -> Tree {
-  spec is_given = stretch.is_in(overlay)
-    and overlay.may_go_on(below.value, stretch.start)
-    and fits(:clean(layer), below.value, overlay, stretch)
+  spec is_given = stretch.is_in(overlay) and fits(:clean(layer), below.value, overlay, stretch)
   claim if is_given {
     steps.give(below.value, lines_of(overlay, stretch.start, stretch.end), result)
-      and overlay.may_go_on(result, stretch.end)
+      and has_no_other_values(result, below.value, overlay)
   }
 
-  proof if is_given { layer_can_be_laid(layer, below.value, overlay, stretch) }
-  overlay.laid_on(below, stretch.start, layer)
+  next = Tree.with_layer(below, overlay.name, layer)
+  proof if is_given {
+    layer_can_be_laid(layer, below.value, next, overlay, stretch)
+  }
+
+  next
 }

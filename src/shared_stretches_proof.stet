@@ -14,14 +14,21 @@ spec fn stretch_of(board: Board, pick: Int, number: Int) -> Stretch? {
   all.get(number)
 }
 
-// `tree` has all of `picks` but the last, and that one's first `done` changes.
-pub spec fn has_reached(tree: Tree, board: Board, picks: [Size], done: Int) -> Bool {
+// `tree` has all of `picks` but the last, and that one's first `done` changes. `setters` is
+// its index.
+pub spec fn has_reached(
+  tree: Tree,
+  setters: Setters,
+  board: Board,
+  picks: [Size],
+  done: Int,
+) -> Bool {
   pick = picks.last() else return false
   choice = board.choices.get(pick) else return false
   earlier = steps.of_picks(board, holding_rules.earlier(picks))
   0 <= done <= choice.overlay.changes.size
     and steps.give(board.bare.value, earlier + lines_of(choice.overlay.value, 0, done), tree)
-    and choice.overlay.may_go_on(tree, done)
+    and setters.cover_with(choice.overlay.setter.value, tree)
 }
 
 // This is what the stretch's lines do to `below`.
@@ -69,8 +76,15 @@ pub spec fn is_right(outcome: Outcome<Layer>, boards: [Board], occasion: Occasio
 }
 
 // What some more of the last pick's changes do to `below` is what they do to the combination.
-proof fn carry_on(below: Tree, board: Board, picks: [Size], start: Int, end: Int) {
-  require has_reached(below, board, picks, start)
+proof fn carry_on(
+  below: Tree,
+  setters: Setters,
+  board: Board,
+  picks: [Size],
+  start: Int,
+  end: Int,
+) {
+  require has_reached(below, setters, board, picks, start)
 
   spec overlay = board.choices[picks[picks.size - 1]].overlay.value
 
@@ -80,9 +94,9 @@ proof fn carry_on(below: Tree, board: Board, picks: [Size], start: Int, end: Int
   spec taken = earlier + lines_of(overlay, 0, start)
   spec more = lines_of(overlay, start, end)
   spec later = lines_of(overlay, end, overlay.changes.size)
-  claim every next: Tree {
-    if steps.give(below, more, next) and overlay.may_go_on(next, end) {
-      has_reached(next, board, picks, end)
+  claim every next: Tree, index: Setters {
+    if steps.give(below, more, next) and index.cover_with(overlay.setter.value, next) {
+      has_reached(next, index, board, picks, end)
     }
   }
 
@@ -104,8 +118,14 @@ proof fn carry_on(below: Tree, board: Board, picks: [Size], start: Int, end: Int
   steps.carry_on(board.bare.value, taken, below, more)
 }
 
-proof fn occasion_has_come(below: Tree, board: Board, picks: [Size], stretch: Stretch) {
-  require has_reached(below, board, picks, stretch.start)
+proof fn occasion_has_come(
+  below: Tree,
+  setters: Setters,
+  board: Board,
+  picks: [Size],
+  stretch: Stretch,
+) {
+  require has_reached(below, setters, board, picks, stretch.start)
 
   spec pick = picks[picks.size - 1]
 
@@ -149,34 +169,39 @@ proof fn fits_all_alike(
   likeness.own_lines_stay_within(overlay.name, overlay.needs, changes)
 }
 
-proof fn layer_can_be_laid(layer: Layer, below: Tree, overlay: Overlay, stretch: Stretch) {
+// Each value in `next` is in `below` too, or is one that this overlay's setter lists.
+spec fn has_no_other_values(next: Tree, below: Tree, overlay: Overlay) -> Bool {
+  every setter: Text, path: NodePath, name: Text {
+    if next.is_set_by(setter, path, name) {
+      below.is_set_by(setter, path, name) or overlay.setter.lists(setter, path)
+    }
+  }
+}
+
+proof fn layer_can_be_laid(
+  layer: Layer,
+  below: Tree,
+  next: Tree,
+  overlay: Overlay,
+  stretch: Stretch,
+) {
   require stretch.is_in(overlay) and fits(:clean(layer), below, overlay, stretch)
+  require next.is_made_of(layer, below)
 
   spec lines = lines_of(overlay, stretch.start, stretch.end)
-  claim overlay.accounts_for(layer, below)
-  claim every path: NodePath {
-    if layer.node(path) is none {
-      steps.presence(below, lines, path) == steps.presence_in(below, path)
-    }
-  }
-
-  claim every path: NodePath, name: Text {
-    if layer.node(path) is none {
-      steps.held(below, lines, path, name) == steps.held_in(below, path, name)
-    }
-  }
+  claim steps.give(below, lines, next) and has_no_other_values(next, below, overlay)
 
   changes = changes_of(overlay, stretch.start, stretch.end)
   likeness.own_lines_stay_within(overlay.name, overlay.needs, changes)
   likeness.other_nodes_stay(below, lines, changes)
   prove every step in lines {
     step.overlay == overlay.name
-      and if step.action is :decide(path, _, :set(_)) { overlay.has_value_at(path) }
+      and if step.action is :decide(path, _, :set(_)) { overlay.setter.valued.has(path) }
   }
 
   prove every setter: Text, path: NodePath, name: Text {
-    if layer.is_set_by(setter, path, name) {
-      (setter == overlay.name and overlay.has_value_at(path)) or below.is_set_by(setter, path, name)
+    if next.is_set_by(setter, path, name) {
+      below.is_set_by(setter, path, name) or overlay.setter.lists(setter, path)
     }
   } by {
     likeness.values_have_a_source(below, lines, setter, path, name)

@@ -6,6 +6,7 @@ import ./holding_rules
 import ./ledger { Ledger }
 import ./overlays { Cause, Conflict }
 import ./resources { Holding }
+import ./setters { Setters }
 import ./shared_stretches { Stretches }
 import ./steps
 import ./tree { Tree }
@@ -13,13 +14,17 @@ import ./usage
 
 // `ledger` is none while it's still the bare board's. Otherwise, on a board without resources, the
 // cores would take turns to count their references to that one ledger.
-pub data State { tree: Frozen<Tree>, ledger: Frozen<Ledger>? = none }
+pub data State {
+  tree: Frozen<Tree>,
+  setters: Setters = Setters.new(),
+  ledger: Frozen<Ledger>? = none,
+}
 
 // All of `picks` apply cleanly to the bare board, and give this tree and this ledger.
 pub spec fn State.is_right(self, board: Board, picks: [Size]) -> Bool {
   holding_rules.are_clean(board, picks)
     and steps.give(board.bare.value, steps.of_picks(board, picks), @tree.value)
-    and @tree.is_indexed()
+    and @setters.cover(@tree.value)
     and is_ledger_for((@ledger else board.inventory.bare).value, board, picks)
 }
 
@@ -55,19 +60,21 @@ pub fn State.after(self, boards: [Board], prefix: Combination) -> State {
   picks = prefix.picks
   pick = picks[picks.size - 1]
   overlay = board.choices[pick].overlay
-  tree = shared_stretches.apply_last(boards, prefix, @tree)
+  var setters = @setters
+  tree = shared_stretches.apply_last(boards, prefix, @tree, edit setters)
+  setters.add(overlay.setter)
 
   edits = board.inventory.edits[pick]
   below = if @ledger is some(own) { own } else { board.inventory.bare }
   if edits.is_empty() {
     proof if is_given { nothing_changes(below.value, board, picks) }
-    return State { tree, ledger: @ledger }
+    return State { tree, setters, ledger: @ledger }
   }
 
   ledger = Ledger.above(below, overlay.name, edits)
   proof if is_given { ledger_follows(below.value, ledger, board, picks) }
   if resource_conflict(below.value, ledger, board, picks) is some(conflict) { fail conflict }
-  State { tree, ledger: Frozen.of(ledger) }
+  State { tree, setters, ledger: Frozen.of(ledger) }
 }
 
 // Returns the first thing that the last of `picks` wrongly freed, or else wrongly took.

@@ -11,9 +11,7 @@ fn board() -> Tree {
   tree
 }
 
-fn layer_on(below: Frozen<Tree>) -> Tree {
-  Tree.above(below, Frozen.of(Setter { name: "overlay", valued: PathIndex.new([]) }))
-}
+fn layer_on(below: Frozen<Tree>) -> Tree { Tree.above(below, "overlay") }
 
 // The same nodes, either in the top layer or below it.
 fn sample() -> Tree {
