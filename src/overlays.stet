@@ -84,7 +84,7 @@ pub fn Overlay.applied_to(
   for done, change in changes {
     spec earlier = steps.of_changes(@name, @needs, changes[..done])
 
-    invariant next.author == @name and has_written_just(next, changes[..done])
+    invariant next.layer().author == @name and has_written_just(next, changes[..done])
     invariant if is_given {
       steps.give(below.value, earlier, next) and setters.cover_with(@setter.value, next)
     }
@@ -108,7 +108,7 @@ pub fn Overlay.applied_to(
 // Unless one of the changes is a deletion, the top layer has just the nodes that they write.
 spec fn has_written_just(tree: Tree, changes: [Change]) -> Bool {
   if every change in changes { change is not :delete(_) } {
-    every path: NodePath {
+    tree.layer().deletes_nothing() and every path: NodePath {
       tree.has_written(path) == any change in changes { change.writes(path) }
     }
   } else {
@@ -117,7 +117,7 @@ spec fn has_written_just(tree: Tree, changes: [Change]) -> Bool {
 }
 
 fn Overlay.apply(self, change: Change, edit next: Tree, edit setters: Setters) {
-  proved require next.author == @name and @changes.has(change)
+  proved require next.layer().author == @name and @changes.has(change)
 
   spec taken = steps.of_change(@name, @needs, change)
   spec is_given = (old setters).cover_with(@setter.value, old next)
@@ -126,10 +126,8 @@ fn Overlay.apply(self, change: Change, edit next: Tree, edit setters: Setters) {
   }
 
   claim if is_given and fails conflict { steps.stop_at(old next, taken, conflict) }
-  claim if change is not :delete(_) and succeeds {
-    every path: NodePath {
-      next.has_written(path) == (change.writes(path) or (old next).has_written(path))
-    }
+  claim if change is :add(path, _, _) | :patch(path, _, _) and succeeds {
+    next.has_written_also(path, old next)
   }
 
   match change {
@@ -173,25 +171,27 @@ fn Overlay.deletion_conflict(self, top: [Text], next: Tree, setters: Setters) ->
 
 // Sets or unsets the properties of the node at `path`, as long as there's a node at `needed`.
 fn write(edit next: Tree, path: [Text], properties: [Property], needed: [Text]) {
-  spec taken = steps.of_block((old next).author, path, properties, needed)
+  spec taken = steps.of_block((old next).layer().author, path, properties, needed)
   claim if succeeds { steps.give(old next, taken, next) }
   claim if fails conflict { steps.stop_at(old next, taken, conflict) }
   claim every overlay: Text, other: NodePath, name: Text {
     if next.is_set_by(overlay, other, name) and not (old next).is_set_by(overlay, other, name) {
-      overlay == next.author and other == path and has_value(properties)
+      overlay == next.layer().author and other == path and has_value(properties)
     }
   }
 
-  claim if succeeds {
-    every other: NodePath {
-      next.has_written(other) == (other == path or (old next).has_written(other))
-    }
-  }
+  claim if succeeds { next.has_written_also(path, old next) }
 
   found = next.find(needed)
   if found is not :present(_) {
     cause = Cause.missing_node(needed, if found is :deleted(by) { by } else { none })
-    conflict = Conflict { overlay: next.author, path, property: properties.first()?.name, cause }
+    conflict = Conflict {
+      overlay: next.layer().author,
+      path,
+      property: properties.first()?.name,
+      cause,
+    }
+
     proof steps.conflict_stands(next, taken[..1], taken[1..], conflict)
     fail conflict
   }
@@ -213,9 +213,9 @@ fn write(edit next: Tree, path: [Text], properties: [Property], needed: [Text]) 
         }
     }
 
-    if decide(edit states, property, next.author) is some(earlier) {
+    if decide(edit states, property, next.layer().author) is some(earlier) {
       cause = Cause.already_decided(earlier, property.decision)
-      conflict = Conflict { overlay: next.author, path, property: property.name, cause }
+      conflict = Conflict { overlay: next.layer().author, path, property: property.name, cause }
       proof steps.conflict_stands(next, taken[..done + 2], taken[done + 2..], conflict)
       fail conflict
     }

@@ -19,7 +19,7 @@ pub data Occasion { board: Size, pick: Size, number: Size, influences: List<Size
 
 // What a stretch did on an occasion, and so does whenever that comes again. `board` is the first
 // one that the run may still need.
-pub type StretchTable { known: Map<Occasion, Outcome<Layer>> = Map(), board: Size = 0 }
+pub type StretchTable { known: Map<Occasion, Outcome<Frozen<Layer>>> = Map(), board: Size = 0 }
   // An outcome never changes while it's in the table.
   claim every method {
     every occasion, outcome in old @known {
@@ -51,7 +51,7 @@ pub fn StretchTable.new() -> StretchTable {
   StretchTable {}
 }
 
-fn StretchTable.get(self, occasion: Occasion) -> Outcome<Layer>? {
+fn StretchTable.get(self, occasion: Occasion) -> Outcome<Frozen<Layer>>? {
   claim every boards: List<Board> {
     if @is_right(boards) and result is some(outcome) { is_right(outcome, boards, occasion) }
   }
@@ -59,7 +59,7 @@ fn StretchTable.get(self, occasion: Occasion) -> Outcome<Layer>? {
   @known.get(occasion)
 }
 
-fn StretchTable.publish(edit self, take occasion: Occasion, take outcome: Outcome<Layer>) {
+fn StretchTable.publish(edit self, take occasion: Occasion, take outcome: Outcome<Frozen<Layer>>) {
   claim every boards: List<Board> {
     if (old self).is_right(boards) and is_right(old outcome, boards, old occasion) {
       @is_right(boards)
@@ -204,7 +204,7 @@ fn outcome_of(
   stretch: Stretch,
   below: Frozen<Tree>,
   take setters: Setters,
-) -> Outcome<Layer> {
+) -> Outcome<Frozen<Layer>> {
   claim if stretch.is_in(overlay) and (old setters).cover_with(overlay.setter.value, below.value) {
     fits(result, below.value, overlay, stretch)
   }
@@ -214,14 +214,14 @@ fn outcome_of(
   )
 }
 
-fn lay(overlay: Overlay, stretch: Stretch, layer: Layer, below: Frozen<Tree>) -> Tree {
+fn lay(overlay: Overlay, stretch: Stretch, layer: Frozen<Layer>, below: Frozen<Tree>) -> Tree {
   spec is_given = stretch.is_in(overlay) and fits(:clean(layer), below.value, overlay, stretch)
   claim if is_given {
     steps.give(below.value, lines_of(overlay, stretch.start, stretch.end), result)
       and has_no_other_values(result, below.value, overlay)
   }
 
-  next = Tree.with_layer(below, overlay.name, layer)
+  next = Tree.with_layer(below, layer)
   proof if is_given {
     layer_can_be_laid(layer, below.value, next, overlay, stretch)
   }

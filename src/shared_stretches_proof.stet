@@ -32,17 +32,23 @@ pub spec fn has_reached(
 }
 
 // This is what the stretch's lines do to `below`.
-spec fn fits(outcome: Outcome<Layer>, below: Tree, overlay: Overlay, stretch: Stretch) -> Bool {
+spec fn fits(
+  outcome: Outcome<Frozen<Layer>>,
+  below: Tree,
+  overlay: Overlay,
+  stretch: Stretch,
+) -> Bool {
   changes = changes_of(overlay, stretch.start, stretch.end)
   lines = lines_of(overlay, stretch.start, stretch.end)
   match outcome {
     :clean(layer) => steps.are_clean(below, lines)
+      and layer.deletes_nothing()
       and (every path: NodePath {
-        (layer.node(path) is not none) == likeness.write(changes, path)
-          and (layer.node(path) is none or steps.presence(below, lines, path) is :present)
+        (layer.written_at(path) is not none) == likeness.write(changes, path)
+          and (layer.written_at(path) is none or steps.presence(below, lines, path) is :present)
       })
       and every path: NodePath, name: Text {
-        if layer.node(path) is some(properties) {
+        if layer.written_at(path) is some(properties) {
           steps.held_as(properties.get(name)) == steps.held(below, lines, path, name)
         }
       }
@@ -64,7 +70,7 @@ spec fn is_as_after(
 }
 
 // It fits every tree that the stretch could meet on this occasion.
-pub spec fn is_right(outcome: Outcome<Layer>, boards: [Board], occasion: Occasion) -> Bool {
+pub spec fn is_right(outcome: Outcome<Frozen<Layer>>, boards: [Board], occasion: Occasion) -> Bool {
   board = boards.get(occasion.board) else return false
   choice = board.choices.get(occasion.pick) else return false
   stretch = stretch_of(board, occasion.pick, occasion.number) else return false
@@ -145,7 +151,7 @@ proof fn occasion_has_come(
 }
 
 proof fn fits_all_alike(
-  outcome: Outcome<Layer>,
+  outcome: Outcome<Frozen<Layer>>,
   below: Tree,
   board: Board,
   influences: [Size],
@@ -179,14 +185,14 @@ spec fn has_no_other_values(next: Tree, below: Tree, overlay: Overlay) -> Bool {
 }
 
 proof fn layer_can_be_laid(
-  layer: Layer,
+  layer: Frozen<Layer>,
   below: Tree,
   next: Tree,
   overlay: Overlay,
   stretch: Stretch,
 ) {
   require stretch.is_in(overlay) and fits(:clean(layer), below, overlay, stretch)
-  require next.is_made_of(layer, below)
+  require next.is_made_of(layer.value, below)
 
   spec lines = lines_of(overlay, stretch.start, stretch.end)
   claim steps.give(below, lines, next) and has_no_other_values(next, below, overlay)

@@ -1,7 +1,8 @@
 // A hardware description: nodes, named by their paths, each with properties.
 //
 // A tree is a stack of layers, with the board at the bottom and one or more for each overlay. Only
-// the top one can be edited, so starting from a stored tree copies nothing, and can't change it.
+// the top one can be edited, so starting from a stored tree copies nothing, and can't change it. A
+// layer doesn't refer to the tree below it, so many trees can share one.
 
 // The names on the way from the root to a node. The root's path is empty.
 pub type NodePath = List<Text>
@@ -15,15 +16,16 @@ pub data PropertyState { decision: Decision, decided_by: List<Text> = [] }
 
 pub type Properties = Map<Text, PropertyState>
 
+pub type Tree { top: Top, below: Frozen<Tree>? }
+
+// Most layers are only ever in one tree, which saves time by holding them itself.
+type Top = own(Layer) | shared(Frozen<Layer>)
+
 // `nodes` has each node that this layer wrote. Its deletions are numbered from 1, and `deleted` has
 // the latest for each path. One hides all that was written before it, at that path and beneath it.
-//
-// `laid` has nodes that were written for another tree, and count as this layer's too.
-pub type Tree {
+pub type Layer {
   pub readonly author: Text,
-  below: Frozen<Tree>?,
   nodes: Map<NodePath, Written> = Map(),
-  laid: Layer? = none,
   deleted: Map<NodePath, Size> = Map(),
   deletions: Size = 0,
 }
@@ -32,30 +34,38 @@ pub type Tree {
 
 data Written { properties: Properties, deletions_before: Size }
 
-// The nodes that one layer wrote, without the tree below it, so that many trees can share them.
-pub type Layer { nodes: Frozen<Map<NodePath, Written>> }
-  claim every _, written in @nodes.value { written.deletions_before == 0 }
-
-pub spec fn Layer.node(self, path: [Text]) -> Properties? { @nodes.get(path)?.properties }
-
 // A node that's `absent` has never been there.
 pub type Lookup = present(read Properties) | deleted(by: Str) | absent
 
-spec fn Tree.written_at(self, path: [Text]) -> Written? {
-  if @nodes.has(path) { return @nodes.get(path) }
-  if @laid is some(layer) { layer.nodes.get(path) } else { none }
+// The properties that this layer last wrote at `path`, even if it then deleted the node.
+pub spec fn Layer.written_at(self, path: [Text]) -> Properties? { @nodes.get(path)?.properties }
+
+pub spec fn Layer.deletes_nothing(self) -> Bool { @deletions == 0 }
+
+// One of its deletions, other than the first `skipped`, is of `path` or a node above it.
+spec fn Layer.hides(self, path: [Text], skipped: Int) -> Bool {
+  any top, number in @deleted { top.is_prefix_of(path) and number > skipped }
 }
 
 // The top layer has written the node at `path`.
-pub spec fn Tree.has_written(self, path: [Text]) -> Bool { @written_at(path) is not none }
+pub spec fn Tree.has_written(self, path: [Text]) -> Bool { @layer().nodes.has(path) }
+
+// The top layer is that of `before`, except that it has written the node at `path` too.
+pub spec fn Tree.has_written_also(self, path: [Text], before: Tree) -> Bool {
+  @layer().author == before.layer().author
+    and @layer().deletions == before.layer().deletions
+    and every other: NodePath {
+      @has_written(other) == (other == path or before.has_written(other))
+    }
+}
 
 // What the layers add up to: the properties of the node at `path`, if there's one.
 pub spec fn Tree.node(self, path: [Text]) -> Properties? {
-  if @written_at(path) is some(written) {
-    return if @hides(path, written.deletions_before) { none } else { written.properties }
+  if @layer().nodes.get(path) is some(written) {
+    return if @layer().hides(path, written.deletions_before) { none } else { written.properties }
   }
 
-  if @hides(path, 0) { return none }
+  if @layer().hides(path, 0) { return none }
   if @below is some(below) { below.node(path) } else { none }
 }
 
@@ -67,19 +77,14 @@ pub spec fn Tree.is_set_by(self, overlay: Str, path: [Text], name: Str) -> Bool 
     and state.decided_by.has(overlay)
 }
 
-// One of this layer's deletions, other than the first `skipped`, is of `path` or a node above it.
-spec fn Tree.hides(self, path: [Text], skipped: Int) -> Bool {
-  any top, number in @deleted { top.is_prefix_of(path) and number > skipped }
-}
-
 // The author who last removed the node at `path`, if it's missing and was once there.
 pub spec fn Tree.deleter(self, path: [Text]) -> Text? {
   claim result is none or @node(path) is none
 
   if @node(path) is not none { return none }
-  if @has_written(path) { return @author }
+  if @has_written(path) { return @layer().author }
   below = try @below
-  if below.node(path) is not none { @author } else { below.deleter(path) }
+  if below.node(path) is not none { @layer().author } else { below.deleter(path) }
 }
 
 // The node at `path` has the same properties in both trees, or is missing for the same reason.
@@ -94,54 +99,62 @@ pub fn Tree.new(author: Str) -> Tree {
     path.is_empty() or (result.node(path) is none and result.deleter(path) is none)
   }
 
-  var tree = Tree { author, below: none }
+  var tree = Tree { top: :own(Layer { author }), below: none }
   tree.put([], Map())
   tree
 }
 
 // Returns a tree with the same contents as `below`, for `author` to change.
 pub fn Tree.above(take below: Frozen<Tree>, author: Str) -> Tree {
-  claim result.author == author
+  claim result.layer().author == author and result.layer().deletes_nothing()
   claim every path: NodePath {
     result.agrees_at((old below).value, path) and not result.has_written(path)
   }
 
-  Tree { author, below }
-}
-
-pub fn Tree.into_layer(take self) -> Layer {
-  require @deletions == 0 and @laid is none
-  claim every path: NodePath {
-    (result.node(path) is not none) == (old self).has_written(path)
-      and (result.node(path) is none or identical(result.node(path), (old self).node(path)))
-  }
-
-  Layer { nodes: Frozen.of(take @nodes) }
+  Tree { top: :own(Layer { author }), below }
 }
 
 // It has the nodes of `layer`, and is otherwise the same as `below`.
 pub spec fn Tree.is_made_of(self, layer: Layer, below: Tree) -> Bool {
   every path: NodePath {
-    if layer.node(path) is none {
+    if layer.written_at(path) is none {
       @agrees_at(below, path)
     } else {
-      identical(@node(path), layer.node(path))
+      identical(@node(path), layer.written_at(path))
     }
   }
 }
 
-pub fn Tree.with_layer(take below: Frozen<Tree>, author: Str, take layer: Layer) -> Tree {
-  claim result.is_made_of(old layer, (old below).value)
+// Returns `below` with another tree's layer on top.
+pub fn Tree.with_layer(take below: Frozen<Tree>, take layer: Frozen<Layer>) -> Tree {
+  claim if (old layer).deletes_nothing() { result.is_made_of((old layer).value, (old below).value) }
 
-  Tree { author, below, laid: layer }
+  Tree { top: :shared(layer), below }
 }
 
-fn Tree.find_written(self, path: [Text]) -> read Written? {
-  claim (result is none) == (@written_at(path) is none)
-  claim if result is some(written) { identical(@written_at(path), some(written)) }
+// Returns the top layer.
+pub fn Tree.layer(self) -> read Layer {
+  match @top {
+    :own(layer) => layer
+    :shared(layer) => layer.value
+  }
+}
 
-  if @nodes.get(path) is some(written) { return written }
-  if @laid is some(layer) { layer.nodes.get(path) } else { none }
+fn Tree.own_layer(edit self) -> edit Layer {
+  match edit @top {
+    :own(layer) => layer
+    :shared(_) => panic("a shared layer is never edited")
+  }
+}
+
+// Gives up the top layer, for other trees to share.
+pub fn Tree.into_layer(take self) -> Frozen<Layer> {
+  claim identical(result.value, (old self).layer())
+
+  match take @top {
+    :own(layer) => Frozen.of(layer)
+    :shared(layer) => layer
+  }
 }
 
 pub fn Tree.find(self, path: [Text]) -> Lookup {
@@ -149,18 +162,19 @@ pub fn Tree.find(self, path: [Text]) -> Lookup {
   claim if result is :present(properties) { identical(@node(path), some(properties)) }
   claim if result is :deleted(by) { @deleter(path) == by } else { @deleter(path) is none }
 
-  if @find_written(path) is some(written) {
-    if @is_deleted(path, written.deletions_before) { return :deleted(@author) }
+  layer = @layer()
+  if layer.nodes.get(path) is some(written) {
+    if layer.is_deleted(path, written.deletions_before) { return :deleted(layer.author) }
     return :present(written.properties)
   }
 
   below = @below else return :absent
   found = below.find(path)
-  if found is :present(_) and @is_deleted(path, 0) { return :deleted(@author) }
+  if found is :present(_) and layer.is_deleted(path, 0) { return :deleted(layer.author) }
   found
 }
 
-fn Tree.is_deleted(self, path: [Text], skipped: Size) -> Bool {
+fn Layer.is_deleted(self, path: [Text], skipped: Size) -> Bool {
   claim result == @hides(path, skipped)
 
   if skipped >= @deletions { return false }
@@ -180,25 +194,26 @@ pub fn Tree.properties_at(self, path: [Text]) -> read Properties? {
 pub fn Tree.put(edit self, path: [Text], take properties: Properties) {
   claim identical(@node(path), some(old properties))
   claim every other: NodePath { other == path or @agrees_at(old self, other) }
-  claim every other: NodePath {
-    @has_written(other) == (other == path or (old self).has_written(other))
-  }
+  claim @has_written_also(path, old self)
 
-  @nodes[path] = Written { properties, deletions_before: @deletions }
+  edit layer = @own_layer()
+  layer.nodes[path] = Written { properties, deletions_before: layer.deletions }
 }
 
 // Removes the node at `top`, with all that's beneath it.
 pub fn Tree.remove(edit self, top: [Text]) {
+  claim @layer().author == old @layer().author
   claim every path: NodePath {
     if top.is_prefix_of(path) and (old self).node(path) is not none {
-      @node(path) is none and @deleter(path) == @author
+      @node(path) is none and @deleter(path) == @layer().author
     } else {
       @agrees_at(old self, path)
     }
   }
 
-  @deletions += 1
-  @deleted[top] = @deletions
+  edit layer = @own_layer()
+  layer.deletions += 1
+  layer.deleted[top] = layer.deletions
 }
 
 // The root counts as its own parent.

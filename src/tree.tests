@@ -32,8 +32,8 @@ test "new properties leave a node's children in place" {
 test "removing a node takes what's beneath it, but not a sibling whose name starts the same" {
   var tree = sample()
   tree.remove(["soc", "i2c"])
-  expect tree.find(["soc", "i2c"]) == :deleted(tree.author)
-  expect tree.find(["soc", "i2c", "sensor"]) == :deleted(tree.author)
+  expect tree.find(["soc", "i2c"]) == :deleted(tree.layer().author)
+  expect tree.find(["soc", "i2c", "sensor"]) == :deleted(tree.layer().author)
   expect tree.status_at(["soc"]) == "soc" and tree.status_at(["soc", "i2c1"]) == "i2c1"
 }
 
@@ -42,7 +42,7 @@ test "removing a missing node changes nothing" {
   tree.remove(["soc", "spi"])
   tree.remove(["leds", "red"])
   expect tree.find(["soc", "spi"]) == :absent and tree.find(["leds"]) == :absent
-  expect board().nodes.keys().all(path => tree.find(path) == board().find(path))
+  expect board().layer().nodes.keys().all(path => tree.find(path) == board().find(path))
 }
 
 test "editing a layer leaves the tree below it alone" {
