@@ -196,7 +196,8 @@ fn write(edit next: Tree, path: [Text], properties: [Property], needed: [Text]) 
     fail conflict
   }
 
-  var states: Properties = if next.properties_at(path) is some(had) { had } else { Map() }
+  own = if needed == path { found } else { next.find(path) }
+  var states: Properties = if own is :present(had) { had } else { Map() }
   for done, property in properties {
     invariant steps.are_clean(next, taken[..done + 1])
     invariant every other: NodePath {

@@ -28,6 +28,8 @@ pub fn PathIndex.new(take paths: List<NodePath>) -> PathIndex {
   PathIndex { paths: Frozen.of(paths), remaining }
 }
 
+pub fn PathIndex.is_empty(self) -> Bool { @remaining.is_empty() }
+
 // Returns the first path that begins with `top` and is wanted.
 pub fn PathIndex.first_within(self, top: [Text], is_wanted: fn([Text]) -> Bool) -> [Text]? {
   from self

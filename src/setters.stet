@@ -42,7 +42,7 @@ pub fn Setters.add(edit self, setter: Frozen<Setter>) {
     if (old self).cover_with(setter.value, tree) { @cover(tree) }
   }
 
-  if not setter.valued.has_any_within([]) { return }
+  if setter.valued.is_empty() { return }
   earlier = Setters { latest: @latest.take() }
   @latest = Frozen.of(Link { setter, earlier })
 }
@@ -54,27 +54,29 @@ pub fn Setters.forget(edit self, top: [Text]) {
     top.is_prefix_of(path) or @list(overlay, path) == (old self).list(overlay, path)
   }
 
-  // Editing a shared link copies it, so look first.
-  if @have_any_within(top) { @remove(top) }
+  // Editing a shared link copies it, so go no further down the chain than is needed.
+  if @links_before(top) is some(skipped) { @forget_from(skipped, top) }
 }
 
-fn Setters.have_any_within(self, top: [Text]) -> Bool {
-  link = @latest else return false
-  link.setter.valued.has_any_within(top) or link.earlier.have_any_within(top)
+// Returns how many links come before the first that has a value at `top` or beneath it.
+fn Setters.links_before(self, top: [Text]) -> Size? {
+  link = try @latest
+  if link.setter.valued.has_any_within(top) { 0 } else { (try link.earlier.links_before(top)) + 1 }
 }
 
-fn Setters.remove(edit self, top: [Text]) {
+fn Setters.forget_from(edit self, skipped: Size, top: [Text]) {
   claim every overlay: Text, path: NodePath {
     top.is_prefix_of(path) or @list(overlay, path) == (old self).list(overlay, path)
   }
 
   edit latest = @latest else return
   latest.edit_value(link => {
-    if link.setter.valued.has_any_within(top) {
+    if skipped > 0 {
+      link.earlier.forget_from(skipped - 1, top)
+    } else {
       link.setter.edit_value(it => it.valued.remove(top))
+      link.earlier.forget(top)
     }
-
-    link.earlier.remove(top)
   })
 }
 

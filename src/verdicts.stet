@@ -4,6 +4,9 @@ import ./holding_rules
 import ./overlays { Conflict }
 import ./tree { PropertyState, path_text }
 
+// Most lines fit in this many bytes, and so needn't be moved as they grow.
+const usual_line_size = 128
+
 // `conflict` is none if the combination is clean.
 pub data Verdict { combination: Combination, conflict: Conflict? }
 
@@ -18,7 +21,9 @@ pub spec fn Verdict.is_right(self, boards: [Board]) -> Bool {
 
 pub fn Verdict.line(self, boards: [Board]) -> Text {
   board = boards[@combination.board]
-  var line = copy board.name
+  var line = ""
+  line.reserve(usual_line_size)
+  line.add(board.name)
   for pick in @combination.picks { line.add(" + {board.choices[pick].overlay.name}") }
   line.add(if @conflict is some(conflict) { ": {describe(conflict)}\n" } else { ": clean\n" })
   line
