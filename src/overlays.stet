@@ -1,4 +1,6 @@
 // What an overlay does to a tree, and when it conflicts with the ones before it.
+part overlays_proof
+
 import ./path_index { PathIndex }
 import ./resources { Holding, Resource }
 import ./setters { Deleter, Setter, Setters }
@@ -54,11 +56,6 @@ fn has_value(properties: [Property]) -> Bool {
   properties.any(property => property.decision is :set(_))
 }
 
-// This is an `add` or a `patch` of the node at `path`.
-pub spec fn Change.writes(self, path: [Text]) -> Bool {
-  self is :add(at, _, _) | :patch(at, _, _) and at == path
-}
-
 // Returns `below` with the changes from `start` up to `end` applied, or fails with their first
 // conflict. `setters` is the index of the earlier overlays' values.
 pub fn Overlay.applied_to(
@@ -103,17 +100,6 @@ pub fn Overlay.applied_to(
   }
 
   next
-}
-
-// Unless one of the changes is a deletion, the top layer has just the nodes that they write.
-spec fn has_written_just(tree: Tree, changes: [Change]) -> Bool {
-  if every change in changes { change is not :delete(_) } {
-    tree.layer().deletes_nothing() and every path: NodePath {
-      tree.has_written(path) == any change in changes { change.writes(path) }
-    }
-  } else {
-    true
-  }
 }
 
 fn Overlay.apply(self, change: Change, edit next: Tree, edit setters: Setters) {
@@ -174,12 +160,7 @@ fn write(edit next: Tree, path: [Text], properties: [Property], needed: [Text]) 
   spec taken = steps.of_block((old next).layer().author, path, properties, needed)
   claim if succeeds { steps.give(old next, taken, next) }
   claim if fails conflict { steps.stop_at(old next, taken, conflict) }
-  claim every overlay: Text, other: NodePath, name: Text {
-    if next.is_set_by(overlay, other, name) and not (old next).is_set_by(overlay, other, name) {
-      overlay == next.layer().author and other == path and has_value(properties)
-    }
-  }
-
+  claim gains_only(old next, next, path, properties)
   claim if succeeds { next.has_written_also(path, old next) }
 
   found = next.find(needed)
@@ -199,20 +180,8 @@ fn write(edit next: Tree, path: [Text], properties: [Property], needed: [Text]) 
   own = if needed == path { found } else { next.find(path) }
   var states: Properties = if own is :present(had) { had } else { Map() }
   for done, property in properties {
-    invariant steps.are_clean(next, taken[..done + 1])
-    invariant every other: NodePath {
-      steps.presence(next, taken[..done + 1], other)
-        == if other == path { :present } else { steps.presence_in(next, other) }
-    }
-
-    invariant every other: NodePath, name: Text {
-      steps.held(next, taken[..done + 1], other, name)
-        == if other == path {
-          steps.held_as(states.get(name))
-        } else {
-          steps.held_in(next, other, name)
-        }
-    }
+    invariant would_give(next, taken[..done + 1], path, states)
+    invariant would_gain_only(next, states, path, properties)
 
     if decide(edit states, property, next.layer().author) is some(earlier) {
       cause = Cause.already_decided(earlier, property.decision)
