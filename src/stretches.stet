@@ -13,6 +13,9 @@ const max_stretches = 16
 // The table keeps what a stretch does for each set of its influences, so for eight at most.
 const max_influences = 3
 
+// Applying a line takes about as long as a search for a node takes to go through this many layers.
+const layers_per_line = 8.0
+
 // The changes from `start` up to `end`, none of which is a deletion. `influences` has the positions
 // of the earlier overlays that bear on any of them.
 pub data Stretch { start: Size, end: Size, influences: List<Size> }
@@ -92,7 +95,53 @@ pub fn find_all(choices: [Choice], max_overlays: Size) -> List<List<Stretch>> {
     found.push(find(choices, position, authors))
   }
 
+  drop_costly(edit found, choices, max_overlays)
   found
+}
+
+// Sharing can split an overlay into many layers, which the overlays after it then search through.
+// So one that's early in `allow`, where it's seldom applied and often built on, is best left whole.
+//
+// `searches` is how many of the combinations that extend a tree will search it. It's a low guess,
+// as it leaves out the choices that need or exclude others, and is cut to the `most` that
+// `max-overlays` surely leaves room for. So in doubt, an overlay stays shared.
+fn drop_costly(edit found: List<List<Stretch>>, choices: [Choice], max_overlays: Size) {
+  claim if are_right(old found, choices) { are_right(found, choices) }
+
+  var searches = 0.0
+  for position, choice in reverse choices {
+    invariant if are_right(old found, choices) { are_right(found, choices) }
+
+    changes = choice.overlay.changes
+    if not found[position].is_empty() {
+      most = F64(2).pow(F64(max_overlays - (position + 1))) - 1.0
+      cost = F64(extra_layers(found[position], changes)) * min(searches, most)
+      if cost > layers_per_line * F64(lines_in(found[position], changes)) { found[position] = [] }
+    }
+
+    if choice.needs.is_empty() and choice.excludes.is_empty() {
+      is_all_shared = found[position].sum(stretch => stretch.size()) == changes.size
+      searches = 2.0 * searches + if is_all_shared { 0.0 } else { 1.0 }
+    }
+  }
+}
+
+// An overlay would be one layer, but each stretch gets its own, as do the changes between two.
+fn extra_layers(own: [Stretch], changes: [Change]) -> Int {
+  var layers = 0, done = 0
+  for stretch in own {
+    layers += if stretch.start == done { 1 } else { 2 }
+    done = stretch.end
+  }
+
+  if done == changes.size { layers - 1 } else { layers }
+}
+
+fn lines_in(own: [Stretch], changes: [Change]) -> Int {
+  own.sum(stretch => changes[stretch.start..stretch.end].sum(change => match change {
+    :add(_, properties, _) | :patch(_, properties, _) => 1 + properties.size
+    :delete(_) => 1
+  }))
 }
 
 // Guesses which choices follow so many others that their stretches would be used again.

@@ -5,11 +5,15 @@ fn numbered(line: Str, count: Size) -> Text {
   List.filled_by(count, number => line.replace("#", "{number}")).join("; ")
 }
 
-// Returns the stretches of the last of these overlays, as `start..end [influences]`.
 fn stretches_of_last(overlays: [Text], board: Str = "") -> Text {
+  stretches_of(overlays.size - 1, overlays, board)
+}
+
+// Returns the stretches of one of these overlays, as `start..end [influences]`.
+fn stretches_of(position: Int, overlays: [Text], board: Str = "") -> Text {
   var text = "board x\n{board}\nallow {numbered("o#", overlays.size).replace(";", "")}\n"
   for number, lines in overlays { text.add("overlay o{number}\n{lines}\n") }
-  found = linked(text.replace("; ", "\n"))[0].stretches[overlays.size - 1]
+  found = linked(text.replace("; ", "\n"))[0].stretches[position]
   found.map(stretch => "{stretch.start}..{stretch.end} {stretch.influences.sorted()}").join(", ")
 }
 
@@ -51,4 +55,23 @@ test "an overlay that's applied only a few times has no stretches" {
   expect stretches_of_last(["", "", "", "", ten_patches()], "max-overlays 1") == ""
   expect stretches_of_last(["", "", "", "", "excludes o0; {ten_patches()}"]) == ""
   expect stretches_of_last(["", "needs o0", "", "", "", "needs o1; {ten_patches()}"]) == ""
+}
+
+// Returns whether `lines` are shared, when they're the fifth overlay and `count` of `later` follow.
+fn is_shared_before(lines: Str, later: Str, count: Size, board: Str = "") -> Bool {
+  overlays: List<Text> = ["", "", "", "", lines]
+  stretches_of(4, overlays + List.filled(count, "{later}"), board) != ""
+}
+
+fn replacements() -> Text { numbered("delete /old; {ten_patches()}", 16) }
+
+test "an overlay that many combinations build on isn't split into layers" {
+  expect is_shared_before(replacements(), "patch /", each(0, 5))
+  expect not is_shared_before(replacements(), "patch /", each(6, 16, 2000))
+}
+
+test "an overlay stays shared if that adds no layer, or if few combinations would search it" {
+  expect is_shared_before(ten_patches(), "patch /", each(16, 2000))
+  expect is_shared_before(replacements(), each("", "excludes o4; patch /"), 16)
+  expect is_shared_before(replacements(), "patch /", 16, "max-overlays 2")
 }
