@@ -1,9 +1,18 @@
 # overlay-check
 
-Checks every permitted combination of a board and its overlays, on all cores, and prints one verdict
-for each: clean, or the first conflicting property, pin or bus address and the overlays that
-disagree. Workers start from partly applied trees that they share, and the output is the same on any
-number of cores.
+A hardware team often ships one description of a board, and many optional *overlays* that add to it
+or change it, such as a sensor, a display or a second radio. Before a release, someone has to know
+which of those overlays work together.
+
+overlay-check tries every permitted combination of a board and its overlays, and prints one verdict
+for each. The verdict is either clean, or it names the first property, pin or bus address that
+conflicts, and the overlays that disagree. The program uses all of the machine's cores, and prints
+the same on any number of them.
+
+## Running it
+
+Build it from the top of this project, and give it the files that describe your boards and overlays.
+This example has two boards and three overlays:
 
     $ stet build -o tmp/overlay-check
     $ tmp/overlay-check example/boards.txt example/overlays.txt
@@ -18,13 +27,18 @@ number of cores.
     wren + radio: conflict at /spi/radio:band: the board has no /spi, but radio needs it
     overlay-check: 9 combinations, 3 conflicts
 
-The last line goes to standard error. `--jobs N` uses at most N cores. It exits with 0 if all is
-clean, 1 if anything conflicts, 2 for a wrong command line or description, and 3 if output was lost.
+The third verdict says that `sensor` and `display` can't both go on `sparrow`, since they want
+different values for the `clock` property of the node `/i2c`.
+
+The last line goes to standard error. With `--jobs N`, the program uses at most N cores. It exits
+with 0 if all is clean, 1 if anything conflicts, 2 for a wrong command line or description, and 3 if
+output was lost.
 
 ## Descriptions
 
-A file holds any number of boards and overlays, with one statement on each line. Indentation means
-nothing, and a word that begins with `//` starts a comment, unless it's in double quotes.
+A board is a tree of *nodes*, such as buses and devices, and each node has *properties*. A file
+holds any number of boards and overlays, with one statement on each line. Indentation means nothing,
+and a word that begins with `//` starts a comment, unless it's in double quotes.
 
     board sparrow
       allow sensor display
@@ -192,92 +206,58 @@ Each of these is accepted without a warning:
 
 ## What's proved, and what's tested
 
-The checker hands out the combinations in *batches*, and its workers share two *tables*. One has the
-partly applied tree, or the conflict, of each prefix. The other has what each *stretch* does. That's
-a row of at least 8 `add`s and `patch`es in one overlay, whose nodes depend on at most three earlier
-overlays, its *rivals*.
+What's *proved* holds for every input, unless the program crashes or runs out of memory. What's
+*tested* has been tried on examples and on generated files.
 
-Apart from the first rule below, the proofs start from the descriptions once they're read, and end
-at each batch's verdicts. They judge a verdict by src/steps.stet, which says what each line of an
-overlay does, and by src/holding_rules.stet, which says what it may free and take. Neither calls the
-checker's code. They don't rule out a panic, or running out of memory.
-
-Proved, of what gets checked:
+These are proved of your files:
 - No line is accepted with a comma in a name after `uses`, a comma at either end of a property's
-  name, or a `status` other than the five. That the rest are accepted is only tested.
-- Names are refused just when they break one of these rules. Each is described once. Only overlays
-  are allowed, needed or excluded, and none needs or excludes itself. A board allows an overlay
-  once, and after all that it needs.
-- A board has just its declared nodes, properties and resources, and its overlays in its own order.
-- A bare board is refused just when two of its nodes hold one resource.
+  name, or a `status` other than the five.
+- Once its lines are read, a board or an overlay is refused just when it breaks a rule above for
+  their names, or when two nodes of a bare board hold one resource. Each board then has just the
+  nodes, properties, resources and overlays that its lines gave it.
 - Each combination that `needs`, `excludes` and `max-overlays` permit is listed once, in order, and
-  no other is. The batches follow that list without a gap.
-- An overlay that a board allows is picked for the "no permitted combination has it" warning just
-  when it's in none of that board's combinations. Gathering those from all the batches is only
-  tested.
+  no other is.
 
-Proved, of verdicts:
-- Each combination in a batch gets one verdict: that of applying its overlays in order to the bare
-  board. This assumes that the tables give right answers, as explained below.
-- An overlay does exactly what its lines ask for, or else gives their first conflict. If they have
-  none, it conflicts just when it frees or takes what it may not. The verdict then has the first
-  such resource, with the right nodes and taker.
-- A deletion removes the node, and all that was set or unset on it or beneath it. Adding the node
-  again brings none of that back. All else stays as it was.
-- Unsetting a property changes no other property, and removes no node.
-- A conflict over a property names just the overlays whose different value or `unset` still stands.
-- A conflict over a deletion gives the first value that may not go, and never an `unset`. It names
-  just those who set that value, other than the deleting overlay and those that it needs.
-- A conflict over a missing node names an overlay that deleted it, or none if it was never there.
+These are proved of the verdicts, with one assumption. To save time, the cores reuse each other's
+results. It's proved that they save only right results if they're given right ones, and that a saved
+result never changes. That this all fits together in a running program is only tested.
+- Each listed combination gets one verdict, which is that of applying its overlays in order to the
+  bare board.
+- An overlay does just what its lines ask for. A `delete` removes the node with all that's beneath
+  it, an `unset` removes one property, and all else stays as it was.
+- A conflict is real, it's the first, and it names just the overlays that are to blame.
+- At the end of a clean combination, each value that an overlay set is there, unless that overlay,
+  or one that names it in `needs`, deleted the node. A property that an overlay unset is absent,
+  unless its node was deleted afterward.
+- At the end of a clean combination, no two nodes hold one resource. What an overlay took is still
+  held by that node, unless an overlay that names it in `needs` freed it.
 
-Proved, of the end of a clean combination:
-- Each value that an overlay set is there, unless that overlay, or one that names it in `needs`,
-  then deleted the node.
-- A property that an overlay unset is absent, unless its node was deleted afterward.
-- No two nodes hold one resource.
-- What an overlay took is still held by that node, unless an overlay that names it in `needs` freed
-  it.
-
-Proved, of the tables:
-- Only batches store anything. If a batch is given right answers, it stores only right ones, and a
-  tree only after all of its overlays have applied.
-- What's stored for a stretch is what its lines would do in any combination with the same rivals.
-- A table gives no wrong answer unless one was stored, and nothing changes while it's there.
-- A worker that searches for a prefix gets the one that covers the most of its combination. That
-  table forgets only prefixes that no combination later in the list can start from.
-
-So the tables are right as long as the batches are, and they're right as long as the tables are. The
-prover can't follow a table through its lock, so joining the two is only tested.
-
-Only tested:
-- The rest of reading the descriptions, such as that no statement is read from both sides of a line
-  break.
-- All that's printed: the verdicts' words, the warnings and their order, the closing count, and
-  which line and nodes a refusal names. So are the exit codes.
-- That the parts work together on several cores, so that each batch is printed once, in order, and
-  a search for a prefix is one step. The tests vary the workers' order, and a script checks 262,144
-  verdicts from real threads.
-- That a run really starts from the trees that it has made, and forgets them as it goes. So is that
-  it finds a conflict once for all the combinations that share it, and applies a stretch once for
-  each set of its rivals. Workers that get there at the same moment may each do that work.
-- That a run stays quick with hundreds of overlays that exclude each other, 100,000 changes to
-  different nodes, or deletions among 100,000 properties that another overlay set or unset.
-- That two million combinations take only seconds on a board with 600 devices that have addresses
-  and pins. That's tested with overlays late in `allow` that switch 300 devices, through their bus
-  or one by one, and with a first overlay of 100,000 nodes that conflicts at its end.
+These are only tested:
+- The rest of reading the files is right, so a valid line is accepted and understood, and no
+  statement is read from both sides of a line break.
+- The verdicts, the warnings, the refusals and the closing count are printed in the right words and
+  order, with the right exit code.
+- The output is the same on any number of cores, with no verdict lost or repeated.
+- Large runs are quick. Two million combinations on a board of 600 devices take seconds, and so does
+  an overlay with 100,000 changes.
 
 ## What's still slow
 
-Some lines are applied again in every combination that ends with their overlay. If an overlay late
-in `allow` has hundreds of these, two million combinations can take a minute or more:
-- Deletions, and rows of fewer than 8 changes between them.
-- Changes to nodes that more than three earlier overlays also add, patch or delete, and additions
+Each overlay that may go with any other doubles the number of combinations. One that's late in
+`allow` goes on top of every combination of those before it, so a large overlay is usually quickest
+near the start.
+
+With two million combinations, a run can take a minute or more if a late overlay has hundreds of:
+- Deletions, or changes that come in rows of fewer than 8 between deletions. Longer rows are slow
+  too if the 16 longest aren't half of the overlay.
+- Changes to nodes that more than three earlier overlays also add, patch or delete, or additions
   under a parent that more than three of them add or delete. An example is 21 overlays that each
   patch the same 300 devices.
-- All but the 16 longest of an overlay's stretches, or all of its lines if those 16 aren't at least
-  half of it.
 
-It also slows down in these cases:
+A run is also slower, or takes more memory, in these cases:
+- Early overlays replace many devices, each with a `delete` and eight or more `add`s, and either the
+  board has a low `max-overlays` or most later overlays need or exclude others. That can take a few
+  times as long as usual.
 - Hundreds of overlays come late in `allow` and seldom have their `needs` met. After two million
   combinations, 1,000 such overlays add about 20 s.
 - An overlay late in `allow` takes thousands of pins or addresses that other nodes could hold too.
@@ -285,8 +265,16 @@ It also slows down in these cases:
   of properties, set or unset, or a combination has thousands of overlays.
 - A deletion is above thousands of values that an earlier overlay set and then deleted itself, or a
   million deletions are among a million of another overlay's values.
-- There are thousands of large boards. Each keeps its own index of all that its nodes and overlays
-  use, which takes memory too.
+- There are thousands of large boards.
+- A late overlay is very large. One of 100,000 nodes took about 500 MB, when three earlier overlays
+  changed some of the same nodes.
 
-While a board is being checked, up to eight copies of what each stretch writes are kept. With a
-stretch of 100,000 nodes, that run took about 500 MB.
+## Working on it
+
+`stet prove --thorough` checks the proofs, and `stet test --thorough --scripts` runs all the tests.
+NOTES.md has the rules that a change has to keep.
+
+The proofs judge a verdict by src/steps.stet and src/holding_rules.stet, and the tests by the slow,
+plain checker in src/model.tests. None of those calls the code that applies an overlay, and they
+have to stay apart from it. The tests of the whole command are in src/main.tests and
+src/end_to_end/, and the scripts in test/ try the built program on large inputs.
