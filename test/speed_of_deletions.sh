@@ -23,7 +23,7 @@ among_values() {
   expect_prompt 'each value replaced, and then all deleted' '8,194 combinations, 0 conflicts'
 
 printf 'overlay b\nneeds a\ndelete /bus/a\noverlay c\nneeds b\ndelete /bus\n' | among_values 14 |
-  expect_prompt 'the values deleted at once, and then their parent' '32,770 combinations, 0 conflicts'
+  expect_prompt 'the values deleted at once, then their parent' '32,770 combinations, 0 conflicts'
 
 printf 'overlay b\nneeds a\noverlay c\nneeds a b\ndelete /bus\n' | among_values 14 |
   expect_prompt 'the values deleted in many combinations' '32,770 combinations, 0 conflicts'

@@ -1,6 +1,6 @@
 #!/bin/sh
-# Large overlays of several shapes that come late in `allow` stay quick. Each run takes a few seconds
-# at most, and minutes if an overlay is applied line by line in every combination.
+# Large overlays of several shapes that come late in `allow` stay quick. Each run takes a few
+# seconds at most, and minutes if an overlay is applied line by line in every combination.
 . "$(dirname "$0")/helpers.sh"
 
 # Of 21 overlays, the last two each switch 300 of a board's 600 devices on, one by one.

@@ -1,6 +1,6 @@
 #!/bin/sh
-# The built program, $PROGRAM, gives the right verdicts on real threads, and the same on one. They're
-# worked out from the overlays' names. This runs in an empty folder.
+# The built program, $PROGRAM, gives the right verdicts on real threads, and the same on one.
+# They're worked out from the overlays' names. This runs in an empty folder.
 set -eu
 
 # 18 overlays make 262,144 combinations. o3 and o11 disagree, and o7 may not delete o3's value.
