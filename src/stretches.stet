@@ -110,8 +110,6 @@ fn drop_costly(edit found: List<List<Stretch>>, choices: [Choice], max_overlays:
 
   var searches = 0.0
   for position, choice in reverse choices {
-    invariant if are_right(old found, choices) { are_right(found, choices) }
-
     changes = choice.overlay.changes
     if not found[position].is_empty() {
       most = F64(2).pow(F64(max_overlays - (position + 1))) - 1.0

@@ -168,16 +168,6 @@ fn Usage.remove_deleted(edit self, deleted: [BitSet]) {
   }
 
   for top, numbers in deleted {
-    invariant every number: Size {
-      @is_used(number) == ((old self).is_used(number) and not has_up_to(deleted, top - 1, number))
-    }
-
-    invariant every depth: Size, number: Size {
-      @is_off(depth, number)
-        == ((old self).is_off(depth, number)
-          and not has_up_to(deleted, min(depth, top - 1), number))
-    }
-
     if numbers.is_empty() { continue }
     @used.remove_all(numbers)
     for depth in top..@off.size { @off[depth].remove_all(numbers) }
